@@ -1,0 +1,93 @@
+// Everything that the historian has written down about one town.
+import json { Json }
+import ./clues { Clue, Id, Period }
+
+pub type Kind =
+  | cottage
+  | house
+  | inn
+  | windmill
+  | warehouse
+  | chapel
+  | school
+  | bank
+  | hall
+  | theater
+  | station
+  | observatory
+
+pub data Building { key id: Id, name: Text, kind: Kind }
+
+// Every building went up within `period`. The buildings are in their order along the street, and
+// the clues in the order that they were entered.
+pub type Town {
+  pub name: Text,
+  pub period: Period,
+  pub readonly buildings: List<Building>,
+  pub readonly clues: List<Clue>,
+}
+  claim every clue in @clues { has_all_of(@buildings, clue) }
+  // allow(slow-guard): A town is typed in by hand, so it stays small.
+  claim every j in 0..@buildings.size {
+    every i in 0..j { @buildings[i].id != @buildings[j].id }
+  }
+  // allow(slow-guard): The same goes for its clues.
+  claim every j in 0..@clues.size {
+    every i in 0..j { @clues[i].id != @clues[j].id }
+  }
+
+pub Town is Json
+
+pub fn has_id(buildings: [Building], id: Int) -> Bool {
+  buildings.any(building => building.id == id)
+}
+
+// Whether each building that the clue names is among these.
+pub fn has_all_of(buildings: [Building], clue: Clue) -> Bool {
+  has_id(buildings, clue.subject) and has_id(buildings, clue.other() else clue.subject)
+}
+
+pub fn Town.new(name: Str, period: Period) -> Town {
+  Town { name, period, buildings: [], clues: [] }
+}
+
+pub fn Town.building(self, id: Int) -> Building? { @buildings.first_where(it => it.id == id) }
+pub fn Town.clue(self, id: Int) -> Clue? { @clues.first_where(it => it.id == id) }
+
+pub fn Town.new_building_id(self) -> Id { (@buildings.map(it => Int(it.id)).max() else 0) + 1 }
+pub fn Town.new_clue_id(self) -> Id { (@clues.map(it => Int(it.id)).max() else 0) + 1 }
+
+// Replaces the building that has this one's id, or else adds it at the end of the street.
+pub fn Town.put_building(edit self, building: Building) {
+  claim @buildings.has(building) and @clues == old @clues
+
+  if @buildings.find_where(it => it.id == building.id) is some(at) {
+    @buildings[at] = building
+  } else {
+    @buildings.push(building)
+  }
+}
+
+// The clues that mention the building go with it.
+pub fn Town.remove_building(edit self, id: Id) {
+  claim @buildings == (old @buildings).filter(building => building.id != id)
+  claim @clues == (old @clues).filter(clue => not clue.mentions(id))
+
+  @clues.retain(clue => not clue.mentions(id))
+  @buildings.retain(building => building.id != id)
+}
+
+// Replaces the clue that has this one's id, or else adds it as the newest.
+pub fn Town.put_clue(edit self, clue: Clue) {
+  require has_all_of(@buildings, clue)
+  claim @clues.has(clue) and @buildings == old @buildings and @period == old @period
+  claim if old @clue(clue.id) is none { @clues == old @clues + [clue] }
+
+  if @clues.find_where(it => it.id == clue.id) is some(at) {
+    @clues[at] = clue
+  } else {
+    @clues.push(clue)
+  }
+}
+
+pub fn Town.remove_clue(edit self, id: Id) { @clues.retain(clue => clue.id != id) }

@@ -1,0 +1,29 @@
+import ./clues { Delay }
+import ./towns { bank, chapel, inn, town_with }
+
+test "a building that's removed takes just its own clues with it" {
+  var town = town_with([
+    (bank, :after(chapel, Delay {})),
+    (chapel, :after_year(1820)),
+    (inn, :within(bank, 5)),
+  ])
+  town.remove_building(chapel)
+  expect town.buildings.map(it => it.name) == ["Bank", "Inn"]
+  expect town.clues.map(it => it.id) == [3]
+}
+
+test "a clue that's corrected keeps its place" {
+  var town = town_with([(chapel, :after_year(1820)), (inn, :before_year(1850))])
+  town.put_clue(Clue { id: 1, subject: bank, fact: :after_year(1830) })
+  expect town.clues.map(it => it.subject) == [bank, inn]
+}
+
+test "a town reads back from JSON, unless it has been damaged" {
+  town = town_with([(bank, :after(chapel, Delay { least: 2, most: 9 }))])
+  text = json.encode(town)
+  expect json.try_decode<Town>(text) == town
+  expect json.try_decode<Town>(text.replace(`"subject":2`, `"subject":7`)) is none
+  expect json.try_decode<Town>(text.replace(`"id":3`, `"id":2`)) is none
+  expect json.try_decode<Town>(text.replace(`"most":9`, `"most":1`)) is none
+  expect json.try_decode<Town>(text.replace("1900", "1700")) is none
+}
