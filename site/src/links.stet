@@ -1,0 +1,48 @@
+// Every clue comes down to one or two statements of the same form, which are called links.
+import ./clues { Clue, Dating, Delay, Id, Period, calendar, year_of }
+
+// Where a link comes from: one end of the town's period, or a clue.
+pub type Reason = founding | survey | clue(Id)
+
+// `to` went up at least `gap` years after `from`. A gap of -5 thus means "at most 5 years before".
+pub data Link { from: Int, to: Int, gap: Int, reason: Reason }
+
+pub spec fn Link.holds(self, dating: Dating) -> Bool {
+  year_of(dating, @to) >= year_of(dating, @from) + @gap
+}
+
+pub spec fn all_hold(links: [Link], dating: Dating) -> Bool {
+  every link in links { link.holds(dating) }
+}
+
+pub fn of_clue(clue: Clue) -> List<Link> {
+  claim every dating: Dating { all_hold(result, dating) == clue.allows(dating) }
+  claim every link in result { link.reason == :clue(clue.id) }
+
+  (subject, reason) = (clue.subject, Reason.clue(clue.id))
+  match clue.fact {
+    :after(other, delay) => delayed(other, subject, delay, reason)
+    :before(other, delay) => delayed(subject, other, delay, reason)
+    :within(other, years) => apart(other, subject, -years, years, reason)
+    :after_year(year) => [Link { from: calendar, to: subject, gap: year + 1, reason }]
+    :before_year(year) => [Link { from: subject, to: calendar, gap: 1 - year, reason }]
+    :during(period) => apart(calendar, subject, period.first, period.last, reason)
+  }
+}
+
+// The links that keep a building within its town's period.
+pub fn of_period(period: Period, building: Id) -> List<Link> {
+  [
+    Link { from: calendar, to: building, gap: period.first, reason: :founding },
+    Link { from: building, to: calendar, gap: -period.last, reason: :survey },
+  ]
+}
+
+fn delayed(from: Int, to: Int, delay: Delay, reason: Reason) -> List<Link> {
+  most = delay.most else return [Link { from, to, gap: delay.least, reason }]
+  apart(from, to, delay.least, most, reason)
+}
+
+fn apart(from: Int, to: Int, least: Int, most: Int, reason: Reason) -> List<Link> {
+  [Link { from, to, gap: least, reason }, Link { from: to, to: from, gap: -most, reason }]
+}

@@ -1,0 +1,90 @@
+// Follows the links out from one building, to find the most that they say about each of the others.
+import ./chain { Chain }
+import ./links { Link }
+
+// A forward search finds chains that start at its origin, and a backward one those that end there.
+pub type Direction = forward | backward
+
+// The strongest chain between the origin and each building that has been reached.
+pub type Chains = Map<Int, Chain>
+
+pub data Contradiction { chain: Chain }
+
+// This is the Bellman-Ford algorithm. Each round makes the chains one link longer, so the first
+// contradiction that it meets is the shortest, which is the easiest for a person to follow.
+pub fn strongest_chains(links: [Link], origin: Int, direction: Direction) -> Chains {
+  claim if succeeds { are_drawn_from(result, links, origin, direction) }
+  claim if succeeds {
+    result.get(origin)?.gap == 0 and is_settled(result, links, direction)
+  }
+
+  claim if fails Contradiction { chain } { chain.is_absurd() and uses_only(chain, links) }
+
+  var chains: Chains = Map()
+  chains[origin] = Chain.empty(origin)
+  while links.any(link => gains_by(link, chains, chains, direction)) {
+    invariant are_drawn_from(chains, links, origin, direction) and chains.get(origin)?.gap == 0
+
+    chains = lengthened(chains, links, origin, direction)
+    if chains.get(origin) is some(chain) and chain.is_absurd() { fail Contradiction { chain } }
+  }
+
+  chains
+}
+
+fn lengthened(known: Chains, links: [Link], origin: Int, direction: Direction) -> Chains {
+  proved require are_drawn_from(known, links, origin, direction)
+  claim are_drawn_from(result, links, origin, direction) and is_no_weaker(result, known)
+
+  var best = copy known
+  for link in links {
+    invariant are_drawn_from(best, links, origin, direction) and is_no_weaker(best, known)
+
+    if not gains_by(link, known, best, direction) { continue }
+    (near, far) = direction.order(link.from, link.to)
+    chain = known.get(near) else continue
+    best[far] = if direction == :forward {
+      chain.followed_by(link)
+    } else {
+      chain.preceded_by(link)
+    }
+  }
+
+  best
+}
+
+// Whether adding the link to a known chain gives a stronger one than the best so far.
+fn gains_by(link: Link, known: Chains, best: Chains, direction: Direction) -> Bool {
+  (near, far) = direction.order(link.from, link.to)
+  chain = known.get(near) else return false
+  rival = best.get(far) else return true
+  chain.gap + link.gap > rival.gap
+}
+
+// The two ends of a link or a chain, in the order that a search meets them.
+fn Direction.order(self, start: Int, end: Int) -> (Int, Int) {
+  if self == :forward { (start, end) } else { (end, start) }
+}
+
+pub spec fn uses_only(chain: Chain, links: [Link]) -> Bool {
+  every link in chain.links { links.has(link) }
+}
+
+pub spec fn are_drawn_from(
+  chains: Chains,
+  links: [Link],
+  origin: Int,
+  direction: Direction,
+) -> Bool {
+  every building, chain in chains {
+    direction.order(chain.start, chain.end) == (origin, building) and uses_only(chain, links)
+  }
+}
+
+pub spec fn is_settled(chains: Chains, links: [Link], direction: Direction) -> Bool {
+  every link in links { not gains_by(link, chains, chains, direction) }
+}
+
+spec fn is_no_weaker(chains: Chains, than: Chains) -> Bool {
+  every building, chain in than { chains.get(building) is some(now) and now.gap >= chain.gap }
+}
