@@ -38,7 +38,7 @@ pub fn Clue.mentions(self, building: Int) -> Bool {
 }
 
 // One way that history might have gone: a year for each building's id.
-pub type Dating = Map<Int, Int>
+pub type Dating = SpecMap<Int, Int>
 
 // The calendar counts as a building that went up in the year 0. A clue about a year is then just
 // another clue about the time between two buildings.

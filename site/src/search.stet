@@ -82,7 +82,12 @@ pub spec fn are_drawn_from(
 }
 
 pub spec fn is_settled(chains: Chains, links: [Link], direction: Direction) -> Bool {
-  every link in links { not gains_by(link, chains, chains, direction) }
+  every link in links {
+    (near, far) = direction.order(link.from, link.to)
+    if chains.get(near) is some(chain) {
+      chains.get(far) is some(rival) and rival.gap >= chain.gap + link.gap
+    }
+  }
 }
 
 spec fn is_no_weaker(chains: Chains, than: Chains) -> Bool {

@@ -1,0 +1,29 @@
+// What a town's clues allow, said plainly. None of this runs. It's what the code is proved against.
+import ./clues { Clue, Dating, year_of }
+import ./town { Town, has_all_of }
+
+// Whether history could have gone this way.
+pub spec fn fits(town: Town, clues: [Clue], dating: Dating) -> Bool {
+  is_in_period(town, dating) and every clue in clues { clue.allows(dating) }
+}
+
+spec fn is_in_period(town: Town, dating: Dating) -> Bool {
+  every building in town.buildings {
+    town.period.first <= year_of(dating, building.id) <= town.period.last
+  }
+}
+
+pub spec fn are_consistent(town: Town, clues: [Clue]) -> Bool {
+  any dating: Dating { fits(town, clues, dating) }
+}
+
+// Whether the clues allow the building to have gone up in that year.
+pub spec fn is_possible(town: Town, clues: [Clue], building: Int, year: Int) -> Bool {
+  any dating: Dating {
+    fits(town, clues, dating) and year_of(dating, building) == year
+  }
+}
+
+pub spec fn are_about(town: Town, clues: [Clue]) -> Bool {
+  every clue in clues { has_all_of(town.buildings, clue) }
+}

@@ -1,0 +1,151 @@
+// Why a search that has settled gives exact answers. Each lemma builds a history that fits the
+// clues.
+import ./clues { Clue, Dating, calendar, year_of }
+import ./links { Link, all_hold }
+import ./meaning { are_consistent, fits, is_possible }
+import ./search { Chains, Direction, are_drawn_from, is_settled }
+import ./town { Building, Town, has_id }
+
+// The links say just what the clues do, and tie each building to the calendar in both directions.
+pub spec fn stand_for(all: [Link], town: Town, clues: [Clue]) -> Bool {
+  (every dating: Dating { all_hold(all, dating) == fits(town, clues, dating) })
+    and (every link in all { is_in(town, link.from) and is_in(town, link.to) })
+    and every building in town.buildings {
+      joins(all, calendar, building.id, town.period.first)
+        and joins(all, building.id, calendar, -town.period.last)
+    }
+}
+
+spec fn is_in(town: Town, id: Int) -> Bool { id == calendar or has_id(town.buildings, id) }
+
+spec fn joins(all: [Link], from: Int, to: Int, years: Int) -> Bool {
+  any link in all { link.from == from and link.to == to and link.gap == years }
+}
+
+spec fn gap(chains: Chains, id: Int) -> Int { chains.get(id)?.gap else 0 }
+
+spec fn dating_by(buildings: [Building], year: fn(Int) -> Int) -> Dating {
+  claim every it in buildings {
+    if 1 <= year(it.id) <= 9999 { year_of(result, it.id) == year(it.id) }
+  }
+
+  first = buildings.first() else return SpecMap<Int, Int>()
+  dating_by(buildings[1..], year).with_entry(first.id, max(1, min(year(first.id), 9999)))
+}
+
+spec fn is_finished(chains: Chains, all: [Link], direction: Direction) -> Bool {
+  are_drawn_from(chains, all, calendar, direction)
+    and is_settled(chains, all, direction)
+    and chains.get(calendar)?.gap == 0
+}
+
+proof fn reaches_all(
+  town: Town,
+  clues: [Clue],
+  all: [Link],
+  chains: Chains,
+  origin: Int,
+  direction: Direction,
+) {
+  require stand_for(all, town, clues) and is_settled(chains, all, direction)
+  require is_in(town, origin) and chains.has(origin)
+  claim every id: Int {
+    if is_in(town, id) { chains.has(id) }
+  }
+
+  prove chains.has(calendar)
+}
+
+// The gaps from any one building become a history, once they're shifted to put the calendar at 0.
+pub proof fn settling_shows_consistency(
+  town: Town,
+  clues: [Clue],
+  all: [Link],
+  chains: Chains,
+  origin: Int,
+) {
+  require stand_for(all, town, clues) and is_settled(chains, all, :forward)
+  require is_in(town, origin) and chains.has(origin)
+  claim are_consistent(town, clues)
+
+  reaches_all(town, clues, all, chains, origin, :forward)
+  prove every it in town.buildings {
+    town.period.first <= gap(chains, it.id) - gap(chains, calendar) <= town.period.last
+  }
+
+  dating = dating_by(town.buildings, id => gap(chains, id) - gap(chains, calendar))
+  prove every id: Int {
+    if is_in(town, id) {
+      year_of(dating, id) == gap(chains, id) - gap(chains, calendar)
+    }
+  }
+
+  prove all_hold(all, dating)
+  prove fits(town, clues, dating)
+}
+
+// Put off every building by the same number of years from its earliest, but none past its latest.
+proof fn year_between_is_possible(
+  town: Town,
+  clues: [Clue],
+  all: [Link],
+  forward: Chains,
+  backward: Chains,
+  building: Building,
+  year: Int,
+) {
+  require stand_for(all, town, clues) and town.buildings.has(building)
+  require is_finished(forward, all, :forward) and is_finished(backward, all, :backward)
+  require gap(forward, building.id) <= year <= -gap(backward, building.id)
+  claim is_possible(town, clues, building.id, year)
+
+  reaches_all(town, clues, all, forward, calendar, :forward)
+  reaches_all(town, clues, all, backward, calendar, :backward)
+  prove every it in town.buildings {
+    town.period.first <= gap(forward, it.id)
+      and town.period.first <= -gap(backward, it.id) <= town.period.last
+  }
+
+  delay = year - gap(forward, building.id)
+  dating = dating_by(town.buildings, id => min(gap(forward, id) + delay, -gap(backward, id)))
+  prove every id: Int {
+    if is_in(town, id) {
+      year_of(dating, id) == min(gap(forward, id) + delay, -gap(backward, id))
+    }
+  }
+
+  prove all_hold(all, dating)
+  prove fits(town, clues, dating) and year_of(dating, building.id) == year
+}
+
+pub proof fn ends_are_exact(
+  town: Town,
+  clues: [Clue],
+  all: [Link],
+  forward: Chains,
+  backward: Chains,
+  building: Building,
+) {
+  require stand_for(all, town, clues)
+    and town.buildings.has(building)
+    and are_consistent(town, clues)
+  require is_finished(forward, all, :forward) and is_finished(backward, all, :backward)
+
+  spec earliest = gap(forward, building.id)
+  spec latest = -gap(backward, building.id)
+  claim forward.has(building.id) and backward.has(building.id)
+  claim town.period.first <= earliest <= latest <= town.period.last
+  claim every year: Int {
+    (earliest <= year <= latest) == is_possible(town, clues, building.id, year)
+  }
+
+  reaches_all(town, clues, all, forward, calendar, :forward)
+  reaches_all(town, clues, all, backward, calendar, :backward)
+  prove every dating: Dating {
+    if fits(town, clues, dating) { earliest <= year_of(dating, building.id) <= latest }
+  }
+
+  prove every year in earliest..=latest { is_possible(town, clues, building.id, year) } by {
+    year_between_is_possible(town, clues, all, forward, backward, building, year)
+  }
+}

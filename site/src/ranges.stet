@@ -1,0 +1,81 @@
+// Narrows each building's date to the years that some clues allow, or shows that they allow none.
+import ./chain { Chain }
+import ./clues { Clue, Dating, Id, calendar, year_of }
+import ./links { Link, all_hold }
+import ./meaning { are_about, are_consistent, fits, is_possible }
+import ./range_proofs
+import ./search { Chains, strongest_chains, uses_only }
+import ./town { Town, has_id }
+
+// The years in which a building may have gone up.
+pub data Range { earliest: Int, latest: Int }
+
+// A chain from the calendar to a building gives its earliest year, and one back gives its latest.
+pub type Ranges { from_calendar: Chains, to_calendar: Chains }
+
+pub fn Ranges.why_earliest(self, building: Int) -> read Chain {
+  @from_calendar.get(building) else panic("no such building")
+}
+
+pub fn Ranges.why_latest(self, building: Int) -> read Chain {
+  @to_calendar.get(building) else panic("no such building")
+}
+
+pub fn Ranges.of_building(self, id: Int) -> Range {
+  Range { earliest: @why_earliest(id).gap, latest: -@why_latest(id).gap }
+}
+
+// Each building's range holds every year that's possible for it, and no other.
+pub spec fn Ranges.are_exact(self, town: Town, clues: [Clue]) -> Bool {
+  every building in town.buildings { @is_exact_for(town, clues, building.id) }
+}
+
+spec fn Ranges.is_exact_for(self, town: Town, clues: [Clue], id: Int) -> Bool {
+  @from_calendar.has(id) and @to_calendar.has(id) and @of_building(id).is_exact(town, clues, id)
+}
+
+pub spec fn Range.is_exact(self, town: Town, clues: [Clue], building: Int) -> Bool {
+  town.period.first <= @earliest <= @latest <= town.period.last and every year: Int {
+    (@earliest <= year <= @latest) == is_possible(town, clues, building, year)
+  }
+}
+
+pub fn links_of(town: Town, clues: [Clue]) -> List<Link> {
+  proved require are_about(town, clues)
+  claim range_proofs.stand_for(result, town, clues)
+
+  clues.flat_map(links.of_clue) + town.buildings.flat_map(it => links.of_period(town.period, it.id))
+}
+
+pub fn narrow(town: Town, clues: [Clue]) -> Ranges {
+  proved require are_about(town, clues) and are_consistent(town, clues)
+  claim result.are_exact(town, clues)
+
+  all = links_of(town, clues)
+  ranges = Ranges {
+    from_calendar: strongest_chains(all, calendar, :forward) catch _ { never },
+    to_calendar: strongest_chains(all, calendar, :backward) catch _ { never },
+  }
+
+  prove every building in town.buildings { ranges.is_exact_for(town, clues, building.id) } by {
+    range_proofs.ends_are_exact(
+      town, clues, all, ranges.from_calendar, ranges.to_calendar, building,
+    )
+  }
+
+  ranges
+}
+
+// Looks for the shortest contradiction that involves the building `suspect`.
+pub fn contradiction(town: Town, clues: [Clue], suspect: Id) -> Chain? {
+  proved require are_about(town, clues) and has_id(town.buildings, suspect)
+  claim (result is none) == are_consistent(town, clues)
+  claim if result is some(chain) {
+    chain.is_absurd() and uses_only(chain, links_of(town, clues))
+  }
+
+  all = links_of(town, clues)
+  chains = strongest_chains(all, suspect, :forward) catch found { return found.chain }
+  proof range_proofs.settling_shows_consistency(town, clues, all, chains, suspect)
+  none
+}
