@@ -1,5 +1,6 @@
 // Every clue comes down to one or two statements of the same form, which are called links.
 import ./clues { Clue, Dating, Delay, Id, Period, calendar, year_of }
+import ./town { Town, has_id }
 
 // Where a link comes from: one end of the town's period, or a clue.
 pub type Reason = founding | survey | clue(Id)
@@ -15,9 +16,24 @@ pub spec fn all_hold(links: [Link], dating: Dating) -> Bool {
   every link in links { link.holds(dating) }
 }
 
+// The link follows from the reason that it gives, which is the town's period or one of these clues.
+pub spec fn Link.is_backed_by(self, town: Town, clues: [Clue]) -> Bool {
+  match @reason {
+    :founding => @from == calendar and has_id(town.buildings, @to) and @gap == town.period.first
+    :survey => @to == calendar and has_id(town.buildings, @from) and @gap == -town.period.last
+    :clue(id) => any clue in clues { clue.id == id and @follows_from(clue) }
+  }
+}
+
+pub spec fn Link.follows_from(self, clue: Clue) -> Bool {
+  every dating: Dating {
+    if clue.allows(dating) { @holds(dating) }
+  }
+}
+
 pub fn of_clue(clue: Clue) -> List<Link> {
   claim every dating: Dating { all_hold(result, dating) == clue.allows(dating) }
-  claim every link in result { link.reason == :clue(clue.id) }
+  claim every link in result { link.reason == :clue(clue.id) and link.follows_from(clue) }
 
   (subject, reason) = (clue.subject, Reason.clue(clue.id))
   match clue.fact {

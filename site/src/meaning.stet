@@ -27,3 +27,16 @@ pub spec fn is_possible(town: Town, clues: [Clue], building: Int, year: Int) -> 
 pub spec fn are_about(town: Town, clues: [Clue]) -> Bool {
   every clue in clues { has_all_of(town.buildings, clue) }
 }
+
+// A clue is in force unless it's set aside, or contradicts the older clues that are in force.
+pub spec fn in_force(town: Town, clues: [Clue]) -> [Clue] {
+  claim every clue in result { clues.has(clue) and not clue.is_set_aside }
+
+  newest = clues.last() else return []
+  older = in_force(town, clues[..clues.size - 1])
+  if not newest.is_set_aside and are_consistent(town, older + [newest]) {
+    older + [newest]
+  } else {
+    older
+  }
+}

@@ -56,6 +56,12 @@ proof fn reaches_all(
   prove chains.has(calendar)
 }
 
+pub proof fn no_clues_are_consistent(town: Town) {
+  claim are_consistent(town, [])
+
+  prove fits(town, [], dating_by(town.buildings, _ => town.period.first))
+}
+
 // The gaps from any one building become a history, once they're shifted to put the calendar at 0.
 pub proof fn settling_shows_consistency(
   town: Town,

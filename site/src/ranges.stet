@@ -4,7 +4,7 @@ import ./clues { Clue, Dating, Id, calendar, year_of }
 import ./links { Link, all_hold }
 import ./meaning { are_about, are_consistent, fits, is_possible }
 import ./range_proofs
-import ./search { Chains, strongest_chains, uses_only }
+import ./search { Chains, strongest_chains }
 import ./town { Town, has_id }
 
 // The years in which a building may have gone up.
@@ -43,6 +43,7 @@ pub spec fn Range.is_exact(self, town: Town, clues: [Clue], building: Int) -> Bo
 pub fn links_of(town: Town, clues: [Clue]) -> List<Link> {
   proved require are_about(town, clues)
   claim range_proofs.stand_for(result, town, clues)
+  claim every link in result { link.is_backed_by(town, clues) }
 
   clues.flat_map(links.of_clue) + town.buildings.flat_map(it => links.of_period(town.period, it.id))
 }
@@ -71,7 +72,7 @@ pub fn contradiction(town: Town, clues: [Clue], suspect: Id) -> Chain? {
   proved require are_about(town, clues) and has_id(town.buildings, suspect)
   claim (result is none) == are_consistent(town, clues)
   claim if result is some(chain) {
-    chain.is_absurd() and uses_only(chain, links_of(town, clues))
+    chain.is_absurd() and every link in chain.links { link.is_backed_by(town, clues) }
   }
 
   all = links_of(town, clues)

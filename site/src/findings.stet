@@ -1,0 +1,49 @@
+// Weighs a town's clues one at a time, and says what follows from them.
+import ./chain { Chain }
+import ./clues { Clue }
+import ./meaning { are_about, are_consistent, in_force }
+import ./range_proofs
+import ./ranges { Ranges }
+import ./town { Town }
+
+// A clue that contradicts older ones, and the chain that shows it.
+pub data Dispute { clue: Clue, chain: Chain }
+
+pub data Findings { ranges: Ranges, in_force: List<Clue>, disputes: List<Dispute> }
+
+pub fn review(town: Town) -> Findings {
+  claim result.in_force == in_force(town, town.clues)
+  claim result.ranges.are_exact(town, result.in_force)
+  claim every dispute in result.disputes { dispute.is_fair(town, result.in_force) }
+  claim every clue in town.clues { is_accounted_for(clue, result.in_force, result.disputes) }
+
+  proof range_proofs.no_clues_are_consistent(town)
+  var accepted = List<Clue>(), disputes = List<Dispute>()
+  for at, clue in town.clues {
+    invariant accepted == in_force(town, town.clues[..at])
+    invariant are_about(town, accepted) and are_consistent(town, accepted)
+    invariant every dispute in disputes { dispute.is_fair(town, accepted) }
+    invariant every seen in town.clues[..at] { is_accounted_for(seen, accepted, disputes) }
+
+    if clue.is_set_aside { continue }
+    match ranges.contradiction(town, copy accepted + [clue], clue.subject) {
+      some(chain) => disputes.push(Dispute { clue, chain })
+      none => accepted.push(clue)
+    }
+  }
+
+  Findings { ranges: ranges.narrow(town, accepted), in_force: accepted, disputes }
+}
+
+// The chain can't be true, and each of its links is something that the historian has said.
+spec fn Dispute.is_fair(self, town: Town, accepted: [Clue]) -> Bool {
+  town.clues.has(@clue)
+    and not @clue.is_set_aside
+    and @chain.is_absurd()
+    and every link in @chain.links { link.is_backed_by(town, accepted + [@clue]) }
+}
+
+// No clue is ever dropped in silence.
+spec fn is_accounted_for(clue: Clue, accepted: [Clue], disputes: [Dispute]) -> Bool {
+  clue.is_set_aside or accepted.has(clue) or disputes.any(dispute => dispute.clue == clue)
+}

@@ -1,0 +1,85 @@
+import ./clues { Delay, Fact, Id, Period }
+import ./links { Reason }
+import ./towns { bank, chapel, inn, town_with }
+
+test "a clue that contradicts older ones is disputed, and newer ones still count" {
+  found = review(town_with([
+    (chapel, :after_year(1850)),
+    (inn, :after_year(1810)),
+    (bank, :after(chapel, Delay {})),
+    (bank, :before_year(1852)),
+    (bank, :before_year(1860)),
+  ]))
+  expect found.in_force.map(it => it.id) == [1, 2, 3, 5]
+  expect found.disputes.map(it => it.clue.id) == [4]
+  expect found.disputes[0].chain.links.map(it => it.reason) == [:clue(4), :clue(1), :clue(3)]
+  expect found.ranges.of_building(bank) == ranges.Range { earliest: 1852, latest: 1859 }
+}
+
+test "setting an older clue aside ends the dispute" {
+  var town = town_with([(bank, :after_year(1850)), (bank, :before_year(1840))])
+  town.put_clue(Clue { ..town.clues[0], is_set_aside: true })
+  found = review(town)
+  expect found.disputes.is_empty()
+  expect found.ranges.of_building(bank) == ranges.Range { earliest: 1800, latest: 1839 }
+}
+
+// The rest of this file compares `review` with trying every history of a town that lasts six years.
+type Lot = Int where 1 <= it <= 3
+type Few = Int where 0 <= it <= 7
+type Form = after | before | within | after_year | before_year | during
+data Sketch { subject: Lot, form: Form, other: Lot, low: Few, extra: Few? }
+
+fn Sketch.fact(self) -> Fact {
+  delay = Delay { least: @low % 3 + 1, most: @extra.map(extra => @low % 3 + 1 + extra) }
+  match @form {
+    :after => :after(@other, delay)
+    :before => :before(@other, delay)
+    :within => :within(@other, @low)
+    :after_year => :after_year(1800 + @low)
+    :before_year => :before_year(1807 - @low)
+    :during => :during(Period { first: 1800 + @low, last: 1800 + @low + (@extra else 0) })
+  }
+}
+
+fn is_true(clue: Clue, years: [Int]) -> Bool {
+  year = years[clue.subject]
+  match clue.fact {
+    :after(other, delay) => delay.least <= year - years[other] <= (delay.most else 99)
+    :before(other, delay) => delay.least <= years[other] - year <= (delay.most else 99)
+    :within(other, limit) => (year - years[other]).abs() <= limit
+    :after_year(limit) => limit < year
+    :before_year(limit) => year < limit
+    :during(period) => period.first <= year <= period.last
+  }
+}
+
+fn every_history() -> List<List<Int>> {
+  List.filled_by(216, n => [0, 1801 + n % 6, 1801 + n / 6 % 6, 1801 + n / 36])
+}
+
+test "the findings are those of trying every history" (sketches: List<Sketch>) {
+  town = town_with(sketches.map(it => (Id(it.subject), it.fact())), period: Period {
+    first: 1801,
+    last: 1806,
+  })
+
+  var histories = every_history(), disputed = List<Clue>()
+  for clue in town.clues {
+    left = histories.filter(years => is_true(clue, years))
+    if left.is_empty() { disputed.push(clue) } else { histories = left }
+  }
+
+  found = review(town)
+  expect found.disputes.map(it => it.clue) == disputed
+  for id in 1..=3 {
+    expect histories.map(years => years[id]).min() == found.ranges.of_building(id).earliest
+    expect histories.map(years => years[id]).max() == found.ranges.of_building(id).latest
+  }
+
+  // Each chain includes the clue that it disputes, and visits no building twice.
+  for dispute in found.disputes {
+    expect dispute.chain.links.any(link => link.reason == Reason.clue(dispute.clue.id))
+    expect Set.of(dispute.chain.links.map(link => link.to)).size == dispute.chain.links.size
+  }
+}
