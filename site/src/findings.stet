@@ -12,7 +12,7 @@ pub data Dispute { clue: Clue, chain: Chain }
 pub data Findings { ranges: Ranges, in_force: List<Clue>, disputes: List<Dispute> }
 
 pub fn review(town: Town) -> Findings {
-  claim result.in_force == in_force(town, town.clues)
+  claim result.in_force == in_force(town, town.clues) and are_consistent(town, result.in_force)
   claim result.ranges.are_exact(town, result.in_force)
   claim every dispute in result.disputes { dispute.is_fair(town, result.in_force) }
   claim every clue in town.clues { is_accounted_for(clue, result.in_force, result.disputes) }

@@ -1,0 +1,89 @@
+// The rules in SPEC.md, proved of the same `review` and `presence` that the page calls.
+import ./clues { Clue, Dating, year_of }
+import ./findings { review }
+import ./links { all_hold }
+import ./meaning { are_consistent, fits, in_force, is_possible }
+import ./presence { presence }
+import ./town { Building, Town }
+
+// A building is solid just when every history that the clues allow has it standing, and is left
+// out just when none does.
+pub proof fn solid_means_certain(town: Town, building: Building, year: u16) {
+  require town.buildings.has(building) and review(town) returns _
+
+  spec evidence = in_force(town, town.clues)
+  spec range = review(town).ranges.of_building(building.id)
+  claim (presence(range, year) == :solid) == every dating: Dating {
+    if fits(town, evidence, dating) { year_of(dating, building.id) <= year }
+  }
+
+  claim (presence(range, year) == :unbuilt) == every dating: Dating {
+    if fits(town, evidence, dating) { year_of(dating, building.id) > year }
+  }
+
+  prove range.is_exact(town, evidence, building.id)
+  prove is_possible(town, evidence, building.id, range.earliest)
+  prove is_possible(town, evidence, building.id, range.latest)
+  prove every dating: Dating {
+    if fits(town, evidence, dating) {
+      is_possible(town, evidence, building.id, year_of(dating, building.id))
+    }
+  }
+}
+
+// Adding a clue never widens a range, whether it's consistent or not.
+pub proof fn a_new_clue_never_widens(before: Town, clue: Clue, after: Town, building: Building) {
+  require have_same_street(before, after) and after.clues == before.clues + [clue]
+  require before.buildings.has(building) and review(before) returns _ and review(after) returns _
+
+  spec was = review(before).ranges.of_building(building.id)
+  spec now = review(after).ranges.of_building(building.id)
+  claim was.earliest <= now.earliest <= now.latest <= was.latest
+
+  same_street_same_verdicts(before, after, before.clues)
+  (older, newer) = (in_force(before, before.clues), in_force(after, after.clues))
+  prove newer == older or newer == older + [clue]
+  prove every dating: Dating {
+    if fits(after, newer, dating) { fits(before, older, dating) }
+  }
+
+  prove was.is_exact(before, older, building.id) and now.is_exact(after, newer, building.id)
+  prove is_possible(after, newer, building.id, now.earliest)
+    and is_possible(after, newer, building.id, now.latest)
+  prove is_possible(before, older, building.id, now.earliest)
+    and is_possible(before, older, building.id, now.latest)
+}
+
+// There's a chain to show just when the clues that aren't set aside can't all be true.
+pub proof fn contradictions_are_found(town: Town) {
+  require review(town) returns _
+
+  spec trusted = town.clues.filter(clue => not clue.is_set_aside)
+  spec found = review(town)
+  claim found.disputes.is_empty() == are_consistent(town, trusted)
+
+  if found.disputes.first() is some(dispute) {
+    prove every clue in found.in_force + [dispute.clue] { trusted.has(clue) }
+    prove every dating: Dating {
+      if fits(town, trusted, dating) { all_hold(dispute.chain.links, dating) }
+    }
+  } else {
+    prove every dating: Dating {
+      if fits(town, found.in_force, dating) { fits(town, trusted, dating) }
+    }
+  }
+}
+
+spec fn have_same_street(one: Town, other: Town) -> Bool {
+  one.buildings == other.buildings and one.period == other.period
+}
+
+proof fn same_street_same_verdicts(one: Town, other: Town, clues: [Clue]) {
+  require have_same_street(one, other)
+  claim in_force(one, clues) == in_force(other, clues)
+
+  newest = clues.last() else return
+  same_street_same_verdicts(one, other, clues[..clues.size - 1])
+  tried = in_force(one, clues[..clues.size - 1]) + [newest]
+  prove every dating: Dating { fits(one, tried, dating) == fits(other, tried, dating) }
+}
