@@ -2,7 +2,11 @@
 import ./ranges { Range }
 
 // A ghost is standing in some of the histories that the clues allow, and not yet in others.
-pub type Presence = unbuilt | ghost | solid
+pub table Presence | label: Str {
+  unbuilt          | "not yet built"
+  ghost            | "perhaps standing"
+  solid            | "certainly standing"
+}
 
 pub fn presence(range: Range, year: Int) -> Presence {
   if year >= range.latest { :solid } else if year >= range.earliest { :ghost } else { :unbuilt }

@@ -1,0 +1,10 @@
+.viewport { overflow-x: auto; scrollbar-width: thin }
+svg { display: block; max-width: none; user-select: none }
+
+.reflection { transform: translateY(8px) scaleY(-0.3); opacity: 0.13; pointer-events: none }
+
+.nameplate { fill: #f6efe0; font: 15px var(--font-heading); text-anchor: middle; pointer-events: none }
+.nameplate.is-unbuilt { fill: #9aa9bf }
+.nameplate.is-ghost { fill: var(--ghost); font-style: italic }
+.years { font: 600 12px var(--font-sans); letter-spacing: 0.03em }
+.is-solid .years { fill: var(--lamp) }

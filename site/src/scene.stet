@@ -1,0 +1,61 @@
+// The picture of the town in the chosen year.
+import ./drawings
+import ./facade { Facade }
+import ./layout { Spot }
+import ./notebook
+import ./presence { patina, presence }
+import ./scenery { Scenery }
+import ./viewing
+import ./wording
+
+pub view Scene() {
+  live plan = layout.street(notebook.buildings, viewing.window_width)
+
+  <div class="viewport">
+    <svg
+      id="scene"
+      viewBox="0 0 {@plan.width} {@plan.height}"
+      style.width="{100.0 * @plan.width / viewing.window_width}%"
+      role="group"
+      aria-label="{notebook.town.name} in {viewing.year}"
+    >
+      <Scenery width={@plan.width}/>
+      for spot in @plan.spots key spot.building.id {
+        <Plot spot={spot}/>
+        <Nameplate spot={spot}/>
+      }
+    </svg>
+  </div>
+}
+
+view Plot(spot: Spot) {
+  building = spot.building
+
+  <g class="plot" style.transform="translate({spot.x}px, {spot.y}px) scale({spot.scale})">
+    <g id="building-{building.id}">
+      <Facade
+        kind={building.kind}
+        presence={presence(building.range, viewing.year)}
+        patina={patina(building.range, viewing.year)}
+        roof_id={building.id}
+      />
+    </g>
+    <use class="reflection" href="#building-{building.id}"/>
+  </g>
+}
+
+view Nameplate(spot: Spot) {
+  building = spot.building
+  room = drawings.of_kind(building.kind).width * spot.scale
+
+  <g
+    class="nameplate is-{presence(building.range, viewing.year).name}"
+    transform="translate({spot.x} {spot.y})"
+    aria-hidden="true"
+  >
+    <text class="years" y="32">{wording.span(building.range)}</text>
+    for index, line in wording.wrapped(building.name, (room / 7.0).to_int_clamped()) key index {
+      <text y={51 + 16 * index}>{line}</text>
+    }
+  </g>
+}

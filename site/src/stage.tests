@@ -1,0 +1,31 @@
+import test_tabs { css, open_tab }
+
+with test_tabs
+
+test "the street shows the range of each of the example's buildings" {
+  tab = open_tab("/")
+  expect tab.texts(css(".nameplate .years")) == [
+    "1798–1812", "1790–1800", "1866–1890", "1803–1827", "1822–1847", "1823–1857", "1858–1874",
+    "1826–1873", "1866", "1876–1900",
+  ]
+}
+
+test "the bank is a ghost from its earliest year, and solid only from its latest" {
+  tab = open_tab("/")
+  for (year, state) in [(1822, "unbuilt"), (1823, "ghost"), (1856, "ghost"), (1857, "solid")] {
+    tab.type("Year shown", "{year}")
+    expect tab.count(css("#building-6 .bank.is-{state}")) == 1
+  }
+
+  expect tab.texts(css(".tally li"))
+    == ["5 certainly standing", "1 perhaps standing", "4 not yet built"]
+}
+
+test "a roof is shaded between the least and the most that it can have weathered" {
+  tab = open_tab("/")
+  tab.type("Year shown", "1857")
+  expect tab.attribute(css("#roof-6 stop:first-child"), "stop-color") == "rgb(236 134 72)"
+  expect tab.attribute(css("#roof-6 stop:last-child"), "stop-color") == "rgb(92 200 168)"
+  tab.type("Year shown", "1887")
+  expect tab.attribute(css("#roof-6 stop:first-child"), "stop-color") == "rgb(92 200 168)"
+}
