@@ -1,5 +1,7 @@
+import widgets/tooltips
 import ./stage { Stage }
 
 view Page() {
   <main><Stage/></main>
+  <tooltips.Tooltips/>
 }

@@ -1,5 +1,8 @@
 .viewport { overflow-x: auto; scrollbar-width: thin }
-svg { display: block; max-width: none; user-select: none }
+svg { display: block; max-width: none; user-select: none; cursor: ew-resize }
+
+/* A finger drags through time, unless it's needed to scroll a long street. */
+.fits { touch-action: pan-y pinch-zoom }
 
 .reflection { transform: translateY(8px) scaleY(-0.3); opacity: 0.13; pointer-events: none }
 

@@ -1,4 +1,5 @@
 // The picture of the town in the chosen year.
+import ./dragging
 import ./drawings
 import ./facade { Facade }
 import ./layout { Spot }
@@ -17,6 +18,11 @@ pub view Scene() {
       viewBox="0 0 {@plan.width} {@plan.height}"
       style.width="{100.0 * @plan.width / viewing.window_width}%"
       role="group"
+      class.fits={@plan.width <= viewing.window_width}
+      on.pointerdown={dragging.begin(event)}
+      on.pointermove={dragging.follow(event)}
+      on.pointerup={dragging.end()}
+      on.pointercancel={dragging.end()}
       aria-label="{notebook.town.name} in {viewing.year}"
     >
       <Scenery width={@plan.width}/>

@@ -2,6 +2,11 @@
 .controls { display: flex; flex-wrap: wrap; align-items: center; gap: 8px 20px; padding: 8px var(--gutter) }
 #year { min-width: 4ch; margin: 0; font: 3.4rem / 1 var(--font-heading); font-variant-numeric: lining-nums tabular-nums }
 
+.playback { display: flex; gap: 6px }
+.playback button { border-color: #ffffff38; border-radius: 99px; background: #ffffff12; color: inherit }
+.playback button:hover { background: #ffffff28 }
+.play { min-width: 5.8rem }
+
 .tally { display: flex; flex: 1; flex-wrap: wrap; gap: 0 18px; margin: 0; padding: 0; list-style: none; color: #c9d3e2; font-size: 0.875rem }
 .tally li { white-space: nowrap }
 .tally li::before { content: ""; display: inline-block; box-sizing: border-box; width: 11px; height: 11px; margin-right: 7px }

@@ -1,4 +1,5 @@
 // The top of the page: the year, the picture and the controls for them.
+import icons { Icon }
 import ./notebook
 import ./presence { Presence, presence }
 import ./scene { Scene }
@@ -9,11 +10,32 @@ pub view Stage() {
   <section class="stage dark" aria-label="The town through time">
     <div class="controls">
       <p id="year">"{viewing.year}"</p>
+      <Playback/>
       <Tally/>
     </div>
     <Scene/>
     <Scrubber/>
   </section>
+}
+
+view Playback() {
+  <div class="playback">
+    <button
+      class="icon"
+      aria-label="Play from the beginning"
+      data-tip="Play from the beginning"
+      on.click={viewing.replay()}
+    >
+      <Icon name={icons.skip_back}/>
+    </button>
+    <button class="play" on.click={viewing.play_or_pause()}>
+      if viewing.is_playing {
+        <Icon name={icons.pause}/>"Pause"
+      } else {
+        <Icon name={icons.play}/>"Play"
+      }
+    </button>
+  </div>
 }
 
 // This is the picture's legend too.

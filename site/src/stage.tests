@@ -1,4 +1,4 @@
-import test_tabs { css, open_tab }
+import test_tabs { css, open_tab, wait }
 
 with test_tabs
 
@@ -28,4 +28,37 @@ test "a roof is shaded between the least and the most that it can have weathered
   expect tab.attribute(css("#roof-6 stop:last-child"), "stop-color") == "rgb(92 200 168)"
   tab.type("Year shown", "1887")
   expect tab.attribute(css("#roof-6 stop:first-child"), "stop-color") == "rgb(92 200 168)"
+}
+
+test "playing runs to the last year, and then starts again from the first" {
+  tab = open_tab("/")
+  tab.click("Play")
+  wait(30s)
+  expect tab.texts(css("#year")) == ["1930"]
+  tab.click("Play")
+  tab.click("Pause")
+  wait(5s)
+  expect tab.texts(css("#year")) == ["1789"]
+}
+
+test "taking hold of the slider stops the playing" {
+  tab = open_tab("/")
+  tab.click("Play from the beginning")
+  wait(1060ms)
+  expect tab.texts(css("#year")) == ["1797"]
+  tab.type("Year shown", "1850")
+  wait(5s)
+  expect tab.texts(css("#year")) == ["1850"] and tab.is_visible("Play")
+}
+
+test "dragging the picture moves through time, until it's let go" {
+  tab = open_tab("/")
+  tab.resize(1200, 900)  // That makes a year 8 pixels wide.
+  tab.point_at(css("#scene"), 600, 20)
+  tab.pointer_down()
+  tab.point_at(css("#scene"), 440, 20)
+  expect tab.value("Year shown") == "1848"
+  tab.pointer_up()
+  tab.point_at(css("#scene"), 900, 20)
+  expect tab.value("Year shown") == "1848"
 }

@@ -4,11 +4,38 @@ import ./notebook
 
 pub var window_width = measured_width()
 var chosen_year = 1868
+pub var is_playing = false
 
 pub live axis = Axis(notebook.town.period, @window_width)
 pub live year = @chosen_year.clamp(@axis.first, @axis.last)
 
-pub fn go_to(year: Int) { @chosen_year = year }
+pub fn go_to(year: Int) {
+  @is_playing = false
+  @chosen_year = year.clamp(@axis.first, @axis.last)
+}
+
+pub fn play_or_pause() {
+  @is_playing = not @is_playing
+  if @is_playing and @year == @axis.last { @chosen_year = @axis.first }
+}
+
+pub fn replay() {
+  @chosen_year = @axis.first
+  @is_playing = true
+}
+
+task play {
+  run while @is_playing
+
+  while @year < @axis.last {
+    await sleep(125ms)
+
+    // A long history goes by several years at a time.
+    @chosen_year = @year + (@axis.last - @axis.first).ceil_div(200)
+  }
+
+  @is_playing = false
+}
 
 fn measured_width() -> F64 { F64(max(Window.size().0, 280)) }
 
