@@ -13,3 +13,18 @@ pub fn along_street(town: Town, ranges: Ranges) -> List<Dated> {
     range: ranges.of_building(it.id),
   })
 }
+
+// The oldest comes first. Where ranges overlap nobody knows the order, so this goes by their
+// middles.
+pub fn by_age(buildings: [Dated]) -> List<Dated> {
+  claim is_permutation(result, buildings)
+  claim every j in 0..result.size {
+    every i in 0..j { not is_older(result[j].range, result[i].range) }
+  }
+
+  buildings.sorted_by(it => it.range.earliest + it.range.latest)
+}
+
+spec fn is_older(one: Range, other: Range) -> Bool {
+  one.earliest < other.earliest and one.latest < other.latest
+}

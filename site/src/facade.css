@@ -21,6 +21,9 @@
 .masonry { opacity: 0; transition: opacity 0.6s; pointer-events: none }
 
 .is-unbuilt .outline { transform: scaleY(0); opacity: 0 }
+/* On the timeline, a building that's still to come is sketched in faintly. */
+:global(.lifted) .is-unbuilt .outline { transform: none; opacity: 0.35 }
+:global(.lifted) .edge { stroke-width: 3.5; stroke-dasharray: 9 5 }
 .is-solid .outline { opacity: 0 }
 .is-solid .masonry { opacity: 1 }
 

@@ -1,4 +1,5 @@
 // Where each building stands in the picture. All sizes are in CSS pixels.
+import ./axis { Axis }
 import ./dated { Dated }
 import ./drawings
 
@@ -28,3 +29,24 @@ pub fn street(buildings: [Dated], window_width: F64) -> Layout {
 }
 
 fn lot_width(building: Dated) -> F64 { drawings.of_kind(building.kind).width + alley }
+
+const row_height = 58.0
+
+// Each building has a row, oldest first, and stands at the middle of its range.
+pub fn timeline(buildings: [Dated], axis: Axis) -> Layout {
+  rows_height = row_height * F64(buildings.size) + 36.0
+  height = max(rows_height, street_height)
+  var y = (height - rows_height) / 2.0, spots = List<Spot>()
+  for building in dated.by_age(buildings) {
+    y += row_height
+    x = (axis.x_of(building.range.earliest) + axis.x_of(building.range.latest)) / 2.0
+    scale = min(0.33, 48.0 / drawings.of_kind(building.kind).height)
+    spots.push(Spot { building, x, y, scale })
+  }
+
+  Layout { width: axis.width, height, spots }
+}
+
+pub fn Layout.spot_of(self, building: Int) -> Spot? {
+  @spots.first_where(spot => spot.building.id == building)
+}

@@ -4,6 +4,11 @@ svg { display: block; max-width: none; user-select: none; cursor: ew-resize }
 /* A finger drags through time, unless it's needed to scroll a long street. */
 .fits { touch-action: pan-y pinch-zoom }
 
+.nightfall { fill: var(--night); opacity: 0; transition: opacity 0.9s }
+.fallen { opacity: 1 }
+
+.plot { transition: transform 1s cubic-bezier(0.6, 0, 0.2, 1) }
+.lifted .reflection { display: none }
 .reflection { transform: translateY(8px) scaleY(-0.3); opacity: 0.13; pointer-events: none }
 
 .nameplate { fill: #f6efe0; font: 15px var(--font-heading); text-anchor: middle; pointer-events: none }

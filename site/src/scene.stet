@@ -6,11 +6,23 @@ import ./layout { Spot }
 import ./notebook
 import ./presence { patina, presence }
 import ./scenery { Scenery }
+import ./threads
+import ./timeline
 import ./viewing
 import ./wording
 
 pub view Scene() {
-  live plan = layout.street(notebook.buildings, viewing.window_width)
+  live is_sorted = viewing.arrangement == :by_age
+  live plan = match viewing.arrangement {
+    :street => layout.street(notebook.buildings, viewing.window_width)
+    :by_age => layout.timeline(notebook.buildings, viewing.axis)
+  }
+
+  live strung = if @is_sorted {
+    threads.string_up(notebook.findings.in_force, @plan, viewing.axis)
+  } else {
+    []
+  }
 
   <div class="viewport">
     <svg
@@ -26,18 +38,31 @@ pub view Scene() {
       aria-label="{notebook.town.name} in {viewing.year}"
     >
       <Scenery width={@plan.width}/>
-      for spot in @plan.spots key spot.building.id {
-        <Plot spot={spot}/>
-        <Nameplate spot={spot}/>
+      <rect class="nightfall" class.fallen={@is_sorted} width={@plan.width} height={@plan.height}/>
+      if @is_sorted { <timeline.Rows plan={@plan} strung={@strung}/> }
+
+      // These stay in the street's order, since an element that changes places loses its
+      // transition.
+      for building in notebook.buildings {
+        if @plan.spot_of(building.id) is some(spot) { <Plot spot={spot} is_lifted={@is_sorted}/> }
+      }
+      if @is_sorted {
+        <timeline.Labels plan={@plan} strung={@strung}/>
+      } else {
+        for spot in @plan.spots key spot.building.id { <Nameplate spot={spot}/> }
       }
     </svg>
   </div>
 }
 
-view Plot(spot: Spot) {
+view Plot(spot: Spot, is_lifted: Bool) {
   building = spot.building
 
-  <g class="plot" style.transform="translate({spot.x}px, {spot.y}px) scale({spot.scale})">
+  <g
+    class="plot"
+    class.lifted={is_lifted}
+    style.transform="translate({spot.x}px, {spot.y}px) scale({spot.scale})"
+  >
     <g id="building-{building.id}">
       <Facade
         kind={building.kind}

@@ -7,6 +7,11 @@
 .playback button:hover { background: #ffffff28 }
 .play { min-width: 5.8rem }
 
+.stage :global([role="tablist"]) { gap: 0; padding: 3px; border: 1px solid #ffffff38; border-radius: 99px; box-shadow: none }
+.stage :global([role="tab"]) { min-height: 30px; margin: 0; padding: 0 16px; border: 0; border-radius: 99px; box-shadow: none; color: inherit }
+.stage :global([role="tab"][aria-selected="true"]) { background: var(--verdigris); color: var(--night) }
+.stage :global([role="tabpanel"]) { margin: 0; padding: 0 }
+
 .tally { display: flex; flex: 1; flex-wrap: wrap; gap: 0 18px; margin: 0; padding: 0; list-style: none; color: #c9d3e2; font-size: 0.875rem }
 .tally li { white-space: nowrap }
 .tally li::before { content: ""; display: inline-block; box-sizing: border-box; width: 11px; height: 11px; margin-right: 7px }

@@ -1,5 +1,6 @@
 // The top of the page: the year, the picture and the controls for them.
 import icons { Icon }
+import widgets/tabs
 import ./notebook
 import ./presence { Presence, presence }
 import ./scene { Scene }
@@ -12,8 +13,17 @@ pub view Stage() {
       <p id="year">"{viewing.year}"</p>
       <Playback/>
       <Tally/>
+      <tabs.Tabs
+        id="arrangement"
+        aria-label="Arrangement"
+        items={viewing.Arrangement.all}
+        selected={viewing.arrangement}
+        on.select={viewing.arrange(value)}
+      >
+        view label(choice) { {choice.label} }
+      </tabs.Tabs>
     </div>
-    <Scene/>
+    <tabs.Panel id="arrangement"><Scene/></tabs.Panel>
     <Scrubber/>
   </section>
 }

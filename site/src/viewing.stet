@@ -2,12 +2,20 @@
 import ./axis { Axis }
 import ./notebook
 
+pub table Arrangement | label: Str {
+  street              | "Street"
+  by_age              | "Sort by age"
+}
+
+pub var arrangement = Arrangement.street
 pub var window_width = measured_width()
 var chosen_year = 1868
 pub var is_playing = false
 
 pub live axis = Axis(notebook.town.period, @window_width)
 pub live year = @chosen_year.clamp(@axis.first, @axis.last)
+
+pub fn arrange(chosen: Arrangement) { @arrangement = chosen }
 
 pub fn go_to(year: Int) {
   @is_playing = false

@@ -1,5 +1,37 @@
 // Puts dates and clues into words.
+import ./clues { Clue, Delay }
 import ./ranges { Range }
+import ./town { Town }
+
+pub fn sentence(town: Town, clue: Clue) -> Text {
+  when = match clue.fact {
+    :after(other, delay) => "{how_long(delay)}after {name(town, other)}"
+    :before(other, delay) => "{how_long(delay)}before {name(town, other)}"
+    :within(other, 0) => "in the same year as {name(town, other)}"
+    :within(other, limit) => "within {years(limit)} of {name(town, other)}"
+    :after_year(year) => "after {year}"
+    :before_year(year) => "before {year}"
+    :during(period) if period.first == period.last => "in {period.first}"
+    :during(period) => "between {period.first} and {period.last}"
+  }
+
+  "{name(town, clue.subject)} was built {when}."
+}
+
+fn how_long(delay: Delay) -> Text {
+  match delay.most {
+    none if delay.least == 1 => ""
+    none => "at least {years(delay.least)} "
+    some(most) if most == delay.least => "exactly {years(most)} "
+    some(most) => "{delay.least} to {years(most)} "
+  }
+}
+
+pub fn name(town: Town, building: Int) -> Text {
+  town.building(building)?.name else "A removed building"
+}
+
+pub fn years(count: Int) -> Text { count.with_noun("year", "years") }
 
 pub fn span(range: Range) -> Text {
   if range.earliest == range.latest { "{range.latest}" } else { "{range.earliest}–{range.latest}" }

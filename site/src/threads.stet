@@ -1,0 +1,68 @@
+// The clues, as threads that hang between the buildings on the timeline.
+import ./axis { Axis }
+import ./clues { Clue, Fact }
+import ./layout { Layout }
+
+pub data Point { x: F64, y: F64 }
+
+// The thread is a quadratic curve, which hangs toward `sag`.
+pub data Thread { from: Point, sag: Point, to: Point }
+
+// A clue about a year is tied to that year, on its building's own row.
+pub fn of_clue(clue: Clue, plan: Layout, axis: Axis) -> Thread? {
+  here = try doorstep(plan, clue.subject)
+  match clue.fact {
+    :after(other, _) | :before(other, _) | :within(other, _) =>
+      between(here, try doorstep(plan, other))
+    :after_year(year) | :before_year(year) => between(here, peg(axis, year, here.y))
+    :during(period) => between(peg(axis, period.first, here.y), peg(axis, period.last, here.y))
+  }
+}
+
+fn doorstep(plan: Layout, id: Int) -> Point? {
+  plan.spot_of(id).map(spot => Point { x: spot.x, y: spot.y })
+}
+
+// For a year that's off the axis, the thread runs to the edge of the picture.
+fn peg(axis: Axis, year: Int, y: F64) -> Point {
+  Point { x: axis.x_of(year).clamp(-5.0, axis.width + 5.0), y }
+}
+
+// A thread along one row hangs below it. One between rows swings left, away from the names.
+fn between(from: Point, to: Point) -> Thread {
+  sag = if from.y == to.y {
+    Point { x: (from.x + to.x) / 2.0, y: from.y + 38.0 }
+  } else {
+    Point { x: max(min(from.x, to.x) - 70.0, 0.0), y: (from.y + to.y) / 2.0 + 16.0 }
+  }
+
+  Thread { from, sag, to }
+}
+
+pub fn Thread.path(self) -> Text { "M{@from.x} {@from.y}Q{@sag.x} {@sag.y} {@to.x} {@to.y}" }
+
+fn Thread.point_at(self, share: F64) -> Point {
+  (a, b, c) = ((1.0 - share).powi(2), 2.0 * share * (1.0 - share), share.powi(2))
+  Point { x: a * @from.x + b * @sag.x + c * @to.x, y: a * @from.y + b * @sag.y + c * @to.y }
+}
+
+// The bead has the clue's number on it.
+pub data Strung { clue: Clue, thread: Thread, bead: Point }
+
+// A bead slides away from the middle of its thread, if it would cover something there.
+pub fn string_up(clues: [Clue], plan: Layout, axis: Axis) -> List<Strung> {
+  var strung = List<Strung>()
+  for clue in clues {
+    thread = of_clue(clue, plan, axis) else continue
+    places = [0.5, 0.4, 0.6, 0.3, 0.7, 0.2, 0.8].map(share => thread.point_at(share))
+    free = places.first_where(place => is_clear(place, strung, plan))
+    strung.push(Strung { clue, thread, bead: free else places[0] })
+  }
+
+  strung
+}
+
+fn is_clear(place: Point, strung: [Strung], plan: Layout) -> Bool {
+  strung.all(it => (it.bead.x - place.x).hypot(it.bead.y - place.y) > 19.0)
+    and plan.spots.all(spot => (spot.x - place.x).hypot(spot.y - 20.0 - place.y) > 28.0)
+}

@@ -1,0 +1,79 @@
+// What's drawn round the buildings once they've been sorted by age.
+import ./layout { Layout, Spot }
+import ./notebook
+import ./presence { presence, years_to_green }
+import ./threads { Strung }
+import ./viewing
+import ./wording
+
+// This goes behind the buildings.
+pub view Rows(plan: Layout, strung: [Strung]) {
+  <g class="timeline" aria-hidden="true">
+    <linearGradient id="weathering">
+      <stop offset="0" stop-color="#ec8648"/>
+      <stop offset="0.4" stop-color="#8a563c"/>
+      <stop offset="1" stop-color="#5cc8a8"/>
+    </linearGradient>
+    for year in viewing.axis.ticks() {
+      <path class="grid" d="M{viewing.axis.x_of(year)} 0V{plan.height}"/>
+    }
+    <path class="now" d="M{viewing.axis.x_of(viewing.year)} 0V{plan.height}"/>
+    for spot in plan.spots key spot.building.id { <Bar spot={spot}/> }
+    for it in strung key it.clue.id {
+      <g id="thread-{it.clue.id}" class="thread">
+        <path d={it.thread.path()}/>
+        <circle cx={it.thread.from.x} cy={it.thread.from.y} r="2.5"/>
+        <circle cx={it.thread.to.x} cy={it.thread.to.y} r="2.5"/>
+      </g>
+    }
+  </g>
+}
+
+// After the range comes a thin line, which ends in the year when the roof has to be green.
+view Bar(spot: Spot) {
+  range = spot.building.range
+  (built, green) =
+    (viewing.axis.x_of(range.latest), viewing.axis.x_of(range.latest + years_to_green))
+
+  <rect x={built} y={spot.y + 2.0} width={green - built} height="2" fill="url(#weathering)"/>
+  <circle class="green" cx={green} cy={spot.y + 3.0} r="3.5"/>
+
+  <line
+    id="bar-{spot.building.id}"
+    class="bar is-{presence(range, viewing.year).name}"
+    x1={viewing.axis.x_of(range.earliest)}
+    x2={viewing.axis.x_of(range.latest)}
+    y1={spot.y + 3.0}
+    y2={spot.y + 3.0}
+  />
+}
+
+// This goes in front of them.
+pub view Labels(plan: Layout, strung: [Strung]) {
+  <g class="timeline">
+    for spot in plan.spots key spot.building.id {
+      is_on_left = spot.x > plan.width - 190.0 and spot.x > plan.width / 2.0
+      x = if is_on_left { spot.x - 28.0 } else { spot.x + 28.0 }
+      <g class="caption" class.on-left={is_on_left} aria-hidden="true">
+        <text class="name" x={x} y={spot.y - 20.0}>
+          {wording.shortened(spot.building.name, 22)}
+        </text>
+        <text class="years" x={x} y={spot.y - 6.0}>{wording.span(spot.building.range)}</text>
+      </g>
+    }
+    for it in strung key it.clue.id {
+      sentence = wording.sentence(notebook.town, it.clue)
+      <g
+        class="bead"
+        transform="translate({it.bead.x} {it.bead.y})"
+        role="img"
+        tabindex="0"
+        aria-label="Clue {it.clue.id}: {sentence}"
+        data-tip={sentence}
+      >
+        <circle r="9"/>
+        <text y="3.5">"{it.clue.id}"</text>
+      </g>
+    }
+  </g>
+}

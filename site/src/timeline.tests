@@ -1,0 +1,35 @@
+import test_tabs { BrowserTab, css, open_tab }
+
+with test_tabs
+
+// In this window, a year is 8 pixels wide and 1789 is at 36.
+fn sorted_example() -> BrowserTab {
+  tab = open_tab("/")
+  tab.resize(1200, 900)
+  tab.click("Sort by age")
+  tab
+}
+
+test "sorting by age puts the oldest first, and the street comes back" {
+  tab = sorted_example()
+  expect tab.texts(css(".caption .name")) == [
+    "Ferry Cottage", "Harker’s Mill", "Heron Inn", "Weavers’ Chapel", "Savings Bank",
+    "Doctor’s House", "Town Hall", "Station", "Alhambra", "Observatory",
+  ]
+  tab.click("Street")
+  expect tab.count(css(".caption")) == 0 and tab.count(css(".nameplate")) == 10
+}
+
+test "a bar covers its building's range" {
+  tab = sorted_example()
+  expect tab.attribute(css("#bar-6"), "x1") == "308"      // 1823
+  expect tab.attribute(css("#bar-6"), "x2") == "580"      // 1857
+  expect tab.attribute(css(".now"), "d") == "M668 0V616"  // 1868
+}
+
+test "each clue in force is strung from its building to the other, or to its year" {
+  tab = sorted_example()
+  expect tab.count(css(".thread")) == 13
+  expect tab.attribute(css("#thread-6 path"), "d") == "M444 290Q330 277 400 232"
+  expect tab.attribute(css("#thread-7 path"), "d") == "M444 290Q516 328 588 290"
+}
