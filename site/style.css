@@ -5,6 +5,7 @@
 :root {
   --font-heading: "Iowan Old Style", "Palatino Linotype", Palatino, Georgia, "Liberation Serif", serif;
   --gutter: clamp(16px, 2.5vw, 36px);
+  --copper-text: light-dark(#9c4a1a, #f0a070);
 
   /* The picture is always at dusk, so these don't follow the device's light or dark. */
   --night: #16243a;
@@ -16,6 +17,22 @@
 }
 
 html, body { background: light-dark(#f6f1e6, #11181f) }
+
+h1, h2, h3 { font-family: var(--font-heading); font-weight: 400; letter-spacing: 0 }
+h2 { font-size: 1.5rem }
+
+.desk {
+  display: grid;
+  grid-template-columns: repeat(auto-fit, minmax(min(100%, 21rem), 1fr));
+  gap: 20px;
+  padding: 24px var(--gutter) 48px;
+}
+
+.panel { min-width: 0; padding: 16px 20px 20px; border: 1px solid var(--border); border-radius: 12px; background: var(--background); outline: none }
+.panel > header { display: flex; align-items: center; justify-content: space-between; gap: 12px; min-height: 36px; margin-bottom: 12px }
+.panel h2 { margin: 0 }
+
+.conclusion { margin: 3px 0 0; color: var(--primary-text); font-size: 0.85rem; font-weight: 600 }
 
 @media (prefers-reduced-motion: reduce) {
   * { transition: none !important; animation: none !important }

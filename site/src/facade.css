@@ -11,6 +11,8 @@
 .station { --wall: #c79c62 }
 .observatory { --wall: #93a0b4 }
 
+.portrait { flex: none; width: var(--portrait-size); height: var(--portrait-size); border-radius: 50% 50% 6px 6px; background: linear-gradient(var(--night), #35476b 55%, #8a6680) }
+
 .outline {
   fill: none;
   stroke: #dff4ff80;

@@ -3,13 +3,16 @@ import ./drawings
 import ./presence { Patina, Presence }
 import ./town { Kind }
 
+// Each roof has a gradient, whose id has to differ from those in other places on the page.
+pub type Place = scene | dossier
+
 // The roof is shaded from the least that it can have weathered to the most, so a building whose
-// date is uncertain has a roof of two colors. `roof_id` has to be unique on the page.
-pub view Facade(kind: Kind, presence: Presence, patina: Patina, roof_id: Int) {
+// date is uncertain has a roof of two colors. `number` has to be unique in its place.
+pub view Facade(kind: Kind, presence: Presence, patina: Patina, place: Place, number: Int) {
   drawing = drawings.of_kind(kind)
 
   <g class="facade {kind.name} is-{presence.name}">
-    <linearGradient id="roof-{roof_id}" x1="0" y1="1" x2="0.3" y2="0">
+    <linearGradient id="roof-{Int(place)}-{number}" x1="0" y1="1" x2="0.3" y2="0">
       <Copper offset={0.1} weathering={patina.least}/>
       <Copper offset={0.9} weathering={patina.most}/>
     </linearGradient>
@@ -19,7 +22,7 @@ pub view Facade(kind: Kind, presence: Presence, patina: Patina, roof_id: Int) {
     </g>
     <g class="masonry">
       <path class="walls" d={drawing.walls}/>
-      <path d={drawing.roof} fill="url(#roof-{roof_id})"/>
+      <path d={drawing.roof} fill="url(#roof-{Int(place)}-{number})"/>
       <path class="seams" d={drawing.seams}/>
       <path class="stone" d={drawing.stone}/>
       <path class="windows" d={drawing.windows}/>
@@ -27,6 +30,22 @@ pub view Facade(kind: Kind, presence: Presence, patina: Patina, roof_id: Int) {
       <path class="ironwork" d={drawing.ironwork}/>
     </g>
   </g>
+}
+
+// A building by itself, in a small frame.
+pub view Portrait(kind: Kind, place: Place) {
+  drawing = drawings.of_kind(kind)
+  side = max(drawing.width, drawing.height) * 1.2
+
+  <svg class="portrait" viewBox="{-side / 2.0} {-side} {side} {side}" aria-hidden="true">
+    <Facade
+      kind={kind}
+      presence={:solid}
+      patina={Patina { least: 85, most: 100 }}
+      place={place}
+      number={Int(kind)}
+    />
+  </svg>
 }
 
 view Copper(offset: F64, weathering: Int) {

@@ -10,6 +10,8 @@ import ./town { Town, has_id }
 // The years in which a building may have gone up.
 pub data Range { earliest: Int, latest: Int }
 
+pub fn Range.size(self) -> Int { @latest - @earliest + 1 }
+
 // A chain from the calendar to a building gives its earliest year, and one back gives its latest.
 pub type Ranges { from_calendar: Chains, to_calendar: Chains }
 

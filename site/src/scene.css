@@ -7,7 +7,11 @@ svg { display: block; max-width: none; user-select: none; cursor: ew-resize }
 .nightfall { fill: var(--night); opacity: 0; transition: opacity 0.9s }
 .fallen { opacity: 1 }
 
-.plot { transition: transform 1s cubic-bezier(0.6, 0, 0.2, 1) }
+.plot { transition: transform 1s cubic-bezier(0.6, 0, 0.2, 1); outline: none; cursor: pointer }
+.halo { fill: transparent; vector-effect: non-scaling-stroke; transition: fill 0.2s }
+.plot:hover .halo { fill: #ffffff14 }
+.plot[aria-pressed="true"] .halo { fill: #ffd77e22; stroke: #ffd77e90 }
+.plot:focus-visible .halo { stroke: white; stroke-width: 2 }
 .lifted .reflection { display: none }
 .reflection { transform: translateY(8px) scaleY(-0.3); opacity: 0.13; pointer-events: none }
 

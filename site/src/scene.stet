@@ -1,4 +1,5 @@
 // The picture of the town in the chosen year.
+import ./attention
 import ./dragging
 import ./drawings
 import ./facade { Facade }
@@ -55,20 +56,42 @@ pub view Scene() {
   </div>
 }
 
+// The empty pointer handlers keep the click here, which the picture would otherwise capture.
 view Plot(spot: Spot, is_lifted: Bool) {
   building = spot.building
+  drawing = drawings.of_kind(building.kind)
+  state = presence(building.range, viewing.year)
 
   <g
+    id="plot-{building.id}"
     class="plot"
     class.lifted={is_lifted}
     style.transform="translate({spot.x}px, {spot.y}px) scale({spot.scale})"
+    role="button"
+    tabindex="0"
+    aria-label="{building.name}, {wording.span(building.range)}, {state.label}"
+    aria-pressed={attention.is_selected(building.id)}
+    on.pointerdown={}
+    on.pointermove={}
+    on.click={if not dragging.has_dragged { attention.toggle(building.id) }}
+    on.keydown.enter={attention.toggle(building.id)}
+    on.keydown.space.prevent={attention.toggle(building.id)}
   >
+    <rect
+      class="halo"
+      x={-drawing.width / 2.0 - 2.0}
+      y={-drawing.height - 8.0}
+      width={drawing.width + 4.0}
+      height={drawing.height + 8.0}
+      rx="8"
+    />
     <g id="building-{building.id}">
       <Facade
         kind={building.kind}
-        presence={presence(building.range, viewing.year)}
+        presence={state}
         patina={patina(building.range, viewing.year)}
-        roof_id={building.id}
+        place={:scene}
+        number={building.id}
       />
     </g>
     <use class="reflection" href="#building-{building.id}"/>

@@ -24,10 +24,10 @@ test "the bank is a ghost from its earliest year, and solid only from its latest
 test "a roof is shaded between the least and the most that it can have weathered" {
   tab = open_tab("/")
   tab.type("Year shown", "1857")
-  expect tab.attribute(css("#roof-6 stop:first-child"), "stop-color") == "rgb(236 134 72)"
-  expect tab.attribute(css("#roof-6 stop:last-child"), "stop-color") == "rgb(92 200 168)"
+  expect tab.attribute(css("#building-6 stop:first-child"), "stop-color") == "rgb(236 134 72)"
+  expect tab.attribute(css("#building-6 stop:last-child"), "stop-color") == "rgb(92 200 168)"
   tab.type("Year shown", "1887")
-  expect tab.attribute(css("#roof-6 stop:first-child"), "stop-color") == "rgb(92 200 168)"
+  expect tab.attribute(css("#building-6 stop:first-child"), "stop-color") == "rgb(92 200 168)"
 }
 
 test "playing runs to the last year, and then starts again from the first" {

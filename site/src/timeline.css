@@ -22,3 +22,8 @@
 .bead { color: #f1e6d0; cursor: help }
 .bead circle { fill: var(--night); stroke: currentColor }
 .bead text { fill: currentColor; font: 600 10px var(--font-sans); text-anchor: middle }
+
+.lit { color: var(--lamp) }
+.thread.lit path { stroke-width: 2.5 }
+.bead.lit circle { fill: currentColor }
+.bead.lit text { fill: var(--night) }

@@ -1,4 +1,5 @@
 // What's drawn round the buildings once they've been sorted by age.
+import ./attention
 import ./layout { Layout, Spot }
 import ./notebook
 import ./presence { presence, years_to_green }
@@ -20,7 +21,7 @@ pub view Rows(plan: Layout, strung: [Strung]) {
     <path class="now" d="M{viewing.axis.x_of(viewing.year)} 0V{plan.height}"/>
     for spot in plan.spots key spot.building.id { <Bar spot={spot}/> }
     for it in strung key it.clue.id {
-      <g id="thread-{it.clue.id}" class="thread">
+      <g id="thread-{it.clue.id}" class="thread" class.lit={attention.is_lit(it.clue.id)}>
         <path d={it.thread.path()}/>
         <circle cx={it.thread.from.x} cy={it.thread.from.y} r="2.5"/>
         <circle cx={it.thread.to.x} cy={it.thread.to.y} r="2.5"/>
@@ -65,6 +66,7 @@ pub view Labels(plan: Layout, strung: [Strung]) {
       sentence = wording.sentence(notebook.town, it.clue)
       <g
         class="bead"
+        class.lit={attention.is_lit(it.clue.id)}
         transform="translate({it.bead.x} {it.bead.y})"
         role="img"
         tabindex="0"

@@ -1,0 +1,76 @@
+// Explains how the selected building's range follows from the clues.
+import icons { Icon }
+import ./attention
+import ./dated { Dated }
+import ./evidence { Evidence }
+import ./facade { Portrait }
+import ./notebook
+import ./reasoning { Step }
+import ./wording
+
+pub view Dossier() {
+  <section class="panel dossier" aria-label="How we know" tabindex="-1">
+    <header>
+      <h2>"How we know"</h2>
+      if attention.selected is not none {
+        <button
+          class="ghost icon"
+          aria-label="Put this building away"
+          on.click={attention.select(none)}
+        >
+          <Icon name={icons.x}/>
+        </button>
+      }
+    </header>
+    if attention.selected is some(building) { <Case building={building}/> } else { <Overview/> }
+  </section>
+}
+
+view Overview() {
+  <div class="overview">
+    if notebook.buildings.max_by(it => it.range.size()) is some(vaguest) {
+      <Portrait kind={vaguest.kind} place={:dossier}/>
+      <p>"Pick any building, in the picture or the table, to follow the clues that date it."</p>
+      if vaguest.range.size() > 1 {
+        <p id="vaguest">
+          "The biggest mystery is "
+          <button class="link" on.click={attention.select(vaguest.id)}>{vaguest.name}</button>
+          ", which could date from any of {vaguest.range.size()} years."
+        </p>
+      }
+    } else {
+      <p>"Once there’s a building, the reasoning behind its dates will be here."</p>
+    }
+  </div>
+}
+
+view Case(building: Dated) {
+  (town, ranges) = (notebook.town, notebook.findings.ranges)
+
+  <div class="subject">
+    <Portrait kind={building.kind} place={:dossier}/>
+    <div>
+      <h3>{building.name}</h3>
+      <p id="verdict">
+        "{wording.span(building.range)} · {building.range.size().with_noun("possible year", "possible years")}"
+      </p>
+    </div>
+  </div>
+  <h4>"Not before {building.range.earliest}"</h4>
+  <Steps
+    id="why-earliest"
+    steps={reasoning.for_earliest(town, ranges.why_earliest(building.id).links)}
+  />
+  <h4>"Not after {building.range.latest}"</h4>
+  <Steps id="why-latest" steps={reasoning.for_latest(town, ranges.why_latest(building.id).links)}/>
+}
+
+view Steps(steps: [Step], ...ol) {
+  <ol ...>
+    for index, step in steps key index {
+      <li>
+        <Evidence reason={step.link.reason}><p class="conclusion">{step.conclusion}</p></Evidence>
+      </li>
+    }
+  </ol>
+}
