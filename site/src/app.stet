@@ -1,15 +1,42 @@
+import widgets/shortcuts { Command }
+import widgets/toasts
 import widgets/tooltips
+import ./clue_list { ClueList }
 import ./dossier { Dossier }
 import ./gazetteer { Gazetteer }
+import ./masthead { Masthead }
+import ./notebook
 import ./stage { Stage }
 
+type Shortcut = undo | redo
+
+const commands = [
+  Command { id: Shortcut.undo, label: "Undo", keys: "mod+z" },
+  Command { id: Shortcut.redo, label: "Redo", keys: "mod+shift+z" },
+]
+
 view Page() {
-  <main>
-    <Stage/>
-    <div class="desk">
-      <Gazetteer/>
-      <Dossier/>
-    </div>
+  var listener = shortcuts.Listener()
+
+  fn press(event: KeyEvent) {
+    shortcut = @listener.press(event, commands) else return
+    match shortcut {
+      :undo => notebook.go_back()
+      :redo => notebook.go_forward()
+    }
+  }
+
+  <div on.keydown={press(event)}>
+    <Masthead/>
+    <main>
+      <Stage/>
+      <div class="desk">
+        <Gazetteer/>
+        <Dossier/>
+        <ClueList/>
+      </div>
+    </main>
+    <toasts.ToastList/>
     <tooltips.Tooltips/>
-  </main>
+  </div>
 }

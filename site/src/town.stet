@@ -19,7 +19,7 @@ pub type Kind =
 pub data Building { key id: Id, name: Text, kind: Kind }
 
 // Every building went up within `period`. The buildings are in their order along the street, and
-// the clues in the order that they were entered.
+// the clues from the oldest to the newest.
 pub type Town {
   pub name: Text,
   pub period: Period,
@@ -77,15 +77,18 @@ pub fn Town.remove_building(edit self, id: Id) {
   @buildings.retain(building => building.id != id)
 }
 
-// Replaces the clue that has this one's id, or else adds it as the newest.
+// Replaces any clue that has this one's id. If it says something new, it counts as the newest, so
+// that a mistake in it can't put the older clues in dispute.
 pub fn Town.put_clue(edit self, clue: Clue) {
   require has_all_of(@buildings, clue)
   claim @clues.has(clue) and @buildings == old @buildings and @period == old @period
+  claim every other in old @clues { other.id == clue.id or @clues.has(other) }
   claim if old @clue(clue.id) is none { @clues == old @clues + [clue] }
 
-  if @clues.find_where(it => it.id == clue.id) is some(at) {
+  if @clues.find_where(it => Clue { ..it, source: clue.source } == clue) is some(at) {
     @clues[at] = clue
   } else {
+    @remove_clue(clue.id)
     @clues.push(clue)
   }
 }

@@ -12,10 +12,12 @@ test "a building that's removed takes just its own clues with it" {
   expect town.clues.map(it => it.id) == [3]
 }
 
-test "a clue that's corrected keeps its place" {
+test "a clue whose source is corrected keeps its place, and one that says more goes last" {
   var town = town_with([(chapel, :after_year(1820)), (inn, :before_year(1850))])
+  town.put_clue(Clue { ..town.clues[0], source: "The parish register" })
+  expect town.clues.map(it => it.source) == ["The parish register", ""]
   town.put_clue(Clue { id: 1, subject: bank, fact: :after_year(1830) })
-  expect town.clues.map(it => it.subject) == [bank, inn]
+  expect town.clues.map(it => it.subject) == [inn, bank]
 }
 
 test "a town reads back from JSON, unless it has been damaged" {

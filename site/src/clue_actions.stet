@@ -1,0 +1,16 @@
+// The changes that can be made to a clue, each of which says what it did to the dates.
+import widgets/toasts
+import ./clues { Clue, Id }
+import ./impact
+import ./notebook
+
+pub fn save(clue: Clue) {
+  before = copy notebook.buildings
+  notebook.change(town => town.put_clue(clue))
+  toasts.show(impact.summary(impact.shifts(before, notebook.buildings)))
+}
+
+pub fn set_trusted(id: Id, is_trusted: Bool) {
+  clue = notebook.town.clue(id) else return
+  save(Clue { ..clue, is_set_aside: not is_trusted })
+}

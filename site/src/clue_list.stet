@@ -1,0 +1,38 @@
+// Every clue, with the last one entered at the top.
+import ./attention
+import ./clue_actions
+import ./clues { Clue }
+import ./evidence { Evidence }
+import ./notebook
+
+pub view ClueList() {
+  <section class="panel" aria-label="Clues" tabindex="-1">
+    <header><h2>"Clues"</h2></header>
+    if notebook.town.clues.is_empty() {
+      <p class="empty">
+        "There are no clues yet. Even “the bank came after the chapel” is a start."
+      </p>
+    } else {
+      <p class="hint">
+        "Tick a clue to trust it, or untick it to see what the dates would be without it."
+      </p>
+      <ul>
+        for clue in notebook.town.clues.sorted_by(it => -it.id) { <Row clue={clue}/> }
+      </ul>
+    }
+  </section>
+}
+
+view Row(clue: Clue) {
+  <li id="clue-{clue.id}" class.aside={clue.is_set_aside} class.lit={attention.is_lit(clue.id)}>
+    <Evidence reason={:clue(clue.id)}>
+      if clue.is_set_aside { <span class="badge">"Set aside"</span> }
+    </Evidence>
+    <input
+      type="checkbox"
+      aria-label="Trust clue {clue.id}"
+      checked={not clue.is_set_aside}
+      on.change={clue_actions.set_trusted(clue.id, checked)}
+    />
+  </li>
+}

@@ -1,0 +1,35 @@
+import test_tabs { css, open_tab }
+import ./reading { plot }
+
+with test_tabs
+
+test "trusting a clue narrows the dates, and setting it aside widens them again" {
+  tab = open_tab("/")
+  tab.click("Trust clue 14")
+  expect tab.is_visible("The dates of 3 buildings narrowed.")
+  expect plot(tab, 5) == "Weavers’ Chapel, 1822–1832, certainly standing"
+  expect plot(tab, 6) == "Savings Bank, 1847–1857, certainly standing"
+  expect plot(tab, 8) == "Doctor’s House, 1850–1873, perhaps standing"
+  tab.click("Trust clue 14")
+  expect tab.is_visible("The dates of 3 buildings widened.")
+  expect plot(tab, 6) == "Savings Bank, 1823–1857, certainly standing"
+}
+
+test "a change can be undone and redone, and outlasts a reload" {
+  tab = open_tab("/")
+  tab.click("Trust clue 1")
+  expect tab.is_visible("Ferry Cottage went from 1790–1800 to 1790–1900.")
+  tab.press("ctrl+z")
+  expect tab.is_checked("Trust clue 1") and tab.is_disabled("Undo")
+  tab.click("Redo")
+  tab.reload()
+  expect plot(tab, 2) == "Ferry Cottage, 1790–1900, perhaps standing"
+}
+
+test "two tabs share the town, and one can't undo the other's work" {
+  (first, second) = (open_tab("/"), open_tab("/"))
+  first.click("Trust clue 1")
+  second.click("Trust clue 2")
+  expect first.count(css(".aside")) == 4 and second.count(css(".aside")) == 4
+  expect first.is_disabled("Undo")
+}

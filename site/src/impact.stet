@@ -1,0 +1,31 @@
+// What a change to the clues does to the dates.
+import ./clues { Id }
+import ./dated { Dated }
+import ./ranges { Range }
+import ./wording { span }
+
+pub data Shift { key id: Id, name: Text, was: Range, now: Range }
+
+pub fn shifts(before: [Dated], after: [Dated]) -> List<Shift> {
+  after.filter_map(it => {
+    was = try before.first_where(earlier => earlier.id == it.id)?.range
+    if was == it.range { none } else { Shift { id: it.id, name: it.name, was, now: it.range } }
+  })
+}
+
+pub fn summary(moved: [Shift]) -> Text {
+  match moved {
+    [] => "No dates changed."
+    [only] => "{only.name} went from {span(only.was)} to {span(only.now)}."
+    else => "The dates of {moved.size} buildings {verb_for(moved)}."
+  }
+}
+
+fn verb_for(moved: [Shift]) -> Text {
+  if moved.all(it => is_inside(it.now, it.was)) { return "narrowed" }
+  if moved.all(it => is_inside(it.was, it.now)) { "widened" } else { "changed" }
+}
+
+fn is_inside(inner: Range, outer: Range) -> Bool {
+  outer.earliest <= inner.earliest and inner.latest <= outer.latest
+}
