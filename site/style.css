@@ -5,6 +5,7 @@
 :root {
   --font-heading: "Iowan Old Style", "Palatino Linotype", Palatino, Georgia, "Liberation Serif", serif;
   --gutter: clamp(16px, 2.5vw, 36px);
+  --alarm-text: light-dark(#b3261e, #ff9c92);
   --copper-text: light-dark(#9c4a1a, #f0a070);
 
   /* The picture is always at dusk, so these don't follow the device's light or dark. */
@@ -32,7 +33,12 @@ h2 { font-size: 1.5rem }
 .panel > header { display: flex; align-items: center; justify-content: space-between; gap: 12px; min-height: 36px; margin-bottom: 12px }
 .panel h2 { margin: 0 }
 
+.hint { margin: 0; color: var(--muted-foreground); font-size: 0.85rem }
 .conclusion { margin: 3px 0 0; color: var(--primary-text); font-size: 0.85rem; font-weight: 600 }
+
+/* These parts of the picture wait until the buildings have flown to their new places. */
+.after-landing { animation: appear 0.5s 0.6s backwards }
+@keyframes appear { from { opacity: 0 } }
 
 @media (prefers-reduced-motion: reduce) {
   * { transition: none !important; animation: none !important }

@@ -1,7 +1,9 @@
 import widgets/shortcuts { Command }
 import widgets/toasts
 import widgets/tooltips
+import ./attention
 import ./clue_list { ClueList }
+import ./contradiction { Contradiction }
 import ./dossier { Dossier }
 import ./gazetteer { Gazetteer }
 import ./masthead { Masthead }
@@ -31,6 +33,7 @@ view Page() {
     <main>
       <Stage/>
       <div class="desk">
+        if attention.dispute is some(dispute) { <Contradiction dispute={dispute}/> }
         <Gazetteer/>
         <Dossier/>
         <ClueList/>

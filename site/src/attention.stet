@@ -1,11 +1,17 @@
 // What the person has picked out, which is lit up wherever it appears.
 import ./clues { Id }
-import ./links { Link }
+import ./links { Link, Reason }
 import ./notebook
 
 var selected_id: Id? = none
+var disputed_id: Id? = none
+var inspected: Reason? = none
 
 pub live selected = notebook.buildings.first_where(it => it.id == @selected_id)
+
+// As long as there are contradictions, one of them is on show.
+pub live dispute =
+  notebook.findings.dispute_over(@disputed_id else 0) else notebook.findings.disputes.first()
 
 // The links that fix the two ends of the selected building's range.
 live lit_links: List<Link> = match @selected {
@@ -22,4 +28,26 @@ pub fn toggle(id: Id) {
 
 pub fn is_selected(building: Id) -> Bool { @selected_id == building }
 
-pub fn is_lit(clue: Id) -> Bool { @lit_links.any(link => link.reason == :clue(clue)) }
+pub fn open_dispute(clue: Id) {
+  @disputed_id = clue
+  @inspected = none
+  Window.scroll_into_view("contradiction")
+  Window.focus("contradiction")
+}
+
+pub fn inspect(link: Reason?) { @inspected = link }
+
+// A tangled clue is part of the contradiction on show, and a lit one dates the selected building.
+pub type Emphasis = ordinary | lit | tangled | inspected
+
+pub fn emphasis(clue: Id) -> Emphasis {
+  if is_tangled(clue) {
+    return if @inspected == :clue(clue) { :inspected } else { :tangled }
+  }
+
+  if cites(@lit_links, clue) { :lit } else { :ordinary }
+}
+
+pub fn is_tangled(clue: Id) -> Bool { @dispute is some(shown) and cites(shown.chain.links, clue) }
+
+fn cites(path: [Link], clue: Id) -> Bool { path.any(link => link.reason == :clue(clue)) }

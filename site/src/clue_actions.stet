@@ -1,5 +1,6 @@
 // The changes that can be made to a clue, each of which says what it did to the dates.
 import widgets/toasts
+import ./attention
 import ./clues { Clue, Id }
 import ./impact
 import ./notebook
@@ -7,6 +8,7 @@ import ./notebook
 pub fn save(clue: Clue) {
   before = copy notebook.buildings
   notebook.change(town => town.put_clue(clue))
+  if notebook.findings.dispute_over(clue.id) is not none { return attention.open_dispute(clue.id) }
   toasts.show(impact.summary(impact.shifts(before, notebook.buildings)))
 }
 

@@ -24,9 +24,22 @@ pub view ClueList() {
 }
 
 view Row(clue: Clue) {
-  <li id="clue-{clue.id}" class.aside={clue.is_set_aside} class.lit={attention.is_lit(clue.id)}>
+  <li
+    id="clue-{clue.id}"
+    class.aside={clue.is_set_aside}
+    class="is-{attention.emphasis(clue.id).name}"
+  >
     <Evidence reason={:clue(clue.id)}>
       if clue.is_set_aside { <span class="badge">"Set aside"</span> }
+      if notebook.findings.dispute_over(clue.id) is not none {
+        <button
+          class="link disputed"
+          aria-label="Clue {clue.id} is in dispute. See why"
+          on.click={attention.open_dispute(clue.id)}
+        >
+          "In dispute. See why"
+        </button>
+      }
     </Evidence>
     <input
       type="checkbox"

@@ -5,6 +5,7 @@ import ./town { Kind }
 pub data Drawing {
   width: F64,
   height: F64,
+  peak_x: F64 = 0,
   walls: Text,
   roof: Text,
   seams: Text,
@@ -101,6 +102,7 @@ fn warehouse() -> Drawing {
   Drawing {
     width: 108,
     height: 190,
+    peak_x: 36,
     walls: box(0, 0, 100, 108) + taper(36, 108, 16, 78, 11),
     roof: taper(0, 108, 108, 30, 44),
     seams: seams(0, 108, 108, 30, 44),
@@ -115,6 +117,7 @@ fn chapel() -> Drawing {
   Drawing {
     width: 112,
     height: 238,
+    peak_x: -35,
     walls: box(17, 0, 70, 64) + box(-35, 0, 36, 136),
     roof: gable(-35, 138, 38, 86) + "M-17-62v-40h60l13 40z",
     seams: seams(-35, 138, 38, 86, 0) + row([-5, 7, 19, 31, 43], x => post(x, 62, 40)),

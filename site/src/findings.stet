@@ -35,6 +35,10 @@ pub fn review(town: Town) -> Findings {
   Findings { ranges: ranges.narrow(town, accepted), in_force: accepted, disputes }
 }
 
+pub fn Findings.dispute_over(self, clue: Int) -> Dispute? {
+  @disputes.first_where(it => it.clue.id == clue)
+}
+
 // The chain can't be true, and each of its links is something that the historian has said.
 spec fn Dispute.is_fair(self, town: Town, accepted: [Clue]) -> Bool {
   town.clues.has(@clue)

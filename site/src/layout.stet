@@ -6,7 +6,8 @@ import ./drawings
 // `x` and `y` are the middle of the building's doorstep.
 pub data Spot { building: Dated, x: F64, y: F64, scale: F64 }
 
-pub data Layout { width: F64, height: F64, spots: List<Spot> }
+// Only the timeline has an axis.
+pub data Layout { width: F64, height: F64, spots: List<Spot>, axis: Axis? = none }
 
 pub const ground = 310.0
 const street_height = 400.0
@@ -44,7 +45,7 @@ pub fn timeline(buildings: [Dated], axis: Axis) -> Layout {
     spots.push(Spot { building, x, y, scale })
   }
 
-  Layout { width: axis.width, height, spots }
+  Layout { width: axis.width, height, spots, axis }
 }
 
 pub fn Layout.spot_of(self, building: Int) -> Spot? {

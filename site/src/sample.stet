@@ -52,7 +52,13 @@ pub fn copperwick() -> Town {
     "A jubilee sermon on the empty lot next door",
     is_set_aside: true,
   )
-  note(edit town, bank, :after(hall, Delay {}), "A story in the mayor’s family", is_set_aside: true)
+  note(
+    edit town,
+    chapel,
+    :after(station, Delay {}),
+    "A family story that its stone came by train",
+    is_set_aside: true,
+  )
   town
 }
 

@@ -7,6 +7,7 @@ import ./layout { Spot }
 import ./notebook
 import ./presence { patina, presence }
 import ./scenery { Scenery }
+import ./strings { Beads, Threads }
 import ./threads
 import ./timeline
 import ./viewing
@@ -19,11 +20,11 @@ pub view Scene() {
     :by_age => layout.timeline(notebook.buildings, viewing.axis)
   }
 
-  live strung = if @is_sorted {
-    threads.string_up(notebook.findings.in_force, @plan, viewing.axis)
-  } else {
-    []
-  }
+  // The timeline has every clue that's in force, and the street just those of a contradiction.
+  live shown_clues = notebook.town.clues.filter(
+    clue => attention.is_tangled(clue.id) or (@is_sorted and notebook.findings.in_force.has(clue))
+  )
+  live strung = threads.string_up(@shown_clues, @plan)
 
   <div class="viewport">
     <svg
@@ -40,7 +41,10 @@ pub view Scene() {
     >
       <Scenery width={@plan.width}/>
       <rect class="nightfall" class.fallen={@is_sorted} width={@plan.width} height={@plan.height}/>
-      if @is_sorted { <timeline.Rows plan={@plan} strung={@strung}/> }
+      if @is_sorted {
+        <timeline.Rows plan={@plan}/>
+        <g class="after-landing"><Threads strung={@strung}/></g>
+      }
 
       // These stay in the street's order, since an element that changes places loses its
       // transition.
@@ -48,10 +52,12 @@ pub view Scene() {
         if @plan.spot_of(building.id) is some(spot) { <Plot spot={spot} is_lifted={@is_sorted}/> }
       }
       if @is_sorted {
-        <timeline.Labels plan={@plan} strung={@strung}/>
+        <timeline.Labels plan={@plan}/>
       } else {
         for spot in @plan.spots key spot.building.id { <Nameplate spot={spot}/> }
+        <g class="after-landing"><Threads strung={@strung}/></g>
       }
+      <g class="after-landing" key={@is_sorted}><Beads strung={@strung}/></g>
     </svg>
   </div>
 }

@@ -1,6 +1,7 @@
-// The clues, as threads that hang between the buildings on the timeline.
+// The clues, as threads that hang between the buildings.
 import ./axis { Axis }
-import ./clues { Clue, Fact }
+import ./clues { Clue }
+import ./drawings
 import ./layout { Layout }
 
 pub data Point { x: F64, y: F64 }
@@ -9,7 +10,7 @@ pub data Point { x: F64, y: F64 }
 pub data Thread { from: Point, sag: Point, to: Point }
 
 // A clue about a year is tied to that year, on its building's own row.
-pub fn of_clue(clue: Clue, plan: Layout, axis: Axis) -> Thread? {
+fn on_timeline(clue: Clue, plan: Layout, axis: Axis) -> Thread? {
   here = try doorstep(plan, clue.subject)
   match clue.fact {
     :after(other, _) | :before(other, _) | :within(other, _) =>
@@ -17,6 +18,23 @@ pub fn of_clue(clue: Clue, plan: Layout, axis: Axis) -> Thread? {
     :after_year(year) | :before_year(year) => between(here, peg(axis, year, here.y))
     :during(period) => between(peg(axis, period.first, here.y), peg(axis, period.last, here.y))
   }
+}
+
+// On the street a thread hangs from roof to roof, or for a year, runs down to the nameplate.
+fn over_street(clue: Clue, plan: Layout) -> Thread? {
+  from = try rooftop(plan, clue.subject)
+  to = try match clue.other() {
+    some(other) => rooftop(plan, other)
+    none => doorstep(plan, clue.subject)
+  }
+
+  Thread { from, sag: Point { x: (from.x + to.x) / 2.0, y: (from.y + to.y) / 2.0 + 40.0 }, to }
+}
+
+fn rooftop(plan: Layout, id: Int) -> Point? {
+  spot = try plan.spot_of(id)
+  drawing = drawings.of_kind(spot.building.kind)
+  Point { x: spot.x + drawing.peak_x * spot.scale, y: spot.y - 0.88 * drawing.height * spot.scale }
 }
 
 fn doorstep(plan: Layout, id: Int) -> Point? {
@@ -50,10 +68,16 @@ fn Thread.point_at(self, share: F64) -> Point {
 pub data Strung { clue: Clue, thread: Thread, bead: Point }
 
 // A bead slides away from the middle of its thread, if it would cover something there.
-pub fn string_up(clues: [Clue], plan: Layout, axis: Axis) -> List<Strung> {
+pub fn string_up(clues: [Clue], plan: Layout) -> List<Strung> {
   var strung = List<Strung>()
   for clue in clues {
-    thread = of_clue(clue, plan, axis) else continue
+    hung = if plan.axis is some(axis) {
+      on_timeline(clue, plan, axis)
+    } else {
+      over_street(clue, plan)
+    }
+
+    thread = hung else continue
     places = [0.5, 0.4, 0.6, 0.3, 0.7, 0.2, 0.8].map(share => thread.point_at(share))
     free = places.first_where(place => is_clear(place, strung, plan))
     strung.push(Strung { clue, thread, bead: free else places[0] })

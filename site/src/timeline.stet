@@ -1,15 +1,13 @@
 // What's drawn round the buildings once they've been sorted by age.
 import ./attention
 import ./layout { Layout, Spot }
-import ./notebook
 import ./presence { presence, years_to_green }
-import ./threads { Strung }
 import ./viewing
 import ./wording
 
 // This goes behind the buildings.
-pub view Rows(plan: Layout, strung: [Strung]) {
-  <g class="timeline" aria-hidden="true">
+pub view Rows(plan: Layout) {
+  <g class="after-landing" aria-hidden="true">
     <linearGradient id="weathering">
       <stop offset="0" stop-color="#ec8648"/>
       <stop offset="0.4" stop-color="#8a563c"/>
@@ -20,13 +18,6 @@ pub view Rows(plan: Layout, strung: [Strung]) {
     }
     <path class="now" d="M{viewing.axis.x_of(viewing.year)} 0V{plan.height}"/>
     for spot in plan.spots key spot.building.id { <Bar spot={spot}/> }
-    for it in strung key it.clue.id {
-      <g id="thread-{it.clue.id}" class="thread" class.lit={attention.is_lit(it.clue.id)}>
-        <path d={it.thread.path()}/>
-        <circle cx={it.thread.from.x} cy={it.thread.from.y} r="2.5"/>
-        <circle cx={it.thread.to.x} cy={it.thread.to.y} r="2.5"/>
-      </g>
-    }
   </g>
 }
 
@@ -50,8 +41,8 @@ view Bar(spot: Spot) {
 }
 
 // This goes in front of them.
-pub view Labels(plan: Layout, strung: [Strung]) {
-  <g class="timeline">
+pub view Labels(plan: Layout) {
+  <g class="after-landing">
     for spot in plan.spots key spot.building.id {
       is_on_left = spot.x > plan.width - 190.0 and spot.x > plan.width / 2.0
       x = if is_on_left { spot.x - 28.0 } else { spot.x + 28.0 }
@@ -60,21 +51,6 @@ pub view Labels(plan: Layout, strung: [Strung]) {
           {wording.shortened(spot.building.name, 22)}
         </text>
         <text class="years" x={x} y={spot.y - 6.0}>{wording.span(spot.building.range)}</text>
-      </g>
-    }
-    for it in strung key it.clue.id {
-      sentence = wording.sentence(notebook.town, it.clue)
-      <g
-        class="bead"
-        class.lit={attention.is_lit(it.clue.id)}
-        transform="translate({it.bead.x} {it.bead.y})"
-        role="img"
-        tabindex="0"
-        aria-label="Clue {it.clue.id}: {sentence}"
-        data-tip={sentence}
-      >
-        <circle r="9"/>
-        <text y="3.5">"{it.clue.id}"</text>
       </g>
     }
   </g>

@@ -1,0 +1,32 @@
+// Draws the threads of the clues, and the numbered beads on them.
+import ./attention
+import ./notebook
+import ./threads { Strung }
+import ./wording
+
+pub view Threads(strung: [Strung]) {
+  for it in strung key it.clue.id {
+    <g id="thread-{it.clue.id}" class="thread {attention.emphasis(it.clue.id).name}">
+      <path d={it.thread.path()}/>
+      <circle cx={it.thread.from.x} cy={it.thread.from.y} r="2.5"/>
+      <circle cx={it.thread.to.x} cy={it.thread.to.y} r="2.5"/>
+    </g>
+  }
+}
+
+pub view Beads(strung: [Strung]) {
+  for it in strung key it.clue.id {
+    sentence = wording.sentence(notebook.town, it.clue)
+    <g
+      class="bead {attention.emphasis(it.clue.id).name}"
+      transform="translate({it.bead.x} {it.bead.y})"
+      role="img"
+      tabindex="0"
+      aria-label="Clue {it.clue.id}: {sentence}"
+      data-tip={sentence}
+    >
+      <circle r="9"/>
+      <text y="3.5">"{it.clue.id}"</text>
+    </g>
+  }
+}
