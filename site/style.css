@@ -36,6 +36,12 @@ h2 { font-size: 1.5rem }
 .hint { margin: 0; color: var(--muted-foreground); font-size: 0.85rem }
 .conclusion { margin: 3px 0 0; color: var(--primary-text); font-size: 0.85rem; font-weight: 600 }
 
+.form-dialog { width: 36rem }
+.form-dialog h2 { font: 1.5rem var(--font-heading) }
+.form-dialog footer { justify-content: end }
+.form-dialog .delete { margin-right: auto; color: var(--alarm-text) }
+.side-by-side { display: grid; grid-template-columns: repeat(auto-fit, minmax(9rem, 1fr)); align-items: start; gap: 12px }
+
 /* These parts of the picture wait until the buildings have flown to their new places. */
 .after-landing { animation: appear 0.5s 0.6s backwards }
 @keyframes appear { from { opacity: 0 } }

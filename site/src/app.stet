@@ -2,9 +2,11 @@ import widgets/shortcuts { Command }
 import widgets/toasts
 import widgets/tooltips
 import ./attention
+import ./building_form { BuildingForm }
 import ./clue_list { ClueList }
 import ./contradiction { Contradiction }
 import ./dossier { Dossier }
+import ./editing
 import ./gazetteer { Gazetteer }
 import ./masthead { Masthead }
 import ./notebook
@@ -39,7 +41,18 @@ view Page() {
         <ClueList/>
       </div>
     </main>
+    if editing.form is some(form) { <OpenForm form={form}/> }
     <toasts.ToastList/>
     <tooltips.Tooltips/>
   </div>
+}
+
+// A form goes away if another tab deletes what it's editing.
+view OpenForm(form: editing.Form) {
+  match form {
+    :new_building => <BuildingForm/>
+    :building(id) => if notebook.town.building(id) is some(it) {
+      <BuildingForm key={it.id} existing={it}/>
+    }
+  }
 }

@@ -2,6 +2,7 @@
 import icons { Icon }
 import ./attention
 import ./dated { Dated }
+import ./editing
 import ./evidence { Evidence }
 import ./facade { Portrait }
 import ./notebook
@@ -54,6 +55,13 @@ view Case(building: Dated) {
       <p id="verdict">
         "{wording.span(building.range)} · {building.range.size().with_noun("possible year", "possible years")}"
       </p>
+      <button
+        class="small"
+        aria-label="Edit {building.name}"
+        on.click={editing.open(:building(building.id))}
+      >
+        <Icon name={icons.pencil}/>"Edit"
+      </button>
     </div>
   </div>
   <h4>"Not before {building.range.earliest}"</h4>

@@ -4,7 +4,7 @@ import ./presence { Patina, Presence }
 import ./town { Kind }
 
 // Each roof has a gradient, whose id has to differ from those in other places on the page.
-pub type Place = scene | dossier | chain
+pub type Place = scene | dossier | chain | form
 
 // The roof is shaded from the least that it can have weathered to the most, so a building whose
 // date is uncertain has a roof of two colors. `number` has to be unique in its place.

@@ -1,9 +1,11 @@
 // The table of buildings and their dates.
 import fields
+import icons { Icon }
 import extra/data_table { column }
 import ./attention
 import ./clues { Id }
 import ./dated { Dated }
+import ./editing
 import ./notebook
 import ./presence { years_to_green }
 import ./ranges { Range }
@@ -33,7 +35,12 @@ pub view Gazetteer() {
   )
 
   <section class="panel" aria-label="Buildings">
-    <header><h2>"Buildings"</h2></header>
+    <header>
+      <h2>"Buildings"</h2>
+      <button on.click={editing.open(:new_building)}>
+        <Icon name={icons.plus}/>"Add a building"
+      </button>
+    </header>
     <data_table.Table
       table={@table}
       label="Dates of the buildings"

@@ -1,0 +1,48 @@
+import test_tabs { css, open_tab }
+import ./reading { plot }
+
+with test_tabs
+
+test "a new building is a ghost that could date from any year, and looks as its name suggests" {
+  tab = open_tab("/")
+  tab.click("Add a building")
+  tab.type("Name", "  Ragged School ")
+  tab.click("Save")
+  expect plot(tab, 11) == "Ragged School, 1790–1900, perhaps standing"
+  expect tab.count(css("#building-11 .school.is-ghost")) == 1
+}
+
+test "a blank name and a repeated one are refused, and Cancel forgets them" {
+  tab = open_tab("/")
+  tab.click("Add a building")
+  tab.click("Save")
+  expect tab.is_visible("Give the building a name.")
+  tab.type("Name", "town hall ")
+  tab.click("Save")
+  expect tab.has_text(css("dialog"), "Another building has that name")
+  tab.click("Cancel")
+  tab.click("Add a building")
+  expect tab.value("Name") == "" and tab.count(css(".plot")) == 10
+}
+
+test "a building that's renamed keeps its look and its clues" {
+  tab = open_tab("/")
+  tab.click("Savings Bank")
+  tab.click("Edit Savings Bank")
+  tab.type("Name", "Counting House")
+  tab.click("Save")
+  expect tab.texts(css("#clue-7 .statement")) == ["Counting House was built before 1858."]
+  expect tab.count(css("#building-6 .bank")) == 1
+}
+
+test "deleting a building takes its clues and their contradiction, and Undo brings them back" {
+  tab = open_tab("/")
+  tab.click("Trust clue 15")
+  tab.click("Station")
+  tab.click("Edit Station")
+  tab.click("Delete")
+  expect tab.is_visible("Deleted Station and its 3 clues. You can undo that.")
+  expect tab.count(css(".plot")) == 9 and tab.count(css("#contradiction")) == 0
+  tab.click("Undo")
+  expect tab.count(css(".plot")) == 10 and tab.count(css("#contradiction")) == 1
+}

@@ -1,0 +1,9 @@
+// Which form is open. There's never more than one.
+import ./clues { Id }
+
+pub type Form = new_building | building(Id)
+
+pub var form: Form? = none
+
+pub fn open(chosen: Form) { @form = chosen }
+pub fn close() { @form = none }
