@@ -3,6 +3,7 @@ import widgets/toasts
 import widgets/tooltips
 import ./attention
 import ./building_form { BuildingForm }
+import ./clue_form { ClueForm }
 import ./clue_list { ClueList }
 import ./contradiction { Contradiction }
 import ./dossier { Dossier }
@@ -50,6 +51,8 @@ view Page() {
 // A form goes away if another tab deletes what it's editing.
 view OpenForm(form: editing.Form) {
   match form {
+    :new_clue => <ClueForm/>
+    :clue(id) => if notebook.town.clue(id) is some(it) { <ClueForm key={it.id} existing={it}/> }
     :new_building => <BuildingForm/>
     :building(id) => if notebook.town.building(id) is some(it) {
       <BuildingForm key={it.id} existing={it}/>

@@ -12,6 +12,12 @@ pub fn save(clue: Clue) {
   toasts.show(impact.summary(impact.shifts(before, notebook.buildings)))
 }
 
+pub fn delete(id: Id) {
+  before = copy notebook.buildings
+  notebook.change(town => town.remove_clue(id))
+  toasts.show("Deleted clue {id}. {impact.summary(impact.shifts(before, notebook.buildings))}")
+}
+
 pub fn set_trusted(id: Id, is_trusted: Bool) {
   clue = notebook.town.clue(id) else return
   save(Clue { ..clue, is_set_aside: not is_trusted })

@@ -1,13 +1,24 @@
 // Every clue, with the last one entered at the top.
+import icons { Icon }
 import ./attention
 import ./clue_actions
 import ./clues { Clue }
+import ./editing
 import ./evidence { Evidence }
 import ./notebook
 
 pub view ClueList() {
   <section class="panel" aria-label="Clues" tabindex="-1">
-    <header><h2>"Clues"</h2></header>
+    <header>
+      <h2>"Clues"</h2>
+      <button
+        class="primary"
+        disabled={notebook.buildings.is_empty()}
+        on.click={editing.open(:new_clue)}
+      >
+        <Icon name={icons.plus}/>"Add a clue"
+      </button>
+    </header>
     if notebook.town.clues.is_empty() {
       <p class="empty">
         "There are no clues yet. Even “the bank came after the chapel” is a start."
@@ -41,6 +52,13 @@ view Row(clue: Clue) {
         </button>
       }
     </Evidence>
+    <button
+      class="ghost icon small"
+      aria-label="Edit clue {clue.id}"
+      on.click={editing.open(:clue(clue.id))}
+    >
+      <Icon name={icons.pencil}/>
+    </button>
     <input
       type="checkbox"
       aria-label="Trust clue {clue.id}"

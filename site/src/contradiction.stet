@@ -2,6 +2,7 @@
 import icons { Icon }
 import ./attention
 import ./clue_actions
+import ./editing
 import ./evidence { Evidence }
 import ./facade { Portrait }
 import ./findings { Dispute }
@@ -67,6 +68,13 @@ view ChainLink(step: Step, is_last: Bool) {
       if reason is :clue(id) {
         <button class="small" on.click={clue_actions.set_trusted(id, false)}>
           "Set clue {id} aside"
+        </button>
+        <button
+          class="small ghost"
+          aria-label="Correct clue {id}"
+          on.click={editing.open(:clue(id))}
+        >
+          "Correct"
         </button>
       }
     </footer>

@@ -29,3 +29,10 @@ pub view FormDialog(
     </form>
   </dialog.AlertDialog>
 }
+
+// It keeps the text as typed, so that the form can tell a blank from a mistake.
+pub view NumberField(label: Str, edit text: Text, hint: Str = "") {
+  <label>
+    {label} <input inputmode="numeric" autocomplete="off" placeholder={hint} value={edit @text}/>
+  </label>
+}

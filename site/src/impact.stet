@@ -1,7 +1,9 @@
 // What a change to the clues does to the dates.
-import ./clues { Id }
+import ./clues { Clue, Id }
 import ./dated { Dated }
+import ./findings { review }
 import ./ranges { Range }
+import ./town { Town }
 import ./wording { span }
 
 pub data Shift { key id: Id, name: Text, was: Range, now: Range }
@@ -11,6 +13,17 @@ pub fn shifts(before: [Dated], after: [Dated]) -> List<Shift> {
     was = try before.first_where(earlier => earlier.id == it.id)?.range
     if was == it.range { none } else { Shift { id: it.id, name: it.name, was, now: it.range } }
   })
+}
+
+pub type Outcome = disputed | moves(List<Shift>)
+
+// What saving the clue would do to a town whose dates are now `before`.
+pub fn forecast(town: Town, before: [Dated], clue: Clue) -> Outcome {
+  var trial = copy town
+  trial.put_clue(clue)
+  found = review(trial)
+  if found.dispute_over(clue.id) is not none { return :disputed }
+  :moves(shifts(before, dated.along_street(trial, found.ranges)))
 }
 
 pub fn summary(moved: [Shift]) -> Text {

@@ -1,0 +1,113 @@
+// A clue as it stands in the form, where it may be half finished.
+import unicode
+import ./clues { Clue, Delay, Fact, Id, Period, Year, Years }
+import ./town { Town }
+
+pub table Relation | label: Str {
+  after            | "after another building"
+  before           | "before another building"
+  within           | "around the same time as"
+  after_year       | "after a year"
+  before_year      | "before a year"
+  in_year          | "in a known year"
+  between          | "between two years"
+}
+
+// It has every field of the form. The relation says which of them count.
+pub data ClueDraft {
+  subject: Int? = none,
+  relation: Relation = :after,
+  other: Int? = none,
+  least: Text = "",
+  most: Text = "",
+  year: Text = "",
+  last_year: Text = "",
+  source: Text = "",
+}
+
+pub data Mistake { message: Text }
+
+pub fn ClueDraft.read(self, town: Town, id: Id) -> Clue {
+  subject = known(town, @subject)
+    else fail Mistake { message: "Choose the building that it’s about." }
+  fact: Fact = match @relation {
+    :after => :after(@read_other(town), @read_delay())
+    :before => :before(@read_other(town), @read_delay())
+    :within => :within(@read_other(town), read_years(@most))
+    :after_year => :after_year(read_year(@year))
+    :before_year => :before_year(read_year(@year))
+    :in_year => :during(read_period(@year, @year))
+    :between => :during(read_period(@year, @last_year))
+  }
+
+  Clue { id, subject, fact, source: unicode.trim(@source) }
+}
+
+fn known(town: Town, building: Int?) -> Id? { town.building(try building)?.id }
+
+fn ClueDraft.read_other(self, town: Town) -> Id {
+  if @other == @subject { fail Mistake { message: "Choose two different buildings." } }
+  known(town, @other) else fail Mistake { message: "Choose the other building." }
+}
+
+fn ClueDraft.read_delay(self) -> Delay {
+  least: Years = if @least.is_blank() { 1 } else { read_years(@least) }
+  if least == 0 {
+    fail Mistake { message: "“Before” and “after” mean at least 1 year apart." }
+  }
+
+  if @most.is_blank() { return Delay { least } }
+  most = read_years(@most)
+  if most < least {
+    fail Mistake { message: "“At most” can’t be less than {least}." }
+  }
+
+  Delay { least, most }
+}
+
+pub fn read_period(first_text: Str, last_text: Str) -> Period {
+  (first, last) = (read_year(first_text), read_year(last_text))
+  if last < first { fail Mistake { message: "Put the earlier year first." } }
+  Period { first, last }
+}
+
+fn read_year(text: Str) -> Year {
+  if text.trim().to_int() is some(number) and Year.of(number) is some(year) { return year }
+  fail Mistake { message: "Enter a year from 1 to 9999, such as 1850." }
+}
+
+fn read_years(text: Str) -> Years {
+  if text.trim().to_int() is some(number) and Years.of(number) is some(years) { return years }
+  fail Mistake { message: "Enter a whole number of years up to 9999, such as 5." }
+}
+
+pub fn of_clue(clue: Clue) -> ClueDraft {
+  draft = ClueDraft {
+    subject: clue.subject,
+    other: clue.other().map(id => Int(id)),
+    source: clue.source,
+  }
+
+  match clue.fact {
+    :after(_, delay) => draft.with_delay(:after, delay)
+    :before(_, delay) => draft.with_delay(:before, delay)
+    :within(_, years) => ClueDraft { ..draft, relation: :within, most: "{years}" }
+    :after_year(year) => ClueDraft { ..draft, relation: :after_year, year: "{year}" }
+    :before_year(year) => ClueDraft { ..draft, relation: :before_year, year: "{year}" }
+    :during(period) => ClueDraft {
+      ..draft,
+      relation: if period.first == period.last { :in_year } else { :between },
+      year: "{period.first}",
+      last_year: "{period.last}",
+    }
+  }
+}
+
+fn ClueDraft.with_delay(self, relation: Relation, delay: Delay) -> ClueDraft {
+  ClueDraft {
+    ..self,
+    relation,
+    least: "{delay.least}",
+    most: delay.most.map(most => "{most}") else "",
+  }
+}

@@ -1,0 +1,56 @@
+import ./towns { bank, chapel, town_with }
+import ./wording
+
+// The form's answer, which is the clue as a sentence or else what's wrong with it.
+fn answer(draft: ClueDraft) -> Text {
+  town = town_with([])
+  clue = draft.read(town, 1) catch mistake { return mistake.message }
+  wording.sentence(town, clue)
+}
+
+const pair = ClueDraft { subject: bank, other: chapel }
+
+test "each relation makes the clue that its words say" {
+  filled = ClueDraft { ..pair, least: "2", most: " 9 ", year: "1820", last_year: "1830" }
+  expect Relation.all.map(relation => answer(ClueDraft { ..filled, relation })) == [
+    "Bank was built 2 to 9 years after Chapel.",
+    "Bank was built 2 to 9 years before Chapel.",
+    "Bank was built within 9 years of Chapel.",
+    "Bank was built after 1820.",
+    "Bank was built before 1820.",
+    "Bank was built in 1820.",
+    "Bank was built between 1820 and 1830.",
+  ]
+  expect answer(pair) == "Bank was built after Chapel."
+  expect answer(ClueDraft { ..pair, most: "1" }) == "Bank was built exactly 1 year after Chapel."
+  expect answer(ClueDraft { ..pair, relation: :within, most: "0" })
+    == "Bank was built in the same year as Chapel."
+}
+
+test "a mistake is explained" {
+  expect answer(ClueDraft {}) == "Choose the building that it’s about."
+  expect answer(ClueDraft { ..pair, other: 9 }) == "Choose the other building."
+  expect answer(ClueDraft { ..pair, other: bank }) == "Choose two different buildings."
+  expect answer(ClueDraft { ..pair, least: "0" }).contains("at least 1 year apart")
+  expect answer(ClueDraft { ..pair, least: "-3" }).starts_with("Enter a whole number")
+  expect answer(ClueDraft { ..pair, least: "5", most: "4" }) == "“At most” can’t be less than 5."
+  expect answer(ClueDraft { ..pair, relation: :in_year, year: each("", "0", "1850s", "10000") })
+    .starts_with("Enter a year")
+  expect answer(ClueDraft { ..pair, relation: :between, year: "1850", last_year: "1849" })
+    == "Put the earlier year first."
+}
+
+test "a clue that's opened and saved again is unchanged" (delay: Delay, period: Period) {
+  facts: List<Fact> = [
+    :after(chapel, delay),
+    :before(chapel, delay),
+    :within(chapel, delay.least),
+    :after_year(period.first),
+    :before_year(period.last),
+    :during(period),
+  ]
+  for fact in facts {
+    clue = Clue { id: 4, subject: bank, fact, source: "A map" }
+    expect of_clue(clue).read(town_with([]), 4) == clue
+  }
+}

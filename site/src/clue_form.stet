@@ -1,0 +1,116 @@
+// Adds a clue or changes one, and shows beforehand what that would do to the dates.
+import ./attention
+import ./clue_actions
+import ./clue_draft { ClueDraft, Relation }
+import ./clues { Clue }
+import ./editing
+import ./form_dialog { FormDialog, NumberField }
+import ./impact
+import ./notebook
+import ./town { Town }
+import ./wording { span }
+
+type Reading = finished(Clue) | unfinished(Text)
+
+fn read_draft(draft: ClueDraft, town: Town, existing: Clue?) -> Reading {
+  id = existing?.id else town.new_clue_id()
+  clue = draft.read(town, id) catch mistake { return :unfinished(mistake.message) }
+  :finished(Clue { ..clue, is_set_aside: existing?.is_set_aside else false })
+}
+
+fn blank_draft() -> ClueDraft {
+  ClueDraft {
+    subject: attention.selected.map(building => Int(building.id)),
+    relation: if notebook.buildings.size > 1 { :after } else { :before_year },
+  }
+}
+
+pub view ClueForm(existing: Clue? = none) {
+  var draft = existing.map(clue_draft.of_clue) else blank_draft()
+
+  live reading = read_draft(@draft, notebook.town, existing)
+
+  fn save() {
+    :finished(clue) = copy @reading else return
+    editing.close()
+    clue_actions.save(clue)
+  }
+
+  fn delete() {
+    editing.close()
+    clue_actions.delete(existing?.id else return)
+  }
+
+  <FormDialog
+    title={existing.map(clue => "Edit clue {clue.id}") else "Add a clue"}
+    problem={if @reading is :unfinished(why) { why } else { none }}
+    can_delete={existing is not none}
+    on.save={save()}
+    on.delete={delete()}
+  >
+    <div class="side-by-side">
+      <BuildingField label="This building" id={edit @draft.subject}/>
+      <label>
+        "was built"
+        <select value={edit @draft.relation}>
+          for relation in Relation.all { <option value={relation.name}>{relation.label}</option> }
+        </select>
+      </label>
+    </div>
+    <div class="side-by-side"><Particulars draft={edit @draft}/></div>
+    <label>
+      "How do you know?"
+      <input value={edit @draft.source} placeholder="A map, a deed, a datestone… (optional)"/>
+    </label>
+    <div class="forecast" role="status">
+      if @reading is :finished(clue) {
+        <Forecast clue={clue}/>
+      } else {
+        <p class="hint">"Finish the clue, and you’ll see here what it does to the dates."</p>
+      }
+    </div>
+  </FormDialog>
+}
+
+view Particulars(edit draft: ClueDraft) {
+  match @draft.relation {
+    :after | :before => {
+      <BuildingField label="The other building" id={edit @draft.other}/>
+      <NumberField label="By at least (years)" text={edit @draft.least} hint="1"/>
+      <NumberField label="By at most (years)" text={edit @draft.most} hint="No limit"/>
+    }
+    :within => {
+      <BuildingField label="The other building" id={edit @draft.other}/>
+      <NumberField label="Give or take (years)" text={edit @draft.most}/>
+    }
+    :after_year | :before_year | :in_year => <NumberField label="Year" text={edit @draft.year}/>
+    :between => {
+      <NumberField label="Earliest year" text={edit @draft.year}/>
+      <NumberField label="Latest year" text={edit @draft.last_year}/>
+    }
+  }
+}
+
+view BuildingField(label: Str, edit id: Int?) {
+  <label>
+    {label}
+    <select value={edit @id}>
+      <option value="">"Choose…"</option>
+      for building in notebook.buildings { <option value="{building.id}">{building.name}</option> }
+    </select>
+  </label>
+}
+
+view Forecast(clue: Clue) {
+  live outcome = impact.forecast(notebook.town, notebook.buildings, clue)
+
+  <p class="sentence">{wording.sentence(notebook.town, clue)}</p>
+  match @outcome {
+    :disputed => <p class="clash">"That contradicts what’s known. Save it to see the chain."</p>
+    :moves(_) if clue.is_set_aside => <p>"It’s set aside, so it has no say in the dates."</p>
+    :moves(shifts) if shifts.is_empty() => <p>"That fits, but changes no dates."</p>
+    :moves(shifts) => for shift in shifts {
+      <p>"{shift.name}: {span(shift.was)} → " <b>{span(shift.now)}</b></p>
+    }
+  }
+}

@@ -1,0 +1,77 @@
+import test_tabs { BrowserTab, css, open_tab }
+import ./reading { plot }
+
+with test_tabs
+
+fn begin_clue(tab: BrowserTab, building: Str, relation: Str) {
+  tab.click("Add a clue")
+  tab.type("This building", building)
+  tab.type("was built", relation)
+}
+
+test "the form forecasts what a clue will do, and saving does just that" {
+  tab = open_tab("/")
+  begin_clue(tab, "Savings Bank", "before a year")
+  tab.type("Year", "1840")
+  expect tab.texts(css(".forecast p")) == [
+    "Savings Bank was built before 1840.",
+    "Weavers’ Chapel: 1822–1847 → 1822–1838",
+    "Savings Bank: 1823–1857 → 1823–1839",
+  ]
+  expect plot(tab, 5) == "Weavers’ Chapel, 1822–1847, certainly standing"
+  tab.click("Save")
+  expect plot(tab, 5) == "Weavers’ Chapel, 1822–1838, certainly standing"
+}
+
+test "a half-filled clue isn't saved, and Escape abandons it" {
+  tab = open_tab("/")
+  begin_clue(tab, "Station", "after another building")
+  tab.click("Save")
+  expect tab.is_visible("Choose the other building.")
+  tab.press("escape")
+  expect tab.count(css("dialog")) == 0 and tab.is_disabled("Undo")
+}
+
+test "clues that go round in a circle are a contradiction, whatever the years" {
+  tab = open_tab("/")
+  begin_clue(tab, "Savings Bank", "after another building")
+  tab.type("The other building", "Town Hall")
+  expect tab.is_visible("That contradicts what’s known. Save it to see the chain.")
+  tab.click("Save")
+  expect tab.is_focused(css("#contradiction"))
+  expect tab.texts(css("#contradiction .conclusion")) == [
+    "So Doctor’s House came at least 3 years after Savings Bank.",
+    "So Town Hall came at least 4 years after Savings Bank.",
+    "But then Savings Bank came at least 5 years after itself.",
+  ]
+}
+
+test "each of two contradictions can be inspected, and mended from its chain" {
+  tab = open_tab("/")
+  begin_clue(tab, "Ferry Cottage", "in a known year")
+  tab.type("Year", "1805")
+  tab.click("Save")
+  tab.click("Trust clue 15")
+  expect tab.has_text(css("#shortfall"), "miss by 11 years")
+  tab.click("Clue 16")
+  expect tab.has_text(css("#shortfall"), "miss by 5 years")
+  tab.click("Correct clue 1")
+  expect tab.value("Year") == "1801"
+  tab.type("Year", "1810")
+  tab.click("Save")
+  expect plot(tab, 2) == "Ferry Cottage, 1805, certainly standing"
+  tab.click("Edit clue 15")
+  tab.click("Delete")
+  expect tab.count(css("#contradiction")) == 0 and tab.count(css("#clue-15")) == 0
+}
+
+test "a clue can't be saved about a building that another tab has just deleted" {
+  (first, second) = (open_tab("/"), open_tab("/"))
+  begin_clue(first, "Station", "after a year")
+  first.type("Year", "1800")
+  second.click("Station")
+  second.click("Edit Station")
+  second.click("Delete")
+  first.click("Save")
+  expect first.is_visible("Choose the building that it’s about.")
+}
