@@ -1,3 +1,4 @@
+import widgets/dialog
 import widgets/shortcuts { Command }
 import widgets/toasts
 import widgets/tooltips
@@ -12,6 +13,7 @@ import ./gazetteer { Gazetteer }
 import ./masthead { Masthead }
 import ./notebook
 import ./stage { Stage }
+import ./town_forms { FileForm, TownForm }
 
 type Shortcut = undo | redo
 
@@ -34,6 +36,11 @@ view Page() {
   <div on.keydown={press(event)}>
     <Masthead/>
     <main>
+      if notebook.is_damaged {
+        <p class="alert warning">
+          "The town that was saved in this browser couldn’t be read, so this is the example."
+        </p>
+      }
       <Stage/>
       <div class="desk">
         if attention.dispute is some(dispute) { <Contradiction dispute={dispute}/> }
@@ -43,6 +50,7 @@ view Page() {
       </div>
     </main>
     if editing.form is some(form) { <OpenForm form={form}/> }
+    <dialog.ConfirmDialog/>
     <toasts.ToastList/>
     <tooltips.Tooltips/>
   </div>
@@ -51,6 +59,9 @@ view Page() {
 // A form goes away if another tab deletes what it's editing.
 view OpenForm(form: editing.Form) {
   match form {
+    :new_town => <TownForm key="new" is_new={true}/>
+    :town => <TownForm key="open" is_new={false}/>
+    :file => <FileForm/>
     :new_clue => <ClueForm/>
     :clue(id) => if notebook.town.clue(id) is some(it) { <ClueForm key={it.id} existing={it}/> }
     :new_building => <BuildingForm/>

@@ -76,6 +76,8 @@ view ChainLink(step: Step, is_last: Bool) {
         >
           "Correct"
         </button>
+      } else {
+        <button class="small" on.click={editing.open(:town)}>"Change the period"</button>
       }
     </footer>
   </li>

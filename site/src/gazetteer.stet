@@ -62,5 +62,6 @@ pub view Gazetteer() {
         }
       }
     </data_table.Table>
+    <p class="hint">"Copper is taken to turn green in {years_to_green} years."</p>
   </section>
 }

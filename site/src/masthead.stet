@@ -1,6 +1,9 @@
 // The title, and the controls for the notebook as a whole.
 import icons { Icon }
+import widgets/menus { Menu, MenuItem }
+import ./editing
 import ./notebook
+import ./town_actions
 
 pub view Masthead() {
   <header class="masthead dark">
@@ -9,6 +12,7 @@ pub view Masthead() {
       <p>"A skyline grown from clues about what was built before what"</p>
     </hgroup>
     <div class="tools">
+      <TownMenu/>
       <button
         class="ghost icon"
         aria-label="Undo"
@@ -29,4 +33,19 @@ pub view Masthead() {
       </button>
     </div>
   </header>
+}
+
+view TownMenu() {
+  <Menu id="town-menu" class="town">
+    view label() {
+      <b>{notebook.town.name}</b>
+      "{notebook.town.period.first}–{notebook.town.period.last}"
+      <Icon name={icons.chevron_down}/>
+    }
+    <MenuItem on.click={editing.open(:new_town)}>"Start your own town…"</MenuItem>
+    <MenuItem on.click={editing.open(:town)}>"Name and period…"</MenuItem>
+    <MenuItem on.click={town_actions.download()}>"Download this town"</MenuItem>
+    <MenuItem on.click={editing.open(:file)}>"Open a file…"</MenuItem>
+    <MenuItem on.click={town_actions.open_example()}>"Open the example"</MenuItem>
+  </Menu>
 }

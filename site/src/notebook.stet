@@ -14,6 +14,7 @@ live saved = storage.slot("town", sample.copperwick(), on.outside_change: @histo
 pub live town = @saved.value
 pub live findings = review(@town)
 pub live buildings = dated.along_street(@town, @findings.ranges)
+pub live is_damaged = @saved.is_unreadable
 pub live can_undo = @history.can_undo()
 pub live can_redo = @history.can_redo()
 

@@ -1,6 +1,7 @@
 // The top of the page: the year, the picture and the controls for them.
 import icons { Icon }
 import widgets/tabs
+import ./editing
 import ./notebook
 import ./presence { Presence, presence }
 import ./scene { Scene }
@@ -23,9 +24,20 @@ pub view Stage() {
         view label(choice) { {choice.label} }
       </tabs.Tabs>
     </div>
-    <tabs.Panel id="arrangement"><Scene/></tabs.Panel>
+    <tabs.Panel id="arrangement">
+      <Scene/>
+      if notebook.buildings.is_empty() { <Invitation/> }
+    </tabs.Panel>
     <Scrubber/>
+    <p class="key">{viewing.arrangement.caption}</p>
   </section>
+}
+
+view Invitation() {
+  <div class="invitation">
+    <p>"There’s nothing here yet but the river."</p>
+    <button class="primary" on.click={editing.open(:new_building)}>"Add the first building"</button>
+  </div>
 }
 
 view Playback() {

@@ -1,21 +1,32 @@
 // How the town is being looked at. None of this is saved.
 import ./axis { Axis }
+import ./clues { Period }
 import ./notebook
 
-pub table Arrangement | label: Str {
-  street              | "Street"
-  by_age              | "Sort by age"
+pub table Arrangement | label: Str    | caption: Str {
+  street              | "Street"      | "Drag through time. A ghost turns solid once every date that the clues allow has it standing."
+  by_age              | "Sort by age" | "A bar covers the years that the clues allow, and a numbered thread is a clue. By the green dot, the roof has turned."
 }
 
 pub var arrangement = Arrangement.street
 pub var window_width = measured_width()
-var chosen_year = 1868
+var chosen_year: Int? = none
 pub var is_playing = false
 
 pub live axis = Axis(notebook.town.period, @window_width)
-pub live year = @chosen_year.clamp(@axis.first, @axis.last)
+
+pub live year =
+  (@chosen_year else opening_year(notebook.town.period)).clamp(@axis.first, @axis.last)
 
 pub fn arrange(chosen: Arrangement) { @arrangement = chosen }
+
+// A town opens late in its period, when there's likely to be both stone and ghosts to see.
+fn opening_year(period: Period) -> Int { period.first + (period.last - period.first) * 5 / 7 }
+
+pub fn reset_year() {
+  @is_playing = false
+  @chosen_year = none
+}
 
 pub fn go_to(year: Int) {
   @is_playing = false

@@ -1,0 +1,49 @@
+// Swaps the whole town for another, and moves towns to and from files.
+import browser
+import json
+import widgets/dialog
+import widgets/toasts
+import ./attention
+import ./editing
+import ./notebook
+import ./sample
+import ./town { Town }
+import ./viewing
+
+// Whether replacing the open town would lose something that the person has entered.
+pub live has_own_work = not notebook.buildings.is_empty() and notebook.town != sample.copperwick()
+
+pub live warning = "This replaces {notebook.town.name}. To keep it for good, download it first."
+
+pub fn switch_to(other: Town) {
+  editing.close()
+  attention.select(none)
+  viewing.reset_year()
+  notebook.change(town => town = copy other)
+}
+
+pub action open_example() {
+  skip if running
+
+  if @has_own_work
+      and not await dialog.confirm("Open the example?", detail: @warning, accept: "Replace") {
+    return
+  }
+
+  switch_to(sample.copperwick())
+}
+
+pub fn download() {
+  Files.download(File([json.encode(notebook.town)], "{notebook.town.name}.json"))
+}
+
+pub action open_file(file: File) {
+  queue if running
+
+  text = await Files.read_text(file)
+  match json.try_decode<Town>(text else "") {
+    some(town) => switch_to(town)
+    none =>
+      toasts.show("That file isn’t a town from this page, so nothing has changed.", kind: :error)
+  }
+}
