@@ -13,6 +13,7 @@ import ./gazetteer { Gazetteer }
 import ./masthead { Masthead }
 import ./notebook
 import ./stage { Stage }
+import ./street_form { StreetForm }
 import ./town_forms { FileForm, TownForm }
 
 type Shortcut = undo | redo
@@ -61,6 +62,7 @@ view OpenForm(form: editing.Form) {
   match form {
     :new_town => <TownForm key="new" is_new={true}/>
     :town => <TownForm key="open" is_new={false}/>
+    :street => <StreetForm/>
     :file => <FileForm/>
     :new_clue => <ClueForm/>
     :clue(id) => if notebook.town.clue(id) is some(it) { <ClueForm key={it.id} existing={it}/> }

@@ -44,6 +44,9 @@ view TownMenu() {
     }
     <MenuItem on.click={editing.open(:new_town)}>"Start your own town…"</MenuItem>
     <MenuItem on.click={editing.open(:town)}>"Name and period…"</MenuItem>
+    <MenuItem disabled={notebook.buildings.size < 2} on.click={editing.open(:street)}>
+      "Rearrange the street…"
+    </MenuItem>
     <MenuItem on.click={town_actions.download()}>"Download this town"</MenuItem>
     <MenuItem on.click={editing.open(:file)}>"Open a file…"</MenuItem>
     <MenuItem on.click={town_actions.open_example()}>"Open the example"</MenuItem>

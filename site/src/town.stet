@@ -68,6 +68,14 @@ pub fn Town.put_building(edit self, building: Building) {
   }
 }
 
+pub fn Town.move_building(edit self, from: Size, to: Size) {
+  require from < @buildings.size and to < @buildings.size
+  claim is_permutation(@buildings, old @buildings) and @clues == old @clues
+
+  building = @buildings.remove(from)
+  @buildings.insert(to, building)
+}
+
 // The clues that mention the building go with it.
 pub fn Town.remove_building(edit self, id: Id) {
   claim @buildings == (old @buildings).filter(building => building.id != id)
