@@ -5,6 +5,8 @@
 :root {
   --font-heading: "Iowan Old Style", "Palatino Linotype", Palatino, Georgia, "Liberation Serif", serif;
   --gutter: clamp(16px, 2.5vw, 36px);
+  --background: light-dark(#fdfbf6, #16202d);
+  --popover: light-dark(#ffffff, #1b2738);
   --alarm-text: light-dark(#b3261e, #ff9c92);
   --copper-text: light-dark(#9c4a1a, #f0a070);
 
@@ -17,16 +19,26 @@
   --alarm: #ff8a80;
 }
 
-html, body { background: light-dark(#f6f1e6, #11181f) }
+html, body { background: light-dark(#f6f1e6, #0e1622) }
 
 h1, h2, h3 { font-family: var(--font-heading); font-weight: 400; letter-spacing: 0 }
 h2 { font-size: 1.5rem }
 
 .desk {
   display: grid;
-  grid-template-columns: repeat(auto-fit, minmax(min(100%, 21rem), 1fr));
+  grid-template-columns: minmax(0, 1fr);
   gap: 20px;
   padding: 24px var(--gutter) 48px;
+}
+
+@media (min-width: 46rem) {
+  .desk { grid-template-columns: 1fr 1fr }
+  .desk > :last-child { grid-column: span 2 }
+}
+
+@media (min-width: 70rem) {
+  .desk { grid-template-columns: 1fr 1fr 1.15fr }
+  .desk > :last-child { grid-column: auto }
 }
 
 .panel { min-width: 0; padding: 16px 20px 20px; border: 1px solid var(--border); border-radius: 12px; background: var(--background); outline: none }
@@ -40,7 +52,7 @@ h2 { font-size: 1.5rem }
 .form-dialog h2 { font: 1.5rem var(--font-heading) }
 .form-dialog footer { justify-content: end }
 .form-dialog .delete { margin-right: auto; color: var(--alarm-text) }
-.side-by-side { display: grid; grid-template-columns: repeat(auto-fit, minmax(9rem, 1fr)); align-items: start; gap: 12px }
+.side-by-side { display: grid; grid-template-columns: repeat(auto-fit, minmax(10rem, 1fr)); align-items: start; gap: 12px }
 
 /* These parts of the picture wait until the buildings have flown to their new places. */
 .after-landing { animation: appear 0.5s 0.6s backwards }

@@ -42,3 +42,14 @@ test "clicking and typing at random breaks nothing" {
   tab.click("Trust clue 15")
   tab.run_random_steps(80)
 }
+
+test "nothing but the street has to be scrolled sideways" {
+  set_time_limit(2m)
+  tab = open_tab("/")
+  tab.click("Trust clue 15")
+  for width in [360, 768, 1150, 1280] {
+    tab.resize(width, 800)
+    expect not tab.overflows_horizontally(css("html"))
+    expect not tab.overflows_horizontally(css("div:has(> table)"))
+  }
+}

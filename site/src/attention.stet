@@ -31,8 +31,11 @@ pub fn is_selected(building: Id) -> Bool { @selected_id == building }
 pub fn open_dispute(clue: Id) {
   @disputed_id = clue
   @inspected = none
-  Window.scroll_into_view("contradiction")
   Window.focus("contradiction")
+
+  // Show all of the chain if it fits in the window, and otherwise its beginning.
+  Window.scroll_into_view("contradiction")
+  Window.scroll_into_view("contradiction-title")
 }
 
 pub fn inspect(link: Reason?) { @inspected = link }

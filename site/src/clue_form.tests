@@ -55,7 +55,7 @@ test "each of two contradictions can be inspected, and mended from its chain" {
   expect tab.has_text(css("#shortfall"), "miss by 11 years")
   tab.click("Clue 16")
   expect tab.has_text(css("#shortfall"), "miss by 5 years")
-  tab.click("Correct clue 1")
+  tab.click("Change clue 1")
   expect tab.value("Year") == "1801"
   tab.type("Year", "1810")
   tab.click("Save")

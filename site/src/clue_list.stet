@@ -25,7 +25,7 @@ pub view ClueList() {
       </p>
     } else {
       <p class="hint">
-        "Tick a clue to trust it, or untick it to see what the dates would be without it."
+        "{notebook.town.clues.size.with_noun("clue", "clues")}. Tick one to trust it, or untick to set it aside."
       </p>
       <ul>
         for clue in notebook.town.clues.sorted_by(it => -it.id) { <Row clue={clue}/> }

@@ -1,9 +1,9 @@
 section { grid-column: 1 / -1; border-color: var(--alarm-text); background: light-dark(#fcefe9, #2a1b1c); scroll-margin: 16px }
 section > header { flex-wrap: wrap; margin-bottom: 0 }
-h2 { color: var(--alarm-text) }
+h2 { color: var(--alarm-text); scroll-margin: 32px }
 #shortfall { margin: 0 0 16px }
 
-ol { display: grid; grid-template-columns: repeat(auto-fit, minmax(13rem, 1fr)); gap: 26px; margin: 0; padding: 0; list-style: none }
+ol { display: grid; grid-template-columns: repeat(auto-fit, minmax(12rem, 1fr)); gap: 26px; margin: 0; padding: 0; list-style: none }
 li { position: relative; display: flex; flex-direction: column; gap: 10px; margin: 0; padding: 14px 18px; border: 2px solid var(--copper-text); border-radius: 22px; background: var(--background) }
 li:hover { box-shadow: 0 0 0 4px #ec864840 }
 

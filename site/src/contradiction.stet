@@ -15,7 +15,7 @@ pub view Contradiction(dispute: Dispute) {
 
   <section id="contradiction" class="panel" aria-label="Contradiction" tabindex="-1">
     <header>
-      <h2>"These can’t all be true"</h2>
+      <h2 id="contradiction-title">"These can’t all be true"</h2>
       if notebook.findings.disputes.size > 1 { <Others shown={dispute}/> }
     </header>
     <p id="shortfall">
@@ -71,10 +71,10 @@ view ChainLink(step: Step, is_last: Bool) {
         </button>
         <button
           class="small ghost"
-          aria-label="Correct clue {id}"
+          aria-label="Change clue {id}"
           on.click={editing.open(:clue(id))}
         >
-          "Correct"
+          "Change"
         </button>
       } else {
         <button class="small" on.click={editing.open(:town)}>"Change the period"</button>

@@ -1,5 +1,7 @@
-.overview { display: grid; justify-items: center; gap: 14px; padding: 28px 16px; text-align: center; font: 1.05rem / 1.4 var(--font-heading); --portrait-size: 130px }
+.overview { display: grid; justify-items: center; gap: 14px; padding: 4px 16px; text-align: center; font: 1.05rem / 1.4 var(--font-heading); --portrait-size: 130px }
 .overview p { max-width: 22rem; margin: 0 }
+.welcome { padding-top: 16px; border-top: 1px solid var(--border) }
+.welcome + button { font: 0.875rem var(--font-sans) }
 
 .subject { display: flex; align-items: center; gap: 16px; --portrait-size: 96px }
 h3 { margin: 0; font-size: 1.4rem; font-weight: 400; overflow-wrap: anywhere }

@@ -7,10 +7,11 @@ import ./evidence { Evidence }
 import ./facade { Portrait }
 import ./notebook
 import ./reasoning { Step }
+import ./town_actions
 import ./wording
 
 pub view Dossier() {
-  <section class="panel dossier" aria-label="How we know" tabindex="-1">
+  <section id="dossier" class="panel" aria-label="How we know" tabindex="-1">
     <header>
       <h2>"How we know"</h2>
       if attention.selected is not none {
@@ -41,6 +42,12 @@ view Overview() {
       }
     } else {
       <p>"Once there’s a building, the reasoning behind its dates will be here."</p>
+    }
+    if town_actions.is_example {
+      <p class="welcome">
+        "Copperwick is made up, so play with it. Trust clue 14 to narrow three ranges, or clue 15 to meet a contradiction."
+      </p>
+      <button on.click={editing.open(:new_town)}>"Start your own town"</button>
     }
   </div>
 }

@@ -45,5 +45,6 @@ test "a click on a building selects it, but a drag that starts there doesn't" {
   tab.pointer_up()
   expect tab.value("Year shown") == "1873" and tab.count(css("#verdict")) == 0
   tab.click(css("#plot-6"))
-  expect tab.texts(css(".dossier h3")) == ["Savings Bank"]
+  expect tab.texts(css("#dossier h3")) == ["Savings Bank"]
+  expect tab.has_text(css(".key"), "Savings Bank dates from 1823–1857.")
 }

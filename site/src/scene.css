@@ -4,6 +4,8 @@ svg { display: block; max-width: none; user-select: none; cursor: ew-resize }
 /* A finger drags through time, unless it's needed to scroll a long street. */
 .fits { touch-action: pan-y pinch-zoom }
 
+.more { position: absolute; top: 8px; right: var(--gutter); margin: 0; color: #a9b7cb; font: italic 0.9rem var(--font-heading); pointer-events: none }
+
 .nightfall { fill: var(--night); opacity: 0; transition: opacity 0.9s }
 .fallen { opacity: 1 }
 

@@ -60,6 +60,7 @@ pub view Scene() {
       <g class="after-landing" key={@is_sorted}><Beads strung={@strung}/></g>
     </svg>
   </div>
+  if @plan.width > viewing.window_width { <p class="more">"The street scrolls sideways ↔"</p> }
 }
 
 // The empty pointer handlers keep the click here, which the picture would otherwise capture.

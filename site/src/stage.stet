@@ -1,12 +1,14 @@
 // The top of the page: the year, the picture and the controls for them.
 import icons { Icon }
 import widgets/tabs
+import ./attention
 import ./editing
 import ./notebook
 import ./presence { Presence, presence }
 import ./scene { Scene }
 import ./scrubber { Scrubber }
 import ./viewing
+import ./wording
 
 pub view Stage() {
   <section class="stage dark" aria-label="The town through time">
@@ -29,8 +31,20 @@ pub view Stage() {
       if notebook.buildings.is_empty() { <Invitation/> }
     </tabs.Panel>
     <Scrubber/>
-    <p class="key">{viewing.arrangement.caption}</p>
+    <Caption/>
   </section>
+}
+
+// On a small screen the dossier is far below the picture, so a selection offers a way there.
+view Caption() {
+  <p class="key">
+    if attention.selected is some(building) {
+      "{building.name} dates from {wording.span(building.range)}. "
+      <button class="link" on.click={Window.scroll_to("dossier")}>"See how we know"</button>
+    } else {
+      {viewing.arrangement.caption}
+    }
+  </p>
 }
 
 view Invitation() {

@@ -44,14 +44,19 @@ view Bar(spot: Spot) {
 pub view Labels(plan: Layout) {
   <g class="after-landing">
     for spot in plan.spots key spot.building.id {
-      is_on_left = spot.x > plan.width - 190.0 and spot.x > plan.width / 2.0
-      x = if is_on_left { spot.x - 28.0 } else { spot.x + 28.0 }
-      <g class="caption" class.on-left={is_on_left} aria-hidden="true">
-        <text class="name" x={x} y={spot.y - 20.0}>
-          {wording.shortened(spot.building.name, 22)}
-        </text>
-        <text class="years" x={x} y={spot.y - 6.0}>{wording.span(spot.building.range)}</text>
-      </g>
+      <Caption spot={spot} room={plan.width - spot.x}/>
     }
+  </g>
+}
+
+// The threads swing to the left, so a caption goes on the right whenever there's room.
+view Caption(spot: Spot, room: F64) {
+  name = wording.shortened(spot.building.name, 22)
+  is_on_left = room < 28.0 + 6.8 * F64(max(name.char_count(), 9)) and room < spot.x
+  x = if is_on_left { spot.x - 28.0 } else { spot.x + 28.0 }
+
+  <g class="caption" class.on-left={is_on_left} aria-hidden="true">
+    <text class="name" x={x} y={spot.y - 20.0}>{name}</text>
+    <text class="years" x={x} y={spot.y - 6.0}>{wording.span(spot.building.range)}</text>
   </g>
 }

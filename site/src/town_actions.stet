@@ -10,8 +10,10 @@ import ./sample
 import ./town { Town }
 import ./viewing
 
+pub live is_example = notebook.town == sample.copperwick()
+
 // Whether replacing the open town would lose something that the person has entered.
-pub live has_own_work = not notebook.buildings.is_empty() and notebook.town != sample.copperwick()
+pub live has_own_work = not notebook.buildings.is_empty() and not @is_example
 
 pub live warning = "This replaces {notebook.town.name}. To keep it for good, download it first."
 
