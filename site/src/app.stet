@@ -57,7 +57,6 @@ view Page() {
   </div>
 }
 
-// A form goes away if another tab deletes what it's editing.
 view OpenForm(form: editing.Form) {
   match form {
     :new_town => <TownForm key="new" is_new={true}/>

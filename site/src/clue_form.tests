@@ -75,3 +75,13 @@ test "a clue can't be saved about a building that another tab has just deleted" 
   first.click("Save")
   expect first.is_visible("Choose the building that it’s about.")
 }
+
+test "a form closes for good when another tab deletes its clue" {
+  (first, second) = (open_tab("/"), open_tab("/"))
+  first.click("Edit clue 15")
+  second.click("Edit clue 15")
+  second.click("Delete")
+  expect first.count(css("dialog")) == 0
+  second.click("Undo")
+  expect first.count(css("#clue-15")) == 1 and first.count(css("dialog")) == 0
+}
