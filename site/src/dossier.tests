@@ -14,6 +14,7 @@ test "a building's dossier follows the clues to each end of its range" {
   tab = open_tab("/")
   tab.click("Alhambra")
   expect tab.texts(css("#verdict")) == ["1866–1890 · 25 possible years"]
+  expect tab.texts(css("h4")).map(it => it.lower_ascii()) == ["not before 1866", "not after 1890"]
   expect tab.texts(css("#why-earliest .conclusion")) == [
     "So Station dates from 1866 or later.",
     "So Town Hall dates from 1858 or later.",

@@ -1,4 +1,4 @@
-import test_tabs { css, open_tab, wait }
+import test_tabs { css, open_blank_tab, open_tab, wait }
 
 with test_tabs
 
@@ -61,4 +61,18 @@ test "dragging the picture moves through time, until it's let go" {
   tab.pointer_up()
   tab.point_at(css("#scene"), 900, 20)
   expect tab.value("Year shown") == "1848"
+}
+
+test "a finger drags the timeline, and can't take it past its end" {
+  tab = open_blank_tab()
+  tab.add_touch_screen()
+  tab.visit("/")
+  tab.resize(354, 800)  // That makes a year 2 pixels wide.
+  tab.tap("Sort by age")
+  tab.finger_down(css("#scene"), 200, 10)
+  tab.finger_move(css("#scene"), 240, 10)
+  expect tab.value("Year shown") == "1888"
+  tab.finger_move(css("#scene"), 335, 10)
+  tab.finger_up()
+  expect tab.texts(css("#year")) == ["1930"]
 }

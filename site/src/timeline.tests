@@ -22,14 +22,18 @@ test "sorting by age puts the oldest first, and the street comes back" {
 
 test "a bar covers its building's range" {
   tab = sorted_example()
-  expect tab.attribute(css("#bar-6"), "x1") == "308"      // 1823
-  expect tab.attribute(css("#bar-6"), "x2") == "580"      // 1857
+  expect tab.attribute(css("#bar-6"), "x1") == "308"                // 1823
+  expect tab.attribute(css("#bar-6"), "x2") == "580"                // 1857
+  expect tab.count(css(".green[cx='820'] + #bar-6.is-solid")) == 1  // 1887
+  expect tab.texts(css(".caption .years"))[4] == "1823–1857"
+  expect (tab.attribute(css("#plot-6"), "style") else "").contains("translate(444px, 290px)")
   expect tab.attribute(css(".now"), "d") == "M668 0V616"  // 1868
 }
 
 test "each clue in force is strung from its building to the other, or to its year" {
   tab = sorted_example()
   expect tab.count(css(".thread")) == 13
+  expect tab.attribute(css("#thread-2 path"), "d") == "M108 116Q164 154 220 116"
   expect tab.attribute(css("#thread-6 path"), "d") == "M444 290Q330 277 400 232"
   expect tab.attribute(css("#thread-7 path"), "d") == "M444 290Q516 328 588 290"
 }
