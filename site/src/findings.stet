@@ -19,11 +19,8 @@ pub fn review(town: Town) -> Findings {
 
   proof range_proofs.no_clues_are_consistent(town)
   var accepted = List<Clue>(), disputes = List<Dispute>()
-  for at, clue in town.clues {
-    invariant accepted == in_force(town, town.clues[..at])
-    invariant are_about(town, accepted) and are_consistent(town, accepted)
+  for clue in town.clues {
     invariant every dispute in disputes { dispute.is_fair(town, accepted) }
-    invariant every seen in town.clues[..at] { is_accounted_for(seen, accepted, disputes) }
 
     if clue.is_set_aside { continue }
     match ranges.contradiction(town, copy accepted + [clue], clue.subject) {

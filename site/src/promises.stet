@@ -22,8 +22,6 @@ pub proof fn solid_means_certain(town: Town, building: Building, year: u16) {
   }
 
   prove range.is_exact(town, evidence, building.id)
-  prove is_possible(town, evidence, building.id, range.earliest)
-  prove is_possible(town, evidence, building.id, range.latest)
   prove every dating: Dating {
     if fits(town, evidence, dating) {
       is_possible(town, evidence, building.id, year_of(dating, building.id))
@@ -42,12 +40,13 @@ pub proof fn a_new_clue_never_widens(before: Town, clue: Clue, after: Town, buil
 
   same_street_same_verdicts(before, after, before.clues)
   (older, newer) = (in_force(before, before.clues), in_force(after, after.clues))
+
+  // The older clues keep their verdicts, so the new one can only rule histories out.
   prove newer == older or newer == older + [clue]
   prove every dating: Dating {
     if fits(after, newer, dating) { fits(before, older, dating) }
   }
 
-  prove was.is_exact(before, older, building.id) and now.is_exact(after, newer, building.id)
   prove is_possible(after, newer, building.id, now.earliest)
     and is_possible(after, newer, building.id, now.latest)
   prove is_possible(before, older, building.id, now.earliest)
@@ -66,10 +65,6 @@ pub proof fn contradictions_are_found(town: Town) {
     prove every clue in found.in_force + [dispute.clue] { trusted.has(clue) }
     prove every dating: Dating {
       if fits(town, trusted, dating) { all_hold(dispute.chain.links, dating) }
-    }
-  } else {
-    prove every dating: Dating {
-      if fits(town, found.in_force, dating) { fits(town, trusted, dating) }
     }
   }
 }

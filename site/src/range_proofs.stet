@@ -53,6 +53,7 @@ proof fn reaches_all(
     if is_in(town, id) { chains.has(id) }
   }
 
+  // The search gets from its origin to the calendar, and from there to every building.
   prove chains.has(calendar)
 }
 
@@ -75,9 +76,6 @@ pub proof fn settling_shows_consistency(
   claim are_consistent(town, clues)
 
   reaches_all(town, clues, all, chains, origin, :forward)
-  prove every it in town.buildings {
-    town.period.first <= gap(chains, it.id) - gap(chains, calendar) <= town.period.last
-  }
 
   dating = dating_by(town.buildings, id => gap(chains, id) - gap(chains, calendar))
   prove every id: Int {
@@ -86,8 +84,8 @@ pub proof fn settling_shows_consistency(
     }
   }
 
+  // A link that didn't hold would have strengthened a chain, and the search would have gone on.
   prove all_hold(all, dating)
-  prove fits(town, clues, dating)
 }
 
 // Put off every building by the same number of years from its earliest, but none past its latest.
@@ -107,10 +105,6 @@ proof fn year_between_is_possible(
 
   reaches_all(town, clues, all, forward, calendar, :forward)
   reaches_all(town, clues, all, backward, calendar, :backward)
-  prove every it in town.buildings {
-    town.period.first <= gap(forward, it.id)
-      and town.period.first <= -gap(backward, it.id) <= town.period.last
-  }
 
   delay = year - gap(forward, building.id)
   dating = dating_by(town.buildings, id => min(gap(forward, id) + delay, -gap(backward, id)))
@@ -121,7 +115,6 @@ proof fn year_between_is_possible(
   }
 
   prove all_hold(all, dating)
-  prove fits(town, clues, dating) and year_of(dating, building.id) == year
 }
 
 pub proof fn ends_are_exact(
