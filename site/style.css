@@ -41,8 +41,24 @@ h2 { font-size: 1.5rem }
   .desk > :last-child { grid-column: auto }
 }
 
-.panel { min-width: 0; padding: 16px 20px 20px; border: 1px solid var(--border); border-radius: 12px; background: var(--background); outline: none }
-.panel > header { display: flex; align-items: center; justify-content: space-between; gap: 12px; min-height: 36px; margin-bottom: 12px }
+.panel {
+  min-width: 0;
+  padding: 16px 20px 20px;
+  border: 1px solid var(--border);
+  border-radius: 12px;
+  background: var(--background);
+  outline: none;
+}
+
+.panel > header {
+  display: flex;
+  align-items: center;
+  justify-content: space-between;
+  gap: 12px;
+  min-height: 36px;
+  margin-bottom: 12px;
+}
+
 .panel h2 { margin: 0 }
 
 .hint { margin: 0; color: var(--muted-foreground); font-size: 0.85rem }
@@ -52,7 +68,13 @@ h2 { font-size: 1.5rem }
 .form-dialog h2 { font: 1.5rem var(--font-heading) }
 .form-dialog footer { justify-content: end }
 .form-dialog .delete { margin-right: auto; color: var(--alarm-text) }
-.side-by-side { display: grid; grid-template-columns: repeat(auto-fit, minmax(10rem, 1fr)); align-items: start; gap: 12px }
+
+.side-by-side {
+  display: grid;
+  grid-template-columns: repeat(auto-fit, minmax(10rem, 1fr));
+  align-items: start;
+  gap: 12px;
+}
 
 /* These parts of the picture wait until the buildings have flown to their new places. */
 .after-landing { animation: appear 0.5s 0.6s backwards }

@@ -1,4 +1,13 @@
-.forecast { height: 7.5rem; padding: 10px 14px; overflow-y: auto; border-radius: 8px; background: var(--muted); font-size: 0.875rem; overflow-wrap: anywhere }
+.forecast {
+  height: 7.5rem;
+  padding: 10px 14px;
+  overflow-y: auto;
+  border-radius: 8px;
+  background: var(--muted);
+  font-size: 0.875rem;
+  overflow-wrap: anywhere;
+}
+
 p { margin: 0 }
 .sentence { margin-bottom: 4px; font: 1.05rem var(--font-heading) }
 b { color: var(--primary-text) }

@@ -1,4 +1,13 @@
-.overview { display: grid; justify-items: center; gap: 14px; padding: 4px 16px; text-align: center; font: 1.05rem / 1.4 var(--font-heading); --portrait-size: 130px }
+.overview {
+  display: grid;
+  justify-items: center;
+  gap: 14px;
+  padding: 4px 16px;
+  text-align: center;
+  font: 1.05rem / 1.4 var(--font-heading);
+  --portrait-size: 130px;
+}
+
 .overview p { max-width: 22rem; margin: 0 }
 .welcome { padding-top: 16px; border-top: 1px solid var(--border) }
 .welcome + button { font: 0.875rem var(--font-sans) }
@@ -7,7 +16,20 @@
 h3 { margin: 0; font-size: 1.4rem; font-weight: 400; overflow-wrap: anywhere }
 #verdict { margin: 2px 0 6px; color: var(--muted-foreground) }
 
-h4 { margin: 20px 0 10px; color: var(--copper-text); font: 600 0.75rem var(--font-sans); letter-spacing: 0.08em; text-transform: uppercase }
+h4 {
+  margin: 20px 0 10px;
+  color: var(--copper-text);
+  font: 600 0.75rem var(--font-sans);
+  letter-spacing: 0.08em;
+  text-transform: uppercase;
+}
+
 ol { margin: 0; padding: 0; list-style: none }
 li { position: relative; margin: 0; padding-bottom: 12px }
-li:not(:last-child)::before { content: ""; position: absolute; inset: 22px auto 0 10.5px; border-left: 1px solid var(--muted-foreground) }
+
+li:not(:last-child)::before {
+  content: "";
+  position: absolute;
+  inset: 22px auto 0 10.5px;
+  border-left: 1px solid var(--muted-foreground);
+}

@@ -11,7 +11,13 @@
 .station { --wall: #c79c62 }
 .observatory { --wall: #93a0b4 }
 
-.portrait { flex: none; width: var(--portrait-size); height: var(--portrait-size); border-radius: 50% 50% 6px 6px; background: linear-gradient(var(--night), #35476b 55%, #8a6680) }
+.portrait {
+  flex: none;
+  width: var(--portrait-size);
+  height: var(--portrait-size);
+  border-radius: 50% 50% 6px 6px;
+  background: linear-gradient(var(--night), #35476b 55%, #8a6680);
+}
 
 .outline {
   fill: none;
@@ -34,4 +40,11 @@
 .stone { fill: #f1e6d0; stroke: #4a352c40; stroke-width: 0.6 }
 .windows { fill: #ffd77e; stroke: #4a352c; stroke-width: 1.3 }
 .door { fill: #3a2b2e }
-.ironwork { fill: none; stroke: #3a2b2e; stroke-width: 1.8; stroke-linecap: round; stroke-linejoin: round }
+
+.ironwork {
+  fill: none;
+  stroke: #3a2b2e;
+  stroke-width: 1.8;
+  stroke-linecap: round;
+  stroke-linejoin: round;
+}

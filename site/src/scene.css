@@ -4,7 +4,15 @@ svg { display: block; max-width: none; user-select: none; cursor: ew-resize }
 /* A finger drags through time, unless it's needed to scroll a long street. */
 .fits { touch-action: pan-y pinch-zoom }
 
-.more { position: absolute; top: 8px; right: var(--gutter); margin: 0; color: #a9b7cb; font: italic 0.9rem var(--font-heading); pointer-events: none }
+.more {
+  position: absolute;
+  top: 8px;
+  right: var(--gutter);
+  margin: 0;
+  color: #a9b7cb;
+  font: italic 0.9rem var(--font-heading);
+  pointer-events: none;
+}
 
 .nightfall { fill: var(--night); opacity: 0; transition: opacity 0.9s }
 .fallen { opacity: 1 }
@@ -17,7 +25,13 @@ svg { display: block; max-width: none; user-select: none; cursor: ew-resize }
 .lifted .reflection { display: none }
 .reflection { transform: translateY(8px) scaleY(-0.3); opacity: 0.13; pointer-events: none }
 
-.nameplate { fill: #f6efe0; font: 15px var(--font-heading); text-anchor: middle; pointer-events: none }
+.nameplate {
+  fill: #f6efe0;
+  font: 15px var(--font-heading);
+  text-anchor: middle;
+  pointer-events: none;
+}
+
 .nameplate.is-unbuilt { fill: #9aa9bf }
 .nameplate.is-ghost { fill: var(--ghost); font-style: italic }
 .years { font: 600 12px var(--font-sans); letter-spacing: 0.03em }

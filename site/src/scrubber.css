@@ -10,8 +10,27 @@ input {
   background: linear-gradient(90deg, var(--copper), #8a563c 45%, var(--verdigris)) center / calc(100% - 24px) 5px no-repeat;
   cursor: ew-resize;
 }
-input::-webkit-slider-thumb { appearance: none; box-sizing: border-box; width: 24px; height: 24px; border: 4px solid var(--night); border-radius: 50%; background: var(--lamp); box-shadow: 0 0 0 2px var(--lamp) }
-input::-moz-range-thumb { box-sizing: border-box; width: 24px; height: 24px; border: 4px solid var(--night); border-radius: 50%; background: var(--lamp); box-shadow: 0 0 0 2px var(--lamp) }
+
+input::-webkit-slider-thumb {
+  appearance: none;
+  box-sizing: border-box;
+  width: 24px;
+  height: 24px;
+  border: 4px solid var(--night);
+  border-radius: 50%;
+  background: var(--lamp);
+  box-shadow: 0 0 0 2px var(--lamp);
+}
+
+input::-moz-range-thumb {
+  box-sizing: border-box;
+  width: 24px;
+  height: 24px;
+  border: 4px solid var(--night);
+  border-radius: 50%;
+  background: var(--lamp);
+  box-shadow: 0 0 0 2px var(--lamp);
+}
 
 .ticks { position: relative; height: 18px; color: #a9b7cb; font-size: 12px }
 .ticks span { position: absolute; top: 2px; translate: -50% }

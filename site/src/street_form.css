@@ -1,1 +1,7 @@
-.lot { display: flex; align-items: center; gap: 12px; font: 1rem var(--font-heading); --portrait-size: 28px }
+.lot {
+  display: flex;
+  align-items: center;
+  gap: 12px;
+  font: 1rem var(--font-heading);
+  --portrait-size: 28px;
+}

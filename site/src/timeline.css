@@ -7,7 +7,15 @@
 
 .green { fill: var(--verdigris) }
 
-.caption { fill: #f6efe0; stroke: var(--night); stroke-width: 4; stroke-linejoin: round; paint-order: stroke; pointer-events: none }
+.caption {
+  fill: #f6efe0;
+  stroke: var(--night);
+  stroke-width: 4;
+  stroke-linejoin: round;
+  paint-order: stroke;
+  pointer-events: none;
+}
+
 .on-left { text-anchor: end }
 .name { font: 15px var(--font-heading) }
 .years { fill: #b4c2d6; font: 600 11px var(--font-sans) }
