@@ -46,3 +46,12 @@ test "deleting a building takes its clues and their contradiction, and Undo brin
   tab.click("Undo")
   expect tab.count(css(".plot")) == 10 and tab.count(css("#contradiction")) == 1
 }
+
+test "a look that has been picked isn't changed by the name" {
+  tab = open_tab("/")
+  tab.click("Add a building")
+  tab.click(css(".kinds label:first-child input"))
+  tab.type("Name", "Old Bank")
+  tab.click("Save")
+  expect tab.count(css("#building-11 .cottage")) == 1
+}

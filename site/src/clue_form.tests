@@ -85,3 +85,14 @@ test "a form closes for good when another tab deletes its clue" {
   second.click("Undo")
   expect first.count(css("#clue-15")) == 1 and first.count(css("dialog")) == 0
 }
+
+test "a clue that's set aside stays so when it's edited" {
+  tab = open_tab("/")
+  tab.click("Edit clue 14")
+  tab.type("By at least (years)", "30")
+  tab.type("How do you know?", "A second sermon")
+  expect tab.is_visible("It’s set aside, so it has no say in the dates.")
+  tab.click("Save")
+  expect tab.texts(css("#clue-14 .source")) == ["A second sermon"]
+  expect not tab.is_checked("Trust clue 14")
+}
