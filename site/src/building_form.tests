@@ -1,5 +1,8 @@
+import json
 import test_tabs { css, open_tab }
 import ./reading { plot }
+import ./sample
+import ./towns { town_with_largest_ids }
 
 with test_tabs
 
@@ -54,4 +57,31 @@ test "a look that has been picked isn't changed by the name" {
   tab.type("Name", "Old Bank")
   tab.click("Save")
   expect tab.count(css("#building-11 .cottage")) == 1
+}
+
+test "a building and a clue can be added to a town that has the largest ids there are" {
+  tab = open_tab("/")
+  tab.store(:local, "town", json.encode(town_with_largest_ids()))
+  tab.reload()
+  tab.click("Add a building")
+  tab.type("Name", "School")
+  tab.click("Save")
+  tab.click("Add a clue")
+  tab.type("The other building", "Mill")
+  tab.click("Save")
+  expect plot(tab, 4) == "School, 1852–1900, perhaps standing"
+  expect plot(tab, Int.max_value()) == "Mill, 1851–1899, perhaps standing"
+  expect tab.count(css(".plot")) == 5
+}
+
+test "a new building replaces no other, even after one is deleted and the last one is moved" {
+  var town = sample.copperwick()
+  town.remove_building(2)
+  town.move_building(8, 0)
+  tab = open_tab("/")
+  tab.store(:local, "town", json.encode(town))
+  tab.click("Add a building")
+  tab.type("Name", "School")
+  tab.click("Save")
+  expect tab.texts(css(".row-link")) == town.buildings.map(it => it.name) + ["School"]
 }

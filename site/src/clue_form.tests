@@ -96,3 +96,17 @@ test "a clue that's set aside stays so when it's edited" {
   expect tab.texts(css("#clue-14 .source")) == ["A second sermon"]
   expect not tab.is_checked("Trust clue 14")
 }
+
+test "a new clue replaces no other, even when the clues are out of their numbers' order" {
+  tab = open_tab("/")
+  tab.click("Trust clue 7")
+  tab.click("Trust clue 7")
+  begin_clue(tab, "Ferry Cottage", "after a year")
+  tab.type("Year", "1792")
+  tab.click("Save")
+  expect tab.texts(css("#clue-16 .statement")) == ["Ferry Cottage was built after 1792."]
+  expect tab.texts(css(".nameplate .years")) == [
+    "1798–1812", "1793–1800", "1866–1890", "1803–1827", "1822–1847", "1823–1857", "1858–1874",
+    "1826–1873", "1866", "1876–1900",
+  ]
+}

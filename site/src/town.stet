@@ -54,12 +54,44 @@ pub fn Town.new(name: Str, period: Period) -> Town {
 pub fn Town.building(self, id: Int) -> Building? { @buildings.first_where(it => it.id == id) }
 pub fn Town.clue(self, id: Int) -> Clue? { @clues.first_where(it => it.id == id) }
 
-pub fn Town.new_building_id(self) -> Id { (@buildings.map(it => Int(it.id)).max() else 0) + 1 }
-pub fn Town.new_clue_id(self) -> Id { (@clues.map(it => Int(it.id)).max() else 0) + 1 }
+pub fn Town.new_building_id(self) -> Id {
+  claim every building in @buildings { building.id != result }
+
+  unused_id(@buildings.map(it => it.id))
+}
+
+pub fn Town.new_clue_id(self) -> Id {
+  claim every clue in @clues { clue.id != result }
+
+  unused_id(@clues.map(it => it.id))
+}
+
+// The id after the highest. A file can have the largest id there is, and then a gap is filled.
+fn unused_id(taken: [Id]) -> Id {
+  claim not taken.has(result)
+  claim terminates
+  claim never panics
+
+  highest: Int = taken.max() else return 1
+  if highest < Int.max_value() { return highest + 1 }
+  for id in 1..=taken.size {
+    if not taken.has(id) { return id }
+  }
+
+  // The largest id and all of those would be more ids than are taken.
+  proof pigeonhole(range_list(1, taken.size + 1), id => id, taken.map(id => Int(id)))
+  never
+}
 
 // Replaces the building that has this one's id, or else adds it at the end of the street.
 pub fn Town.put_building(edit self, building: Building) {
-  claim @buildings.has(building) and @clues == old @clues
+  claim @buildings.has(building) and @clues == old @clues and @period == old @period
+  claim @buildings
+    == if has_id(old @buildings, building.id) {
+      (old @buildings).map(it => if it.id == building.id { building } else { it })
+    } else {
+      old @buildings + [building]
+    }
 
   if @buildings.find_where(it => it.id == building.id) is some(at) {
     @buildings[at] = building
@@ -71,6 +103,7 @@ pub fn Town.put_building(edit self, building: Building) {
 pub fn Town.move_building(edit self, from: Size, to: Size) {
   require from < @buildings.size and to < @buildings.size
   claim is_permutation(@buildings, old @buildings) and @clues == old @clues
+  claim @period == old @period
 
   building = @buildings.remove(from)
   @buildings.insert(to, building)
@@ -91,7 +124,13 @@ pub fn Town.put_clue(edit self, clue: Clue) {
   require has_all_of(@buildings, clue)
   claim @clues.has(clue) and @buildings == old @buildings and @period == old @period
   claim every other in old @clues { other.id == clue.id or @clues.has(other) }
-  claim if old @clue(clue.id) is none { @clues == old @clues + [clue] }
+  claim if every other in old @clues { other.id != clue.id } { @clues == old @clues + [clue] }
+  claim @clues
+    == if any other in old @clues { differ_only_in_source(other, clue) } {
+      (old @clues).map(it => if it.id == clue.id { clue } else { it })
+    } else {
+      (old @clues).filter(it => it.id != clue.id) + [clue]
+    }
 
   if @clues.find_where(it => Clue { ..it, source: clue.source } == clue) is some(at) {
     @clues[at] = clue
@@ -101,4 +140,14 @@ pub fn Town.put_clue(edit self, clue: Clue) {
   }
 }
 
-pub fn Town.remove_clue(edit self, id: Id) { @clues.retain(clue => clue.id != id) }
+spec fn differ_only_in_source(one: Clue, other: Clue) -> Bool {
+  (one.id, one.subject, one.fact, one.is_set_aside)
+    == (other.id, other.subject, other.fact, other.is_set_aside)
+}
+
+pub fn Town.remove_clue(edit self, id: Id) {
+  claim @clues == (old @clues).filter(clue => clue.id != id)
+  claim @buildings == old @buildings and @period == old @period
+
+  @clues.retain(clue => clue.id != id)
+}

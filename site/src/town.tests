@@ -29,3 +29,10 @@ test "a town reads back from JSON, unless it has been damaged" {
   expect json.try_decode<Town>(text.replace(`"most":9`, `"most":1`)) is none
   expect json.try_decode<Town>(text.replace("1900", "1700")) is none
 }
+
+test unused_id {
+  []                         => 1
+  [8, 15, 7]                 => 16
+  [Int.max_value() - 1]      => Int.max_value()
+  [2, Int.max_value(), 1, 4] => 3
+}

@@ -18,3 +18,11 @@ pub fn town_with(facts: [(Id, Fact)], period: Period = Period { first: 1800, las
 
   town
 }
+
+// Only a file that was written by hand would have these ids.
+pub fn town_with_largest_ids() -> Town {
+  var town = town_with([])
+  town.put_building(Building { id: Int.max_value(), name: "Mill", kind: :windmill })
+  town.put_clue(Clue { id: Int.max_value(), subject: Int.max_value(), fact: :after_year(1850) })
+  town
+}
