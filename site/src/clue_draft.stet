@@ -1,7 +1,7 @@
 // A clue as it stands in the form, where it may be half finished.
 import unicode
 import ./clues { Clue, Delay, Fact, Id, Period, Year, Years }
-import ./town { Town }
+import ./town { Town, has_all_of }
 
 pub table Relation | label: Str {
   after            | "after another building"
@@ -27,7 +27,24 @@ pub data ClueDraft {
 
 pub data Mistake { message: Text }
 
-pub fn ClueDraft.read(self, town: Town, id: Id) -> Clue {
+// The clue that the form saves, which is a new one unless `existing` is being edited.
+pub fn ClueDraft.to_clue(self, town: Town, existing: Clue?) -> Clue {
+  claim if succeeds {
+    has_all_of(town.buildings, result) and result.other() != result.subject
+  }
+
+  claim if succeeds {
+    match existing {
+      some(edited) => result.id == edited.id and result.is_set_aside == edited.is_set_aside
+      none => not result.is_set_aside and every other in town.clues { other.id != result.id }
+    }
+  }
+
+  clue = @read(town, existing?.id else town.new_clue_id())
+  Clue { ..clue, is_set_aside: existing?.is_set_aside else false }
+}
+
+fn ClueDraft.read(self, town: Town, id: Id) -> Clue {
   subject = known(town, @subject)
     else fail Mistake { message: "Choose the building that it’s about." }
   fact: Fact = match @relation {

@@ -13,9 +13,8 @@ import ./wording { span }
 type Reading = finished(Clue) | unfinished(Text)
 
 fn read_draft(draft: ClueDraft, town: Town, existing: Clue?) -> Reading {
-  id = existing?.id else town.new_clue_id()
-  clue = draft.read(town, id) catch mistake { return :unfinished(mistake.message) }
-  :finished(Clue { ..clue, is_set_aside: existing?.is_set_aside else false })
+  clue = draft.to_clue(town, existing) catch mistake { return :unfinished(mistake.message) }
+  :finished(clue)
 }
 
 fn blank_draft() -> ClueDraft {

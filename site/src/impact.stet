@@ -19,8 +19,7 @@ pub type Outcome = disputed | moves(List<Shift>)
 
 // What saving the clue would do to a town whose dates are now `before`.
 pub fn forecast(town: Town, before: [Dated], clue: Clue) -> Outcome {
-  var trial = copy town
-  trial.put_clue(clue)
+  trial = town.with_clue(clue)
   found = review(trial)
   if found.dispute_over(clue.id) is not none { return :disputed }
   :moves(shifts(before, dated.along_street(trial, found.ranges)))

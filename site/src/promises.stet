@@ -1,4 +1,5 @@
 // The rules in SPEC.md, proved of the same `review` and `presence` that the page calls.
+import ./clue_draft { ClueDraft }
 import ./clues { Clue, Dating, year_of }
 import ./findings { review }
 import ./links { all_hold }
@@ -51,6 +52,23 @@ pub proof fn a_new_clue_never_widens(before: Town, clue: Clue, after: Town, buil
     and is_possible(after, newer, building.id, now.latest)
   prove is_possible(before, older, building.id, now.earliest)
     and is_possible(before, older, building.id, now.latest)
+}
+
+// Whatever is typed into "Add a clue", saving it keeps every other clue and widens no range.
+pub proof fn the_form_never_widens(before: Town, draft: ClueDraft, clue: Clue, building: Building) {
+  require draft.to_clue(before, none) returns made and made == clue
+  require before.buildings.has(building) and before.with_clue(clue) returns _
+
+  spec after = before.with_clue(clue)
+
+  require review(before) returns _ and review(after) returns _
+
+  spec was = review(before).ranges.of_building(building.id)
+  spec now = review(after).ranges.of_building(building.id)
+  claim after.clues == before.clues + [clue]
+  claim was.earliest <= now.earliest <= now.latest <= was.latest
+
+  a_new_clue_never_widens(before, clue, after, building)
 }
 
 // There's a chain to show just when the clues that aren't set aside can't all be true.

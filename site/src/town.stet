@@ -140,6 +140,12 @@ pub fn Town.put_clue(edit self, clue: Clue) {
   }
 }
 
+pub fn Town.with_clue(self, clue: Clue) -> Town {
+  var changed = copy self
+  changed.put_clue(clue)
+  changed
+}
+
 spec fn differ_only_in_source(one: Clue, other: Clue) -> Bool {
   (one.id, one.subject, one.fact, one.is_set_aside)
     == (other.id, other.subject, other.fact, other.is_set_aside)
