@@ -12,6 +12,7 @@ pub data Dispute { clue: Clue, chain: Chain }
 pub data Findings { ranges: Ranges, in_force: List<Clue>, disputes: List<Dispute> }
 
 pub fn review(town: Town) -> Findings {
+  claim terminates
   claim result.in_force == in_force(town, town.clues) and are_consistent(town, result.in_force)
   claim result.ranges.are_exact(town, result.in_force)
   claim every dispute in result.disputes { dispute.is_fair(town, result.in_force) }
@@ -23,7 +24,7 @@ pub fn review(town: Town) -> Findings {
     invariant every dispute in disputes { dispute.is_fair(town, accepted) }
 
     if clue.is_set_aside { continue }
-    match ranges.contradiction(town, copy accepted + [clue], clue.subject) {
+    match ranges.contradiction(town, accepted, clue) {
       some(chain) => disputes.push(Dispute { clue, chain })
       none => accepted.push(clue)
     }

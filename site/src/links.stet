@@ -12,6 +12,8 @@ pub spec fn Link.holds(self, dating: Dating) -> Bool {
   year_of(dating, @to) >= year_of(dating, @from) + @gap
 }
 
+pub spec fn Link.touches(self, building: Int) -> Bool { @from == building or @to == building }
+
 pub spec fn all_hold(links: [Link], dating: Dating) -> Bool {
   every link in links { link.holds(dating) }
 }
@@ -26,7 +28,7 @@ pub spec fn Link.is_backed_by(self, town: Town, clues: [Clue]) -> Bool {
 }
 
 pub spec fn Link.follows_from(self, clue: Clue) -> Bool {
-  every dating: Dating {
+  @touches(clue.subject) and every dating: Dating {
     if clue.allows(dating) { @holds(dating) }
   }
 }

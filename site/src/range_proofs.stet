@@ -3,7 +3,9 @@
 import ./clues { Clue, Dating, calendar, year_of }
 import ./links { Link, all_hold }
 import ./meaning { are_consistent, fits, is_possible }
-import ./search { Chains, Direction, are_drawn_from, is_settled }
+import ./search {
+  Chains, Direction, are_drawn_from, can_hold_away_from, hold_away_from, is_settled,
+}
 import ./town { Building, Town, has_id }
 
 // The links say just what the clues do, and tie each building to the calendar in both directions.
@@ -61,6 +63,17 @@ pub proof fn no_clues_are_consistent(town: Town) {
   claim are_consistent(town, [])
 
   prove fits(town, [], dating_by(town.buildings, _ => town.period.first))
+}
+
+// A history that fits the accepted clues keeps every link but the new clue's.
+pub proof fn only_new_links_can_break(town: Town, accepted: [Clue], clue: Clue, all: [Link]) {
+  require are_consistent(town, accepted)
+  require every link in all { link.is_backed_by(town, accepted + [clue]) }
+  claim can_hold_away_from(all, clue.subject)
+
+  prove every dating: Dating {
+    if fits(town, accepted, dating) { hold_away_from(all, clue.subject, dating) }
+  }
 }
 
 // The gaps from any one building become a history, once they're shifted to put the calendar at 0.

@@ -52,9 +52,14 @@ pub fn links_of(town: Town, clues: [Clue]) -> List<Link> {
 
 pub fn narrow(town: Town, clues: [Clue]) -> Ranges {
   proved require are_about(town, clues) and are_consistent(town, clues)
+  claim terminates
   claim result.are_exact(town, clues)
 
   all = links_of(town, clues)
+  prove every dating: Dating {
+    if fits(town, clues, dating) { search.hold_away_from(all, calendar, dating) }
+  }
+
   ranges = Ranges {
     from_calendar: strongest_chains(all, calendar, :forward) catch _ { never },
     to_calendar: strongest_chains(all, calendar, :backward) catch _ { never },
@@ -69,16 +74,19 @@ pub fn narrow(town: Town, clues: [Clue]) -> Ranges {
   ranges
 }
 
-// Looks for the shortest contradiction that involves the building `suspect`.
-pub fn contradiction(town: Town, clues: [Clue], suspect: Id) -> Chain? {
-  proved require are_about(town, clues) and has_id(town.buildings, suspect)
-  claim (result is none) == are_consistent(town, clues)
+// Looks for the shortest contradiction between a clue and those that have been accepted.
+pub fn contradiction(town: Town, accepted: [Clue], clue: Clue) -> Chain? {
+  proved require are_about(town, accepted + [clue]) and are_consistent(town, accepted)
+  claim terminates
+  claim (result is none) == are_consistent(town, accepted + [clue])
   claim if result is some(chain) {
-    chain.is_absurd() and every link in chain.links { link.is_backed_by(town, clues) }
+    chain.is_absurd() and every link in chain.links { link.is_backed_by(town, accepted + [clue]) }
   }
 
+  clues = accepted + [clue]
   all = links_of(town, clues)
-  chains = strongest_chains(all, suspect, :forward) catch found { return found.chain }
-  proof range_proofs.settling_shows_consistency(town, clues, all, chains, suspect)
+  proof range_proofs.only_new_links_can_break(town, accepted, clue, all)
+  chains = strongest_chains(all, clue.subject, :forward) catch found { return found.chain }
+  proof range_proofs.settling_shows_consistency(town, clues, all, chains, clue.subject)
   none
 }

@@ -31,7 +31,7 @@ test "three buildings can't each follow the next" {
     (inn, :after(bank, Delay {})),
     (chapel, :after(inn, Delay {})),
   ])
-  chain = contradiction(town, town.clues, chapel) else panic("it wasn't found")
+  chain = contradiction(town, town.clues[..2], town.clues[2]) else panic("it wasn't found")
   expect chain.links.map(link => link.reason) == [:clue(1), :clue(2), :clue(3)]
   expect chain.gap == 3
 }
