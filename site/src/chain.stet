@@ -12,6 +12,7 @@ pub type Chain {
   claim @start == (@links.first()?.from else @end) and @end == (@links.last()?.to else @start)
   claim every i in 1..@links.size { @links[i - 1].to == @links[i].from }
   claim @gap == @links.sum(link => link.gap)
+  claim -10_000 * @links.size <= @gap <= 10_000 * @links.size
   claim every dating: Dating {
     if all_hold(@links, dating) { year_of(dating, @end) >= year_of(dating, @start) + @gap }
   }

@@ -13,6 +13,7 @@ pub data Findings { ranges: Ranges, in_force: List<Clue>, disputes: List<Dispute
 
 pub fn review(town: Town) -> Findings {
   claim terminates
+  claim never panics
   claim result.in_force == in_force(town, town.clues) and are_consistent(town, result.in_force)
   claim result.ranges.are_exact(town, result.in_force)
   claim every dispute in result.disputes { dispute.is_fair(town, result.in_force) }

@@ -1,6 +1,7 @@
 import ./clues { Delay, Fact, Id, Period }
 import ./links { Reason }
 import ./towns { bank, chapel, inn, town_with }
+import ./wording { span }
 
 test "a clue that contradicts older ones is disputed, and newer ones still count" {
   found = review(town_with([
@@ -22,6 +23,24 @@ test "setting an older clue aside ends the dispute" {
   found = review(town)
   expect found.disputes.is_empty()
   expect found.ranges.of_building(bank) == ranges.Range { earliest: 1800, latest: 1839 }
+}
+
+test "the first and last years there are can be weighed" {
+  found = review(
+    town_with(
+      [
+        (chapel, :after_year(9999)),
+        (chapel, :before_year(1)),
+        (bank, :after(inn, Delay { least: 9999 })),
+        (bank, :after(inn, Delay { least: 9998, most: 9999 })),
+        (chapel, :within(bank, 9999)),
+      ],
+      period: Period { first: 1, last: 9999 },
+    )
+  )
+  expect found.disputes.map(it => (it.clue.id, it.chain.gap)) == [(1, 1), (2, 1), (3, 1)]
+  expect [chapel, bank, inn].map(id => span(found.ranges.of_building(id)))
+    == ["1–9999", "9999", "1"]
 }
 
 // The rest of this file compares `review` with trying every history of a town that lasts six years.

@@ -5,8 +5,11 @@ import ./town { Town, has_id }
 // Where a link comes from: one end of the town's period, or a clue.
 pub type Reason = founding | survey | clue(Id)
 
+// The largest gap is that of a building that went up after 9999.
+pub type Gap = Int where -10_000 <= it <= 10_000
+
 // `to` went up at least `gap` years after `from`. A gap of -5 thus means "at most 5 years before".
-pub data Link { from: Int, to: Int, gap: Int, reason: Reason }
+pub data Link { from: Int, to: Int, gap: Gap, reason: Reason }
 
 pub spec fn Link.holds(self, dating: Dating) -> Bool {
   year_of(dating, @to) >= year_of(dating, @from) + @gap

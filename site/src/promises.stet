@@ -1,4 +1,5 @@
-// The rules in SPEC.md, proved of the same `review` and `presence` that the page calls.
+// The rules in SPEC.md, proved of the same `review` and `presence` that the page calls. `review` is
+// proved to end and never to panic, so `review(town) returns _` only supposes that memory holds out.
 import ./clue_draft { ClueDraft }
 import ./clues { Clue, Dating, year_of }
 import ./findings { review }

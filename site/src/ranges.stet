@@ -53,6 +53,7 @@ pub fn links_of(town: Town, clues: [Clue]) -> List<Link> {
 pub fn narrow(town: Town, clues: [Clue]) -> Ranges {
   proved require are_about(town, clues) and are_consistent(town, clues)
   claim terminates
+  claim never panics
   claim result.are_exact(town, clues)
 
   all = links_of(town, clues)
@@ -78,6 +79,7 @@ pub fn narrow(town: Town, clues: [Clue]) -> Ranges {
 pub fn contradiction(town: Town, accepted: [Clue], clue: Clue) -> Chain? {
   proved require are_about(town, accepted + [clue]) and are_consistent(town, accepted)
   claim terminates
+  claim never panics
   claim (result is none) == are_consistent(town, accepted + [clue])
   claim if result is some(chain) {
     chain.is_absurd() and every link in chain.links { link.is_backed_by(town, accepted + [clue]) }

@@ -18,6 +18,7 @@ pub data Contradiction { chain: Chain }
 pub fn strongest_chains(links: [Link], origin: Int, direction: Direction) -> Chains {
   proved require can_hold_away_from(links, origin)
   claim terminates
+  claim never panics
   claim if succeeds { are_drawn_from(result, links, origin, direction) }
   claim if succeeds {
     result.get(origin)?.gap == 0 and is_settled(result, links, direction)
@@ -33,6 +34,7 @@ pub fn strongest_chains(links: [Link], origin: Int, direction: Direction) -> Cha
   while links.any(link => gains_by(link, chains, chains, direction)) {
     invariant are_drawn_from(chains, links, origin, direction) and chains.get(origin)?.gap == 0
     invariant is_on_course(chains, links, origin, direction, rounds)
+    invariant every _, chain in chains { chain.links.size <= chains.size }
     decreases links.size + 1 - rounds
 
     proof rounds_are_limited(chains, links, origin, direction, rounds)
@@ -41,6 +43,7 @@ pub fn strongest_chains(links: [Link], origin: Int, direction: Direction) -> Cha
     proof round_keeps_course(chains, known, links, origin, direction, rounds)
     spec rounds += 1
     if chains.get(origin) is some(chain) and chain.is_absurd() { fail Contradiction { chain } }
+    proof chains_are_short(chains, links, origin, direction, rounds)
   }
 
   chains
@@ -48,6 +51,8 @@ pub fn strongest_chains(links: [Link], origin: Int, direction: Direction) -> Cha
 
 fn lengthened(known: Chains, links: [Link], origin: Int, direction: Direction) -> Chains {
   proved require are_drawn_from(known, links, origin, direction)
+  proved require every _, chain in known { chain.links.size <= known.size }
+  claim never panics
   claim is_next_round(result, known, links, origin, direction)
   claim every link in links { is_spent(link, known, result, direction) }
 

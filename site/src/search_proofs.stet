@@ -147,7 +147,22 @@ proof fn rounds_are_limited(
   require is_on_course(chains, links, origin, direction, rounds)
   claim rounds <= links.size
 
-  prove every _, chain in chains { chain.links.size <= links.size } by {
+  chains_are_short(chains, links, origin, direction, rounds)
+}
+
+proof fn chains_are_short(
+  chains: Chains,
+  links: [Link],
+  origin: Int,
+  direction: Direction,
+  rounds: Int,
+) {
+  require are_drawn_from(chains, links, origin, direction)
+  require is_on_course(chains, links, origin, direction, rounds)
+  claim every _, chain in chains { chain.links.size <= min(links.size, chains.size) }
+
+  prove every _, chain in chains { chain.links.size <= min(links.size, chains.size) } by {
     pigeonhole(chain.links, link => link, links)
+    pigeonhole(chain.links, link => direction.far(link), chains.keys())
   }
 }
