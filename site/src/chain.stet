@@ -1,5 +1,5 @@
 // A line of reasoning: links that are joined end to end.
-import ./clues { Dating, year_of }
+import ./clues { Clue, Dating, year_of }
 import ./links { Link, all_hold }
 
 // Taken together, the links say that `end` went up at least `gap` years after `start`.
@@ -39,3 +39,9 @@ pub fn Chain.is_absurd(self) -> Bool {
 
   @start == @end and @gap > 0
 }
+
+pub spec fn Chain.cites(self, clue: Clue) -> Bool {
+  any link in @links { link.reason == :clue(clue.id) }
+}
+
+pub spec fn Chain.visits_no_building_twice(self) -> Bool { @links.all_distinct(link => link.to) }

@@ -35,6 +35,11 @@ pub fn review(town: Town) -> Findings {
 }
 
 pub fn Findings.dispute_over(self, clue: Int) -> Dispute? {
+  claim match result {
+    some(dispute) => @disputes.has(dispute) and dispute.clue.id == clue
+    none => every dispute in @disputes { dispute.clue.id != clue }
+  }
+
   @disputes.first_where(it => it.clue.id == clue)
 }
 
@@ -43,6 +48,8 @@ spec fn Dispute.is_fair(self, town: Town, accepted: [Clue]) -> Bool {
   town.clues.has(@clue)
     and not @clue.is_set_aside
     and @chain.is_absurd()
+    and @chain.cites(@clue)
+    and @chain.visits_no_building_twice()
     and every link in @chain.links { link.is_backed_by(town, accepted + [@clue]) }
 }
 

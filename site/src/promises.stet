@@ -1,5 +1,6 @@
 // The rules in SPEC.md, proved of the same `review` and `presence` that the page calls. `review` is
-// proved to end and never to panic, so `review(town) returns _` only supposes that memory holds out.
+// proved to end and never to panic, so `review(town) returns _` only supposes that memory holds
+// out.
 import ./clue_draft { ClueDraft }
 import ./clues { Clue, Dating, year_of }
 import ./findings { review }
@@ -84,6 +85,34 @@ pub proof fn contradictions_are_found(town: Town) {
     prove every clue in found.in_force + [dispute.clue] { trusted.has(clue) }
     prove every dating: Dating {
       if fits(town, trusted, dating) { all_hold(dispute.chain.links, dating) }
+    }
+  }
+}
+
+// A clue is shown as in dispute just when it's trusted but left out of the dates. The chain that's
+// looked up for it is a loop through that very clue, whose other links are all in force.
+pub proof fn each_dispute_has_its_chain(town: Town, clue: Clue) {
+  require town.clues.has(clue) and review(town) returns _
+
+  spec evidence = in_force(town, town.clues)
+  spec shown = review(town).dispute_over(clue.id)
+  claim (shown is not none) == (not clue.is_set_aside and not evidence.has(clue))
+  claim if shown is some(dispute) {
+    dispute.clue == clue
+      and dispute.chain.is_absurd()
+      and dispute.chain.cites(clue)
+      and dispute.chain.visits_no_building_twice()
+      and every link in dispute.chain.links { link.is_backed_by(town, evidence + [clue]) }
+  }
+
+  if shown is some(dispute) {
+    prove dispute.clue == clue
+
+    // If the clue were in force, a history that fits the evidence would make the chain true.
+    prove every dating: Dating {
+      if evidence.has(clue) and fits(town, evidence, dating) {
+        all_hold(dispute.chain.links, dating)
+      }
     }
   }
 }

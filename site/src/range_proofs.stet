@@ -1,5 +1,6 @@
 // Why a search that has settled gives exact answers. Each lemma builds a history that fits the
 // clues.
+import ./chain { Chain }
 import ./clues { Clue, Dating, calendar, year_of }
 import ./links { Link, all_hold }
 import ./meaning { are_consistent, fits, is_possible }
@@ -73,6 +74,19 @@ pub proof fn only_new_links_can_break(town: Town, accepted: [Clue], clue: Clue, 
 
   prove every dating: Dating {
     if fits(town, accepted, dating) { hold_away_from(all, clue.subject, dating) }
+  }
+}
+
+// A chain that left the new clue out would be true of any history that fits the accepted ones.
+pub proof fn new_clue_is_to_blame(town: Town, accepted: [Clue], clue: Clue, chain: Chain) {
+  require are_consistent(town, accepted) and chain.is_absurd()
+  require every link in chain.links { link.is_backed_by(town, accepted + [clue]) }
+  claim chain.cites(clue)
+
+  if not chain.cites(clue) {
+    prove every dating: Dating {
+      if fits(town, accepted, dating) { all_hold(chain.links, dating) }
+    }
   }
 }
 

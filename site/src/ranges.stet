@@ -85,10 +85,16 @@ pub fn contradiction(town: Town, accepted: [Clue], clue: Clue) -> Chain? {
     chain.is_absurd() and every link in chain.links { link.is_backed_by(town, accepted + [clue]) }
   }
 
+  claim if result is some(chain) { chain.cites(clue) and chain.visits_no_building_twice() }
+
   clues = accepted + [clue]
   all = links_of(town, clues)
   proof range_proofs.only_new_links_can_break(town, accepted, clue, all)
-  chains = strongest_chains(all, clue.subject, :forward) catch found { return found.chain }
+  chains = strongest_chains(all, clue.subject, :forward) catch found {
+    proof range_proofs.new_clue_is_to_blame(town, accepted, clue, found.chain)
+    return found.chain
+  }
+
   proof range_proofs.settling_shows_consistency(town, clues, all, chains, clue.subject)
   none
 }

@@ -16,6 +16,8 @@ pub fn statement(town: Town, reason: Reason) -> Text {
 
 // The links lead from the calendar to a building.
 pub fn for_earliest(town: Town, path: [Link]) -> List<Step> {
+  claim result.map(step => step.link) == path
+
   List.filled_by(path.size, at => {
     year = total_gap(path[..at + 1])
     Step { link: path[at], conclusion: "So {name(town, path[at].to)} dates from {year} or later." }
@@ -24,6 +26,8 @@ pub fn for_earliest(town: Town, path: [Link]) -> List<Step> {
 
 // The links lead from a building to the calendar, so they're told from the last to the first.
 pub fn for_latest(town: Town, path: [Link]) -> List<Step> {
+  claim result.map(step => step.link) == path.reversed()
+
   List
     .filled_by(path.size, at => {
       year = -total_gap(path[at..])
@@ -34,6 +38,10 @@ pub fn for_latest(town: Town, path: [Link]) -> List<Step> {
 
 // The links form a loop. If it passes through the calendar, it's told from there, in real years.
 pub fn for_contradiction(town: Town, ring: [Link]) -> List<Step> {
+  claim any first in 0..=ring.size {
+    result.map(step => step.link) == ring[first..] + ring[..first]
+  }
+
   start = ring.find_where(link => link.from == calendar) else return for_circle(town, ring)
   var path = ring[start..] + ring[..start]
   closing = path.pop() else never
@@ -44,6 +52,8 @@ pub fn for_contradiction(town: Town, ring: [Link]) -> List<Step> {
 
 // With no year to go by, each building is compared with the first.
 fn for_circle(town: Town, ring: [Link]) -> List<Step> {
+  claim result.map(step => step.link) == ring
+
   List.filled_by(ring.size, at => {
     (first, reached) = (name(town, ring[0].from), name(town, ring[at].to))
     when = relative(total_gap(ring[..at + 1]))
