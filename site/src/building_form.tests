@@ -1,6 +1,5 @@
-import json
 import test_tabs { css, open_tab }
-import ./reading { plot }
+import ./reading { plot, tab_with }
 import ./sample
 import ./towns { town_with_largest_ids }
 
@@ -60,9 +59,7 @@ test "a look that has been picked isn't changed by the name" {
 }
 
 test "a building and a clue can be added to a town that has the largest ids there are" {
-  tab = open_tab("/")
-  tab.store(:local, "town", json.encode(town_with_largest_ids()))
-  tab.reload()
+  tab = tab_with(town_with_largest_ids())
   tab.click("Add a building")
   tab.type("Name", "School")
   tab.click("Save")
@@ -78,8 +75,7 @@ test "a new building replaces no other, even after one is deleted and the last o
   var town = sample.copperwick()
   town.remove_building(2)
   town.move_building(8, 0)
-  tab = open_tab("/")
-  tab.store(:local, "town", json.encode(town))
+  tab = tab_with(town)
   tab.click("Add a building")
   tab.type("Name", "School")
   tab.click("Save")

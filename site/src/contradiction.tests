@@ -1,5 +1,7 @@
-import test_tabs { css, open_tab }
-import ./reading { plot }
+import test_tabs { BrowserTab, css, open_tab }
+import ./clues { Clue, Delay }
+import ./reading { plot, tab_with }
+import ./sample
 
 with test_tabs
 
@@ -38,4 +40,46 @@ test "setting aside another link lets the disputed clue count" {
   tab.click("Set clue 8 aside")
   expect tab.count(css("#contradiction")) == 0
   expect plot(tab, 9) == "Station, 1819–1846, certainly standing"
+}
+
+// Clues 15, 16 and 17 are in dispute, over three chains that have no clue in common.
+fn tab_with_three_disputes() -> BrowserTab {
+  var town = sample.copperwick()
+  town.put_clue(Clue { ..town.clues[14], is_set_aside: false })
+  town.put_clue(Clue { id: 16, subject: 2, fact: :after_year(1804) })
+  town.put_clue(Clue { id: 17, subject: 1, fact: :after(4, Delay {}) })
+  tab_with(town)
+}
+
+test "each way to ask why a clue is in dispute opens that clue's own chain" {
+  set_time_limit(2m)
+  tab = tab_with_three_disputes()
+  is_from_list = each(true, false)
+  for (clue, chain) in [(16, "16 1"), (17, "3 17"), (15, "8 15 6 7")] {
+    tab.click(if is_from_list { "Clue {clue} is in dispute. See why" } else { "Clue {clue}" })
+    expect tab.is_focused(css("#contradiction"))
+    expect tab.has_text(css("#shortfall"), "leave out clue {clue}.")
+    expect tab.texts(css("#contradiction [aria-pressed=true]")) == ["Clue {clue}"]
+    links = tab.texts(css("#contradiction .number-bead"))
+    expect links.join(" ") == chain
+
+    // The scroll can leave the pointer on a link, which would then count as inspected.
+    tab.hover(css("#shortfall"))
+    expect tab.texts(css(".bead.tangled")).sorted() == links.sorted()
+    expect tab.texts(css(".is-tangled .number-bead")).sorted() == links.sorted()
+  }
+}
+
+test "just the disputed clues are marked, and a chain is on show until the last is mended" {
+  set_time_limit(2m)
+  tab = tab_with_three_disputes()
+  marked = css("li:has(.disputed) .number-bead")
+  expect tab.texts(marked) == ["17", "16", "15"]
+  tab.click("Clue 17")
+  tab.click("Set clue 17 aside")
+  expect tab.texts(marked) == ["16", "15"] and tab.has_text(css("#shortfall"), "clue 15.")
+  tab.click("Set clue 15 aside")
+  expect tab.texts(marked) == ["16"] and tab.has_text(css("#shortfall"), "clue 16.")
+  tab.click("Set clue 1 aside")
+  expect tab.count(marked) == 0 and tab.count(css("#contradiction")) == 0
 }

@@ -1,7 +1,17 @@
-// Ways for the page tests to read the page back.
-import test_tabs { BrowserTab, css }
+// Ways for the page tests to open the page and read it back.
+import json
+import test_tabs { BrowserTab, css, open_blank_tab }
+import ./town { Town }
 
 // What the picture says about a building, such as "Station, 1866, certainly standing".
 pub fn plot(tab: BrowserTab, building: Int) -> Text? {
   tab.attribute(css("#plot-{building}"), "aria-label")
+}
+
+// Opens the page in a browser that has this town saved.
+pub fn tab_with(town: Town) -> BrowserTab {
+  tab = open_blank_tab()
+  tab.store(:local, "town", json.encode(town))
+  tab.visit("/")
+  tab
 }

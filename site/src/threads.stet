@@ -67,7 +67,8 @@ fn Thread.point_at(self, share: F64) -> Point {
 // The bead has the clue's number on it.
 pub data Strung { clue: Clue, thread: Thread, bead: Point }
 
-// A bead slides away from the middle of its thread, if it would cover something there.
+// A bead slides away from the middle of its thread, if it would cover something there. Where it has
+// to cover something, it would rather that were a building than another bead.
 pub fn string_up(clues: [Clue], plan: Layout) -> List<Strung> {
   var strung = List<Strung>()
   for clue in clues {
@@ -79,14 +80,18 @@ pub fn string_up(clues: [Clue], plan: Layout) -> List<Strung> {
 
     thread = hung else continue
     places = [0.5, 0.4, 0.6, 0.3, 0.7, 0.2, 0.8].map(share => thread.point_at(share))
-    free = places.first_where(place => is_clear(place, strung, plan))
-    strung.push(Strung { clue, thread, bead: free else places[0] })
+    free = places.filter(place => is_clear_of_beads(place, strung))
+    best = free.first_where(place => is_clear_of_buildings(place, plan)) else free.first()
+    strung.push(Strung { clue, thread, bead: best else places[0] })
   }
 
   strung
 }
 
-fn is_clear(place: Point, strung: [Strung], plan: Layout) -> Bool {
+fn is_clear_of_beads(place: Point, strung: [Strung]) -> Bool {
   strung.all(it => (it.bead.x - place.x).hypot(it.bead.y - place.y) > 19.0)
-    and plan.spots.all(spot => (spot.x - place.x).hypot(spot.y - 20.0 - place.y) > 28.0)
+}
+
+fn is_clear_of_buildings(place: Point, plan: Layout) -> Bool {
+  plan.spots.all(spot => (spot.x - place.x).hypot(spot.y - 20.0 - place.y) > 28.0)
 }
