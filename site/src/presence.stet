@@ -21,6 +21,9 @@ pub data Patina { least: Int, most: Int }
 pub fn patina(range: Range, year: Int) -> Patina {
   claim (result.least == 100) == (year >= range.latest + years_to_green)
   claim (result.most == 0) == (year <= range.earliest)
+  claim every built in range.earliest..=range.latest {
+    result.least <= (year - built).clamp(0, 30) * 100 / 30 <= result.most
+  }
 
   Patina { least: weathering(year - range.latest), most: weathering(year - range.earliest) }
 }

@@ -3,6 +3,7 @@
 // out.
 import ./clue_draft { ClueDraft }
 import ./clues { Clue, Dating, year_of }
+import ./dated { along_street }
 import ./findings { review }
 import ./links { all_hold }
 import ./meaning { are_consistent, fits, in_force, is_possible }
@@ -11,7 +12,7 @@ import ./town { Building, Town }
 
 // A building is solid just when every history that the clues allow has it standing, and is left
 // out just when none does.
-pub proof fn solid_means_certain(town: Town, building: Building, year: u16) {
+pub proof fn solid_means_certain(town: Town, building: Building, year: Int) {
   require town.buildings.has(building) and review(town) returns _
 
   spec evidence = in_force(town, town.clues)
@@ -30,6 +31,19 @@ pub proof fn solid_means_certain(town: Town, building: Building, year: u16) {
       is_possible(town, evidence, building.id, year_of(dating, building.id))
     }
   }
+}
+
+// The page draws from `along_street`, which gives each building its own range and no other's.
+pub proof fn each_building_shows_its_range(town: Town, at: Size) {
+  require at < town.buildings.size and review(town) returns _
+  require along_street(town, review(town).ranges) returns _
+
+  spec street = along_street(town, review(town).ranges)
+  spec building = town.buildings[at]
+  claim street.size == town.buildings.size
+  claim street[at].id == building.id and street[at].name == building.name
+  claim street[at].range == review(town).ranges.of_building(building.id)
+  claim street[at].range.is_exact(town, in_force(town, town.clues), building.id)
 }
 
 // Adding a clue never widens a range, whether it's consistent or not.

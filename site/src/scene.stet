@@ -110,6 +110,7 @@ view Nameplate(spot: Spot) {
   room = drawings.of_kind(building.kind).width * spot.scale
 
   <g
+    id="nameplate-{building.id}"
     class="nameplate is-{presence(building.range, viewing.year).name}"
     transform="translate({spot.x} {spot.y})"
     aria-hidden="true"
