@@ -1,6 +1,8 @@
-// Rule 1, as far as the classes that the picture is given.
-import test_tabs { css, open_tab }
-import ./reading { plot }
+// Rule 1, as it shows in the picture.
+import test_tabs { BrowserTab, css, open_tab }
+import ./clues { Period }
+import ./reading { plot, tab_with }
+import ./town { Building, Kind, Town }
 
 with test_tabs
 
@@ -40,4 +42,42 @@ test "every sign of a building changes at the two ends of its range, and not a y
       ]
     }
   }
+}
+
+// The rest of this file is for test/pictures.py, which reads the pixels.
+const period = Period { first: 1823, last: 1857 }
+
+// Takes pictures of a building of each kind, and says where its walls and its sign are in them.
+pub fn photograph(arrangement: Str) -> List<(Text, List<F64>, List<F64>)> {
+  var town = Town("Sampleton", period)
+  for kind in Kind.all {
+    town.put_building(Building { id: Int(kind) + 1, name: kind.name, kind })
+  }
+
+  tab = still_tab(town)
+  if arrangement == "timeline" { tab.click("Sort by age") }
+  for year in [1822, 1823, 1856, 1857] {
+    tab.type("Year shown", "{year}")
+    tab.screenshot("{arrangement}-{year}")
+  }
+
+  town.buildings.map(it => {
+    sign = if arrangement == "timeline" { "#bar-{it.id}" } else { "#nameplate-{it.id} .years" }
+    (copy it.name, box_of(tab, "#building-{it.id} .walls"), box_of(tab, sign))
+  })
+}
+
+pub fn photograph_backdrop() { still_tab(Town("Sampleton", period)).screenshot("backdrop") }
+
+// With no motion, a picture never catches a building halfway through fading.
+fn still_tab(town: Town) -> BrowserTab {
+  tab = tab_with(town)
+  tab.set_reduced_motion(true)
+  tab.resize(1400, 900)
+  tab
+}
+
+fn box_of(tab: BrowserTab, selector: Str) -> List<F64> {
+  box = tab.bounding_box(css(selector))
+  [box.x, box.y, box.width, box.height]
 }
