@@ -2,6 +2,7 @@
 import unicode
 import widgets/toasts
 import ./attention
+import ./checks
 import ./editing
 import ./facade { Portrait }
 import ./form_dialog { FormDialog }
@@ -13,12 +14,9 @@ pub view BuildingForm(existing: Building? = none) {
   var kind: Kind = existing?.kind else :house
   var has_picked_kind = existing is not none
 
-  live is_taken = notebook.town.buildings.any(
-    it => existing?.id != it.id and unicode.name_key(it.name) == unicode.name_key(@name)
-  )
-  live problem: Text? = if unicode.trim(@name).is_empty() {
+  live problem: Text? = if checks.is_blank(@name) {
     "Give the building a name."
-  } else if @is_taken {
+  } else if checks.is_taken(notebook.town, @name, existing?.id) {
     "Another building has that name, so their clues would get mixed up."
   } else {
     none

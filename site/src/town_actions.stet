@@ -4,6 +4,7 @@ import json
 import widgets/dialog
 import widgets/toasts
 import ./attention
+import ./checks
 import ./editing
 import ./notebook
 import ./sample
@@ -43,9 +44,19 @@ pub action open_file(file: File) {
   queue if running
 
   text = await Files.read_text(file)
-  match json.try_decode<Town>(text else "") {
-    some(town) => switch_to(town)
-    none =>
-      toasts.show("That file isn’t a town from this page, so nothing has changed.", kind: :error)
+  town = checks.read_town(text else "") catch flaw {
+    return toasts.show("That file {describe(flaw)}, so nothing has changed.", kind: :error)
+  }
+
+  switch_to(town)
+}
+
+fn describe(flaw: checks.Flaw) -> Text {
+  match flaw {
+    :not_a_town => "isn’t a town from this page"
+    :nameless_town => "has a town with no name"
+    :nameless_building => "has a building with no name"
+    :repeated_name(name) => "has two buildings called {name}"
+    :self_comparison(clue) => "compares a building with itself in clue {clue}"
   }
 }

@@ -2,6 +2,7 @@
 import unicode
 import uploads
 import widgets/dialog
+import ./checks
 import ./clue_draft { read_period }
 import ./editing
 import ./form_dialog { FormDialog, NumberField }
@@ -10,7 +11,7 @@ import ./town { Town }
 import ./town_actions
 
 fn problem_with(name: Str, first: Str, last: Str) -> Text? {
-  if unicode.trim(name).is_empty() { return "Give the town a name." }
+  if checks.is_blank(name) { return "Give the town a name." }
   _ = read_period(first, last) catch mistake { return mistake.message }
   none
 }

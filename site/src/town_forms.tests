@@ -1,5 +1,9 @@
+import json
 import test_tabs { BrowserTab, css, open_tab }
-import ./reading { plot }
+import ./clues { Delay }
+import ./reading { plot, tab_with }
+import ./town { Building }
+import ./towns { bank, inn, town_with }
 
 with test_tabs
 
@@ -67,6 +71,39 @@ test "a file that isn't a town changes nothing" {
   expect tab.is_visible("That file isn’t a town from this page, so nothing has changed.")
   tab.click("Cancel")
   expect tab.count(css(".plot")) == 10
+}
+
+test "a file that the forms would have refused changes nothing, and the person is told why" {
+  set_time_limit(2m)
+  sound = json.encode(town_with([]))
+  circular = json.encode(town_with([(bank, :after(bank, Delay {}))]))
+  (text, flaw) = each(
+    (sound.replace("Testbury", ""), "has a town with no name"),
+    (sound.replace("Inn", " "), "has a building with no name"),
+    (sound.replace("Inn", "bank"), "has two buildings called Bank"),
+    (circular, "compares a building with itself in clue 1"),
+  )
+  tab = open_tab("/")
+  open_file(tab, text)
+  expect tab.is_visible("That file {flaw}, so nothing has changed.")
+  expect tab.count(css(".plot")) == 10 and tab.stored(:local, "town") is none
+}
+
+test "a town that the browser has already saved still opens with such flaws, to be mended" {
+  var town = town_with([(bank, :after(bank, Delay {}))])
+  town.put_building(Building { id: inn, name: "Bank", kind: :inn })
+  tab = tab_with(town)
+  expect tab.texts(css(".row-link")) == ["Chapel", "Bank", "Bank"]
+  expect tab.texts(css("#contradiction .conclusion"))
+    == ["But then Bank came at least 1 year after itself."]
+}
+
+test "a town can't be left without a name" {
+  tab = open_tab("/")
+  choose(tab, "Name and period…")
+  tab.type("Name of the town", " ")
+  tab.click("Save")
+  expect tab.is_visible("Give the town a name.") and tab.stored(:local, "town") is none
 }
 
 test "the person is told if their saved town can't be read" {

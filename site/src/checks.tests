@@ -1,0 +1,30 @@
+import ./clues { Delay, Fact, Period }
+import ./sample
+import ./towns { bank, chapel, town_with, town_with_largest_ids }
+
+test "a town with none of the flaws opens as it was" {
+  town =
+    each(sample.copperwick(), Town("Empty", Period { first: 1, last: 1 }), town_with_largest_ids())
+  expect read_town(json.encode(town)) == town
+}
+
+test "a file with a blank name is refused" {
+  text = json.encode(town_with([]))
+  blank = each("", "  ", "\u{a0}\u{feff}")
+  expect read_town(text.replace("Testbury", blank)) fails Flaw.nameless_town
+  expect read_town(text.replace("Inn", blank)) fails Flaw.nameless_building
+}
+
+test "a file with a repeated name is refused, however that's typed" {
+  text = json.encode(town_with([])).replace("Chapel", "Café")
+  expect read_town(
+    text.replace("Inn", each("Café", " CAFÉ ", "Cafe\u{301}"))
+  ) fails Flaw.repeated_name("Café")
+  expect read_town(text.replace("Inn", "Cafe")) succeeds
+}
+
+test "a file with a clue that compares a building with itself is refused" {
+  fact = each(Fact.after(bank, Delay {}), Fact.before(bank, Delay {}), Fact.within(bank, 3))
+  town = town_with([(chapel, fact), (bank, fact)])
+  expect read_town(json.encode(town)) fails Flaw.self_comparison(2)
+}
