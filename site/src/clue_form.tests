@@ -110,3 +110,17 @@ test "a new clue replaces no other, even when the clues are out of their numbers
     "1826–1873", "1866", "1876–1900",
   ]
 }
+
+test "two tabs that are each adding a clue keep both" {
+  set_time_limit(2m)
+  (first, second) = (open_tab("/"), open_tab("/"))
+  begin_clue(first, "Ferry Cottage", "after a year")
+  first.type("Year", "1792")
+  begin_clue(second, "Ferry Cottage", "before a year")
+  second.type("Year", "1797")
+  first.click("Save")
+  second.click("Save")
+  for tab in [first, second] {
+    expect plot(tab, 2) == "Ferry Cottage, 1793–1796, certainly standing"
+  }
+}

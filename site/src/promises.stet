@@ -60,14 +60,7 @@ pub proof fn a_new_clue_never_widens(before: Town, clue: Clue, after: Town, buil
 
   // The older clues keep their verdicts, so the new one can only rule histories out.
   prove newer == older or newer == older + [clue]
-  prove every dating: Dating {
-    if fits(after, newer, dating) { fits(before, older, dating) }
-  }
-
-  prove is_possible(after, newer, building.id, now.earliest)
-    and is_possible(after, newer, building.id, now.latest)
-  prove is_possible(before, older, building.id, now.earliest)
-    and is_possible(before, older, building.id, now.latest)
+  more_evidence_never_widens(before, after, building)
 }
 
 // Whatever is typed into "Add a clue", saving it keeps every other clue and widens no range.
@@ -85,6 +78,29 @@ pub proof fn the_form_never_widens(before: Town, draft: ClueDraft, clue: Clue, b
   claim was.earliest <= now.earliest <= now.latest <= was.latest
 
   a_new_clue_never_widens(before, clue, after, building)
+}
+
+// Nor does ticking a clue that was set aside, which is the other way to add one.
+pub proof fn trusting_never_widens(before: Town, clue: Clue, building: Building) {
+  require before.clues.has(clue) and clue.is_set_aside and before.buildings.has(building)
+
+  spec trusted = Clue { ..clue, is_set_aside: false }
+
+  require before.with_clue(trusted) returns _
+
+  spec after = before.with_clue(trusted)
+
+  require review(before) returns _ and review(after) returns _
+
+  spec was = review(before).ranges.of_building(building.id)
+  spec now = review(after).ranges.of_building(building.id)
+  claim was.earliest <= now.earliest <= now.latest <= was.latest
+
+  others = before.clues.filter(it => it.id != clue.id)
+  prove after.clues == others + [trusted]
+  set_aside_has_no_say(before, before.clues, clue.id)
+  same_street_same_verdicts(before, after, others)
+  more_evidence_never_widens(before, after, building)
 }
 
 // There's a chain to show just when the clues that aren't set aside can't all be true.
@@ -143,4 +159,36 @@ proof fn same_street_same_verdicts(one: Town, other: Town, clues: [Clue]) {
   same_street_same_verdicts(one, other, clues[..clues.size - 1])
   tried = in_force(one, clues[..clues.size - 1]) + [newest]
   prove every dating: Dating { fits(one, tried, dating) == fits(other, tried, dating) }
+}
+
+proof fn set_aside_has_no_say(town: Town, clues: [Clue], id: Int) {
+  require every clue in clues { clue.id != id or clue.is_set_aside }
+  claim in_force(town, clues.filter(it => it.id != id)) == in_force(town, clues)
+
+  newest = clues.last() else return
+  older = clues[..clues.size - 1]
+  set_aside_has_no_say(town, older, id)
+  prove clues.filter(it => it.id != id)
+    == older.filter(it => it.id != id) + if newest.id != id { [newest] } else { [] }
+}
+
+proof fn more_evidence_never_widens(before: Town, after: Town, building: Building) {
+  spec older = in_force(before, before.clues)
+  spec newer = in_force(after, after.clues)
+
+  require have_same_street(before, after) and every clue in older { newer.has(clue) }
+  require before.buildings.has(building) and review(before) returns _ and review(after) returns _
+
+  spec was = review(before).ranges.of_building(building.id)
+  spec now = review(after).ranges.of_building(building.id)
+  claim was.earliest <= now.earliest <= now.latest <= was.latest
+
+  prove every dating: Dating {
+    if fits(after, newer, dating) { fits(before, older, dating) }
+  }
+
+  prove is_possible(after, newer, building.id, now.earliest)
+    and is_possible(after, newer, building.id, now.latest)
+  prove is_possible(before, older, building.id, now.earliest)
+    and is_possible(before, older, building.id, now.latest)
 }
