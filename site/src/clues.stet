@@ -34,6 +34,12 @@ pub fn Clue.other(self) -> Id? {
 }
 
 pub fn Clue.mentions(self, building: Int) -> Bool {
+  claim result == match @fact {
+    :after(other, _) | :before(other, _) | :within(other, _) =>
+      building == @subject or building == other
+    else => building == @subject
+  }
+
   @subject == building or (@other() is some(other) and other == building)
 }
 

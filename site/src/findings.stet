@@ -16,6 +16,7 @@ pub fn review(town: Town) -> Findings {
   claim never panics
   claim result.in_force == in_force(town, town.clues) and are_consistent(town, result.in_force)
   claim result.ranges.are_exact(town, result.in_force)
+  claim result.ranges.are_explained(town, result.in_force)
   claim every dispute in result.disputes { dispute.is_fair(town, result.in_force) }
   claim every clue in town.clues { is_accounted_for(clue, result.in_force, result.disputes) }
 

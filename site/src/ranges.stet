@@ -42,6 +42,22 @@ pub spec fn Range.is_exact(self, town: Town, clues: [Clue], building: Int) -> Bo
   }
 }
 
+// Each end of a range is explained by a chain to or from its building, made of these clues.
+pub spec fn Ranges.are_explained(self, town: Town, clues: [Clue]) -> Bool {
+  every building in town.buildings {
+    @from_calendar.has(building.id)
+      and @to_calendar.has(building.id)
+      and leads(@why_earliest(building.id), calendar, building.id, town, clues)
+      and leads(@why_latest(building.id), building.id, calendar, town, clues)
+  }
+}
+
+spec fn leads(chain: Chain, from: Int, to: Int, town: Town, clues: [Clue]) -> Bool {
+  chain.start == from
+    and chain.end == to
+    and every link in chain.links { link.is_backed_by(town, clues) }
+}
+
 pub fn links_of(town: Town, clues: [Clue]) -> List<Link> {
   proved require are_about(town, clues)
   claim range_proofs.stand_for(result, town, clues)
@@ -55,6 +71,7 @@ pub fn narrow(town: Town, clues: [Clue]) -> Ranges {
   claim terminates
   claim never panics
   claim result.are_exact(town, clues)
+  claim result.are_explained(town, clues)
 
   all = links_of(town, clues)
   prove every dating: Dating {

@@ -113,6 +113,7 @@ pub fn Town.move_building(edit self, from: Size, to: Size) {
 pub fn Town.remove_building(edit self, id: Id) {
   claim @buildings == (old @buildings).filter(building => building.id != id)
   claim @clues == (old @clues).filter(clue => not clue.mentions(id))
+  claim @period == old @period
 
   @clues.retain(clue => not clue.mentions(id))
   @buildings.retain(building => building.id != id)
