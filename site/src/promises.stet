@@ -97,6 +97,8 @@ pub proof fn trusting_never_widens(before: Town, clue: Clue, building: Building)
   claim was.earliest <= now.earliest <= now.latest <= was.latest
 
   others = before.clues.filter(it => it.id != clue.id)
+
+  // The clue moves to the end, and leaving its old place changes no verdict.
   prove after.clues == others + [trusted]
   set_aside_has_no_say(before, before.clues, clue.id)
   same_street_same_verdicts(before, after, others)

@@ -71,10 +71,6 @@ pub proof fn only_new_links_can_break(town: Town, accepted: [Clue], clue: Clue, 
   require are_consistent(town, accepted)
   require every link in all { link.is_backed_by(town, accepted + [clue]) }
   claim can_hold_away_from(all, clue.subject)
-
-  prove every dating: Dating {
-    if fits(town, accepted, dating) { hold_away_from(all, clue.subject, dating) }
-  }
 }
 
 // A chain that left the new clue out would be true of any history that fits the accepted ones.

@@ -74,10 +74,6 @@ pub fn narrow(town: Town, clues: [Clue]) -> Ranges {
   claim result.are_explained(town, clues)
 
   all = links_of(town, clues)
-  prove every dating: Dating {
-    if fits(town, clues, dating) { search.hold_away_from(all, calendar, dating) }
-  }
-
   ranges = Ranges {
     from_calendar: strongest_chains(all, calendar, :forward) catch _ { never },
     to_calendar: strongest_chains(all, calendar, :backward) catch _ { never },

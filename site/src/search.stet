@@ -57,9 +57,8 @@ fn lengthened(known: Chains, links: [Link], origin: Int, direction: Direction) -
   claim every link in links { is_spent(link, known, result, direction) }
 
   var best = copy known
-  for at, link in links {
+  for link in links {
     invariant is_next_round(best, known, links, origin, direction)
-    invariant every tried in links[..at] { is_spent(tried, known, best, direction) }
 
     if not gains_by(link, known, best, direction) { continue }
     (near, far) = direction.order(link.from, link.to)

@@ -1,5 +1,5 @@
 // Why a search ends. Each round makes a chain one link longer than the last round did, and no chain
-// visits a building twice, so there can't be more rounds than links.
+// visits a building twice, so the number of links limits the number of rounds.
 part of search
 
 // What's true of the chains after this many rounds.
@@ -73,6 +73,8 @@ spec fn is_next_round(
     and are_grown_from(chains, known, links, direction)
 }
 
+// Away from the origin, a link only adds slack. So it can't strengthen the chain of a building that
+// has already been visited, which has no more slack than this one.
 proof fn grown_chain_goes_on(
   chain: Chain,
   link: Link,
@@ -150,6 +152,7 @@ proof fn rounds_are_limited(
   chains_are_short(chains, links, origin, direction, rounds)
 }
 
+// This is also why adding up a chain's gaps can't overflow.
 proof fn chains_are_short(
   chains: Chains,
   links: [Link],
