@@ -12,7 +12,7 @@ It's written in Stet, whose pages are experimental, and has been tried only in C
 
     stet run --watch                   # serves the page
     stet prove --thorough              # proves the claims
-    stet test --thorough --scripts     # runs the tests, which need Chromium
+    stet test --thorough --scripts     # runs the tests, which need Chromium and Python 3
 
 ## The rules that it keeps
 
@@ -27,29 +27,43 @@ Where SPEC.md is silent, the page does this:
 - A clue is *in force* unless it's set aside, or contradicts the older clues in force. One that does is kept and marked as in dispute, and counts as soon as the contradiction is mended. Only clues in force decide the dates, so there's always a skyline to show.
 - A clue counts as the newest once its meaning is changed or it's trusted again.
 - Deleting a building deletes the clues that mention it.
+- A town and its buildings need names, no two buildings can have the same one, and a clue can't compare a building with itself. A file that breaks one of these is refused, with the reason. A town that the browser has already saved still opens, so that it can be mended.
+- A new clue gets the number after the highest, or if a file has used the largest there is, the lowest that's free.
 - Copper takes 30 years to turn green. A roof is shaded from the least to the most that it can have weathered.
 
 ## What's proved
 
-These hold for every town, whenever the calculation finishes. They're judged against `Clue.allows` and [meaning.stet](site/src/meaning.stet), which say plainly what clues mean. The three rules are in [promises.stet](site/src/promises.stet).
+These hold for every town, as long as memory holds out. They're judged against `Clue.allows` and [meaning.stet](site/src/meaning.stet), which say plainly what clues mean. The three rules are in [promises.stet](site/src/promises.stet). No proof says what a view draws or what a button calls, so each rule has a last stretch that's only tested.
 
-- A range holds every year that the clues in force allow for its building, and no other.
-- A building counts as solid just when every history that those clues allow has it standing, and as not yet built just when none does.
-- Adding a clue never widens a range.
-- A contradiction is reported just when the trusted clues can't all be true within the town's period. Its chain is a closed loop that no dates can satisfy, and each link follows from the clue, or the end of the period, that it cites.
-- Every trusted clue is either in force or reported as in dispute.
+| | Proved | Where the proof stops, and tests take over |
+|-|-|-|
+| The dates | A range holds every year that the clues in force allow for its building, and no other. Each end has a chain of those clues, and the period's ends, that leads to it. Working this out always finishes, and never panics. | How long it takes. The largest town that's tested has 60 buildings and 174 clues. |
+| Rule 1 | A building counts as solid just when every history that those clues allow has it standing, and as not yet built just when none does. The list that the page draws from gives each building its own range. | That the building, its nameplate, its bar and the tally show this for the chosen year. Page tests read them on both sides of a range's ends, and [test/pictures.py](test/pictures.py) checks the pixels of the first three, for every kind of building. |
+| Rule 2 | Saving the clue that "Add a clue" makes, whatever was typed, keeps every other clue and widens no range. Trusting a clue that was set aside widens none either. | That the form makes the clue that its words say and forecasts its effect, and that Save and the tick box store that clue. |
+| Rule 3 | A contradiction is reported just when the trusted clues can't all be true within the town's period. A clue has a chain just when it's trusted but not in force. That chain is a closed loop that no dates can satisfy, includes the clue, and visits no building twice. Each link follows from the clue, or the end of the period, that it cites, and the retelling has a step for each link, in order. | The words and years in each step, that "See why" opens that clue's chain, and the threads in the picture. That the chain is the shortest is tested on one example. |
+
+These are proved too:
+
+- No clue names a building that isn't in the town, and no two buildings or clues share an id. The id for a new one is never one that's in use.
+- Saving or deleting a clue, or saving a building, leaves the others as they were. A clue keeps its place if just its source changes, and otherwise becomes the newest. Deleting a building removes just the clues that mention it.
+- A file is accepted just when it reads as a town that has no blank name, no two buildings of the same name, and no clue that compares a building with itself. What counts as blank or the same is only tested.
 - Sorting by age keeps every building, and never puts one above another whose range both starts and ends earlier.
-- No clue names a building that isn't in the town, and deleting a building removes just the clues that mention it.
+- A roof's least and most weathering cover every year in its building's range. Its colors are only tested.
 
-## What's only tested
+## What's checked as the page runs
 
-- That the calculation finishes. It's compared with trying every history of small towns, and run on a town of 60 buildings and 174 clues.
-- That a chain includes the disputed clue, and visits no building twice.
-- All that's drawn or said: the street, the timeline, the table, the roofs' colors, and the retelling of a chain in words.
-- That the form makes the clue that its words say, and forecasts its effect.
-- Dragging, playing, undo, saving, files, two tabs at once, and narrow windows.
+- A town that's read from a file or from the browser has valid years, no shared ids and no clue about a missing building.
+- A clue that's saved is about buildings that are in the town, and a building is only moved to a place on the street.
 
-The animations aren't tested.
+## What else is only tested
+
+- That the forms refuse a blank or repeated name.
+- The rest of what's drawn or said: the street's layout, the timeline, the table and the messages.
+- Dragging, playing, rearranging, undo, saving, downloading and opening files, two tabs at once, and narrow windows.
+
+As a check on meaning.stet itself, the dates are compared with trying every history of small towns.
+
+The animations aren't tested. When you drag back in time, a building's stone takes 0.6 seconds to fade.
 
 ## The code
 
@@ -57,9 +71,9 @@ It's all in site/src.
 
 | Part | Files |
 |-|-|
-| What's entered | clues, town, clue_draft, sample |
+| What's entered | clues, town, clue_draft, checks, sample |
 | Working out the dates | links, chain, search, ranges, findings, presence, dated, impact |
-| Proofs | meaning, range_proofs, promises |
+| Proofs | meaning, search_proofs, range_proofs, promises |
 | Words and geometry | wording, reasoning, axis, layout, threads, shapes, drawings |
 | State | notebook, viewing, attention, dragging, editing, clue_actions, town_actions |
 | Views | the rest, from app.stet down |
