@@ -26,14 +26,17 @@
   transition: transform 0.7s cubic-bezier(0.2, 0.8, 0.3, 1), opacity 0.6s;
 }
 .edge { fill: #cfeaff26; stroke: #eaf8ff; stroke-width: 1.4; stroke-dasharray: 5 3 }
-.masonry { opacity: 0; transition: opacity 0.6s; pointer-events: none }
+.masonry { opacity: 0; pointer-events: none }
 
 .is-unbuilt .outline { transform: scaleY(0); opacity: 0 }
 /* On the timeline, a building that's still to come is sketched in faintly. */
 :global(.lifted) .is-unbuilt .outline { transform: none; opacity: 0.35 }
 :global(.lifted) .edge { stroke-width: 3.5; stroke-dasharray: 9 5 }
 .is-solid .outline { opacity: 0 }
-.is-solid .masonry { opacity: 1 }
+
+/* Stone fades in, but gives way to the ghost at once, so that it never shows in too early a year. */
+.is-solid .masonry { opacity: 1; transition: opacity 0.6s }
+.is-ghost .outline { transition-property: transform }
 
 .walls { fill: var(--wall) }
 .seams { fill: none; stroke: #10231f40; stroke-width: 0.9 }

@@ -1,9 +1,9 @@
 .grid { stroke: #ffffff10 }
 .now { stroke: var(--lamp); stroke-opacity: 0.55; stroke-width: 1.5 }
 
-.bar { stroke: #56688a; stroke-width: 7; stroke-linecap: round; transition: stroke 0.4s }
+.bar { stroke: #56688a; stroke-width: 7; stroke-linecap: round }
 .bar.is-ghost { stroke: #a5c4e0 }
-.bar.is-solid { stroke: #dcb965 }
+.bar.is-solid { stroke: #dcb965; transition: stroke 0.4s }
 
 .green { fill: var(--verdigris) }
 
