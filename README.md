@@ -60,6 +60,7 @@ These are proved too:
 - That the forms refuse a blank or repeated name.
 - The rest of what's drawn or said: the street's layout, the timeline, the table and the messages.
 - Dragging, playing, rearranging, undo, saving, downloading and opening files, two tabs at once, and narrow windows.
+- That saved work outlasts a browser that's killed, by [test/crash.py](test/crash.py).
 
 As a check on meaning.stet itself, the dates are compared with trying every history of small towns.
 

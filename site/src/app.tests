@@ -23,7 +23,7 @@ fn large_town() -> Town {
 test "a large town can be worked on" {
   set_time_limit(2m)
   tab = open_tab("/")
-  tab.store(:local, "town", json.encode(large_town()))
+  tab.store(:unsent, "town", json.encode(large_town()))
   tab.reload()
   expect plot(tab, 60) == "Number 60, 1718–1900, perhaps standing"
   tab.type("Year shown", "1800")

@@ -8,13 +8,19 @@ import ./town { Town }
 
 var history = History<Town>.new(max_steps: 200)
 
-// Undo would erase what another tab has just saved, so that ends the history here.
-live saved = storage.slot("town", sample.copperwick(), on.outside_change: @history.clear())
+// Only the area `:unsent` outlasts a browser that's killed. Undo would erase what another tab has
+// just saved, so that ends the history here.
+live saved =
+  storage.slot("town", sample.copperwick(), area: :unsent, on.outside_change: @history.clear())
 
-pub live town = @saved.value
+// An earlier version of the page kept the town here. It's read until something has been saved.
+live legacy = storage.slot("town", sample.copperwick())
+live has_saved = @saved.found is not none or @saved.is_unreadable
+
+pub live town = if @has_saved { @saved.value } else { @legacy.value }
 pub live findings = review(@town)
 pub live buildings = dated.along_street(@town, @findings.ranges)
-pub live is_damaged = @saved.is_unreadable
+pub live is_damaged = if @has_saved { @saved.is_unreadable } else { @legacy.is_unreadable }
 pub live can_undo = @history.can_undo()
 pub live can_redo = @history.can_redo()
 

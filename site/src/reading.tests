@@ -1,6 +1,6 @@
 // Ways for the page tests to open the page and read it back.
 import json
-import test_tabs { BrowserTab, css, open_blank_tab }
+import test_tabs { BrowserTab, css, open_tab }
 import ./town { Town }
 
 // What the picture says about a building, such as "Station, 1866, certainly standing".
@@ -10,8 +10,8 @@ pub fn plot(tab: BrowserTab, building: Int) -> Text? {
 
 // Opens the page in a browser that has this town saved.
 pub fn tab_with(town: Town) -> BrowserTab {
-  tab = open_blank_tab()
-  tab.store(:local, "town", json.encode(town))
-  tab.visit("/")
+  tab = open_tab("/")
+  tab.store(:unsent, "town", json.encode(town))
+  tab.reload()
   tab
 }

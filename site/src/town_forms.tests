@@ -86,7 +86,7 @@ test "a file that the forms would have refused changes nothing, and the person i
   tab = open_tab("/")
   open_file(tab, text)
   expect tab.is_visible("That file {flaw}, so nothing has changed.")
-  expect tab.count(css(".plot")) == 10 and tab.stored(:local, "town") is none
+  expect tab.count(css(".plot")) == 10 and tab.stored(:unsent, "town") is none
 }
 
 test "a town that the browser has already saved still opens with such flaws, to be mended" {
@@ -103,12 +103,33 @@ test "a town can't be left without a name" {
   choose(tab, "Name and period…")
   tab.type("Name of the town", " ")
   tab.click("Save")
-  expect tab.is_visible("Give the town a name.") and tab.stored(:local, "town") is none
+  expect tab.is_visible("Give the town a name.") and tab.stored(:unsent, "town") is none
 }
 
 test "the person is told if their saved town can't be read" {
   tab = open_tab("/")
-  tab.store(:local, "town", "damaged")
+  tab.store(each(:unsent, :local), "town", "damaged")
   tab.reload()
   expect tab.has_text(css("body"), "couldn’t be read")
+}
+
+test "a town that an earlier version saved opens, and a change to it outlasts a reload" {
+  tab = open_tab("/")
+  tab.store(:local, "town", json.encode(town_with([(bank, :after_year(1850))])))
+  tab.reload()
+  expect plot(tab, bank) == "Bank, 1851–1900, perhaps standing"
+  tab.click("Trust clue 1")
+  tab.reload()
+  expect plot(tab, bank) == "Bank, 1800–1900, perhaps standing"
+}
+
+test "when the browser's storage is full, the person is told and can still download their work" {
+  tab = open_tab("/")
+  tab.set_storage_full(true)
+  tab.click("Trust clue 14")
+  expect tab.has_text(css("body"), "couldn't be saved")
+  choose(tab, "Download this town")
+  other = open_tab("/", browser: "library")
+  open_file(other, tab.downloads()[0].body)
+  expect other.is_checked("Trust clue 14")
 }
