@@ -1,5 +1,9 @@
 // What a form does when another tab changes the town while it's open.
-import test_tabs { css, open_tab }
+import json
+import test_tabs { BrowserTab, css, open_tab }
+import ./clues { Clue, Period }
+import ./sample
+import ./town { Building, Town }
 
 with test_tabs
 
@@ -12,4 +16,97 @@ test "saving a clue doesn't erase the source that another tab has given it" {
   first.type("Year", "1850")
   first.click("Save")
   expect second.texts(css("#clue-7 .source")) == ["County archive, box 12"]
+}
+
+// Opens one of the forms that edit something, and gives the label of a text field in it.
+fn open_form(tab: BrowserTab, form: Str) -> Text {
+  match form {
+    "clue" => {
+      tab.click("Edit clue 2")
+      "How do you know?"
+    }
+    "building" => {
+      tab.click("Heron Inn")
+      tab.click("Edit Heron Inn")
+      "Name"
+    }
+    else => {
+      tab.click(css("#town-menu"))
+      tab.click("Name and period…")
+      "Name of the town"
+    }
+  }
+}
+
+// Each way in which another tab can change what that form shows.
+fn rival_towns(form: Str) -> List<Town> {
+  town = sample.copperwick()
+  (clue, inn) = (town.clues[1], town.buildings[3])
+  var rivals = List.filled(3, town)
+  match form {
+    "clue" => {
+      rivals[0].put_clue(Clue { ..clue, source: "A map" })
+      rivals[1].put_clue(Clue { ..clue, fact: :after_year(1799) })
+      rivals[2].put_clue(Clue { ..clue, subject: 2 })
+    }
+    "building" => {
+      rivals[0].put_building(Building { ..inn, name: "Swan Inn" })
+      rivals[1].put_building(Building { ..inn, kind: :house })
+      rivals[2] = Town("Elsewhere", town.period)
+      rivals[2].put_building(Building { id: inn.id, name: "Gaol", kind: :hall })
+    }
+    else => {
+      rivals[0].name = "Elsewhere"
+      rivals[1].period = Period { first: 1700, last: 1900 }
+      rivals[2].period = Period { first: 1790, last: 1950 }
+    }
+  }
+
+  rivals
+}
+
+test "no form saves or deletes over a change that it hasn't shown, or loses what was typed" {
+  set_time_limit(3m)
+  form = each("clue", "building", "town")
+  rival = json.encode(rival_towns(form)[each(0..3)])
+  tab = open_tab("/")
+  field = open_form(tab, form)
+  tab.type(field, "Typed here")
+  tab.store(:unsent, "town", rival)
+  tab.click("Save")
+  expect tab.stored(:unsent, "town") == rival
+  expect tab.has_text(css("dialog"), "Another tab has changed this")
+  expect tab.value(field) == "Typed here"
+  expect form == "town" or tab.is_disabled("Delete")
+}
+
+test "a form still saves after another tab has changed something else, and both changes are kept" {
+  set_time_limit(2m)
+  tab = open_tab("/")
+  field = open_form(tab, each("clue", "building", "town"))
+  var rival = sample.copperwick()
+  rival.put_clue(Clue { ..rival.clues[1], is_set_aside: true })
+  rival.put_building(Building { id: 11, name: "Gaol", kind: :hall })
+  tab.store(:unsent, "town", json.encode(rival))
+  tab.type(field, "Typed here")
+  tab.click("Save")
+  expect tab.count(css("dialog")) == 0 and tab.has_text(css("body"), "Typed here")
+  expect tab.count(css(".plot")) == 11 and not tab.is_checked("Trust clue 2")
+}
+
+test "a new clue isn't pinned on a building that has taken a deleted one's id" {
+  tab = open_tab("/")
+  tab.click("Add a clue")
+  (field, other_field) =
+    each(("This building", "The other building"), ("The other building", "This building"))
+  tab.type(field, "Observatory")
+  tab.type(other_field, "Station")
+  var rival = sample.copperwick()
+  rival.remove_building(10)
+  tab.store(:unsent, "town", json.encode(rival))
+  rival.put_building(Building { id: rival.new_building_id(), name: "Gaol", kind: :hall })
+  tab.store(:unsent, "town", json.encode(rival))
+  tab.click("Save")
+  expect tab.stored(:unsent, "town") == json.encode(rival)
+  expect tab.has_text(css("dialog .danger"), "Choose the")
 }
