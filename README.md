@@ -28,6 +28,7 @@ Where SPEC.md is silent, the page does this:
 - A clue counts as the newest once its meaning is changed or it's trusted again.
 - Deleting a building deletes the clues that mention it.
 - A town and its buildings need names, no two buildings can have the same one, and a clue can't compare a building with itself. A file that breaks one of these is refused, with the reason. A town that the browser has already saved still opens, so that it can be mended.
+- If another tab changes what an open form is editing, the form says so and won't save or delete it. If another tab deletes it, the form closes.
 - A new clue gets the number after the highest, or if a file has used the largest there is, the lowest that's free.
 - Copper takes 30 years to turn green. A roof is shaded from the least to the most that it can have weathered.
 

@@ -38,6 +38,7 @@ pub view BuildingForm(existing: Building? = none) {
 
   <FormDialog
     title={if existing is none { "Add a building" } else { "Edit this building" }}
+    stored={existing}
     problem={@problem}
     can_delete={existing is not none}
     on.save={save()}

@@ -42,6 +42,7 @@ pub view ClueForm(existing: Clue? = none) {
 
   <FormDialog
     title={existing.map(clue => "Edit clue {clue.id}") else "Add a clue"}
+    stored={existing.map(clue_draft.of_clue)}
     problem={if @reading is :unfinished(why) { why } else { none }}
     can_delete={existing is not none}
     on.save={save()}
@@ -91,6 +92,13 @@ view Particulars(edit draft: ClueDraft) {
 }
 
 view BuildingField(label: Str, edit id: Int?) {
+  // Another tab may delete the building, and then give its id to a new one.
+  task forget_deleted {
+    run while @id is some(chosen) and notebook.town.building(chosen) is none
+
+    @id = none
+  }
+
   <label>
     {label}
     <select value={edit @id}>

@@ -2,9 +2,11 @@
 import widgets/dialog
 import ./editing
 
+// `stored` is what the town now has for the form's fields, or none if the form makes something new.
 // `problem` says why the form can't be saved, and isn't shown until someone tries to.
-pub view FormDialog(
+pub view FormDialog<T: Copy + Equal + Owned>(
   title: Str,
+  stored: T?,
   problem: Text?,
   can_delete: Bool = false,
   on.save,
@@ -12,16 +14,32 @@ pub view FormDialog(
   children: view(),
 ) {
   var has_tried = false
+  var stored_at_first = stored
+
+  // A form saves all of its fields, so it would erase what another tab has put in any of them.
+  live is_outdated = stored != @stored_at_first
+
+  fn submit() {
+    if problem is none and not @is_outdated { on.save() } else { @has_tried = true }
+  }
 
   // A stray click outside doesn't close this kind of dialog, and so can't lose what was typed.
   <dialog.AlertDialog class="form-dialog" aria-label={title} on.close={editing.close()}>
-    <form on.submit={if problem is none { on.save() } else { @has_tried = true }}>
+    <form on.submit={submit()}>
       <h2>{title}</h2>
       children()
-      if @has_tried and problem is some(text) { <p class="alert danger" role="alert">{text}</p> }
+      if @is_outdated {
+        <p class="alert danger" role="alert">
+          "Another tab has changed this, and saving would erase that. Copy anything that you’ve typed, then cancel and open it again."
+        </p>
+      } else if @has_tried and problem is some(text) {
+        <p class="alert danger" role="alert">{text}</p>
+      }
       <footer>
         if can_delete {
-          <button type="button" class="ghost delete" on.click={on.delete()}>"Delete"</button>
+          <button type="button" class="ghost delete" disabled={@is_outdated} on.click={on.delete()}>
+            "Delete"
+          </button>
         }
         <button type="button" on.click={editing.close()}>"Cancel"</button>
         <button class="primary">"Save"</button>

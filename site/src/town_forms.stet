@@ -31,6 +31,7 @@ pub view TownForm(is_new: Bool) {
 
   <FormDialog
     title={if is_new { "Start your own town" } else { "Name and period" }}
+    stored={if is_new { none } else { some((notebook.town.name, notebook.town.period)) }}
     problem={problem_with(@name, @first, @last)}
     on.save={save()}
   >
