@@ -98,6 +98,23 @@ test "a town that the browser has already saved still opens with such flaws, to 
     == ["But then Bank came at least 1 year after itself."]
 }
 
+test "a town whose file wouldn't open again isn't downloaded until it's mended" {
+  set_time_limit(2m)
+  tab = tab_with(town_with([(bank, :after(bank, Delay {}))]))
+  choose(tab, "Download this town")
+  expect tab.downloads().is_empty()
+  expect tab.is_visible(
+    "This town compares a building with itself in clue 1, so its file wouldn’t open. Mend that, and then download it."
+  )
+  tab.click("Edit clue 1")
+  tab.type("The other building", "Inn")
+  tab.click("Save")
+  choose(tab, "Download this town")
+  other = open_tab("/", browser: "library")
+  open_file(other, tab.downloads()[0].body)
+  expect other.texts(css("#clue-1 .statement")) == ["Bank was built after Inn."]
+}
+
 test "a town can't be left without a name" {
   tab = open_tab("/")
   choose(tab, "Name and period…")
