@@ -40,6 +40,14 @@ pub fn read_town(text: Str) -> Town {
   town
 }
 
+// A file is only made if it will open again, as the same town.
+pub fn write_town(town: Town) -> Text {
+  claim succeeds == is_sound(town)
+  claim if succeeds { read_town(result) returns again and again == town }
+
+  json.encode(town)
+}
+
 fn check(town: Town) {
   claim succeeds == is_sound(town)
 

@@ -1,6 +1,5 @@
 // Swaps the whole town for another, and moves towns to and from files.
 import browser
-import json
 import widgets/dialog
 import widgets/toasts
 import ./attention
@@ -37,7 +36,7 @@ pub action open_example() {
 }
 
 pub fn download() {
-  Files.download(File([json.encode(notebook.town)], "{notebook.town.name}.json"))
+  Files.download(File([checks.write_town(notebook.town)], "{notebook.town.name}.json"))
 }
 
 pub action open_file(file: File) {
