@@ -27,7 +27,7 @@ Where SPEC.md is silent, the page does this:
 - A clue is *in force* unless it's set aside, or contradicts the older clues in force. One that does is kept and marked as in dispute, and counts as soon as the contradiction is mended. Only clues in force decide the dates, so there's always a skyline to show.
 - A clue counts as the newest once its meaning is changed or it's trusted again.
 - Deleting a building deletes the clues that mention it.
-- A town and its buildings need names, no two buildings can have the same one, and a clue can't compare a building with itself. A file that breaks one of these is refused, with the reason. A town that the browser has already saved still opens, so that it can be mended.
+- A town and its buildings need names, no two buildings can have the same one, and a clue can't compare a building with itself. A file that breaks one of these is refused, with the reason. A town that the browser has already saved still opens, but has to be mended before it can be downloaded.
 - If another tab changes what an open form is editing, the form says so and won't save or delete it. If another tab deletes it, the form closes.
 - A new clue gets the number after the highest, or if a file has used the largest there is, the lowest that's free.
 - Copper takes 30 years to turn green. A roof is shaded from the least to the most that it can have weathered.
@@ -48,6 +48,7 @@ These are proved too:
 - No clue names a building that isn't in the town, and no two buildings or clues share an id. The id for a new one is never one that's in use.
 - Saving or deleting a clue, or saving a building, leaves the others as they were. A clue keeps its place if just its source changes, and otherwise becomes the newest. Deleting a building removes just the clues that mention it.
 - A file is accepted just when it reads as a town that has no blank name, no two buildings of the same name, and no clue that compares a building with itself. What counts as blank or the same is only tested.
+- The text for a download is made just when the town passes those checks, and it reads back as the same town. That the menu downloads that text is only tested.
 - Sorting by age keeps every building, and never puts one above another whose range both starts and ends earlier.
 - A roof's least and most weathering cover every year in its building's range. Its colors are only tested.
 

@@ -45,6 +45,7 @@ pub fn write_town(town: Town) -> Text {
   claim succeeds == is_sound(town)
   claim if succeeds { read_town(result) returns again and again == town }
 
+  check(town)
   json.encode(town)
 }
 

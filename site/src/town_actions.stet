@@ -36,7 +36,12 @@ pub action open_example() {
 }
 
 pub fn download() {
-  Files.download(File([checks.write_town(notebook.town)], "{notebook.town.name}.json"))
+  text = checks.write_town(notebook.town) catch flaw {
+    why = "The file wouldn’t open again, since it {describe(flaw)}."
+    return toasts.show("{why} Mend that, and then download it.", kind: :error)
+  }
+
+  Files.download(File([text], "{notebook.town.name}.json"))
 }
 
 pub action open_file(file: File) {

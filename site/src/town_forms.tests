@@ -104,7 +104,7 @@ test "a town whose file wouldn't open again isn't downloaded until it's mended" 
   choose(tab, "Download this town")
   expect tab.downloads().is_empty()
   expect tab.is_visible(
-    "This town compares a building with itself in clue 1, so its file wouldn’t open. Mend that, and then download it."
+    "The file wouldn’t open again, since it compares a building with itself in clue 1. Mend that, and then download it."
   )
   tab.click("Edit clue 1")
   tab.type("The other building", "Inn")
