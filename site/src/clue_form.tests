@@ -23,6 +23,24 @@ test "the form forecasts what a clue will do, and saving does just that" {
   expect plot(tab, 5) == "Weavers’ Chapel, 1822–1838, certainly standing"
 }
 
+test "an edit that puts a clue in dispute says which dates it will unsettle" {
+  tab = open_tab("/")
+  tab.click("Edit clue 8")
+  tab.type("Year", "1966")
+  expect tab.texts(css(".forecast p")) == [
+    "Station was built in 1966.",
+    "That contradicts what’s known. Save it to see the chain.",
+    "Alhambra: 1866–1890 → 1835–1890",
+    "Town Hall: 1858–1874 → 1827–1882",
+    "Doctor’s House: 1826–1873 → 1826–1881",
+    "Station: 1866 → 1819–1890",
+    "Observatory: 1876–1900 → 1845–1900",
+  ]
+  tab.click("Save")
+  expect tab.is_visible("The dates of 5 buildings widened.")
+  expect tab.is_focused(css("#contradiction"))
+}
+
 test "a half-filled clue isn't saved, and Escape abandons it" {
   tab = open_tab("/")
   begin_clue(tab, "Station", "after another building")
