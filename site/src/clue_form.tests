@@ -1,5 +1,7 @@
 import test_tabs { BrowserTab, css, open_tab }
-import ./reading { plot }
+import ./clues { Clue }
+import ./reading { plot, tab_with }
+import ./sample
 
 with test_tabs
 
@@ -39,6 +41,42 @@ test "an edit that puts a clue in dispute says which dates it will unsettle" {
   tab.click("Save")
   expect tab.is_visible("The dates of 5 buildings widened.")
   expect tab.is_focused(css("#contradiction"))
+}
+
+// Clue 15 is in dispute with 7 and 8, so a change to either can also let it count.
+test "whatever saving a clue does, the forecast lists just the ranges that then change" {
+  set_time_limit(3m)
+  (button, year) = each(
+    ("Add a clue", "1850"),
+    ("Add a clue", "1950"),
+    ("Edit clue 1", "1700"),
+    ("Edit clue 7", "1850"),
+    ("Edit clue 7", "1890"),
+    ("Edit clue 8", "1840"),
+    ("Edit clue 8", "1867"),
+  )
+  var town = sample.copperwick()
+  town.put_clue(Clue { ..town.clues[14], is_set_aside: false })
+  tab = tab_with(town)
+  before = tab.texts(css(".nameplate .years"))
+  if button == "Add a clue" {
+    begin_clue(tab, "Savings Bank", "after a year")
+  } else {
+    tab.click(button)
+  }
+
+  tab.type("Year", year)
+  forecast = tab.texts(css(".forecast p")).filter(line => line.contains("→"))
+  tab.click("Save")
+
+  after = tab.texts(css(".nameplate .years"))
+  var changes = List<Text>()
+  for at, building in town.buildings {
+    if before[at] != after[at] { changes.push("{building.name}: {before[at]} → {after[at]}") }
+  }
+
+  expect forecast == changes
+  expect tab.count(css(".toast")) == if changes.is_empty() { 0 } else { 1 }
 }
 
 test "a half-filled clue isn't saved, and Escape abandons it" {
