@@ -8,8 +8,13 @@ import ./notebook
 pub fn save(clue: Clue) {
   before = copy notebook.buildings
   notebook.change(town => town.put_clue(clue))
-  if notebook.findings.dispute_over(clue.id) is not none { return attention.open_dispute(clue.id) }
-  toasts.show(impact.summary(impact.shifts(before, notebook.buildings)))
+  moved = impact.shifts(before, notebook.buildings)
+  if notebook.findings.dispute_over(clue.id) is not none {
+    attention.open_dispute(clue.id)
+    if moved.is_empty() { return }
+  }
+
+  toasts.show(impact.summary(moved))
 }
 
 pub fn delete(id: Id) {

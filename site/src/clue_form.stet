@@ -112,12 +112,14 @@ view Forecast(clue: Clue) {
   live outcome = impact.forecast(notebook.town, notebook.buildings, clue)
 
   <p class="sentence">{wording.sentence(notebook.town, clue)}</p>
-  match @outcome {
-    :disputed => <p class="clash">"That contradicts what’s known. Save it to see the chain."</p>
-    :moves(_) if clue.is_set_aside => <p>"It’s set aside, so it has no say in the dates."</p>
-    :moves(shifts) if shifts.is_empty() => <p>"That fits, but changes no dates."</p>
-    :moves(shifts) => for shift in shifts {
-      <p>"{shift.name}: {span(shift.was)} → " <b>{span(shift.now)}</b></p>
-    }
+  if @outcome.is_disputed {
+    <p class="clash">"That contradicts what’s known. Save it to see the chain."</p>
+  } else if clue.is_set_aside {
+    <p>"It’s set aside, so it has no say in the dates."</p>
+  } else if @outcome.shifts.is_empty() {
+    <p>"That fits, but changes no dates."</p>
+  }
+  for shift in @outcome.shifts {
+    <p>"{shift.name}: {span(shift.was)} → " <b>{span(shift.now)}</b></p>
   }
 }

@@ -15,14 +15,17 @@ pub fn shifts(before: [Dated], after: [Dated]) -> List<Shift> {
   })
 }
 
-pub type Outcome = disputed | moves(List<Shift>)
+// Dates can shift even if the clue ends up in dispute, since it no longer says what it used to.
+pub data Outcome { is_disputed: Bool, shifts: List<Shift> }
 
 // What saving the clue would do to a town whose dates are now `before`.
 pub fn forecast(town: Town, before: [Dated], clue: Clue) -> Outcome {
   trial = town.with_clue(clue)
   found = review(trial)
-  if found.dispute_over(clue.id) is not none { return :disputed }
-  :moves(shifts(before, dated.along_street(trial, found.ranges)))
+  Outcome {
+    is_disputed: found.dispute_over(clue.id) is not none,
+    shifts: shifts(before, dated.along_street(trial, found.ranges)),
+  }
 }
 
 pub fn summary(moved: [Shift]) -> Text {

@@ -120,7 +120,7 @@ pub fn Town.remove_building(edit self, id: Id) {
 }
 
 // Replaces any clue that has this one's id. If it says something new, it counts as the newest, so
-// that a mistake in it can't put the older clues in dispute.
+// that it gives way to the clues in force if it contradicts them.
 pub fn Town.put_clue(edit self, clue: Clue) {
   require has_all_of(@buildings, clue)
   claim @clues.has(clue) and @buildings == old @buildings and @period == old @period
