@@ -1,10 +1,17 @@
-import test_tabs { BrowserTab, css, open_tab }
+import test_tabs { BrowserTab, css }
+import ./clues { Fact, Period }
+import ./reading { tab_with }
+import ./sample
+import ./town { Town }
+import ./towns { bank, town_with }
 
 with test_tabs
 
 // In this window, a year is 8 pixels wide and 1789 is at 36.
-fn sorted_example() -> BrowserTab {
-  tab = open_tab("/")
+fn sorted_example() -> BrowserTab { sorted(sample.copperwick()) }
+
+fn sorted(town: Town) -> BrowserTab {
+  tab = tab_with(town)
   tab.resize(1200, 900)
   tab.click("Sort by age")
   tab
@@ -36,4 +43,18 @@ test "each clue in force is strung from its building to the other, or to its yea
   expect tab.attribute(css("#thread-2 path"), "d") == "M108 116Q164 154 220 116"
   expect tab.attribute(css("#thread-6 path"), "d") == "M444 290Q330 277 400 232"
   expect tab.attribute(css("#thread-7 path"), "d") == "M444 290Q516 328 588 290"
+}
+
+test "three sources for one year each have a bead that can be pointed at" {
+  year = Fact.during(Period { first: 1866, last: 1866 })
+  tab = sorted(town_with([(bank, year), (bank, year), (bank, year)]))
+  [a, b, c] = tab.bounding_boxes(css(".bead circle")) else panic("there should be three beads")
+  for (one, other) in [(a, b), (a, c), (b, c)] {
+    expect (one.x - other.x).hypot(one.y - other.y) >= one.width
+  }
+}
+
+test "a disputed clue's bead is in the picture, even if its year is off the timeline" {
+  tab = sorted(town_with([(bank, :during(Period { first: 1686, last: 1686 }))]))
+  expect tab.bounding_box(css(".bead.tangled circle")).x >= 0.0
 }
