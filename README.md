@@ -60,6 +60,7 @@ These are proved too:
 ## What else is only tested
 
 - That the forms refuse a blank or repeated name.
+- That each clue's bead is in the picture and clear of the others, with up to 60 clues about three buildings. Hundreds in one spot would run out of room.
 - The rest of what's drawn or said: the street's layout, the timeline, the table and the messages.
 - Dragging, playing, rearranging, undo, saving, downloading and opening files, two tabs at once, and narrow windows.
 - That saved work outlasts a browser that's killed, by [test/crash.py](test/crash.py).

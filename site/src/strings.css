@@ -1,5 +1,5 @@
 .thread { color: #f1e6d0a0; fill: currentColor; stroke-width: 1.2; pointer-events: none }
-.thread path { fill: none; stroke: currentColor }
+.thread :is(path, line) { fill: none; stroke: currentColor }
 .thread:not(.ordinary) { stroke-width: 2.5; filter: drop-shadow(0 0 1.5px var(--night)) }
 .thread.inspected { stroke-width: 5 }
 

@@ -1,13 +1,14 @@
 // Draws the threads of the clues, and the numbered beads on them.
 import ./attention
 import ./notebook
-import ./threads { Strung }
+import ./threads { Strung, bead_radius }
 import ./wording
 
 pub view Threads(strung: [Strung]) {
   for it in strung key it.clue.id {
     <g id="thread-{it.clue.id}" class="thread {attention.emphasis(it.clue.id).name}">
       <path d={it.thread.path()}/>
+      if it.knot != it.bead { <line x1={it.knot.x} y1={it.knot.y} x2={it.bead.x} y2={it.bead.y}/> }
       <circle cx={it.thread.from.x} cy={it.thread.from.y} r="2.5"/>
       <circle cx={it.thread.to.x} cy={it.thread.to.y} r="2.5"/>
     </g>
@@ -25,7 +26,7 @@ pub view Beads(strung: [Strung]) {
       aria-label="Clue {it.clue.id}: {sentence}"
       data-tip={sentence}
     >
-      <circle r="9"/>
+      <circle r={bead_radius}/>
       <text y="3.5">"{it.clue.id}"</text>
     </g>
   }

@@ -64,11 +64,15 @@ fn Thread.point_at(self, share: F64) -> Point {
   Point { x: a * @from.x + b * @sag.x + c * @to.x, y: a * @from.y + b * @sag.y + c * @to.y }
 }
 
-// The bead has the clue's number on it.
-pub data Strung { clue: Clue, thread: Thread, bead: Point }
+// The bead has the clue's number on it. It's tied on at the knot, which is where it lies too unless
+// the thread has no room for it.
+pub data Strung { clue: Clue, thread: Thread, knot: Point, bead: Point }
 
-// A bead slides away from the middle of its thread, if it would cover something there. Where it has
-// to cover something, it would rather that were a building than another bead.
+pub const bead_radius = 9.0
+const bead_spacing = 2.0 * bead_radius + 1.0
+
+// A bead slides away from the middle of its thread if it would cover something there, and leaves
+// the thread if it has to.
 pub fn string_up(clues: [Clue], plan: Layout) -> List<Strung> {
   var strung = List<Strung>()
   for clue in clues {
@@ -80,16 +84,44 @@ pub fn string_up(clues: [Clue], plan: Layout) -> List<Strung> {
 
     thread = hung else continue
     places = [0.5, 0.4, 0.6, 0.3, 0.7, 0.2, 0.8].map(share => thread.point_at(share))
-    free = places.filter(place => is_clear_of_beads(place, strung))
-    best = free.first_where(place => is_clear_of_buildings(place, plan)) else free.first()
-    strung.push(Strung { clue, thread, bead: best else places[0] })
+    strung.push(match best_of(places, strung, plan) {
+      some(place) => Strung { clue, thread, knot: place, bead: place }
+      none => Strung { clue, thread, knot: places[0], bead: best_near(places[0], strung, plan) }
+    })
   }
 
   strung
 }
 
+// It takes hundreds of clues in one spot to fill all of these rings, and only then do beads
+// overlap.
+fn best_near(knot: Point, strung: [Strung], plan: Layout) -> Point {
+  for ring in 1..=20 {
+    radius = F64(ring) * (bead_spacing + 1.0)
+    places = List.filled_by(6 * ring, step => {
+      angle = (360.0 * F64(step) / F64(6 * ring)).to_radians()
+      Point { x: knot.x + radius * angle.cos(), y: knot.y + radius * angle.sin() }
+    })
+
+    if best_of(places, strung, plan) is some(place) { return place }
+  }
+
+  knot
+}
+
+// A bead may cover a building if it has to, but never another bead.
+fn best_of(places: [Point], strung: [Strung], plan: Layout) -> Point? {
+  free = places.filter(place => is_in_picture(place, plan) and is_clear_of_beads(place, strung))
+  free.first_where(place => is_clear_of_buildings(place, plan)) else free.first()
+}
+
+fn is_in_picture(place: Point, plan: Layout) -> Bool {
+  bead_radius <= place.x <= plan.width - bead_radius
+    and bead_radius <= place.y <= plan.height - bead_radius
+}
+
 fn is_clear_of_beads(place: Point, strung: [Strung]) -> Bool {
-  strung.all(it => (it.bead.x - place.x).hypot(it.bead.y - place.y) > 19.0)
+  strung.all(it => (it.bead.x - place.x).hypot(it.bead.y - place.y) > bead_spacing)
 }
 
 fn is_clear_of_buildings(place: Point, plan: Layout) -> Bool {

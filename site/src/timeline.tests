@@ -52,6 +52,9 @@ test "three sources for one year each have a bead that can be pointed at" {
   for (one, other) in [(a, b), (a, c), (b, c)] {
     expect (one.x - other.x).hypot(one.y - other.y) >= one.width
   }
+
+  // The two that have left their threads are tied to them.
+  expect tab.count(css(".thread line")) == 2
 }
 
 test "a disputed clue's bead is in the picture, even if its year is off the timeline" {
