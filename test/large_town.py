@@ -1,0 +1,62 @@
+#!/usr/bin/env python3
+"""Checks that the built page can be worked on with 300 buildings and 894 clues."""
+import json
+import sys
+import time
+
+from chromium import new_profile, open_page
+
+BUILDINGS = 300
+
+# This is many times what a step takes, to leave room for a slow and busy machine.
+MOST_SECONDS = 8
+
+
+def large_town():
+    """Each building follows the three before it, which makes for the longest chains."""
+    ids = range(1, BUILDINGS + 1)
+    pairs = [(later, earlier) for later in ids for earlier in range(max(1, later - 3), later)]
+    return {
+        "name": "Longstreet",
+        "period": {"first": 1200, "last": 1900},
+        "buildings": [{"id": id, "name": f"Number {id}", "kind": "house"} for id in ids],
+        "clues": [
+            {"id": id, "subject": later, "fact": {"after": [earlier, {"least": 2}]}}
+            for id, (later, earlier) in enumerate(pairs, 1)
+        ],
+    }
+
+
+def choose_file(page):
+    page.act_on(
+        "input[type=file]",
+        f"""const chosen = new DataTransfer()
+        chosen.items.add(new File([{json.dumps(json.dumps(large_town()))}], 'town.json'))
+        it.files = chosen.files
+        it.dispatchEvent(new Event('change', {{ bubbles: true }}))""",
+    )
+
+
+def check(page, name, step, selector, text):
+    """Takes a step, after which an element has to show this text soon enough."""
+    start = time.monotonic()
+    step()
+    shown = f"document.querySelector({json.dumps(selector)})?.textContent.includes('{text}')"
+    assert page.becomes_true(60, shown), f"{name} didn't lead to {text}."
+    seconds = time.monotonic() - start
+    print(f"{name} took {seconds:.1f} s.")
+    if seconds > MOST_SECONDS:
+        sys.exit("That's too slow.")
+
+
+with new_profile() as profile, open_page(profile) as page:
+    last = f"#nameplate-{BUILDINGS}"
+    page.click("#town-menu")
+    page.click("[role=menuitem]:nth-of-type(5)")
+    check(page, "Opening the file", lambda: choose_file(page), last, "1798–1900")
+    check(page, "Reloading", page.load, last, "1798–1900")
+    check(page, "Unticking", lambda: page.click("[aria-label='Trust clue 1']"), last, "1796–1900")
+    page.click("[aria-label='Edit clue 3']")
+    check(page, "Typing", lambda: page.type("dialog input", "9"), ".forecast", "→ 1803–1900")
+    check(page, "Saving", lambda: page.click("dialog .primary"), last, "1803–1900")
+    check(page, "Sorting", lambda: page.click("[role=tab]:last-child"), ".caption", "Number 1")
