@@ -20,6 +20,9 @@ pub fn review(town: Town) -> Findings {
   claim every dispute in result.disputes { dispute.is_fair(town, result.in_force) }
   claim every clue in town.clues { is_accounted_for(clue, result.in_force, result.disputes) }
 
+  // The search is slow, so it's kept for the clues that need a chain.
+  tested claim ranges.contradiction.calls.size == result.disputes.size
+
   proof range_proofs.no_clues_are_consistent(town)
   var accepted = List<Clue>(), disputes = List<Dispute>()
   for clue in town.clues {
