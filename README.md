@@ -38,7 +38,7 @@ These hold for every town, as long as memory holds out. They're judged against `
 
 | | Proved | Where the proof stops, and tests take over |
 |-|-|-|
-| The dates | A range holds every year that the clues in force allow for its building, and no other. Each end has a chain of those clues, and the period's ends, that leads to it. Working this out always finishes, and never panics. | How long it takes. The largest town that's tested has 60 buildings and 174 clues. |
+| The dates | A range holds every year that the clues in force allow for its building, and no other. Each end has a chain of those clues, and the period's ends, that leads to it. Working this out always finishes, and never panics. | How long it takes. It's tested that only a clue in dispute costs a search, and [test/large_town.py](test/large_town.py) times a town of 300 buildings and 894 clues. |
 | Rule 1 | A building counts as solid just when every history that those clues allow has it standing, and as not yet built just when none does. The list that the page draws from gives each building its own range. | That the building, its nameplate, its bar and the tally show this for the chosen year. Page tests read them on both sides of a range's ends, and [test/pictures.py](test/pictures.py) checks the pixels of the first three, for every kind of building. [test/fading.py](test/fading.py) checks that stone and gold go at once when a building stops being certain. |
 | Rule 2 | Saving the clue that "Add a clue" makes, whatever was typed, keeps every other clue and widens no range. Trusting a clue that was set aside widens none either. | That the form makes the clue that its words say and forecasts its effect, and that Save and the tick box store that clue. |
 | Rule 3 | A contradiction is reported just when the trusted clues can't all be true within the town's period. A clue has a chain just when it's trusted but not in force. That chain is a closed loop that no dates can satisfy, includes the clue, and visits no building twice. Each link follows from the clue, or the end of the period, that it cites, and the retelling has a step for each link, in order. | The words and years in each step, that "See why" opens that clue's chain, and the threads in the picture. That the chain is the shortest is tested on one example. |
@@ -76,7 +76,7 @@ It's all in site/src.
 | Part | Files |
 |-|-|
 | What's entered | clues, town, clue_draft, checks, sample |
-| Working out the dates | links, chain, search, ranges, findings, presence, dated, impact |
+| Working out the dates | links, chain, search, guess, ranges, findings, presence, dated, impact |
 | Proofs | meaning, search_proofs, range_proofs, promises |
 | Words and geometry | wording, reasoning, axis, layout, threads, shapes, drawings |
 | State | notebook, viewing, attention, dragging, editing, clue_actions, town_actions |

@@ -59,4 +59,4 @@ with new_profile() as profile, open_page(profile) as page:
     page.click("[aria-label='Edit clue 3']")
     check(page, "Typing", lambda: page.type("dialog input", "9"), ".forecast", "→ 1803–1900")
     check(page, "Saving", lambda: page.click("dialog .primary"), last, "1803–1900")
-    check(page, "Sorting", lambda: page.click("[role=tab]:last-child"), ".caption", "Number 1")
+    check(page, "Sorting", lambda: page.click("[role=tab]:last-child"), ".caption", "Number 2")

@@ -1,8 +1,8 @@
 // Weighs a town's clues one at a time, and says what follows from them.
 import ./chain { Chain }
 import ./clues { Clue }
-import ./meaning { are_about, are_consistent, in_force }
-import ./range_proofs
+import ./guess { Guess }
+import ./meaning { are_about, are_consistent, fits, in_force }
 import ./ranges { Ranges }
 import ./town { Town }
 
@@ -23,15 +23,26 @@ pub fn review(town: Town) -> Findings {
   // The search is slow, so it's kept for the clues that need a chain.
   tested claim ranges.contradiction.calls.size == result.disputes.size
 
-  proof range_proofs.no_clues_are_consistent(town)
-  var accepted = List<Clue>(), disputes = List<Dispute>()
+  guess = Guess(town)
+  var accepted = List<Clue>(), disputes = List<Dispute>(), is_guess_good = true
   for clue in town.clues {
     invariant every dispute in disputes { dispute.is_fair(town, accepted) }
+    invariant if is_guess_good { fits(town, accepted, guess.dating()) }
 
     if clue.is_set_aside { continue }
+
+    // A history that fits this clue and all of the accepted ones shows that they're consistent.
+    if is_guess_good and guess.agrees_with(clue) {
+      accepted.push(clue)
+      continue
+    }
+
     match ranges.contradiction(town, accepted, clue) {
       some(chain) => disputes.push(Dispute { clue, chain })
-      none => accepted.push(clue)
+      none => {
+        accepted.push(clue)
+        is_guess_good = false
+      }
     }
   }
 

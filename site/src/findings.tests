@@ -1,5 +1,6 @@
 import ./clues { Delay, Fact, Id, Period }
 import ./links { Reason }
+import ./town { Building }
 import ./towns { bank, chapel, inn, town_with }
 import ./wording { span }
 
@@ -43,7 +44,7 @@ test "the first and last years there are can be weighed" {
     == ["1–9999", "9999", "1"]
 }
 
-// The rest of this file compares `review` with trying every history of a town that lasts six years.
+// What follows compares `review` with trying every history of a town that lasts six years.
 type Lot = Int where 1 <= it <= 3
 type Few = Int where 0 <= it <= 7
 type Form = after | before | within | after_year | before_year | during
@@ -101,4 +102,49 @@ test "the findings are those of trying every history" (sketches: List<Sketch>) {
     expect dispute.chain.links.any(link => link.reason == Reason.clue(dispute.clue.id))
     expect Set.of(dispute.chain.links.map(link => link.to)).size == dispute.chain.links.size
   }
+}
+
+// With more buildings, a clue's effect has further to travel. `review`'s tested claim is tried too.
+type Address = Int where 1 <= it <= 8
+
+test "in a longer street, the clues in force are those that a search for each would accept" (
+  sketches: List<(Address, Address, Sketch)>,
+) {
+  var town = town_with([], period: Period { first: 1801, last: 1812 })
+  for id in 4..=8 {
+    town.put_building(Building { id, name: "Number {id}", kind: :house })
+  }
+
+  for (subject, other, sketch) in sketches {
+    fact: Fact = match sketch.fact() {
+      :after(_, delay) => :after(other, delay)
+      :before(_, delay) => :before(other, delay)
+      :within(_, years) => :within(other, years)
+      about_a_year => about_a_year
+    }
+
+    town.put_clue(Clue { id: town.new_clue_id(), subject, fact, is_set_aside: sketch.low == 7 })
+  }
+
+  var accepted = List<Clue>()
+  for clue in town.clues.filter(it => not it.is_set_aside) {
+    if ranges.contradiction(town, accepted, clue) is none { accepted.push(clue) }
+  }
+
+  expect review(town).in_force == accepted
+}
+
+test "a delay travels the whole street, though its clues were entered from the far end" {
+  var town = town_with([])
+  for id in 4..=30 {
+    town.put_building(Building { id, name: "Number {id}", kind: :house })
+  }
+
+  for id in reverse 2..=30 {
+    town.put_clue(Clue { id, subject: id, fact: :after(id - 1, Delay {}) })
+  }
+
+  town.put_clue(Clue { id: 1, subject: 1, fact: :after_year(1870) })
+  found = review(town)
+  expect found.disputes.is_empty() and span(found.ranges.of_building(30)) == "1900"
 }

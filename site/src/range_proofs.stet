@@ -60,12 +60,6 @@ proof fn reaches_all(
   prove chains.has(calendar)
 }
 
-pub proof fn no_clues_are_consistent(town: Town) {
-  claim are_consistent(town, [])
-
-  prove fits(town, [], dating_by(town.buildings, _ => town.period.first))
-}
-
 // A history that fits the accepted clues keeps every link but the new clue's.
 pub proof fn only_new_links_can_break(town: Town, accepted: [Clue], clue: Clue, all: [Link]) {
   require are_consistent(town, accepted)

@@ -1,0 +1,74 @@
+// Quickly finds one history that fits the clues in force, which saves a search for each of them.
+// Nothing proves that it's a good guess. `review` checks it, so a bad one could only cost time.
+import ./clues { Clue, Dating, calendar, year_of }
+import ./links { Link }
+import ./meaning { fits }
+import ./town { Town }
+
+// A year for each building's id.
+pub type Guess { years: Map<Int, Int> }
+  claim every _, year in @years { 1 <= year <= 9999 }
+
+// The links in force that start at each building.
+type Onward = Map<Int, List<Link>>
+
+// Every building starts in the town's first year, and is put off just as far as the clues require.
+pub fn Guess.new(town: Town) -> Guess {
+  claim fits(town, [], result.dating())
+
+  var guess = Guess { years: Map.of(town.buildings, it => (Int(it.id), Int(town.period.first))) }
+  var onward: Onward = Map()
+  for clue in town.clues {
+    if clue.is_set_aside { continue }
+    added = links.of_clue(clue)
+    for link in added { onward.get_or_insert(link.from, []).push(link) }
+    match guess.put_off(town, added, onward) {
+      some(later) => guess = later
+      none => for link in added { _ = onward.get_or_insert(link.from, []).pop() }
+    }
+  }
+
+  guess
+}
+
+// Moves buildings to later years until the added links hold too, or gives none if they never will.
+fn Guess.put_off(self, town: Town, added: [Link], onward: Onward) -> Guess? {
+  proved require fits(town, [], @dating())
+  claim if result is some(later) { fits(town, [], later.dating()) }
+
+  var later = copy self, pending: List<Link> = copy added
+
+  // A delay that's passed on more times than there are buildings is going round in a circle.
+  for _ in 0..=town.buildings.size {
+    var moved = Set<Int>()
+    for link in pending {
+      if later.keeps(link) { continue }
+      year = later.year(link.from) + link.gap
+      if link.to == calendar or year > town.period.last { return none }
+      later.years[link.to] = year
+      moved.add(link.to)
+    }
+
+    if moved.is_empty() { return later }
+    pending.clear()
+    for building in moved { pending.extend(onward.get(building) else continue) }
+  }
+
+  none
+}
+
+pub fn Guess.agrees_with(self, clue: Clue) -> Bool {
+  claim result == clue.allows(@dating())
+
+  links.of_clue(clue).all(link => @keeps(link))
+}
+
+fn Guess.keeps(self, link: Link) -> Bool { @year(link.to) >= @year(link.from) + link.gap }
+
+fn Guess.year(self, building: Int) -> Int {
+  claim result == year_of(@dating(), building)
+
+  if building == calendar { 0 } else { @years.get(building) else 0 }
+}
+
+pub spec fn Guess.dating(self) -> Dating { SpecMap.of(@years) }
