@@ -40,7 +40,7 @@ These hold for every town, as long as memory holds out. They're judged against `
 |-|-|-|
 | The dates | A range holds every year that the clues in force allow for its building, and no other. Each end has a chain of those clues, and the period's ends, that leads to it. Working this out always finishes, and never panics. | How long it takes. It's tested that only a clue in dispute costs a search, and [test/large_town.py](test/large_town.py) times a town of 300 buildings and 894 clues. |
 | Rule 1 | A building counts as solid just when every history that those clues allow has it standing, and as not yet built just when none does. The list that the page draws from gives each building its own range. | That the building, its nameplate, its bar and the tally show this for the chosen year. Page tests read them on both sides of a range's ends, and [test/pictures.py](test/pictures.py) checks the pixels of the first three, for every kind of building. [test/fading.py](test/fading.py) checks that stone and gold go at once when a building stops being certain. |
-| Rule 2 | Saving the clue that "Add a clue" makes, whatever was typed, keeps every other clue and widens no range. Trusting a clue that was set aside widens none either. | That the form makes the clue that its words say and forecasts its effect, and that Save and the tick box store that clue. |
+| Rule 2 | Saving the clue that "Add a clue" makes, whatever was typed, keeps every other clue and widens no range. Trusting a clue that was set aside widens none either, nor does shortening the town's period, if the clues in force still fit it. | That the form makes the clue that its words say and forecasts its effect, and that Save and the tick box store that clue. |
 | Rule 3 | A contradiction is reported just when the trusted clues can't all be true within the town's period. A clue has a chain just when it's trusted but not in force. That chain is a closed loop that no dates can satisfy, includes the clue, and visits no building twice. Each link follows from the clue, or the end of the period, that it cites, and the retelling has a step for each link, in order. | The words and years in each step, that "See why" opens that clue's chain, and the threads in the picture. That the chain is the shortest is tested on one example. |
 
 These are proved too:
@@ -49,8 +49,10 @@ These are proved too:
 - Saving or deleting a clue, or saving a building, leaves the others as they were. A clue keeps its place if just its source changes, and otherwise becomes the newest. Deleting a building removes just the clues that mention it.
 - A file is accepted just when it reads as a town that has no blank name, no two buildings of the same name, and no clue that compares a building with itself. What counts as blank or the same is only tested.
 - The text for a download is made just when the town passes those checks, and it reads back as the same town. That the menu downloads that text is only tested.
-- Sorting by age keeps every building, and never puts one above another whose range both starts and ends earlier.
-- A roof's least and most weathering cover every year in its building's range. Its colors are only tested.
+- Moving a building puts it in the chosen place, and keeps the others in their order.
+- Comparing the dates before and after a change lists just the ranges that differ. That the forecast and the messages compare the right dates is only tested.
+- Sorting by age keeps every building, and never puts one above another whose range is earlier at one end and no later at the other.
+- A roof's least and most weathering are just those of its building's latest and earliest years, and cover every year between. Its colors are only tested.
 
 ## What's checked as the page runs
 

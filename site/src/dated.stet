@@ -26,5 +26,5 @@ pub fn by_age(buildings: [Dated]) -> List<Dated> {
 }
 
 spec fn is_older(one: Range, other: Range) -> Bool {
-  one.earliest < other.earliest and one.latest < other.latest
+  one != other and one.earliest <= other.earliest and one.latest <= other.latest
 }

@@ -9,6 +9,18 @@ import ./wording { span }
 pub data Shift { key id: Id, name: Text, was: Range, now: Range }
 
 pub fn shifts(before: [Dated], after: [Dated]) -> List<Shift> {
+  claim every shift in result {
+    shift.was != shift.now
+      and before.any(it => it.id == shift.id and it.range == shift.was)
+      and after.any(it => it.id == shift.id and it.name == shift.name and it.range == shift.now)
+  }
+
+  claim every now in after {
+    if before.first_where(it => it.id == now.id) is some(was) and was.range != now.range {
+      result.any(shift => shift.id == now.id)
+    }
+  }
+
   after.filter_map(it => {
     was = try before.first_where(earlier => earlier.id == it.id)?.range
     if was == it.range { none } else { Shift { id: it.id, name: it.name, was, now: it.range } }

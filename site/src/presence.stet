@@ -22,11 +22,17 @@ pub fn patina(range: Range, year: Int) -> Patina {
   claim (result.least == 100) == (year >= range.latest + years_to_green)
   claim (result.most == 0) == (year <= range.earliest)
   claim every built in range.earliest..=range.latest {
-    result.least <= (year - built).clamp(0, 30) * 100 / 30 <= result.most
+    result.least <= weathered(built, year) <= result.most
   }
+
+  // Some year of the range really gives each of them.
+  claim result.least == weathered(range.latest, year)
+    and result.most == weathered(range.earliest, year)
 
   Patina { least: weathering(year - range.latest), most: weathering(year - range.earliest) }
 }
+
+spec fn weathered(built: Int, year: Int) -> Int { (year - built).clamp(0, 30) * 100 / 30 }
 
 fn weathering(age: Int) -> Int { age.clamp(0, years_to_green) * 100 / years_to_green }
 

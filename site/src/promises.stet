@@ -105,6 +105,21 @@ pub proof fn trusting_never_widens(before: Town, clue: Clue, building: Building)
   more_evidence_never_widens(before, after, building)
 }
 
+// The period's ends count as clues too. Drawing them in widens nothing, if the clues in force still
+// fit.
+pub proof fn a_shorter_period_never_widens(before: Town, after: Town, building: Building) {
+  require is_drawn_in(before, after) and after.clues == before.clues
+  require are_consistent(after, in_force(before, before.clues))
+  require before.buildings.has(building) and review(before) returns _ and review(after) returns _
+
+  spec was = review(before).ranges.of_building(building.id)
+  spec now = review(after).ranges.of_building(building.id)
+  claim was.earliest <= now.earliest <= now.latest <= was.latest
+
+  shorter_period_same_verdicts(before, after, before.clues)
+  more_evidence_never_widens(before, after, building)
+}
+
 // There's a chain to show just when the clues that aren't set aside can't all be true.
 pub proof fn contradictions_are_found(town: Town) {
   require review(town) returns _
@@ -163,6 +178,28 @@ proof fn same_street_same_verdicts(one: Town, other: Town, clues: [Clue]) {
   prove every dating: Dating { fits(one, tried, dating) == fits(other, tried, dating) }
 }
 
+spec fn is_drawn_in(before: Town, after: Town) -> Bool {
+  before.buildings == after.buildings
+    and before.period.first <= after.period.first
+    and after.period.last <= before.period.last
+}
+
+proof fn shorter_period_same_verdicts(before: Town, after: Town, clues: [Clue]) {
+  require is_drawn_in(before, after) and are_consistent(after, in_force(before, clues))
+  claim in_force(after, clues) == in_force(before, clues)
+
+  newest = clues.last() else return
+  older = in_force(before, clues[..clues.size - 1])
+  prove every dating: Dating {
+    if fits(after, in_force(before, clues), dating) { fits(after, older, dating) }
+  }
+
+  shorter_period_same_verdicts(before, after, clues[..clues.size - 1])
+  prove every dating: Dating {
+    if fits(after, older + [newest], dating) { fits(before, older + [newest], dating) }
+  }
+}
+
 proof fn set_aside_has_no_say(town: Town, clues: [Clue], id: Int) {
   require every clue in clues { clue.id != id or clue.is_set_aside }
   claim in_force(town, clues.filter(it => it.id != id)) == in_force(town, clues)
@@ -178,7 +215,7 @@ proof fn more_evidence_never_widens(before: Town, after: Town, building: Buildin
   spec older = in_force(before, before.clues)
   spec newer = in_force(after, after.clues)
 
-  require have_same_street(before, after) and every clue in older { newer.has(clue) }
+  require is_drawn_in(before, after) and every clue in older { newer.has(clue) }
   require before.buildings.has(building) and review(before) returns _ and review(after) returns _
 
   spec was = review(before).ranges.of_building(building.id)

@@ -8,7 +8,9 @@ pub view Threads(strung: [Strung]) {
   for it in strung key it.clue.id {
     <g id="thread-{it.clue.id}" class="thread {attention.emphasis(it.clue.id).name}">
       <path d={it.thread.path()}/>
-      if it.knot != it.bead { <line x1={it.knot.x} y1={it.knot.y} x2={it.bead.x} y2={it.bead.y}/> }
+      if it.knot != it.bead {
+        <line x1={it.knot.x} y1={it.knot.y} x2={it.bead.x} y2={it.bead.y}/>
+      }
       <circle cx={it.thread.from.x} cy={it.thread.from.y} r="2.5"/>
       <circle cx={it.thread.to.x} cy={it.thread.to.y} r="2.5"/>
     </g>

@@ -103,6 +103,9 @@ pub fn Town.put_building(edit self, building: Building) {
 pub fn Town.move_building(edit self, from: Size, to: Size) {
   require from < @buildings.size and to < @buildings.size
   claim is_permutation(@buildings, old @buildings) and @clues == old @clues
+  claim @buildings[to] == (old @buildings)[from]
+  claim @buildings[..to] + @buildings[to + 1..]
+    == (old @buildings)[..from] + (old @buildings)[from + 1..]
   claim @period == old @period
 
   building = @buildings.remove(from)
