@@ -61,3 +61,17 @@ test "a disputed clue's bead is in the picture, even if its year is off the time
   tab = sorted(town_with([(bank, :during(Period { first: 1686, last: 1686 }))]))
   expect tab.bounding_box(css(".bead.tangled circle")).x >= 0.0
 }
+
+test "the slider, which sticks to the bottom of the window, never covers what Tab has reached" {
+  set_time_limit(2m)
+  tab = sorted_example()
+  tab.resize(1200, each(500, 600, 700))
+  tab.focus(css("#plot-1"))
+
+  // There are nine more buildings, and then 13 beads.
+  for _ in 0..22 {
+    tab.press("tab")
+    reached = tab.bounding_box(css("#scene :focus"))
+    expect reached.y + reached.height <= tab.bounding_box(css(".scrubber")).y + 1.0
+  }
+}
