@@ -14,6 +14,17 @@ It's written in Stet, whose pages are experimental, and has been tried only in C
     stet prove --thorough              # proves the claims
     stet test --thorough --scripts     # runs the tests, which need Chromium and Python 3
 
+## Questions for the owner
+
+SPEC.md doesn't settle these, and the proofs take the page's answers as given.
+
+1. **Should a building turn solid while a clue about it is in dispute?** Now it does, going by the older clues. With clue 15 ticked, the example's chapel is solid from 1847, though that clue puts it after 1866. It could stay a ghost until the contradiction is mended.
+2. **Should an edited clue keep its place?** Now it becomes the newest, as does one that's unticked and ticked again. So making a clue stricter can put it in dispute, or let its rival count instead, and ranges then widen. The form shows that beforehand. If it kept its place, a slip in an old clue would put newer ones in dispute instead.
+3. **Can "after" mean later in the same year?** Now it can't, so a chapel that came before a bank of 1850 is solid in 1849. Allowing it would make ranges a year wider for each such link.
+4. **Should the period date a building that has no clues?** Now it does, and a new town's form suggests 1750–1950, so such a building is solid from 1950. The end could be left open.
+5. **Should there be a limit on a town's size?** There's none. With 2,000 buildings and 6,000 clues, the page took 8 seconds to open, and up to 6 for a step. A limit would refuse such a file.
+6. **Should the page offer a saved town that it can't read as a download?** Now it says so and shows the example, and the text stays in the browser's storage, where only a programmer can reach it.
+
 ## The rules that it keeps
 
 1. A building turns solid only once every date allowed by the clues has it standing.
@@ -64,7 +75,7 @@ These are proved too:
 - That the forms refuse a blank or repeated name.
 - That each clue's bead is in the picture and clear of the others, with up to 60 clues about three buildings. Hundreds in one spot would run out of room.
 - The rest of what's drawn or said: the street's layout, the timeline, the table and the messages.
-- Dragging, playing, rearranging, undo, saving, downloading and opening files, two tabs at once, and narrow windows.
+- Dragging, playing, rearranging, undo, saving, downloading and opening files, two tabs at once, narrow windows, and that the slider doesn't cover what has the focus.
 - That saved work outlasts a browser that's killed, by [test/crash.py](test/crash.py).
 
 As a check on meaning.stet itself, the dates are compared with trying every history of small towns.
