@@ -102,6 +102,8 @@ pub fn contradiction(town: Town, accepted: [Clue], clue: Clue) -> Chain? {
 
   clues = accepted + [clue]
   all = links_of(town, clues)
+
+  // Any contradiction has to pass through the new clue's building, so the search starts there.
   proof range_proofs.only_new_links_can_break(town, accepted, clue, all)
   chains = strongest_chains(all, clue.subject, :forward) catch found {
     proof range_proofs.new_clue_is_to_blame(town, accepted, clue, found.chain)
