@@ -1,6 +1,6 @@
 """Drives a real Chromium on the built site, for what a page test can't see.
 
-`stet test --scripts` gives the site's folder in SITE, and a free port in PORT.
+`stet test --scripts` gives the site's folder in SITE.
 """
 import fcntl
 import json
@@ -13,8 +13,6 @@ import time
 from contextlib import contextmanager
 from http.server import SimpleHTTPRequestHandler, ThreadingHTTPServer
 
-PORT = int(os.environ["PORT"])
-
 
 class Site(SimpleHTTPRequestHandler):
     def __init__(self, *request):
@@ -26,11 +24,11 @@ class Site(SimpleHTTPRequestHandler):
 
 @contextmanager
 def new_profile():
-    """Serves the site, and gives a folder in which a browser can keep what it saves."""
-    with ThreadingHTTPServer(("127.0.0.1", PORT), Site) as server:
+    """Serves the site, and gives its address with a folder where a browser keeps what it saves."""
+    with ThreadingHTTPServer(("127.0.0.1", 0), Site) as server:
         threading.Thread(target=server.serve_forever, daemon=True).start()
-        with tempfile.TemporaryDirectory(ignore_cleanup_errors=True) as profile:
-            yield profile
+        with tempfile.TemporaryDirectory(ignore_cleanup_errors=True) as folder:
+            yield f"http://127.0.0.1:{server.server_port}/", folder
 
         server.shutdown()
 
@@ -38,6 +36,7 @@ def new_profile():
 @contextmanager
 def open_page(profile):
     """Starts a browser on the page, and afterward kills it without warning."""
+    address, folder = profile
     (commands_in, commands), (replies, replies_out) = os.pipe(), os.pipe()
 
     # Chromium reads commands from file 3, and writes its replies to file 4.
@@ -49,7 +48,7 @@ def open_page(profile):
     program = os.environ.get("CHROME_PATH", "chromium")
     flags = ["--headless", "--no-sandbox", "--remote-debugging-pipe", "--window-size=1280,900"]
     browser = subprocess.Popen(
-        [program, *flags, f"--user-data-dir={profile}"],
+        [program, *flags, f"--user-data-dir={folder}"],
         preexec_fn=connect,
         close_fds=False,
         start_new_session=True,
@@ -59,14 +58,15 @@ def open_page(profile):
     os.close(replies_out)
     with open(commands, "wb") as writer, open(replies, "rb") as reader:
         try:
-            yield Page(writer, reader)
+            yield Page(address, writer, reader)
         finally:
             os.killpg(browser.pid, signal.SIGKILL)
             browser.wait()
 
 
 class Page:
-    def __init__(self, commands, replies):
+    def __init__(self, address, commands, replies):
+        self.address = address
         self.commands, self.replies, self.unread, self.session = commands, replies, b"", {}
         target = self.send("Target.createTarget", url="about:blank")
         self.session = self.send("Target.attachToTarget", **target, flatten=True)
@@ -90,7 +90,8 @@ class Page:
                 return reply["result"]
 
     def evaluate(self, code):
-        reply = self.send("Runtime.evaluate", expression=code, awaitPromise=True, returnByValue=True)
+        options = {"awaitPromise": True, "returnByValue": True}
+        reply = self.send("Runtime.evaluate", expression=code, **options)
         assert "exceptionDetails" not in reply, reply
         return reply["result"].get("value")
 
@@ -104,7 +105,7 @@ class Page:
         return True
 
     def load(self):
-        self.send("Page.navigate", url=f"http://127.0.0.1:{PORT}/")
+        self.send("Page.navigate", url=self.address)
         assert self.becomes_true(60, "document.querySelector('#scene') != null")
 
     def click(self, selector):

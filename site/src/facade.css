@@ -34,7 +34,7 @@
 :global(.lifted) .edge { stroke-width: 3.5; stroke-dasharray: 9 5 }
 .is-solid .outline { opacity: 0 }
 
-/* Stone fades in, but gives way to the ghost at once, so that it never shows in too early a year. */
+/* Stone fades in, but gives way to the ghost at once, so it never shows in too early a year. */
 .is-solid .masonry { opacity: 1; transition: opacity 0.6s }
 .is-ghost .outline { transition-property: transform }
 
