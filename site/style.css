@@ -21,9 +21,6 @@
 
 html, body { background: light-dark(#f6f1e6, #0e1622) }
 
-/* The slider sticks to the bottom of the window, and mustn't cover what has the focus. */
-html { scroll-padding-bottom: 72px }
-
 h1, h2, h3 { font-family: var(--font-heading); font-weight: 400; letter-spacing: 0 }
 h2 { font-size: 1.5rem }
 

@@ -14,6 +14,9 @@ svg { display: block; max-width: none; user-select: none; cursor: ew-resize }
   pointer-events: none;
 }
 
+/* The slider sticks to the bottom of the window, and mustn't cover what has the focus. */
+svg :global([tabindex]) { scroll-margin-bottom: 72px }
+
 .nightfall { fill: var(--night); opacity: 0; transition: opacity 0.9s }
 .fallen { opacity: 1 }
 

@@ -75,3 +75,11 @@ test "the slider, which sticks to the bottom of the window, never covers what Ta
     expect reached.y + reached.height <= tab.bounding_box(css(".scrubber")).y + 1.0
   }
 }
+
+test "using the slider doesn't scroll the timeline away" {
+  tab = sorted_example()
+  tab.resize(1200, 600)
+  top = tab.bounding_box(css("#scene")).y
+  tab.type("Year shown", "1850")
+  expect tab.bounding_box(css("#scene")).y == top
+}
