@@ -104,7 +104,7 @@ test "the findings are those of trying every history" (sketches: List<Sketch>) {
   }
 }
 
-// With more buildings, a clue's effect has further to travel. `review`'s tested claim is tried too.
+// With more buildings, a clue's effect has further to travel.
 type Address = Int where 1 <= it <= 8
 
 test "in a longer street, the clues in force are those that a search for each would accept" (
@@ -132,6 +132,11 @@ test "in a longer street, the clues in force are those that a search for each wo
   }
 
   expect review(town).in_force == accepted
+
+  // So none of them needed that search. Towns this large are too costly for `review`'s tested
+  // claim.
+  guess = Guess(town)
+  expect accepted.all(clue => guess.agrees_with(clue))
 }
 
 test "a delay travels the whole street, though its clues were entered from the far end" {
