@@ -14,17 +14,6 @@ It's written in Stet, whose pages are experimental, and has been tried only in C
     stet prove --thorough              # proves the claims
     stet test --thorough --scripts     # runs the tests, which need Chromium and Python 3
 
-## Questions for the owner
-
-SPEC.md doesn't settle these, and the proofs take the page's answers as given.
-
-1. **Should a building turn solid while a clue about it is in dispute?** Now it does, going by the older clues. With clue 15 ticked, the example's chapel is solid from 1847, though that clue puts it after 1866. It could stay a ghost until the contradiction is mended.
-2. **Should an edited clue keep its place?** Now it becomes the newest, as does one that's unticked and ticked again. So making a clue stricter can put it in dispute, or let its rival count instead, and ranges then widen. The form shows that beforehand. If it kept its place, a slip in an old clue would put newer ones in dispute instead.
-3. **Can "after" mean later in the same year?** Now it can't, so a chapel that came before a bank of 1850 is solid in 1849. Allowing it would make ranges a year wider for each such link.
-4. **Should the period date a building that has no clues?** Now it does, and a new town's form suggests 1750–1950, so such a building is solid from 1950. The end could be left open.
-5. **Should there be a limit on a town's size?** There's none. With 2,000 buildings and 6,000 clues, the page took 8 seconds to open, and up to 6 for a step. A limit would refuse such a file.
-6. **Should the page offer a saved town that it can't read as a download?** Now it says so and shows the example, and the text stays in the browser's storage, where only a programmer can reach it.
-
 ## The rules that it keeps
 
 1. A building turns solid only once every date allowed by the clues has it standing.
@@ -33,14 +22,18 @@ SPEC.md doesn't settle these, and the proofs take the page's answers as given.
 
 Where SPEC.md is silent, the page does this:
 
-- Dates are whole years from 1 to 9999, and a building stands from the year that it's built. "Before" and "after" never mean the same year, and "between" includes both ends. Nothing is ever pulled down.
-- A town has a period in which all of its buildings went up. Its two ends count as clues, and can be links in a contradiction.
+- Dates are whole years from 1 to 9999, and a building stands from the year that it's built. "Before 1858" and "after 1821" leave those years out, and "between" includes both ends. Nothing is ever pulled down.
+- One building is "before" or "after" another by at least 1 year, unless the clue says 0, which allows the same year. The page knows no order within a year, so two such clues that point at each other just mean the same year.
+- A town has a period in which all of its buildings went up. Its two ends count as clues, and can be links in a contradiction. So the period alone dates a building that has no clues.
 - A clue is *in force* unless it's set aside, or contradicts the older clues in force. One that does is kept and marked as in dispute, and counts as soon as the contradiction is mended. Only clues in force decide the dates, so there's always a skyline to show.
-- A clue counts as the newest once its meaning is changed or it's trusted again.
+- A building turns solid by the clues in force, even while another clue about it is in dispute. It's marked as disputed just when a clue in dispute names it: on its nameplate, on the timeline, in the table and to a screen reader. "How we know" names each such clue and opens its chain, where the link that's left out is labeled. A clue that's set aside marks nothing.
+- A clue counts as the newest once its meaning is changed or it's trusted again. So making a clue stricter can put it in dispute, and widen ranges. The form shows that beforehand.
 - Deleting a building deletes the clues that mention it.
 - A town and its buildings need names, no two buildings can have the same one, and a clue can't compare a building with itself. A file that breaks one of these is refused, with the reason. A town that the browser has already saved still opens, but has to be mended before it can be downloaded.
 - If another tab changes what an open form is editing, the form says so and won't save or delete it. If another tab deletes it, the form closes.
 - A new clue gets the number after the highest, or if a file has used the largest there is, the lowest that's free.
+- A town can be of any size. With 2,000 buildings and 6,000 clues, the page took 8 seconds to open, and up to 6 for a step.
+- A saved town that can't be read is offered as a download, exactly as it was stored. The warning and its offer stay through changes and reloads, until they're dismissed.
 - Copper takes 30 years to turn green. A roof is shaded from the least to the most that it can have weathered.
 
 ## What's proved
