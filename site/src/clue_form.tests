@@ -1,7 +1,9 @@
+import json
 import test_tabs { BrowserTab, css, open_tab }
 import ./clues { Clue }
 import ./reading { plot, tab_with }
 import ./sample
+import ./town { Building, Town }
 
 with test_tabs
 
@@ -179,4 +181,30 @@ test "two tabs that are each adding a clue keep both" {
   for tab in [first, second] {
     expect plot(tab, 2) == "Ferry Cottage, 1793–1796, certainly standing"
   }
+}
+
+test "a new clue's buildings go back to “Choose…” when another tab opens a different town" {
+  tab = open_tab("/")
+  begin_clue(tab, "Savings Bank", "after another building")
+  tab.type("The other building", "Station")
+  tab.type("How do you know?", "A deed")
+  var other = Town("Elsewhere", sample.copperwick().period)
+  for id in 1..=10 {
+    other.put_building(Building { id, name: "Other {id}", kind: :house })
+  }
+
+  tab.store(:unsent, "town", json.encode(other))
+  expect tab.value("This building") == "" and tab.value("The other building") == ""
+  expect tab.value("How do you know?") == "A deed"
+  tab.click("Save")
+  expect tab.stored(:unsent, "town") == json.encode(other)
+}
+
+test "a new clue keeps its buildings when another tab only ticks a clue" {
+  (first, second) = (open_tab("/"), open_tab("/"))
+  begin_clue(first, "Savings Bank", "after another building")
+  first.type("The other building", "Station")
+  second.click("Trust clue 14")
+  first.click("Save")
+  expect second.texts(css("#clue-16 .statement")) == ["Savings Bank was built after Station."]
 }
