@@ -110,3 +110,61 @@ test "a new clue isn't pinned on a building that has taken a deleted one's id" {
   expect tab.stored(:unsent, "town") == json.encode(rival)
   expect tab.has_text(css("dialog .danger"), "Choose the")
 }
+
+// The towns that another tab stores in turn, and whether the building is still the same one then.
+fn fate_of(building: Building, change: Str) -> (List<Town>, Bool) {
+  var town = sample.copperwick(), between = List<Town>()
+  match change {
+    "renamed" => town.put_building(Building { ..building, name: "Gaol" })
+    "deleted" => town.remove_building(building.id)
+    "replaced" => {
+      town.remove_building(building.id)
+      between.push(town)
+      town.put_building(Building { ..building, name: "Gaol" })
+    }
+    "namesake in another town" => {
+      town.name = "Elsewhere"
+      town.remove_building(1)
+    }
+    "given a new look" => town.put_building(Building { ..building, kind: :house })
+    "neighbor deleted" => town.remove_building(1)
+    else => town.name = "Copperwick Magna"
+  }
+
+  (between + [town], change is "given a new look" | "neighbor deleted" | "town renamed")
+}
+
+test "whatever another tab does, a clue is saved about the buildings that were chosen, or not at all" {
+  set_time_limit(5m)
+  (button, clue) = each(("Add a clue", 16), ("Edit clue 6", 6))
+  (field, id) = each(("This building", 3), ("The other building", 10))
+  change = each(
+    "renamed",
+    "deleted",
+    "replaced",
+    "namesake in another town",
+    "given a new look",
+    "neighbor deleted",
+    "town renamed",
+  )
+  (rivals, is_same) = fate_of(sample.copperwick().buildings[id - 1], change)
+  tab = open_tab("/")
+  tab.click(button)
+  tab.type("This building", "Alhambra")
+  tab.type("The other building", "Observatory")
+  tab.type("By at least (years)", "12")
+
+  // This hides the other building's field while the town changes.
+  tab.type("was built", "after a year")
+  for rival in rivals { tab.store(:unsent, "town", json.encode(rival)) }
+  tab.type("was built", "before another building")
+  expect tab.value(field) == if is_same { "{id}" } else { "" }
+  expect tab.value("By at least (years)") == "12"
+  tab.click("Save")
+  if is_same {
+    expect tab.texts(css("#clue-{clue} .statement"))
+      == ["Alhambra was built at least 12 years before Observatory."]
+  } else {
+    expect tab.stored(:unsent, "town") == rivals.last().map(json.encode<Town>)
+  }
+}
