@@ -31,6 +31,7 @@ Where SPEC.md is silent, the page does this:
 - Deleting a building deletes the clues that mention it.
 - A town and its buildings need names, no two buildings can have the same one, and a clue can't compare a building with itself. A file that breaks one of these is refused, with the reason. A town that the browser has already saved still opens, but has to be mended before it can be downloaded.
 - If another tab changes what an open form is editing, the form says so and won't save or delete it. If another tab deletes it, the form closes.
+- A clue is only ever saved about the buildings that were chosen for it. If another tab deletes, replaces or renames one of them, that choice goes back to "Choose…", and the rest of the form stays. That goes for a clue that's being edited too. A building of the same name in another town counts as a replacement, and a town with another name is another town, unless it has just the same buildings.
 - A new clue gets the number after the highest, or if a file has used the largest there is, the lowest that's free.
 - A town can be of any size. With 2,000 buildings and 6,000 clues, the page took 8 seconds to open, and up to 6 for a step.
 - A saved town that can't be read is offered as a download, exactly as it was stored. The warning and its offer stay through changes and reloads, until they're dismissed.
@@ -50,6 +51,7 @@ These hold for every town, as long as memory holds out. They're judged against `
 These are proved too:
 
 - No clue names a building that isn't in the town, and no two buildings or clues share an id. The id for a new one is never one that's in use.
+- The clue that the form makes names only the buildings that were chosen, and only while they have the names that they were chosen by. That the form's fields hold and show those choices is only tested.
 - Saving or deleting a clue, or saving a building, leaves the others as they were. A clue keeps its place if just its source changes, and otherwise becomes the newest. Deleting a building removes just the clues that mention it.
 - A file is accepted just when it reads as a town that has no blank name, no two buildings of the same name, and no clue that compares a building with itself. What counts as blank or the same is only tested.
 - The text for a download is made just when the town passes those checks, and it reads back as the same town. That the menu downloads that text is only tested.
@@ -81,7 +83,7 @@ It's all in site/src.
 
 | Part | Files |
 |-|-|
-| What's entered | clues, town, clue_draft, checks, sample |
+| What's entered | clues, town, choice, clue_draft, checks, sample |
 | Working out the dates | links, chain, search, guess, ranges, findings, presence, dated, impact |
 | Proofs | meaning, search_proofs, range_proofs, promises |
 | Words and geometry | wording, reasoning, axis, layout, threads, shapes, drawings |

@@ -1,5 +1,6 @@
 // A clue as it stands in the form, where it may be half finished.
 import unicode
+import ./choice { Choice, choose }
 import ./clues { Clue, Delay, Fact, Id, Period, Year, Years }
 import ./town { Town, has_all_of }
 
@@ -15,9 +16,9 @@ pub table Relation | label: Str {
 
 // It has every field of the form. The relation says which of them count.
 pub data ClueDraft {
-  subject: Int? = none,
+  subject: Choice? = none,
   relation: Relation = :after,
-  other: Int? = none,
+  other: Choice? = none,
   least: Text = "",
   most: Text = "",
   year: Text = "",
@@ -33,6 +34,12 @@ pub fn ClueDraft.to_clue(self, town: Town, existing: Clue?) -> Clue {
     has_all_of(town.buildings, result) and result.other() != result.subject
   }
 
+  // It's only ever about the buildings that were chosen for it.
+  claim if succeeds {
+    is_chosen(@subject, town, result.subject)
+      and (if result.other() is some(other) { is_chosen(@other, town, other) })
+  }
+
   claim if succeeds {
     match existing {
       some(edited) => result.id == edited.id and result.is_set_aside == edited.is_set_aside
@@ -42,6 +49,10 @@ pub fn ClueDraft.to_clue(self, town: Town, existing: Clue?) -> Clue {
 
   clue = @read(town, existing?.id else town.new_clue_id())
   Clue { ..clue, is_set_aside: existing?.is_set_aside else false }
+}
+
+spec fn is_chosen(field: Choice?, town: Town, building: Id) -> Bool {
+  field is some(chosen) and chosen.id == building and chosen.is_in(town)
 }
 
 fn ClueDraft.read(self, town: Town, id: Id) -> Clue {
@@ -60,10 +71,12 @@ fn ClueDraft.read(self, town: Town, id: Id) -> Clue {
   Clue { id, subject, fact, source: unicode.trim(@source) }
 }
 
-fn known(town: Town, building: Int?) -> Id? { town.building(try building)?.id }
+fn known(town: Town, field: Choice?) -> Id? {
+  if field is some(chosen) and chosen.is_in(town) { chosen.id } else { none }
+}
 
 fn ClueDraft.read_other(self, town: Town) -> Id {
-  if @other == @subject { fail Mistake { message: "Choose two different buildings." } }
+  if @other?.id == @subject?.id { fail Mistake { message: "Choose two different buildings." } }
   known(town, @other) else fail Mistake { message: "Choose the other building." }
 }
 
@@ -98,10 +111,16 @@ fn read_years(text: Str) -> Years {
   fail Mistake { message: "Enter a whole number of years up to 9999, such as 5." }
 }
 
-pub fn of_clue(clue: Clue) -> ClueDraft {
+// Empties each field whose building is no longer in the town.
+pub fn ClueDraft.forget_lost(edit self, town: Town) {
+  if known(town, @subject) is none { @subject = none }
+  if known(town, @other) is none { @other = none }
+}
+
+pub fn of_clue(town: Town, clue: Clue) -> ClueDraft {
   draft = ClueDraft {
-    subject: clue.subject,
-    other: clue.other().map(id => Int(id)),
+    subject: choose(town, clue.subject),
+    other: choose(town, clue.other().map(id => Int(id))),
     source: clue.source,
   }
 

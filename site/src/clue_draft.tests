@@ -1,4 +1,4 @@
-import ./towns { bank, chapel, town_with }
+import ./towns { bank, chapel, town_with, town_with_largest_ids }
 import ./wording
 
 // The form's answer, which is the clue as a sentence or else what's wrong with it.
@@ -8,7 +8,10 @@ fn answer(draft: ClueDraft) -> Text {
   wording.sentence(town, clue)
 }
 
-const pair = ClueDraft { subject: bank, other: chapel }
+const pair = ClueDraft {
+  subject: choose(town_with([]), bank),
+  other: choose(town_with([]), chapel),
+}
 
 test "each relation makes the clue that its words say" {
   filled = ClueDraft { ..pair, least: "2", most: " 9 ", year: "1820", last_year: "1830" }
@@ -29,8 +32,9 @@ test "each relation makes the clue that its words say" {
 
 test "a mistake is explained" {
   expect answer(ClueDraft {}) == "Choose the building that it’s about."
-  expect answer(ClueDraft { ..pair, other: 9 }) == "Choose the other building."
-  expect answer(ClueDraft { ..pair, other: bank }) == "Choose two different buildings."
+  expect answer(ClueDraft { ..pair, other: choose(town_with_largest_ids(), Int.max_value()) })
+    == "Choose the other building."
+  expect answer(ClueDraft { ..pair, other: pair.subject }) == "Choose two different buildings."
   expect answer(ClueDraft { ..pair, least: "0" }).contains("at least 1 year apart")
   expect answer(ClueDraft { ..pair, least: "-3" }).starts_with("Enter a whole number")
   expect answer(ClueDraft { ..pair, least: "5", most: "4" }) == "“At most” can’t be less than 5."
@@ -51,6 +55,6 @@ test "a clue that's opened and saved again is unchanged" (delay: Delay, period: 
   ]
   for fact in facts {
     clue = Clue { id: 4, subject: bank, fact, source: "A map" }
-    expect of_clue(clue).read(town_with([]), 4) == clue
+    expect of_clue(town_with([]), clue).read(town_with([]), 4) == clue
   }
 }

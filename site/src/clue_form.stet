@@ -1,5 +1,6 @@
 // Adds a clue or changes one, and shows beforehand what that would do to the dates.
 import ./attention
+import ./choice { Choice, choose }
 import ./clue_actions
 import ./clue_draft { ClueDraft, Relation }
 import ./clues { Clue }
@@ -19,15 +20,21 @@ fn read_draft(draft: ClueDraft, town: Town, existing: Clue?) -> Reading {
 
 fn blank_draft() -> ClueDraft {
   ClueDraft {
-    subject: attention.selected.map(building => Int(building.id)),
+    subject: choose(notebook.town, attention.selected.map(building => Int(building.id))),
     relation: if notebook.buildings.size > 1 { :after } else { :before_year },
   }
 }
 
 pub view ClueForm(existing: Clue? = none) {
-  var draft = existing.map(clue_draft.of_clue) else blank_draft()
+  var draft = existing.map(clue => clue_draft.of_clue(notebook.town, clue)) else blank_draft()
 
   live reading = read_draft(@draft, notebook.town, existing)
+
+  task forget_lost_buildings {
+    restart on notebook.town
+
+    @draft.forget_lost(notebook.town)
+  }
 
   fn save() {
     :finished(clue) = copy @reading else return
@@ -42,14 +49,14 @@ pub view ClueForm(existing: Clue? = none) {
 
   <FormDialog
     title={existing.map(clue => "Edit clue {clue.id}") else "Add a clue"}
-    stored={existing.map(clue_draft.of_clue)}
+    stored={existing.map(clue => (clue.subject, clue.fact, clue.source))}
     problem={if @reading is :unfinished(why) { why } else { none }}
     can_delete={existing is not none}
     on.save={save()}
     on.delete={delete()}
   >
     <div class="side-by-side">
-      <BuildingField label="This building" id={edit @draft.subject}/>
+      <BuildingField label="This building" chosen={edit @draft.subject}/>
       <label>
         "was built"
         <select value={edit @draft.relation}>
@@ -75,12 +82,12 @@ pub view ClueForm(existing: Clue? = none) {
 view Particulars(edit draft: ClueDraft) {
   match @draft.relation {
     :after | :before => {
-      <BuildingField label="The other building" id={edit @draft.other}/>
+      <BuildingField label="The other building" chosen={edit @draft.other}/>
       <NumberField label="By at least (years)" text={edit @draft.least} hint="1"/>
       <NumberField label="By at most (years)" text={edit @draft.most} hint="No limit"/>
     }
     :within => {
-      <BuildingField label="The other building" id={edit @draft.other}/>
+      <BuildingField label="The other building" chosen={edit @draft.other}/>
       <NumberField label="Give or take (years)" text={edit @draft.most}/>
     }
     :after_year | :before_year | :in_year => <NumberField label="Year" text={edit @draft.year}/>
@@ -91,17 +98,13 @@ view Particulars(edit draft: ClueDraft) {
   }
 }
 
-view BuildingField(label: Str, edit id: Int?) {
-  // Another tab may delete the building, and then give its id to a new one.
-  task forget_deleted {
-    run while @id is some(chosen) and notebook.town.building(chosen) is none
-
-    @id = none
-  }
-
+view BuildingField(label: Str, edit chosen: Choice?) {
   <label>
     {label}
-    <select value={edit @id}>
+    <select
+      value={@chosen.map(it => Int(it.id))}
+      on.change={@chosen = choose(notebook.town, value)}
+    >
       <option value="">"Choose…"</option>
       for building in notebook.buildings { <option value="{building.id}">{building.name}</option> }
     </select>
