@@ -81,3 +81,12 @@ test "a new building replaces no other, even after one is deleted and the last o
   tab.click("Save")
   expect tab.texts(css(".row-link")) == town.buildings.map(it => it.name) + ["School"]
 }
+
+test "deleting a building says which dates moved" {
+  tab = open_tab("/")
+  tab.click("Heron Inn")
+  tab.click("Edit Heron Inn")
+  tab.click("Delete")
+  expect tab.is_visible("Deleted Heron Inn and its 2 clues. You can undo that.")
+  expect tab.is_visible("Weavers’ Chapel went from 1822–1847 to 1822–1856.")
+}

@@ -15,3 +15,8 @@ pub fn tab_with(town: Town) -> BrowserTab {
   tab.reload()
   tab
 }
+
+// What the toasts say, without their buttons.
+pub fn messages(tab: BrowserTab) -> List<Text> {
+  tab.texts(css(".toast")).map(text => text.replace(" ×", ""))
+}

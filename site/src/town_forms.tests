@@ -1,7 +1,7 @@
 import json
 import test_tabs { BrowserTab, css, open_tab }
 import ./clues { Delay }
-import ./reading { plot, tab_with }
+import ./reading { messages, plot, tab_with }
 import ./town { Building }
 import ./towns { bank, inn, town_with }
 
@@ -149,4 +149,18 @@ test "when the browser's storage is full, the person is told and can still downl
   other = open_tab("/", browser: "library")
   open_file(other, tab.downloads()[0].body)
   expect other.is_checked("Trust clue 14")
+}
+
+test "changing the period says which dates moved, and changing the name says nothing of them" {
+  tab = open_tab("/")
+  (field, typed, said) = each(
+    ("Everything was standing by", "1860", "The dates of 7 buildings changed."),
+    ("Nothing was built before", "1780", "Ferry Cottage went from 1790–1800 to 1780–1800."),
+    ("Name of the town", "Copperwick Magna", ""),
+  )
+  choose(tab, "Name and period…")
+  tab.type(field, typed)
+  tab.click("Save")
+  expect tab.has_text(css("#town-menu"), typed)
+  expect messages(tab).join(" ") == said
 }
