@@ -1,7 +1,7 @@
 import json
-import test_tabs { css, open_tab }
+import test_tabs { BrowserTab, css, open_tab }
 import ./clues { Clue, Delay, Fact, Period }
-import ./reading { plot }
+import ./reading { messages, plot }
 import ./town { Building, Kind, Town }
 
 with test_tabs
@@ -51,5 +51,43 @@ test "nothing but the street has to be scrolled sideways" {
     tab.resize(width, 800)
     expect not tab.overflows_horizontally(css("html"))
     expect not tab.overflows_horizontally(css("div:has(> table)"))
+  }
+}
+
+// Each building's range, by its name.
+fn shown_ranges(tab: BrowserTab) -> Map<Text, Text> {
+  cells = tab.texts(css("tbody td"))
+  Map.of(cells.chunks(3).list(), row => (copy row[0], copy row[1]))
+}
+
+test "whatever is edited, the page speaks of moved dates just when some have moved" {
+  set_time_limit(5m)
+
+  // Each step is a click, or else a field and what's typed into it.
+  steps = each(
+    "Trust clue 1",
+    "Edit clue 7; Year=1840; Save",
+    "Edit clue 8; Delete",
+    "Add a building; Name=School; Save",
+    "Station; Edit Station; Name=Halt; Save",
+    "Station; Edit Station; Delete",
+    "Harker’s Mill; Edit Harker’s Mill; Delete",
+    "Ferry Cottage; Edit Ferry Cottage; Delete",
+    "Copperwick 1790–1900; Name and period…; Everything was standing by=1950; Save",
+    "Copperwick 1790–1900; Name and period…; Nothing was built before=1795; Save",
+  )
+  tab = open_tab("/")
+  before = shown_ranges(tab)
+  for step in steps.split_text("; ") {
+    (target, typed) = step.cut('=')
+    if typed is some(text) { tab.type(target, text) } else { tab.click(target) }
+  }
+
+  moved = shown_ranges(tab).filter((name, now) => before.get(name) is some(was) and was != now)
+  said = messages(tab).join(" ")
+  match moved.keys() {
+    [] => expect not said.contains("went from") and not said.contains("dates")
+    [name] => expect said.contains("{name} went from {before[name]} to {moved[name]}.")
+    else => expect said.contains("The dates of {moved.size} buildings")
   }
 }
