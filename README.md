@@ -29,6 +29,7 @@ Where SPEC.md is silent, the page does this:
 - A building turns solid by the clues in force, even while another clue about it is in dispute. It's marked as disputed just when a clue in dispute names it: on its nameplate, on the timeline, in the table and to a screen reader. "How we know" names each such clue and opens its chain, where the link that's left out is labeled. A clue that's set aside marks nothing.
 - A clue counts as the newest once its meaning is changed or it's trusted again. So making a clue stricter can put it in dispute, and widen ranges. The form shows that beforehand.
 - Deleting a building deletes the clues that mention it.
+- Changing the period or deleting a building says which dates moved, as saving a clue does. If none moved, they say nothing of dates. Nor do Undo, Redo and opening another town.
 - A town and its buildings need names, no two buildings can have the same one, and a clue can't compare a building with itself. A file that breaks one of these is refused, with the reason. A town that the browser has already saved still opens, but has to be mended before it can be downloaded.
 - If another tab changes what an open form is editing, the form says so and won't save or delete it. If another tab deletes it, the form closes.
 - A clue is only ever saved about the buildings that were chosen for it. If another tab deletes, replaces or renames one of them, that choice goes back to "Choose…", and the rest of the form stays. That goes for a clue that's being edited too. A building of the same name in another town counts as a replacement, and a town with another name is another town, unless it has just the same buildings.

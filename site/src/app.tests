@@ -77,6 +77,7 @@ test "whatever is edited, the page speaks of moved dates just when some have mov
     "Copperwick 1790–1900; Name and period…; Nothing was built before=1795; Save",
   )
   tab = open_tab("/")
+  tab.set_reduced_motion(true)
   before = shown_ranges(tab)
   for step in steps.split_text("; ") {
     (target, typed) = step.cut('=')

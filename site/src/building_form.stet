@@ -6,6 +6,7 @@ import ./checks
 import ./editing
 import ./facade { Portrait }
 import ./form_dialog { FormDialog }
+import ./impact
 import ./notebook
 import ./town { Building, Kind }
 
@@ -32,7 +33,7 @@ pub view BuildingForm(existing: Building? = none) {
     id = existing?.id else notebook.town.new_building_id()
     building = Building { id, name: unicode.trim(@name), kind: @kind }
     editing.close()
-    notebook.change(town => town.put_building(building))
+    _ = notebook.change(town => town.put_building(building))
     attention.select(id)
   }
 
@@ -80,5 +81,6 @@ fn delete(building: Building) {
   toasts.show("Deleted {building.name}{also}. You can undo that.")
   editing.close()
   attention.select(none)
-  notebook.change(town => town.remove_building(building.id))
+  moved = notebook.change(town => town.remove_building(building.id))
+  if not moved.is_empty() { toasts.show(impact.summary(moved)) }
 }

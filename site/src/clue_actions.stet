@@ -6,9 +6,7 @@ import ./impact
 import ./notebook
 
 pub fn save(clue: Clue) {
-  before = copy notebook.buildings
-  notebook.change(town => town.put_clue(clue))
-  moved = impact.shifts(before, notebook.buildings)
+  moved = notebook.change(town => town.put_clue(clue))
   if notebook.findings.dispute_over(clue.id) is not none {
     attention.open_dispute(clue.id)
     if moved.is_empty() { return }
@@ -18,9 +16,8 @@ pub fn save(clue: Clue) {
 }
 
 pub fn delete(id: Id) {
-  before = copy notebook.buildings
-  notebook.change(town => town.remove_clue(id))
-  toasts.show("Deleted clue {id}. {impact.summary(impact.shifts(before, notebook.buildings))}")
+  moved = notebook.change(town => town.remove_clue(id))
+  toasts.show("Deleted clue {id}. {impact.summary(moved)}")
 }
 
 pub fn set_trusted(id: Id, is_trusted: Bool) {

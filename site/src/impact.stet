@@ -1,4 +1,4 @@
-// What a change to the clues does to the dates.
+// What a change to the town does to the dates.
 import ./clues { Clue, Id }
 import ./dated { Dated }
 import ./findings { review }

@@ -3,6 +3,7 @@ import storage
 import extra/undo { History }
 import ./dated
 import ./findings { review }
+import ./impact { Shift }
 import ./sample
 import ./town { Town }
 
@@ -24,12 +25,15 @@ pub live is_damaged = if @has_saved { @saved.is_unreadable } else { @legacy.is_u
 pub live can_undo = @history.can_undo()
 pub live can_redo = @history.can_redo()
 
-pub fn change(make_change: fn(edit Town)) {
+// Gives the ranges that moved, so that no caller can leave them unmentioned by accident.
+pub fn change(make_change: fn(edit Town)) -> List<Shift> {
   var changed = copy @town
   make_change(edit changed)
-  if changed == @town { return }
+  if changed == @town { return [] }
+  before = copy @buildings
   @history.record(@town)
   @saved.set(changed)
+  impact.shifts(before, @buildings)
 }
 
 pub fn go_back() {

@@ -5,7 +5,7 @@ import ./editing
 import ./facade { Portrait }
 import ./notebook
 
-fn move(from: Size, to: Size) { notebook.change(town => town.move_building(from, to)) }
+fn move(from: Size, to: Size) { _ = notebook.change(town => town.move_building(from, to)) }
 
 pub view StreetForm() {
   <dialog.Dialog class="form-dialog" aria-label="Rearrange the street" on.close={editing.close()}>

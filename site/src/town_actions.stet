@@ -21,7 +21,7 @@ pub fn switch_to(other: Town) {
   editing.close()
   attention.select(none)
   viewing.reset_year()
-  notebook.change(town => town = copy other)
+  _ = notebook.change(town => town = copy other)
 }
 
 pub action open_example() {

@@ -2,10 +2,12 @@
 import unicode
 import uploads
 import widgets/dialog
+import widgets/toasts
 import ./checks
 import ./clue_draft { read_period }
 import ./editing
 import ./form_dialog { FormDialog, NumberField }
+import ./impact
 import ./notebook
 import ./town { Town }
 import ./town_actions
@@ -26,7 +28,8 @@ pub view TownForm(is_new: Bool) {
     trimmed: Text = unicode.trim(@name)
     if is_new { return town_actions.switch_to(Town(trimmed, period)) }
     editing.close()
-    notebook.change(town => (town.name, town.period) = (copy trimmed, period))
+    moved = notebook.change(town => (town.name, town.period) = (copy trimmed, period))
+    if not moved.is_empty() { toasts.show(impact.summary(moved)) }
   }
 
   <FormDialog
