@@ -40,7 +40,7 @@ Where SPEC.md is silent, the page does this:
 
 ## What's proved
 
-These hold for every town, as long as memory holds out. They're judged against `Clue.allows` and [meaning.stet](site/src/meaning.stet), which say plainly what clues mean. The three rules are in [promises.stet](site/src/promises.stet). No proof says what a view draws or what a button calls, so each rule has a last stretch that's only tested.
+These hold for every town, including one with clues that allow the same year, as long as memory holds out. They're judged against `Clue.allows` and [meaning.stet](site/src/meaning.stet), which say plainly what clues mean. The three rules are in [promises.stet](site/src/promises.stet). No proof says what a view draws or what a button calls, so each rule has a last stretch that's only tested.
 
 | | Proved | Where the proof stops, and tests take over |
 |-|-|-|

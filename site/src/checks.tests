@@ -8,6 +8,12 @@ test "a town with none of the flaws opens as it was" {
   expect read_town(json.encode(town)) == town
 }
 
+test "a clue that was saved with no least delay still means at least a year" {
+  town = town_with([(bank, :after(chapel, Delay { least: 1 }))])
+  text = json.encode(town).replace(`"least":1,`, "").replace(`"least":1`, "")
+  expect not text.contains("least") and read_town(text) == town
+}
+
 test "a file with a blank name is refused" {
   text = json.encode(town_with([]))
   blank = each("", "  ", "\u{a0}\u{feff}")

@@ -82,10 +82,6 @@ fn ClueDraft.read_other(self, town: Town) -> Id {
 
 fn ClueDraft.read_delay(self) -> Delay {
   least: Years = if @least.is_blank() { 1 } else { read_years(@least) }
-  if least == 0 {
-    fail Mistake { message: "“Before” and “after” mean at least 1 year apart." }
-  }
-
   if @most.is_blank() { return Delay { least } }
   most = read_years(@most)
   if most < least {

@@ -30,13 +30,25 @@ test "each relation makes the clue that its words say" {
     == "Bank was built in the same year as Chapel."
 }
 
+test "by at least 0 allows the same year" {
+  (relation, most, when) = each(
+    (Relation.after, "", "in the same year as Chapel, or later"),
+    (Relation.before, "", "in the same year as Chapel, or earlier"),
+    (Relation.after, "5", "0 to 5 years after Chapel"),
+    (Relation.before, "5", "0 to 5 years before Chapel"),
+    (Relation.after, "0", "in the same year as Chapel"),
+    (Relation.before, "0", "in the same year as Chapel"),
+  )
+  expect answer(ClueDraft { ..pair, relation, least: "0", most }) == "Bank was built {when}."
+}
+
 test "a mistake is explained" {
   expect answer(ClueDraft {}) == "Choose the building that it’s about."
   expect answer(ClueDraft { ..pair, other: choose(town_with_largest_ids(), Int.max_value()) })
     == "Choose the other building."
   expect answer(ClueDraft { ..pair, other: pair.subject }) == "Choose two different buildings."
-  expect answer(ClueDraft { ..pair, least: "0" }).contains("at least 1 year apart")
-  expect answer(ClueDraft { ..pair, least: "-3" }).starts_with("Enter a whole number")
+  expect answer(ClueDraft { ..pair, most: "0" }) == "“At most” can’t be less than 1."
+  expect answer(ClueDraft { ..pair, least: each("-3", "-1") }).starts_with("Enter a whole number")
   expect answer(ClueDraft { ..pair, least: "5", most: "4" }) == "“At most” can’t be less than 5."
   expect answer(ClueDraft { ..pair, relation: :in_year, year: each("", "0", "1850s", "10000") })
     .starts_with("Enter a year")

@@ -12,3 +12,4 @@ p { margin: 0 }
 .sentence { margin-bottom: 4px; font: 1.05rem var(--font-heading) }
 b { color: var(--primary-text) }
 .clash { color: var(--alarm-text); font-weight: 600 }
+.same-year { grid-column: 1 / -1 }

@@ -85,6 +85,7 @@ view Particulars(edit draft: ClueDraft) {
       <BuildingField label="The other building" chosen={edit @draft.other}/>
       <NumberField label="By at least (years)" text={edit @draft.least} hint="1"/>
       <NumberField label="By at most (years)" text={edit @draft.most} hint="No limit"/>
+      <p class="hint same-year">"If it may have been in the same year, make “By at least” 0."</p>
     }
     :within => {
       <BuildingField label="The other building" chosen={edit @draft.other}/>

@@ -1,7 +1,7 @@
 import json
 import test_tabs { BrowserTab, css, open_tab }
-import ./clues { Clue }
-import ./reading { plot, tab_with }
+import ./clues { Clue, Period }
+import ./reading { open_file, plot, tab_with }
 import ./sample
 import ./town { Building, Town }
 
@@ -207,4 +207,64 @@ test "a new clue keeps its buildings when another tab only ticks a clue" {
   second.click("Trust clue 14")
   first.click("Save")
   expect second.texts(css("#clue-16 .statement")) == ["Savings Bank was built after Station."]
+}
+
+test "a clue can allow the same year, and still does after a reload and in a file" {
+  set_time_limit(2m)
+  tab = open_tab("/")
+  tab.click("Edit clue 6")
+  expect tab.is_visible("If it may have been in the same year, make “By at least” 0.")
+  tab.type("By at least (years)", "0")
+  tab.click("Save")
+  tab.click(css("#town-menu"))
+  tab.click("Download this town")
+  from_file = open_tab("/", browser: "library")
+  open_file(from_file, tab.downloads()[0].body)
+  reloaded = open_tab("/")
+  reloaded.reload()
+  for it in [tab, reloaded, from_file] {
+    expect it.texts(css("#clue-6 .statement"))
+      == ["Savings Bank was built in the same year as Weavers’ Chapel, or later."]
+    expect it.texts(css(".nameplate .years")) == [
+      "1798–1812", "1790–1800", "1866–1890", "1803–1827", "1822–1847", "1822–1857", "1858–1874",
+      "1825–1873", "1866", "1876–1900",
+    ]
+  }
+}
+
+test "two clues that allow the same year can point at each other, unless one is left blank" {
+  set_time_limit(2m)
+  var town = Town("Newtown", Period { first: 1750, last: 1950 })
+  town.put_building(Building { id: 1, name: "Bank", kind: :bank })
+  town.put_building(Building { id: 2, name: "Chapel", kind: :chapel })
+  town.put_clue(Clue { id: 1, subject: 1, fact: :during(Period { first: 1850, last: 1850 }) })
+  tab = tab_with(town)
+  add_no_later_than(tab, "Chapel", "Bank")
+  expect tab.texts(css("#clue-2 .statement"))
+    == ["Chapel was built in the same year as Bank, or earlier."]
+  tab.type("Year shown", "1849")
+  expect plot(tab, 2) == "Chapel, 1750–1850, perhaps standing"
+  tab.type("Year shown", "1850")
+  expect plot(tab, 2) == "Chapel, 1750–1850, certainly standing"
+
+  add_no_later_than(tab, "Bank", "Chapel")
+  expect tab.count(css("#contradiction")) == 0
+  expect plot(tab, 2) == "Chapel, 1850, certainly standing"
+
+  tab.click("Edit clue 3")
+  tab.type("By at least (years)", "-1")
+  tab.click("Save")
+  expect tab.has_text(css("dialog .danger"), "Enter a whole number of years")
+  tab.type("By at least (years)", "")
+  tab.click("Save")
+  expect tab.has_text(css("#shortfall"), "miss by 1 year. ")
+  expect tab.has_text(css("#shortfall"), "leave out clue 3.")
+  expect tab.texts(css("#nameplate-2 .years")) == ["1750–1850"]
+}
+
+fn add_no_later_than(tab: BrowserTab, building: Str, other: Str) {
+  begin_clue(tab, building, "before another building")
+  tab.type("The other building", other)
+  tab.type("By at least (years)", "0")
+  tab.click("Save")
 }

@@ -8,8 +8,8 @@ pub type Years = Int where 0 <= it <= 9999, "Enter a number of years from 0 to 9
 // A run of years, which includes both of its ends.
 pub data Period { first: Year, last: Year } where first <= last
 
-// How long after one building another came. "After" never means the same year.
-pub data Delay { least: Years = 1, most: Years? = none } where 1 <= least <= (most else least)
+// How long after one building another came. A `least` of 0 allows the same year.
+pub data Delay { least: Years = 1, most: Years? = none } where least <= (most else least)
 
 pub type Fact =
   | after(Id, Delay)

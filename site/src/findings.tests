@@ -51,7 +51,7 @@ type Form = after | before | within | after_year | before_year | during
 data Sketch { subject: Lot, form: Form, other: Lot, low: Few, extra: Few? }
 
 fn Sketch.fact(self) -> Fact {
-  delay = Delay { least: @low % 3 + 1, most: @extra.map(extra => @low % 3 + 1 + extra) }
+  delay = Delay { least: @low % 4, most: @extra.map(extra => @low % 4 + extra) }
   match @form {
     :after => :after(@other, delay)
     :before => :before(@other, delay)

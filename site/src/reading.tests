@@ -20,3 +20,10 @@ pub fn tab_with(town: Town) -> BrowserTab {
 pub fn messages(tab: BrowserTab) -> List<Text> {
   tab.texts(css(".toast")).map(text => text.replace(" ×", ""))
 }
+
+pub fn open_file(tab: BrowserTab, bytes: [u8]) {
+  tab.add_file("town.json", "application/json", bytes)
+  tab.click(css("#town-menu"))
+  tab.click("Open a file…")
+  tab.drop_files(css(".drop-zone"), ["town.json"])
+}

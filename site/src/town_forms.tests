@@ -1,7 +1,7 @@
 import json
 import test_tabs { BrowserTab, css, open_tab }
 import ./clues { Delay }
-import ./reading { messages, plot, tab_with }
+import ./reading { messages, open_file, plot, tab_with }
 import ./town { Building }
 import ./towns { bank, inn, town_with }
 
@@ -19,12 +19,6 @@ fn start_town(tab: BrowserTab) {
   tab.click("Add the first building")
   tab.type("Name", "Chapel")
   tab.click("Save")
-}
-
-fn open_file(tab: BrowserTab, bytes: [u8]) {
-  tab.add_file("town.json", "application/json", bytes)
-  choose(tab, "Open a file…")
-  tab.drop_files(css(".drop-zone"), ["town.json"])
 }
 
 test "someone's own town starts empty, and the example doesn't replace it unasked" {

@@ -5,8 +5,8 @@ import ./town { Town }
 
 pub fn sentence(town: Town, clue: Clue) -> Text {
   when = match clue.fact {
-    :after(other, delay) => "{how_long(delay)}after {name(town, other)}"
-    :before(other, delay) => "{how_long(delay)}before {name(town, other)}"
+    :after(other, delay) => compared(delay, "after", name(town, other), "later")
+    :before(other, delay) => compared(delay, "before", name(town, other), "earlier")
     :within(other, 0) => "in the same year as {name(town, other)}"
     :within(other, limit) => "within {years(limit)} of {name(town, other)}"
     :after_year(year) => "after {year}"
@@ -18,12 +18,15 @@ pub fn sentence(town: Town, clue: Clue) -> Text {
   "{name(town, clue.subject)} was built {when}."
 }
 
-fn how_long(delay: Delay) -> Text {
-  match delay.most {
-    none if delay.least == 1 => ""
-    none => "at least {years(delay.least)} "
-    some(most) if most == delay.least => "exactly {years(most)} "
-    some(most) => "{delay.least} to {years(most)} "
+// `side` is "after" or "before", and `further` is "later" or "earlier" to match.
+fn compared(delay: Delay, side: Str, other: Str, further: Str) -> Text {
+  match (delay.least, delay.most) {
+    (0, none) => "in the same year as {other}, or {further}"
+    (0, some(0)) => "in the same year as {other}"
+    (1, none) => "{side} {other}"
+    (least, none) => "at least {years(least)} {side} {other}"
+    (least, some(most)) if most == least => "exactly {years(most)} {side} {other}"
+    (least, some(most)) => "{least} to {years(most)} {side} {other}"
   }
 }
 
