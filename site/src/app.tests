@@ -56,8 +56,8 @@ test "nothing but the street has to be scrolled sideways" {
 
 // Each building's range, by its name.
 fn shown_ranges(tab: BrowserTab) -> Map<Text, Text> {
-  cells = tab.texts(css("tbody td"))
-  Map.of(cells.chunks(3).list(), row => (copy row[0], copy row[1]))
+  cells = tab.texts(css("tbody :is(.row-link, b)"))
+  Map.of(cells.chunks(2).list(), row => (copy row[0], copy row[1]))
 }
 
 test "whatever is edited, the page speaks of moved dates just when some have moved" {

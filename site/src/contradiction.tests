@@ -83,3 +83,57 @@ test "just the disputed clues are marked, and a chain is on show until the last 
   tab.click("Set clue 1 aside")
   expect tab.count(marked) == 0 and tab.count(css("#contradiction")) == 0
 }
+
+// Just these buildings are marked, in each place that has their dates. They're in the street's
+// order.
+fn expect_marks(tab: BrowserTab, names: [Text]) {
+  expect tab.texts(css("tr:has(.badge) .row-link")) == names
+  expect tab.texts(css("tbody .badge")) == List<Text>.filled(names.size, "Disputed")
+  for (view, sign) in [("Sort by age", ".caption"), ("Street", ".nameplate")] {
+    tab.click(view)
+    signs = tab.texts(css("{sign}:has(.dispute-tag)"))
+    expect signs.size == names.size
+    expect names.all(name => signs.any(it => it.contains(name) and it.contains("Disputed")))
+    expect tab.count(css(".plot[aria-label*=', disputed,']")) == names.size
+  }
+}
+
+test "the buildings that a disputed clue names are marked, for as long as the dispute lasts" {
+  set_time_limit(3m)
+  tab = open_tab("/")
+  tab.set_reduced_motion(true)
+  tab.click("Trust clue 15")
+  expect_marks(tab, ["Weavers’ Chapel", "Station"])
+  tab.type("Year shown", "1847")
+  expect plot(tab, 5) == "Weavers’ Chapel, 1822–1847, disputed, certainly standing"
+  expect plot(tab, 9) == "Station, 1866, disputed, not yet built"
+  tab.click("Weavers’ Chapel")
+  expect tab.has_text(css(".key"), "dates from 1822–1847, but that’s disputed.")
+
+  // Either the clue is set aside, or it comes into force.
+  tab.click(each("Trust clue 15", "Trust clue 8"))
+  expect_marks(tab, [])
+  expect not tab.has_text(css(".key"), "disputed")
+}
+
+test "a period that puts a clue in dispute marks just that clue's building, until it's undone" {
+  set_time_limit(2m)
+  tab = open_tab("/")
+  tab.set_reduced_motion(true)
+  tab.click(css("#town-menu"))
+  tab.click("Name and period…")
+  tab.type("Everything was standing by", "1860")
+  tab.click("Save")
+  expect tab.texts(css("li:has(.disputed) .number-bead")) == ["8"]
+  expect tab.texts(css("#nameplate-9 .years")) == ["1819–1850"]
+  expect_marks(tab, ["Station"])
+  tab.click("Undo")
+  expect_marks(tab, [])
+}
+
+test "every dispute marks its buildings, and not just the one whose chain is on show" {
+  set_time_limit(2m)
+  expect_marks(tab_with_three_disputes(), [
+    "Harker’s Mill", "Ferry Cottage", "Heron Inn", "Weavers’ Chapel", "Station",
+  ])
+}

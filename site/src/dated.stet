@@ -1,16 +1,19 @@
 // Buildings together with their ranges, which is the form in which the page shows them.
 import ./clues { Id }
-import ./ranges { Range, Ranges }
+import ./findings { Findings }
+import ./ranges { Range }
 import ./town { Kind, Town }
 
-pub data Dated { key id: Id, name: Text, kind: Kind, range: Range }
+// A building is disputed if a clue in dispute names it, and so is left out of its range.
+pub data Dated { key id: Id, name: Text, kind: Kind, range: Range, is_disputed: Bool }
 
-pub fn along_street(town: Town, ranges: Ranges) -> List<Dated> {
+pub fn along_street(town: Town, found: Findings) -> List<Dated> {
   town.buildings.map(it => Dated {
     id: it.id,
     name: it.name,
     kind: it.kind,
-    range: ranges.of_building(it.id),
+    range: found.ranges.of_building(it.id),
+    is_disputed: not found.disputes_about(it.id).is_empty(),
   })
 }
 

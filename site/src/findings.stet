@@ -58,6 +58,16 @@ pub fn Findings.dispute_over(self, clue: Int) -> Dispute? {
   @disputes.first_where(it => it.clue.id == clue)
 }
 
+// The disputes whose clues name the building. The other links of their chains don't count.
+pub fn Findings.disputes_about(self, building: Int) -> List<Dispute> {
+  claim every dispute in result { @disputes.has(dispute) and dispute.clue.mentions(building) }
+  claim every dispute in @disputes {
+    if dispute.clue.mentions(building) { result.has(dispute) }
+  }
+
+  @disputes.filter(it => it.clue.mentions(building))
+}
+
 // The chain can't be true, and each of its links is something that the historian has said.
 spec fn Dispute.is_fair(self, town: Town, accepted: [Clue]) -> Bool {
   town.clues.has(@clue)

@@ -1,4 +1,5 @@
 import ./clues { Delay, Fact, Id, Period }
+import ./dated
 import ./links { Reason }
 import ./town { Building }
 import ./towns { bank, chapel, inn, town_with }
@@ -95,6 +96,11 @@ test "the findings are those of trying every history" (sketches: List<Sketch>) {
   for id in 1..=3 {
     expect histories.map(years => years[id]).min() == found.ranges.of_building(id).earliest
     expect histories.map(years => years[id]).max() == found.ranges.of_building(id).latest
+  }
+
+  for building in dated.along_street(town, found) {
+    is_named = disputed.any(clue => clue.subject == building.id or clue.other() == building.id)
+    expect building.is_disputed == is_named
   }
 
   // Each chain includes the clue that it disputes, and visits no building twice.

@@ -7,3 +7,4 @@ section :global(table) { width: 100% !important; min-width: 0 !important; table-
 section :global(:is(col, th)) { width: 6rem !important; min-width: 0 !important }
 section :global(:is(col, th):first-child) { width: auto !important }
 section :global(:is(td, th)) { padding-inline: 5px }
+.badge { display: block; width: fit-content; margin: 2px 0 0 auto }

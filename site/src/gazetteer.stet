@@ -12,13 +12,13 @@ import ./ranges { Range }
 import ./wording
 
 // The table sorts by fields, so there's one for each column.
-pub data Entry { id: Id, name: Text, built: Range, green: Range }
+pub data Entry { id: Id, name: Text, built: Range, green: Range, is_disputed: Bool }
 pub Entry is fields.Fields
 
 fn entry_for(building: Dated) -> Entry {
   built = building.range
   green = Range { earliest: built.earliest + years_to_green, latest: built.latest + years_to_green }
-  Entry { id: building.id, name: building.name, built, green }
+  Entry { id: building.id, name: building.name, built, green, is_disputed: building.is_disputed }
 }
 
 pub view Gazetteer() {
@@ -57,7 +57,10 @@ pub view Gazetteer() {
           >
             {entry.name}
           </button>
-          "built.earliest" => <b>{wording.span(entry.built)}</b>
+          "built.earliest" => {
+            <b>{wording.span(entry.built)}</b>
+            if entry.is_disputed { " " <span class="badge danger">"Disputed"</span> }
+          }
           else => <span class="green">{wording.span(entry.green)}</span>
         }
       }

@@ -36,7 +36,7 @@ pub fn forecast(town: Town, before: [Dated], clue: Clue) -> Outcome {
   found = review(trial)
   Outcome {
     is_disputed: found.dispute_over(clue.id) is not none,
-    shifts: shifts(before, dated.along_street(trial, found.ranges)),
+    shifts: shifts(before, dated.along_street(trial, found)),
   }
 }
 

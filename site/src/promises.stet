@@ -36,9 +36,9 @@ pub proof fn solid_means_certain(town: Town, building: Building, year: Int) {
 // The page draws from `along_street`, which gives each building its own range and no other's.
 pub proof fn each_building_shows_its_range(town: Town, at: Size) {
   require at < town.buildings.size and review(town) returns _
-  require along_street(town, review(town).ranges) returns _
+  require along_street(town, review(town)) returns _
 
-  spec street = along_street(town, review(town).ranges)
+  spec street = along_street(town, review(town))
   spec building = town.buildings[at]
   claim street.size == town.buildings.size
   claim street[at].id == building.id and street[at].name == building.name
@@ -161,6 +161,34 @@ pub proof fn each_dispute_has_its_chain(town: Town, clue: Clue) {
         all_hold(dispute.chain.links, dating)
       }
     }
+  }
+}
+
+// A building is marked as disputed just when a clue names it that's trusted but left out.
+pub proof fn marks_mean_disputes(town: Town, at: Size) {
+  require at < town.buildings.size and review(town) returns _
+  require along_street(town, review(town)) returns _
+
+  spec evidence = in_force(town, town.clues)
+  spec shown = along_street(town, review(town))[at]
+  claim shown.is_disputed == any clue in town.clues {
+    clue.mentions(town.buildings[at].id) and not clue.is_set_aside and not evidence.has(clue)
+  }
+
+  // So a building with no mark has a range that no trusted clue about it speaks against.
+  claim every clue in town.clues {
+    if not shown.is_disputed and clue.mentions(shown.id) and not clue.is_set_aside {
+      every dating: Dating {
+        if fits(town, evidence, dating) { clue.allows(dating) }
+      }
+    }
+  }
+
+  prove every clue in town.clues {
+    (review(town).dispute_over(clue.id) is not none)
+      == (not clue.is_set_aside and not evidence.has(clue))
+  } by {
+    each_dispute_has_its_chain(town, clue)
   }
 }
 

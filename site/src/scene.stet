@@ -1,5 +1,6 @@
 // The picture of the town in the chosen year.
 import ./attention
+import ./dispute_tag { DisputeTag }
 import ./dragging
 import ./drawings
 import ./facade { Facade }
@@ -68,6 +69,7 @@ view Plot(spot: Spot, is_lifted: Bool) {
   building = spot.building
   drawing = drawings.of_kind(building.kind)
   state = presence(building.range, viewing.year)
+  dates = wording.span(building.range) + if building.is_disputed { ", disputed" } else { "" }
 
   <g
     id="plot-{building.id}"
@@ -76,7 +78,7 @@ view Plot(spot: Spot, is_lifted: Bool) {
     style.transform="translate({spot.x}px, {spot.y}px) scale({spot.scale})"
     role="button"
     tabindex="0"
-    aria-label="{building.name}, {wording.span(building.range)}, {state.label}"
+    aria-label="{building.name}, {dates}, {state.label}"
     aria-pressed={attention.is_selected(building.id)}
     on.pointerdown={}
     on.pointermove={}
@@ -115,6 +117,7 @@ view Nameplate(spot: Spot) {
     transform="translate({spot.x} {spot.y})"
     aria-hidden="true"
   >
+    if building.is_disputed { <DisputeTag x={0.0} y={11.0}/> }
     <text class="years" y="32">{wording.span(building.range)}</text>
     for index, line in wording.wrapped(building.name, (room / 7.0).to_int_clamped()) key index {
       <text y={51 + 16 * index}>{line}</text>

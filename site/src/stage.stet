@@ -39,7 +39,8 @@ pub view Stage() {
 view Caption() {
   <p class="key">
     if attention.selected is some(building) {
-      "{building.name} dates from {wording.span(building.range)}. "
+      "{building.name} dates from {wording.span(building.range)}"
+      if building.is_disputed { ", but that’s disputed. " } else { ". " }
       <button class="link" on.click={Window.scroll_to("dossier")}>"See how we know"</button>
     } else {
       {viewing.arrangement.caption}

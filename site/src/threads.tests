@@ -7,8 +7,8 @@ import ./towns { town_with }
 
 test "on the street, two clues about one building's year don't hide each other's beads" {
   range = Range { earliest: 1790, latest: 1800 }
-  plan =
-    layout.street([Dated { id: 1, name: "Any", kind: each(Kind.all), range }], each(100.0, 1200.0))
+  building = Dated { id: 1, name: "Any", kind: each(Kind.all), range, is_disputed: false }
+  plan = layout.street([building], each(100.0, 1200.0))
   strung = string_up(
     [
       Clue { id: 1, subject: 1, fact: :before_year(1801) },
@@ -46,7 +46,7 @@ test "every clue has a bead, which is in the picture and clear of the others" (
 ) {
   town =
     town_with(sayings.flat_map(it => List.filled(it.sources, (Id(it.subject), it.about.fact()))))
-  buildings = dated.along_street(town, review(town).ranges)
+  buildings = dated.along_street(town, review(town))
   plan = if is_sorted {
     layout.timeline(buildings, Axis(town.period, F64(width)))
   } else {

@@ -1,5 +1,6 @@
 // What's drawn round the buildings once they've been sorted by age.
 import ./attention
+import ./dispute_tag { DisputeTag }
 import ./layout { Layout, Spot }
 import ./presence { presence, years_to_green }
 import ./viewing
@@ -58,5 +59,8 @@ view Caption(spot: Spot, room: F64) {
   <g class="caption" class.on-left={is_on_left} aria-hidden="true">
     <text class="name" x={x} y={spot.y - 20.0}>{name}</text>
     <text class="years" x={x} y={spot.y - 6.0}>{wording.span(spot.building.range)}</text>
+    if spot.building.is_disputed {
+      <DisputeTag x={if is_on_left { x - 28.0 } else { x + 28.0 }} y={spot.y - 42.0}/>
+    }
   </g>
 }
