@@ -46,7 +46,7 @@ These hold for every town, including one with clues that allow the same year, as
 |-|-|-|
 | The dates | A range holds every year that the clues in force allow for its building, and no other. Each end has a chain of those clues, and the period's ends, that leads to it. Working this out always finishes, and never panics. | How long it takes. It's tested that only a clue in dispute costs a search, and [test/large_town.py](test/large_town.py) times a town of 300 buildings and 894 clues. |
 | Rule 1 | A building counts as solid just when every history that those clues allow has it standing, and as not yet built just when none does. The list that the page draws from gives each building its own range. | That the building, its nameplate, its bar and the tally show this for the chosen year. Page tests read them on both sides of a range's ends, and [test/pictures.py](test/pictures.py) checks the pixels of the first three, for every kind of building. [test/fading.py](test/fading.py) checks that stone and gold go at once when a building stops being certain. |
-| The marks | The list that the page draws from has a building as disputed just when it's named by a clue that's trusted but not in force. | That the nameplate, the timeline, the table and the label for a screen reader show this. |
+| The marks | The list that the page draws from has a building as disputed just when it's named by a clue that's trusted but not in force. | That the nameplate, the timeline, the table and the label for a screen reader show this, that "How we know" names those clues, and that a chain labels the one that's left out. |
 | Rule 2 | Saving the clue that "Add a clue" makes, whatever was typed, keeps every other clue and widens no range. Trusting a clue that was set aside widens none either, nor does shortening the town's period, if the clues in force still fit it. | That the form makes the clue that its words say and forecasts its effect, and that Save and the tick box store that clue. |
 | Rule 3 | A contradiction is reported just when the trusted clues can't all be true within the town's period. A clue has a chain just when it's trusted but not in force. That chain is a closed loop that no dates can satisfy, includes the clue, and visits no building twice. Each link follows from the clue, or the end of the period, that it cites, and the retelling has a step for each link, in order. | The words and years in each step, that "See why" opens that clue's chain, and the threads in the picture. That the chain is the shortest is tested on one example. |
 

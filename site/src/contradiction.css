@@ -56,7 +56,8 @@ li:not(.broken)::after {
 }
 
 .snap { display: grid; flex: none; place-items: center; width: 48px; height: 48px; font-size: 26px }
-.broken { border-color: var(--alarm-text); border-style: dashed }
+.left-out { border-color: var(--alarm-text); border-style: dashed }
+.badge { margin-top: 6px }
 .broken .conclusion, .snap { color: var(--alarm-text) }
 footer { display: flex; flex-wrap: wrap; gap: 6px }
 

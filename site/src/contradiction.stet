@@ -24,7 +24,11 @@ pub view Contradiction(dispute: Dispute) {
     </p>
     <ol>
       for index, step in steps key (step.link.to, step.link.reason) {
-        <ChainLink step={step} is_last={index == steps.size - 1}/>
+        <ChainLink
+          step={step}
+          is_last={index == steps.size - 1}
+          is_left_out={step.link.reason == :clue(dispute.clue.id)}
+        />
       }
     </ol>
   </section>
@@ -44,18 +48,21 @@ view Others(shown: Dispute) {
   </div>
 }
 
-view ChainLink(step: Step, is_last: Bool) {
+view ChainLink(step: Step, is_last: Bool, is_left_out: Bool) {
   reason = step.link.reason
 
   <li
     tabindex="0"
     class.broken={is_last}
+    class.left-out={is_left_out}
     on.pointerenter={attention.inspect(reason)}
     on.pointerleave={attention.inspect(none)}
     on.focusin={attention.inspect(reason)}
     on.focusout={attention.inspect(none)}
   >
-    <Evidence reason={reason}/>
+    <Evidence reason={reason}>
+      if is_left_out { <span class="badge danger">"Left out of the dates"</span> }
+    </Evidence>
     <div class="upshot">
       if not is_last and notebook.town.building(step.link.to) is some(building) {
         <Portrait kind={building.kind} place={:chain}/>

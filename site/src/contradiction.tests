@@ -60,6 +60,7 @@ test "each way to ask why a clue is in dispute opens that clue's own chain" {
     expect tab.is_focused(css("#contradiction"))
     expect tab.has_text(css("#shortfall"), "leave out clue {clue}.")
     expect tab.texts(css("#contradiction [aria-pressed=true]")) == ["Clue {clue}"]
+    expect tab.texts(css("#contradiction li:has(.badge) .number-bead")) == ["{clue}"]
     links = tab.texts(css("#contradiction .number-bead"))
     expect links.join(" ") == chain
 

@@ -16,6 +16,10 @@
 h3 { margin: 0; font-size: 1.4rem; font-weight: 400; overflow-wrap: anywhere }
 #verdict { margin: 2px 0 6px; color: var(--muted-foreground) }
 
+.left-out { margin-top: 16px; padding: 10px 12px; border: 1px dashed var(--alarm-text); border-radius: 8px }
+.caveat { margin: 0 0 8px }
+.caveat, .left-out button { color: var(--alarm-text); font-size: 0.85rem; font-weight: 600 }
+
 h4 {
   margin: 20px 0 10px;
   color: var(--copper-text);

@@ -1,6 +1,7 @@
 // Explains how the selected building's range follows from the clues.
 import icons { Icon }
 import ./attention
+import ./clues { Id }
 import ./dated { Dated }
 import ./editing
 import ./evidence { Evidence }
@@ -71,6 +72,9 @@ view Case(building: Dated) {
       </button>
     </div>
   </div>
+  for dispute in notebook.findings.disputes_about(building.id) key dispute.clue.id {
+    <LeftOut clue={dispute.clue.id}/>
+  }
   <h4>"Not before {building.range.earliest}"</h4>
   <Steps
     id="why-earliest"
@@ -78,6 +82,17 @@ view Case(building: Dated) {
   />
   <h4>"Not after {building.range.latest}"</h4>
   <Steps id="why-latest" steps={reasoning.for_latest(town, ranges.why_latest(building.id).links)}/>
+}
+
+view LeftOut(clue: Id) {
+  <div class="left-out">
+    <p class="caveat">"These dates leave out clue {clue}, which is in dispute."</p>
+    <Evidence reason={:clue(clue)}>
+      <button class="link" on.click={attention.open_dispute(clue)}>
+        "See the chain for clue {clue}"
+      </button>
+    </Evidence>
+  </div>
 }
 
 view Steps(steps: [Step], ...ol) {

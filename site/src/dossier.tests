@@ -1,4 +1,7 @@
 import test_tabs { css, open_tab }
+import ./clues { Clue }
+import ./reading { tab_with }
+import ./sample
 
 with test_tabs
 
@@ -48,4 +51,40 @@ test "a click on a building selects it, but a drag that starts there doesn't" {
   tab.click(css("#plot-6"))
   expect tab.texts(css("#dossier h3")) == ["Savings Bank"]
   expect tab.has_text(css(".key"), "Savings Bank dates from 1823–1857.")
+}
+
+test "a disputed building's dossier says which clue its dates leave out, and opens that chain" {
+  set_time_limit(2m)
+  tab = open_tab("/")
+  tab.click("Trust clue 15")
+
+  // The bank is a link in the chain, but clue 15 doesn't name it.
+  tab.click("Savings Bank")
+  expect tab.count(css("#dossier .left-out")) == 0
+  tab.click("Weavers’ Chapel")
+  expect tab.texts(css("#dossier .left-out p")) == [
+    "These dates leave out clue 15, which is in dispute.",
+    "Weavers’ Chapel was built after Station.",
+    "A family story that its stone came by train",
+  ]
+  tab.click("See the chain for clue 15")
+  expect tab.is_focused(css("#contradiction"))
+  expect tab.texts(css("#contradiction .left-out :is(.number-bead, .badge)"))
+    == ["15", "Left out of the dates"]
+  tab.click("Trust clue 15")
+  expect tab.count(css(".left-out")) == 0
+}
+
+test "each of a building's disputed clues opens its own chain" {
+  set_time_limit(2m)
+  var town = sample.copperwick()
+  town.put_clue(Clue { ..town.clues[14], is_set_aside: false })
+  town.put_clue(Clue { id: 16, subject: 9, fact: :before_year(1860) })
+  tab = tab_with(town)
+  tab.click("Station")
+  expect tab.texts(css("#dossier .left-out .number-bead")) == ["15", "16"]
+  for clue in [16, 15] {
+    tab.click("See the chain for clue {clue}")
+    expect tab.texts(css("#contradiction .left-out .number-bead")) == ["{clue}"]
+  }
 }
