@@ -35,7 +35,7 @@ Where SPEC.md is silent, the page does this:
 - A clue is only ever saved about the buildings that were chosen for it. If another tab deletes, replaces or renames one of them, that choice goes back to "Choose…", and the rest of the form stays. That goes for a clue that's being edited too. A building of the same name in another town counts as a replacement, and a town with another name is another town, unless it has just the same buildings.
 - A new clue gets the number after the highest, or if a file has used the largest there is, the lowest that's free.
 - A town can be of any size. With 2,000 buildings and 6,000 clues, the page took 8 seconds to open, and up to 6 for a step.
-- A saved town that can't be read is offered as a download, exactly as it was stored. The warning and its offer stay through changes and reloads, until they're dismissed.
+- A saved town that can't be read is offered as a download, exactly as it was stored. The warning and its offer stay through changes and reloads, until they're dismissed. If there are several, each has its own warning. The last one that was dismissed stays in the browser's storage as "town.dismissed", where only a programmer can reach it.
 - Copper takes 30 years to turn green. A roof is shaded from the least to the most that it can have weathered.
 
 ## What's proved
@@ -73,6 +73,7 @@ These are proved too:
 - That each clue's bead is in the picture and clear of the others, with up to 60 clues about three buildings. Hundreds in one spot would run out of room.
 - The rest of what's drawn or said: the street's layout, the timeline, the table and the messages.
 - Dragging, playing, rearranging, undo, saving, downloading and opening files, two tabs at once, narrow windows, and that the slider doesn't cover what has the focus.
+- That a saved town that can't be read stays on offer, and downloads as it was stored.
 - That saved work outlasts a browser that's killed, by [test/crash.py](test/crash.py).
 
 As a check on meaning.stet itself, the dates are compared with trying every history of small towns.
@@ -89,7 +90,7 @@ It's all in site/src.
 | Working out the dates | links, chain, search, guess, ranges, findings, presence, dated, impact |
 | Proofs | meaning, search_proofs, range_proofs, promises |
 | Words and geometry | wording, reasoning, axis, layout, threads, shapes, drawings |
-| State | notebook, viewing, attention, dragging, editing, clue_actions, town_actions |
+| State | notebook, unreadable, viewing, attention, dragging, editing, clue_actions, town_actions |
 | Views | the rest, from app.stet down |
 
 It uses Stet's look, icons, uploads, data_table, sortable, undo, dialog, toasts, tabs, menus, tooltips and shortcuts. It leaves out three parts that might have fitted:

@@ -15,6 +15,7 @@ import ./notebook
 import ./stage { Stage }
 import ./street_form { StreetForm }
 import ./town_forms { FileForm, TownForm }
+import ./unreadable
 
 type Shortcut = undo | redo
 
@@ -37,11 +38,7 @@ view Page() {
   <div on.keydown={press(event)}>
     <Masthead/>
     <main>
-      if notebook.is_damaged {
-        <p class="alert warning">
-          "The town that was saved in this browser couldn’t be read, so this is the example."
-        </p>
-      }
+      for text in unreadable.texts { <UnreadableTown text={text}/> }
       <Stage/>
       <div class="desk">
         if attention.dispute is some(dispute) { <Contradiction dispute={dispute}/> }
@@ -54,6 +51,16 @@ view Page() {
     <dialog.ConfirmDialog/>
     <toasts.ToastList/>
     <tooltips.Tooltips/>
+  </div>
+}
+
+view UnreadableTown(text: Str) {
+  <div class="alert warning unreadable" role="alert">
+    <p>
+      "The town that was saved in this browser couldn’t be read, so the example took its place. To keep what was saved, download it before you dismiss this."
+    </p>
+    <button class="small" on.click={unreadable.download(text)}>"Download what was saved"</button>
+    <button class="small ghost" on.click={unreadable.dismiss(text)}>"Dismiss this warning"</button>
   </div>
 }
 

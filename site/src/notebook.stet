@@ -21,7 +21,8 @@ live has_saved = @saved.found is not none or @saved.is_unreadable
 pub live town = if @has_saved { @saved.value } else { @legacy.value }
 pub live findings = review(@town)
 pub live buildings = dated.along_street(@town, @findings)
-pub live is_damaged = if @has_saved { @saved.is_unreadable } else { @legacy.is_unreadable }
+pub live is_saved_unreadable = @saved.is_unreadable
+pub live is_legacy_unreadable = @legacy.is_unreadable
 pub live can_undo = @history.can_undo()
 pub live can_redo = @history.can_redo()
 
