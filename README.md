@@ -5,7 +5,7 @@ A web page for local historians who know that the bank came after the chapel, an
 - **Drag the picture or the slider,** or press Play. A building rises as a ghost in the first year that it might be standing, and turns solid once it has to be. Its copper roof then turns green.
 - **Sort by age** lifts the buildings onto a timeline, with the clues strung between them.
 - **Pick a building** to follow the clues to each end of its range.
-- **Add a clue,** and the form shows what it will do before you save it. Untick one to set it aside. In the example, tick clue 15 to see a contradiction.
+- **Add a clue,** and the form shows what it will do before you save it. Untick one to set it aside. In the example, tick clue 15 to see a contradiction, and the two buildings whose dates it disputes.
 - **The town's menu** starts a town of your own, rearranges the street, and downloads or opens a file. The browser keeps one town, and changes can be undone until the page is reloaded or another tab changes it.
 
 It's written in Stet, whose pages are experimental, and has been tried only in Chromium.
@@ -34,7 +34,7 @@ Where SPEC.md is silent, the page does this:
 - If another tab changes what an open form is editing, the form says so and won't save or delete it. If another tab deletes it, the form closes.
 - A clue is only ever saved about the buildings that were chosen for it. If another tab deletes, replaces or renames one of them, that choice goes back to "Choose…", and the rest of the form stays. That goes for a clue that's being edited too. A building of the same name in another town counts as a replacement, and a town with another name is another town, unless it has just the same buildings.
 - A new clue gets the number after the highest, or if a file has used the largest there is, the lowest that's free.
-- A town can be of any size. With 2,000 buildings and 6,000 clues, the page took 8 seconds to open, and up to 6 for a step.
+- A town can be of any size. The largest that was timed has 2,000 buildings and about 6,000 clues. It took 8 to 10 seconds to open, and up to 7 for a step. When all 2,000 followed one another in a single chain, it took 84 seconds to open.
 - A saved town that can't be read is offered as a download, exactly as it was stored. The warning and its offer stay through changes and reloads, until they're dismissed. If there are several, each has its own warning. The last one that was dismissed stays in the browser's storage as "town.dismissed", where only a programmer can reach it.
 - Copper takes 30 years to turn green. A roof is shaded from the least to the most that it can have weathered.
 
