@@ -53,7 +53,7 @@ These hold for every town, including one with clues that allow the same year, as
 These are proved too:
 
 - No clue names a building that isn't in the town, and no two buildings or clues share an id. The id for a new one is never one that's in use.
-- The clue that the form makes names only the buildings that were chosen, and only while they have the names that they were chosen by. That the form's fields hold and show those choices is only tested.
+- The clue that the form makes names only the buildings that were chosen, and only while they have the names that they were chosen by. That the form's fields hold and show those choices, and that another town's namesake doesn't count, is only tested.
 - Saving or deleting a clue, or saving a building, leaves the others as they were. A clue keeps its place if just its source changes, and otherwise becomes the newest. Deleting a building removes just the clues that mention it.
 - A file is accepted just when it reads as a town that has no blank name, no two buildings of the same name, and no clue that compares a building with itself. What counts as blank or the same is only tested.
 - The text for a download is made just when the town passes those checks, and it reads back as the same town. That the menu downloads that text is only tested.
