@@ -16,13 +16,14 @@ It's written in Stet, whose pages are experimental, and has been tried only in C
 
 ## The rules that it keeps
 
-1. A building turns solid only once every date allowed by the clues has it standing.
-2. Adding a consistent clue never widens a range of years.
+1. A building is solid just when every history allowed by the clues has it standing, and gone just when every one has it down.
+2. Adding a consistent clue never widens a range of years, for either of a building's dates.
 3. Contradictory clues are shown as a chain that you can inspect.
+4. No building comes down before it's built, and ticking "No longer standing" never moves the range in which any building was built.
 
 Where SPEC.md is silent, the page does this:
 
-- Dates are whole years from 1 to 9999, and a building stands from the year that it's built. "Before 1858" and "after 1821" leave those years out, and "between" includes both ends. Nothing is ever pulled down.
+- Dates are whole years from 1 to 9999, and a building stands from the year that it's built. "Before 1858" and "after 1821" leave those years out, and "between" includes both ends.
 - One building is "before" or "after" another by at least 1 year, unless the clue says 0, which allows the same year. The page knows no order within a year, so two such clues that point at each other just mean the same year.
 - A town has a period in which all of its buildings went up. Its two ends count as clues, and can be links in a contradiction. So the period alone dates a building that has no clues.
 - A clue is *in force* unless it's set aside, or contradicts the older clues in force. One that does is kept and marked as in dispute, and counts as soon as the contradiction is mended. Only clues in force decide the dates, so there's always a skyline to show.
@@ -30,13 +31,33 @@ Where SPEC.md is silent, the page does this:
 - A clue counts as the newest once its meaning is changed or it's trusted again. So making a clue stricter can put it in dispute, and widen ranges. The form shows that beforehand.
 - Deleting a building deletes the clues that mention it.
 - Changing the period or deleting a building says which dates moved, as saving a clue does. If none moved, they say nothing of dates. Nor do Undo, Redo and opening another town.
-- A town and its buildings need names, no two buildings can have the same one, and a clue can't compare a building with itself. A file that breaks one of these is refused, with the reason. A town that the browser has already saved still opens, but has to be mended before it can be downloaded.
+- A town and its buildings need names, no two buildings can have the same one, and a clue can't compare a date with itself. A file that breaks one of these is refused, with the reason. A town that the browser has already saved still opens, but has to be mended before it can be downloaded.
 - If another tab changes what an open form is editing, the form says so and won't save or delete it. If another tab deletes it, the form closes.
 - A clue is only ever saved about the buildings that were chosen for it. If another tab deletes, replaces or renames one of them, that choice goes back to "Choose…", and the rest of the form stays. That goes for a clue that's being edited too. A building of the same name in another town counts as a replacement, and a town with another name is another town, unless it has just the same buildings.
 - A new clue gets the number after the highest, or if a file has used the largest there is, the lowest that's free.
 - A town can be of any size. The largest that was timed has 2,000 buildings and about 6,000 clues. It took 8 to 10 seconds to open, and up to 7 for a step. When all 2,000 followed one another in a single chain, it took 84 seconds to open.
 - A saved town that can't be read is offered as a download, exactly as it was stored. The warning and its offer stay through changes and reloads, until they're dismissed. If there are several, each has its own warning. The last one that was dismissed stays in the browser's storage as "town.dismissed", where only a programmer can reach it.
 - Copper takes 30 years to turn green. A roof is shaded from the least to the most that it can have weathered.
+
+For buildings that are lost:
+
+- One that's "No longer standing" has a second date, when it came down. It stands from the year that it's built through the year that it comes down, which may be the same. So it may never be solid. Once it's gone it leaves footings, and the tally counts "gone" in a town that has a lost building.
+- "Everything lost was gone by" is the last year in which one can have come down, and counts as a clue. Left blank, it follows the period's last year, and it can't be earlier. The slider runs at least a year past it.
+- Either side of a clue about a date can be a lost building's coming down, and a clue can compare a building's own two dates. A chain can pass through both, by a link that says it can't come down before it's built.
+- "Was standing in" is for any building. Of one that isn't lost, it says only that it was built by then. If the year is after everything lost was gone, ticking "No longer standing" puts that clue in dispute.
+- "Was built on the site of" means in the year that the other came down, or later. The other has to be another building, and lost. Each keeps its own plot, and the clue says nothing of any third building on that site.
+- Unticking "No longer standing" deletes the clues about that building's coming down or its site, even those that are set aside. The page says how many and which dates moved, and Undo restores them. "Was standing in" clues stay. A date that appears or goes with the tick doesn't count as having moved.
+- A clue that needs a building to be lost can't be saved unless it is. If another tab unticks it, a new clue's form keeps all that was entered, and says why it won't save.
+- A file that breaks one of these is refused, with the reason.
+- The mark of a dispute is the building's, whichever of its dates the clue names.
+- No sentence calls a building standing when it may have gone. Of a lost one, and of the period in a town that has one, the page says "built by" in place of "standing by".
+- A lost building's "Roof green" years are given only if it's certainly standing in the last of them. Sorting goes by when buildings were built.
+
+To keep a busy town readable:
+
+- On the timeline, a clue's thread is faded unless some building's "How we know" cites it, it's in the contradiction on show, or its bead has the pointer or the focus.
+- The list of clues can be narrowed to those that name the picked building, and says so. It follows the pick, and is whole again once the building is put away.
+- A name of up to 30 characters is shown in full on its nameplate and on the timeline. A longer one is cut to 30.
 
 ## What's proved
 
