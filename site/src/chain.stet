@@ -2,7 +2,7 @@
 import ./clues { Clue, Dating, year_of }
 import ./links { Link, all_hold }
 
-// Taken together, the links say that `end` went up at least `gap` years after `start`.
+// Taken together, the links say that the date `end` is at least `gap` years after `start`.
 pub type Chain {
   pub readonly start: Int,
   pub readonly end: Int,
@@ -31,7 +31,7 @@ pub fn Chain.preceded_by(self, link: Link) -> Chain {
   Chain { start: link.from, end: @end, gap: link.gap + @gap, links: [link] + @links }
 }
 
-// Whether the chain has something going up later than itself.
+// Whether the chain has a date coming later than itself.
 pub fn Chain.is_absurd(self) -> Bool {
   claim if result {
     every dating: Dating { not all_hold(@links, dating) }
@@ -44,4 +44,4 @@ pub spec fn Chain.cites(self, clue: Clue) -> Bool {
   any link in @links { link.reason == :clue(clue.id) }
 }
 
-pub spec fn Chain.visits_no_building_twice(self) -> Bool { @links.all_distinct(link => link.to) }
+pub spec fn Chain.visits_no_date_twice(self) -> Bool { @links.all_distinct(link => link.to) }

@@ -14,6 +14,11 @@ test "a clue that was saved with no least delay still means at least a year" {
   expect not text.contains("least") and read_town(text) == town
 }
 
+test "a file from before buildings could be lost opens with nothing lost" {
+  text = `{"name":"Testbury","period":{"first":1800,"last":1900},"buildings":[{"id":1,"name":"Chapel","kind":"chapel"},{"id":2,"name":"Bank","kind":"bank"},{"id":3,"name":"Inn","kind":"inn"}],"clues":[{"id":1,"subject":2,"fact":{"after":[1,{"least":1}]},"source":"","is_set_aside":false}]}`
+  expect read_town(text) == town_with([(bank, :after(chapel, Delay {}))])
+}
+
 test "a file with a blank name is refused" {
   text = json.encode(town_with([]))
   blank = each("", "  ", "\u{a0}\u{feff}")

@@ -1,57 +1,77 @@
-// What a historian can say about a building's date, and what each statement means.
+// What a historian can say about a building's dates, and what each statement means.
 import json { Json }
 
 pub type Id = Int where it >= 1
 pub type Year = Int where 1 <= it <= 9999, "Enter a year from 1 to 9999."
 pub type Years = Int where 0 <= it <= 9999, "Enter a number of years from 0 to 9999."
 
+// Names one of a town's uncertain dates. A building's id names the year that it was built, and
+// minus that id names its fall, which is the year that it came down. Only a lost building has a
+// fall.
+pub type Date = Int where it != 0 and it >= -Int.max_value()
+
+pub fn fall_of(building: Id) -> Date { -building }
+pub fn is_fall(date: Int) -> Bool { date < 0 }
+pub fn building_of(date: Date) -> Id { date.abs() }
+
 // A run of years, which includes both of its ends.
 pub data Period { first: Year, last: Year } where first <= last
 
-// How long after one building another came. A `least` of 0 allows the same year.
+// How long after one date another came. A `least` of 0 allows the same year.
 pub data Delay { least: Years = 1, most: Years? = none } where least <= (most else least)
 
 pub type Fact =
-  | after(Id, Delay)
-  | before(Id, Delay)
-  | within(Id, Years)
+  | after(Date, Delay)
+  | before(Date, Delay)
+  | within(Date, Years)
   | after_year(Year)
   | before_year(Year)
   | during(Period)
 
 // A clue that's set aside stays in the notebook, but has no say in the dates.
-pub data Clue { key id: Id, subject: Id, fact: Fact, source: Text = "", is_set_aside: Bool = false }
+pub data Clue {
+  key id: Id,
+  subject: Date,
+  fact: Fact,
+  source: Text = "",
+  is_set_aside: Bool = false,
+}
 
 pub Period is Json
 pub Clue is Json
 
-// The building that the subject is compared with, if there is one.
-pub fn Clue.other(self) -> Id? {
+// The date that the subject is compared with, if there is one.
+pub fn Clue.other(self) -> Date? {
   match @fact {
     :after(other, _) | :before(other, _) | :within(other, _) => other
     :after_year(_) | :before_year(_) | :during(_) => none
   }
 }
 
-pub fn Clue.mentions(self, building: Int) -> Bool {
+pub fn Clue.is_about(self, date: Int) -> Bool {
   claim result == match @fact {
-    :after(other, _) | :before(other, _) | :within(other, _) =>
-      building == @subject or building == other
-    else => building == @subject
+    :after(other, _) | :before(other, _) | :within(other, _) => date == @subject or date == other
+    else => date == @subject
   }
 
-  @subject == building or (@other() is some(other) and other == building)
+  @subject == date or (@other() is some(other) and other == date)
 }
 
-// One way that history might have gone: a year for each building's id.
+pub fn Clue.mentions(self, building: Id) -> Bool {
+  claim result == (@is_about(building) or @is_about(-building))
+
+  @is_about(building) or @is_about(fall_of(building))
+}
+
+// One way that history might have gone: a year for each date.
 pub type Dating = SpecMap<Int, Int>
 
-// The calendar counts as a building that went up in the year 0. A clue about a year is then just
-// another clue about the time between two buildings.
+// The calendar counts as a date that's always the year 0. A clue about a year is then just another
+// clue about the time between two dates.
 pub const calendar = 0
 
-pub spec fn year_of(dating: Dating, building: Int) -> Int {
-  if building == calendar { 0 } else { dating.get(building) else 0 }
+pub spec fn year_of(dating: Dating, date: Int) -> Int {
+  if date == calendar { 0 } else { dating.get(date) else 0 }
 }
 
 // This is the meaning of a clue, by which all the claims about dates are judged.

@@ -12,7 +12,7 @@ pub fn along_street(town: Town, found: Findings) -> List<Dated> {
     id: it.id,
     name: it.name,
     kind: it.kind,
-    range: found.ranges.of_building(it.id),
+    range: found.ranges.of_date(it.id),
     is_disputed: not found.disputes_about(it.id).is_empty(),
   })
 }

@@ -1,6 +1,6 @@
 // Weighs a town's clues one at a time, and says what follows from them.
 import ./chain { Chain }
-import ./clues { Clue }
+import ./clues { Clue, Id }
 import ./guess { Guess }
 import ./meaning { are_about, are_consistent, fits, in_force }
 import ./ranges { Ranges }
@@ -59,7 +59,7 @@ pub fn Findings.dispute_over(self, clue: Int) -> Dispute? {
 }
 
 // The disputes whose clues name the building. The other links of their chains don't count.
-pub fn Findings.disputes_about(self, building: Int) -> List<Dispute> {
+pub fn Findings.disputes_about(self, building: Id) -> List<Dispute> {
   claim every dispute in result { @disputes.has(dispute) and dispute.clue.mentions(building) }
   claim every dispute in @disputes {
     if dispute.clue.mentions(building) { result.has(dispute) }
@@ -74,7 +74,7 @@ spec fn Dispute.is_fair(self, town: Town, accepted: [Clue]) -> Bool {
     and not @clue.is_set_aside
     and @chain.is_absurd()
     and @chain.cites(@clue)
-    and @chain.visits_no_building_twice()
+    and @chain.visits_no_date_twice()
     and every link in @chain.links { link.is_backed_by(town, accepted + [@clue]) }
 }
 

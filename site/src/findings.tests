@@ -1,4 +1,4 @@
-import ./clues { Delay, Fact, Id, Period }
+import ./clues { Date, Delay, Fact, Period }
 import ./dated
 import ./links { Reason }
 import ./town { Building }
@@ -16,7 +16,7 @@ test "a clue that contradicts older ones is disputed, and newer ones still count
   expect found.in_force.map(it => it.id) == [1, 2, 3, 5]
   expect found.disputes.map(it => it.clue.id) == [4]
   expect found.disputes[0].chain.links.map(it => it.reason) == [:clue(4), :clue(1), :clue(3)]
-  expect found.ranges.of_building(bank) == ranges.Range { earliest: 1852, latest: 1859 }
+  expect found.ranges.of_date(bank) == ranges.Range { earliest: 1852, latest: 1859 }
 }
 
 test "setting an older clue aside ends the dispute" {
@@ -24,7 +24,7 @@ test "setting an older clue aside ends the dispute" {
   town.put_clue(Clue { ..town.clues[0], is_set_aside: true })
   found = review(town)
   expect found.disputes.is_empty()
-  expect found.ranges.of_building(bank) == ranges.Range { earliest: 1800, latest: 1839 }
+  expect found.ranges.of_date(bank) == ranges.Range { earliest: 1800, latest: 1839 }
 }
 
 test "the first and last years there are can be weighed" {
@@ -41,8 +41,7 @@ test "the first and last years there are can be weighed" {
     )
   )
   expect found.disputes.map(it => (it.clue.id, it.chain.gap)) == [(1, 1), (2, 1), (3, 1)]
-  expect [chapel, bank, inn].map(id => span(found.ranges.of_building(id)))
-    == ["1–9999", "9999", "1"]
+  expect [chapel, bank, inn].map(id => span(found.ranges.of_date(id))) == ["1–9999", "9999", "1"]
 }
 
 // What follows compares `review` with trying every history of a town that lasts six years.
@@ -80,7 +79,7 @@ fn every_history() -> List<List<Int>> {
 }
 
 test "the findings are those of trying every history" (sketches: List<Sketch>) {
-  town = town_with(sketches.map(it => (Id(it.subject), it.fact())), period: Period {
+  town = town_with(sketches.map(it => (Date(it.subject), it.fact())), period: Period {
     first: 1801,
     last: 1806,
   })
@@ -94,8 +93,8 @@ test "the findings are those of trying every history" (sketches: List<Sketch>) {
   found = review(town)
   expect found.disputes.map(it => it.clue) == disputed
   for id in 1..=3 {
-    expect histories.map(years => years[id]).min() == found.ranges.of_building(id).earliest
-    expect histories.map(years => years[id]).max() == found.ranges.of_building(id).latest
+    expect histories.map(years => years[id]).min() == found.ranges.of_date(id).earliest
+    expect histories.map(years => years[id]).max() == found.ranges.of_date(id).latest
   }
 
   for building in dated.along_street(town, found) {
@@ -157,5 +156,5 @@ test "a delay travels the whole street, though its clues were entered from the f
 
   town.put_clue(Clue { id: 1, subject: 1, fact: :after_year(1870) })
   found = review(town)
-  expect found.disputes.is_empty() and span(found.ranges.of_building(30)) == "1900"
+  expect found.disputes.is_empty() and span(found.ranges.of_date(30)) == "1900"
 }

@@ -57,8 +57,8 @@ fn rival_towns(form: Str) -> List<Town> {
     }
     else => {
       rivals[0].name = "Elsewhere"
-      rivals[1].period = Period { first: 1700, last: 1900 }
-      rivals[2].period = Period { first: 1790, last: 1950 }
+      rivals[1].set_period(Period { first: 1700, last: 1900 })
+      rivals[2].set_period(Period { first: 1790, last: 1950 })
     }
   }
 

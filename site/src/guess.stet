@@ -1,22 +1,26 @@
 // Quickly finds one history that fits the clues in force, which saves a search for each of them.
 // Nothing proves that it's a good guess. `review` checks it, so a bad one could only cost time.
-import ./clues { Clue, Dating, calendar, year_of }
+import ./clues { Clue, Dating, calendar, fall_of, is_fall, year_of }
 import ./links { Link }
 import ./meaning { fits }
 import ./town { Town }
 
-// A year for each building's id.
+// A year for each date.
 pub type Guess { years: Map<Int, Int> }
   claim every _, year in @years { 1 <= year <= 9999 }
 
-// The links in force that start at each building.
+// The links in force that start at each date.
 type Onward = Map<Int, List<Link>>
 
-// Every building starts in the town's first year, and is put off just as far as the clues require.
+// Every date starts in the town's first year, and is put off just as far as the clues require.
 pub fn Guess.new(town: Town) -> Guess {
   claim fits(town, [], result.dating())
 
   var guess = Guess { years: Map.of(town.buildings, it => (Int(it.id), Int(town.period.first))) }
+  for building in town.buildings {
+    if building.is_lost { guess.years[fall_of(building.id)] = town.period.first }
+  }
+
   var onward: Onward = Map()
   for clue in town.clues {
     if clue.is_set_aside { continue }
@@ -31,27 +35,33 @@ pub fn Guess.new(town: Town) -> Guess {
   guess
 }
 
-// Moves buildings to later years until the added links hold too, or gives none if they never will.
+// Moves dates to later years until the added links hold too, or gives none if they never will.
 fn Guess.put_off(self, town: Town, added: [Link], onward: Onward) -> Guess? {
   proved require fits(town, [], @dating())
   claim if result is some(later) { fits(town, [], later.dating()) }
 
   var later = copy self, pending: List<Link> = copy added
 
-  // A delay that's passed on more times than there are buildings is going round in a circle.
-  for _ in 0..=town.buildings.size {
+  // A delay that's passed on more times than there are dates is going round in a circle.
+  for _ in 0..=@years.size {
     var moved = Set<Int>()
     for link in pending {
       if later.keeps(link) { continue }
       year = later.year(link.from) + link.gap
-      if link.to == calendar or year > town.period.last { return none }
+      if link.to == calendar or year > town.last_year_for(link.to) { return none }
       later.years[link.to] = year
       moved.add(link.to)
+
+      // A lost building can't come down before it's built.
+      if not is_fall(link.to) and later.years.get(-link.to) is some(fall) and fall < year {
+        later.years[-link.to] = year
+        moved.add(-link.to)
+      }
     }
 
     if moved.is_empty() { return later }
     pending.clear()
-    for building in moved { pending.extend(onward.get(building) else continue) }
+    for date in moved { pending.extend(onward.get(date) else continue) }
   }
 
   none
@@ -65,10 +75,10 @@ pub fn Guess.agrees_with(self, clue: Clue) -> Bool {
 
 fn Guess.keeps(self, link: Link) -> Bool { @year(link.to) >= @year(link.from) + link.gap }
 
-fn Guess.year(self, building: Int) -> Int {
-  claim result == year_of(@dating(), building)
+fn Guess.year(self, date: Int) -> Int {
+  claim result == year_of(@dating(), date)
 
-  if building == calendar { 0 } else { @years.get(building) else 0 }
+  if date == calendar { 0 } else { @years.get(date) else 0 }
 }
 
 pub spec fn Guess.dating(self) -> Dating { SpecMap.of(@years) }

@@ -1,31 +1,38 @@
 // Every clue comes down to one or two statements of the same form, which are called links.
-import ./clues { Clue, Dating, Delay, Id, Period, calendar, year_of }
-import ./town { Town, has_id }
+import ./clues { Clue, Dating, Delay, Id, calendar, fall_of, is_fall, year_of }
+import ./town { Building, Town, has_date, has_id }
 
-// Where a link comes from: one end of the town's period, or a clue.
-pub type Reason = founding | survey | clue(Id)
+// Where a link comes from: one end of the town's period, the year by which everything lost was
+// gone, the rule that a building can't come down before it's built, or a clue.
+pub type Reason = founding | survey | last_fall | lifetime(building: Id) | clue(Id)
 
 // The largest gap is that of a building that went up after 9999.
 pub type Gap = Int where -10_000 <= it <= 10_000
 
-// `to` went up at least `gap` years after `from`. A gap of -5 thus means "at most 5 years before".
+// The date `to` is at least `gap` years after `from`. A gap of -5 thus means "at most 5 years
+// before".
 pub data Link { from: Int, to: Int, gap: Gap, reason: Reason }
 
 pub spec fn Link.holds(self, dating: Dating) -> Bool {
   year_of(dating, @to) >= year_of(dating, @from) + @gap
 }
 
-pub spec fn Link.touches(self, building: Int) -> Bool { @from == building or @to == building }
+pub spec fn Link.touches(self, date: Int) -> Bool { @from == date or @to == date }
 
 pub spec fn all_hold(links: [Link], dating: Dating) -> Bool {
   every link in links { link.holds(dating) }
 }
 
-// The link follows from the reason that it gives, which is the town's period or one of these clues.
+// The link follows from the reason that it gives, which is the town's own or one of these clues.
 pub spec fn Link.is_backed_by(self, town: Town, clues: [Clue]) -> Bool {
   match @reason {
     :founding => @from == calendar and has_id(town.buildings, @to) and @gap == town.period.first
     :survey => @to == calendar and has_id(town.buildings, @from) and @gap == -town.period.last
+    :last_fall => @to == calendar
+      and is_fall(@from)
+      and has_date(town.buildings, @from)
+      and @gap == -(town.gone_by else town.period.last)
+    :lifetime(id) => @from == id and @to == -id and has_date(town.buildings, @to) and @gap == 0
     :clue(id) => any clue in clues { clue.id == id and @follows_from(clue) }
   }
 }
@@ -51,11 +58,17 @@ pub fn of_clue(clue: Clue) -> List<Link> {
   }
 }
 
-// The links that keep a building within its town's period.
-pub fn of_period(period: Period, building: Id) -> List<Link> {
+// The links that hold for a building before any clue is counted.
+pub fn of_building(town: Town, building: Building) -> List<Link> {
+  (id, fall) = (building.id, fall_of(building.id))
+  founding = Link { from: calendar, to: id, gap: town.period.first, reason: :founding }
+  survey = Link { from: id, to: calendar, gap: -town.period.last, reason: :survey }
+  if not building.is_lost { return [founding, survey] }
   [
-    Link { from: calendar, to: building, gap: period.first, reason: :founding },
-    Link { from: building, to: calendar, gap: -period.last, reason: :survey },
+    founding,
+    survey,
+    Link { from: id, to: fall, gap: 0, reason: :lifetime(id) },
+    Link { from: fall, to: calendar, gap: -town.last_fall(), reason: :last_fall },
   ]
 }
 

@@ -4,7 +4,9 @@ import ./town { Town, has_all_of }
 
 // Whether history could have gone this way.
 pub spec fn fits(town: Town, clues: [Clue], dating: Dating) -> Bool {
-  is_in_period(town, dating) and every clue in clues { clue.allows(dating) }
+  is_in_period(town, dating)
+    and are_falls_in_order(town, dating)
+    and every clue in clues { clue.allows(dating) }
 }
 
 spec fn is_in_period(town: Town, dating: Dating) -> Bool {
@@ -13,15 +15,24 @@ spec fn is_in_period(town: Town, dating: Dating) -> Bool {
   }
 }
 
+// A lost building comes down in the year that it's built or later, and by the year when all had.
+spec fn are_falls_in_order(town: Town, dating: Dating) -> Bool {
+  every building in town.buildings {
+    if building.is_lost {
+      year_of(dating, building.id)
+        <= year_of(dating, -building.id)
+        <= (town.gone_by else town.period.last)
+    }
+  }
+}
+
 pub spec fn are_consistent(town: Town, clues: [Clue]) -> Bool {
   any dating: Dating { fits(town, clues, dating) }
 }
 
-// Whether the clues allow the building to have gone up in that year.
-pub spec fn is_possible(town: Town, clues: [Clue], building: Int, year: Int) -> Bool {
-  any dating: Dating {
-    fits(town, clues, dating) and year_of(dating, building) == year
-  }
+// Whether the clues allow the date to be that year.
+pub spec fn is_possible(town: Town, clues: [Clue], date: Int, year: Int) -> Bool {
+  any dating: Dating { fits(town, clues, dating) and year_of(dating, date) == year }
 }
 
 pub spec fn are_about(town: Town, clues: [Clue]) -> Bool {

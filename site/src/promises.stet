@@ -16,7 +16,7 @@ pub proof fn solid_means_certain(town: Town, building: Building, year: Int) {
   require town.buildings.has(building) and review(town) returns _
 
   spec evidence = in_force(town, town.clues)
-  spec range = review(town).ranges.of_building(building.id)
+  spec range = review(town).ranges.of_date(building.id)
   claim (presence(range, year) == :solid) == every dating: Dating {
     if fits(town, evidence, dating) { year_of(dating, building.id) <= year }
   }
@@ -42,7 +42,7 @@ pub proof fn each_building_shows_its_range(town: Town, at: Size) {
   spec building = town.buildings[at]
   claim street.size == town.buildings.size
   claim street[at].id == building.id and street[at].name == building.name
-  claim street[at].range == review(town).ranges.of_building(building.id)
+  claim street[at].range == review(town).ranges.of_date(building.id)
   claim street[at].range.is_exact(town, in_force(town, town.clues), building.id)
 }
 
@@ -51,8 +51,8 @@ pub proof fn a_new_clue_never_widens(before: Town, clue: Clue, after: Town, buil
   require have_same_street(before, after) and after.clues == before.clues + [clue]
   require before.buildings.has(building) and review(before) returns _ and review(after) returns _
 
-  spec was = review(before).ranges.of_building(building.id)
-  spec now = review(after).ranges.of_building(building.id)
+  spec was = review(before).ranges.of_date(building.id)
+  spec now = review(after).ranges.of_date(building.id)
   claim was.earliest <= now.earliest <= now.latest <= was.latest
 
   same_street_same_verdicts(before, after, before.clues)
@@ -72,8 +72,8 @@ pub proof fn the_form_never_widens(before: Town, draft: ClueDraft, clue: Clue, b
 
   require review(before) returns _ and review(after) returns _
 
-  spec was = review(before).ranges.of_building(building.id)
-  spec now = review(after).ranges.of_building(building.id)
+  spec was = review(before).ranges.of_date(building.id)
+  spec now = review(after).ranges.of_date(building.id)
   claim after.clues == before.clues + [clue]
   claim was.earliest <= now.earliest <= now.latest <= was.latest
 
@@ -92,8 +92,8 @@ pub proof fn trusting_never_widens(before: Town, clue: Clue, building: Building)
 
   require review(before) returns _ and review(after) returns _
 
-  spec was = review(before).ranges.of_building(building.id)
-  spec now = review(after).ranges.of_building(building.id)
+  spec was = review(before).ranges.of_date(building.id)
+  spec now = review(after).ranges.of_date(building.id)
   claim was.earliest <= now.earliest <= now.latest <= was.latest
 
   others = before.clues.filter(it => it.id != clue.id)
@@ -112,8 +112,8 @@ pub proof fn a_shorter_period_never_widens(before: Town, after: Town, building: 
   require are_consistent(after, in_force(before, before.clues))
   require before.buildings.has(building) and review(before) returns _ and review(after) returns _
 
-  spec was = review(before).ranges.of_building(building.id)
-  spec now = review(after).ranges.of_building(building.id)
+  spec was = review(before).ranges.of_date(building.id)
+  spec now = review(after).ranges.of_date(building.id)
   claim was.earliest <= now.earliest <= now.latest <= was.latest
 
   shorter_period_same_verdicts(before, after, before.clues)
@@ -148,7 +148,7 @@ pub proof fn each_dispute_has_its_chain(town: Town, clue: Clue) {
     dispute.clue == clue
       and dispute.chain.is_absurd()
       and dispute.chain.cites(clue)
-      and dispute.chain.visits_no_building_twice()
+      and dispute.chain.visits_no_date_twice()
       and every link in dispute.chain.links { link.is_backed_by(town, evidence + [clue]) }
   }
 
@@ -246,8 +246,8 @@ proof fn more_evidence_never_widens(before: Town, after: Town, building: Buildin
   require is_drawn_in(before, after) and every clue in older { newer.has(clue) }
   require before.buildings.has(building) and review(before) returns _ and review(after) returns _
 
-  spec was = review(before).ranges.of_building(building.id)
-  spec now = review(after).ranges.of_building(building.id)
+  spec was = review(before).ranges.of_date(building.id)
+  spec now = review(after).ranges.of_date(building.id)
   claim was.earliest <= now.earliest <= now.latest <= was.latest
 
   prove every dating: Dating {

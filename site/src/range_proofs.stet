@@ -7,19 +7,23 @@ import ./meaning { are_consistent, fits, is_possible }
 import ./search {
   Chains, Direction, are_drawn_from, can_hold_away_from, hold_away_from, is_settled,
 }
-import ./town { Building, Town, has_id }
+import ./town { Building, Town, has_date }
 
-// The links say just what the clues do, and tie each building to the calendar in both directions.
+// The links say just what the clues do, and tie each date to the calendar in both directions.
 pub spec fn stand_for(all: [Link], town: Town, clues: [Clue]) -> Bool {
   (every dating: Dating { all_hold(all, dating) == fits(town, clues, dating) })
     and (every link in all { is_in(town, link.from) and is_in(town, link.to) })
     and every building in town.buildings {
       joins(all, calendar, building.id, town.period.first)
         and joins(all, building.id, calendar, -town.period.last)
+        and if building.is_lost {
+          joins(all, building.id, -building.id, 0)
+            and joins(all, -building.id, calendar, -town.last_fall())
+        }
     }
 }
 
-spec fn is_in(town: Town, id: Int) -> Bool { id == calendar or has_id(town.buildings, id) }
+spec fn is_in(town: Town, id: Int) -> Bool { id == calendar or has_date(town.buildings, id) }
 
 spec fn joins(all: [Link], from: Int, to: Int, years: Int) -> Bool {
   any link in all { link.from == from and link.to == to and link.gap == years }
@@ -32,8 +36,14 @@ spec fn dating_by(buildings: [Building], year: fn(Int) -> Int) -> Dating {
     if 1 <= year(it.id) <= 9999 { year_of(result, it.id) == year(it.id) }
   }
 
+  claim every it in buildings {
+    if 1 <= year(-it.id) <= 9999 { year_of(result, -it.id) == year(-it.id) }
+  }
+
   first = buildings.first() else return SpecMap<Int, Int>()
-  dating_by(buildings[1..], year).with_entry(first.id, max(1, min(year(first.id), 9999)))
+  dating_by(buildings[1..], year)
+    .with_entry(first.id, max(1, min(year(first.id), 9999)))
+    .with_entry(-first.id, max(1, min(year(-first.id), 9999)))
 }
 
 spec fn is_finished(chains: Chains, all: [Link], direction: Direction) -> Bool {
@@ -56,7 +66,7 @@ proof fn reaches_all(
     if is_in(town, id) { chains.has(id) }
   }
 
-  // The search gets from its origin to the calendar, and from there to every building.
+  // The search gets from its origin to the calendar, and from there to every date.
   prove chains.has(calendar)
 }
 
@@ -80,7 +90,7 @@ pub proof fn new_clue_is_to_blame(town: Town, accepted: [Clue], clue: Clue, chai
   }
 }
 
-// The gaps from any one building become a history, once they're shifted to put the calendar at 0.
+// The gaps from any one date become a history, once they're shifted to put the calendar at 0.
 pub proof fn settling_shows_consistency(
   town: Town,
   clues: [Clue],
@@ -105,25 +115,25 @@ pub proof fn settling_shows_consistency(
   prove all_hold(all, dating)
 }
 
-// Put off every building by the same number of years from its earliest, but none past its latest.
+// Put off every date by the same number of years from its earliest, but none past its latest.
 proof fn year_between_is_possible(
   town: Town,
   clues: [Clue],
   all: [Link],
   forward: Chains,
   backward: Chains,
-  building: Building,
+  date: Int,
   year: Int,
 ) {
-  require stand_for(all, town, clues) and town.buildings.has(building)
+  require stand_for(all, town, clues) and has_date(town.buildings, date)
   require is_finished(forward, all, :forward) and is_finished(backward, all, :backward)
-  require gap(forward, building.id) <= year <= -gap(backward, building.id)
-  claim is_possible(town, clues, building.id, year)
+  require gap(forward, date) <= year <= -gap(backward, date)
+  claim is_possible(town, clues, date, year)
 
   reaches_all(town, clues, all, forward, calendar, :forward)
   reaches_all(town, clues, all, backward, calendar, :backward)
 
-  delay = year - gap(forward, building.id)
+  delay = year - gap(forward, date)
   dating = dating_by(town.buildings, id => min(gap(forward, id) + delay, -gap(backward, id)))
   prove every id: Int {
     if is_in(town, id) {
@@ -140,28 +150,28 @@ pub proof fn ends_are_exact(
   all: [Link],
   forward: Chains,
   backward: Chains,
-  building: Building,
+  date: Int,
 ) {
   require stand_for(all, town, clues)
-    and town.buildings.has(building)
+    and has_date(town.buildings, date)
     and are_consistent(town, clues)
   require is_finished(forward, all, :forward) and is_finished(backward, all, :backward)
 
-  spec earliest = gap(forward, building.id)
-  spec latest = -gap(backward, building.id)
-  claim forward.has(building.id) and backward.has(building.id)
-  claim town.period.first <= earliest <= latest <= town.period.last
+  spec earliest = gap(forward, date)
+  spec latest = -gap(backward, date)
+  claim forward.has(date) and backward.has(date)
+  claim town.period.first <= earliest <= latest <= town.last_year_for(date)
   claim every year: Int {
-    (earliest <= year <= latest) == is_possible(town, clues, building.id, year)
+    (earliest <= year <= latest) == is_possible(town, clues, date, year)
   }
 
   reaches_all(town, clues, all, forward, calendar, :forward)
   reaches_all(town, clues, all, backward, calendar, :backward)
   prove every dating: Dating {
-    if fits(town, clues, dating) { earliest <= year_of(dating, building.id) <= latest }
+    if fits(town, clues, dating) { earliest <= year_of(dating, date) <= latest }
   }
 
-  prove every year in earliest..=latest { is_possible(town, clues, building.id, year) } by {
-    year_between_is_possible(town, clues, all, forward, backward, building, year)
+  prove every year in earliest..=latest { is_possible(town, clues, date, year) } by {
+    year_between_is_possible(town, clues, all, forward, backward, date, year)
   }
 }

@@ -1,54 +1,58 @@
-// Narrows each building's date to the years that some clues allow, or shows that they allow none.
+// Narrows each of a town's dates to the years that some clues allow, or shows that they allow none.
 import ./chain { Chain }
 import ./clues { Clue, Dating, Id, calendar, year_of }
 import ./links { Link, all_hold }
 import ./meaning { are_about, are_consistent, fits, is_possible }
 import ./range_proofs
 import ./search { Chains, strongest_chains }
-import ./town { Town, has_id }
+import ./town { Town, has_date }
 
-// The years in which a building may have gone up.
+// The years that a date may be.
 pub data Range { earliest: Int, latest: Int }
 
 pub fn Range.size(self) -> Int { @latest - @earliest + 1 }
 
-// A chain from the calendar to a building gives its earliest year, and one back gives its latest.
+// A chain from the calendar to a date gives its earliest year, and one back gives its latest.
 pub type Ranges { from_calendar: Chains, to_calendar: Chains }
 
-pub fn Ranges.why_earliest(self, building: Int) -> read Chain {
-  @from_calendar.get(building) else panic("no such building")
+pub fn Ranges.why_earliest(self, date: Int) -> read Chain {
+  @from_calendar.get(date) else panic("no such date")
 }
 
-pub fn Ranges.why_latest(self, building: Int) -> read Chain {
-  @to_calendar.get(building) else panic("no such building")
+pub fn Ranges.why_latest(self, date: Int) -> read Chain {
+  @to_calendar.get(date) else panic("no such date")
 }
 
-pub fn Ranges.of_building(self, id: Int) -> Range {
-  Range { earliest: @why_earliest(id).gap, latest: -@why_latest(id).gap }
+pub fn Ranges.of_date(self, date: Int) -> Range {
+  Range { earliest: @why_earliest(date).gap, latest: -@why_latest(date).gap }
 }
 
-// Each building's range holds every year that's possible for it, and no other.
+// Each date's range holds every year that's possible for it, and no other.
 pub spec fn Ranges.are_exact(self, town: Town, clues: [Clue]) -> Bool {
-  every building in town.buildings { @is_exact_for(town, clues, building.id) }
-}
-
-spec fn Ranges.is_exact_for(self, town: Town, clues: [Clue], id: Int) -> Bool {
-  @from_calendar.has(id) and @to_calendar.has(id) and @of_building(id).is_exact(town, clues, id)
-}
-
-pub spec fn Range.is_exact(self, town: Town, clues: [Clue], building: Int) -> Bool {
-  town.period.first <= @earliest <= @latest <= town.period.last and every year: Int {
-    (@earliest <= year <= @latest) == is_possible(town, clues, building, year)
+  every date: Int {
+    if has_date(town.buildings, date) { @is_exact_for(town, clues, date) }
   }
 }
 
-// Each end of a range is explained by a chain to or from its building, made of these clues.
+spec fn Ranges.is_exact_for(self, town: Town, clues: [Clue], date: Int) -> Bool {
+  @from_calendar.has(date) and @to_calendar.has(date) and @of_date(date).is_exact(town, clues, date)
+}
+
+pub spec fn Range.is_exact(self, town: Town, clues: [Clue], date: Int) -> Bool {
+  town.period.first <= @earliest <= @latest <= town.last_year_for(date) and every year: Int {
+    (@earliest <= year <= @latest) == is_possible(town, clues, date, year)
+  }
+}
+
+// Each end of a range is explained by a chain to or from its date, made of these clues.
 pub spec fn Ranges.are_explained(self, town: Town, clues: [Clue]) -> Bool {
-  every building in town.buildings {
-    @from_calendar.has(building.id)
-      and @to_calendar.has(building.id)
-      and leads(@why_earliest(building.id), calendar, building.id, town, clues)
-      and leads(@why_latest(building.id), building.id, calendar, town, clues)
+  every date: Int {
+    if has_date(town.buildings, date) {
+      @from_calendar.has(date)
+        and @to_calendar.has(date)
+        and leads(@why_earliest(date), calendar, date, town, clues)
+        and leads(@why_latest(date), date, calendar, town, clues)
+    }
   }
 }
 
@@ -63,7 +67,7 @@ pub fn links_of(town: Town, clues: [Clue]) -> List<Link> {
   claim range_proofs.stand_for(result, town, clues)
   claim every link in result { link.is_backed_by(town, clues) }
 
-  clues.flat_map(links.of_clue) + town.buildings.flat_map(it => links.of_period(town.period, it.id))
+  clues.flat_map(links.of_clue) + town.buildings.flat_map(it => links.of_building(town, it))
 }
 
 pub fn narrow(town: Town, clues: [Clue]) -> Ranges {
@@ -79,10 +83,12 @@ pub fn narrow(town: Town, clues: [Clue]) -> Ranges {
     to_calendar: strongest_chains(all, calendar, :backward) catch _ { never },
   }
 
-  prove every building in town.buildings { ranges.is_exact_for(town, clues, building.id) } by {
-    range_proofs.ends_are_exact(
-      town, clues, all, ranges.from_calendar, ranges.to_calendar, building,
-    )
+  prove every date: Int {
+    if has_date(town.buildings, date) { ranges.is_exact_for(town, clues, date) }
+  } by {
+    if has_date(town.buildings, date) {
+      range_proofs.ends_are_exact(town, clues, all, ranges.from_calendar, ranges.to_calendar, date)
+    }
   }
 
   ranges
@@ -98,12 +104,12 @@ pub fn contradiction(town: Town, accepted: [Clue], clue: Clue) -> Chain? {
     chain.is_absurd() and every link in chain.links { link.is_backed_by(town, accepted + [clue]) }
   }
 
-  claim if result is some(chain) { chain.cites(clue) and chain.visits_no_building_twice() }
+  claim if result is some(chain) { chain.cites(clue) and chain.visits_no_date_twice() }
 
   clues = accepted + [clue]
   all = links_of(town, clues)
 
-  // Any contradiction has to pass through the new clue's building, so the search starts there.
+  // Any contradiction has to pass through the new clue's subject, so the search starts there.
   proof range_proofs.only_new_links_can_break(town, accepted, clue, all)
   chains = strongest_chains(all, clue.subject, :forward) catch found {
     proof range_proofs.new_clue_is_to_blame(town, accepted, clue, found.chain)

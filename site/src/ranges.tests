@@ -1,10 +1,10 @@
-import ./clues { Delay, Fact, Period }
+import ./clues { Date, Delay, Fact, Period }
 import ./towns { bank, chapel, inn, town_with }
 
-fn ranges_with(facts: [(Id, Fact)]) -> List<(Int, Int)> {
+fn ranges_with(facts: [(Date, Fact)]) -> List<(Int, Int)> {
   town = town_with(facts)
   found = narrow(town, town.clues)
-  town.buildings.map(it => (found.of_building(it.id).earliest, found.of_building(it.id).latest))
+  town.buildings.map(it => (found.of_date(it.id).earliest, found.of_date(it.id).latest))
 }
 
 test "with no clues, any year of the town's period will do" {

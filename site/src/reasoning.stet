@@ -10,6 +10,8 @@ pub fn statement(town: Town, reason: Reason) -> Text {
   match reason {
     :founding => "Nothing here was built before {town.period.first}."
     :survey => "Everything here was standing by {town.period.last}."
+    :last_fall => "Everything lost was gone by {town.last_fall()}."
+    :lifetime(id) => "{name(town, id)} can’t come down before it’s built."
     :clue(id) => town.clue(id).map(clue => wording.sentence(town, clue)) else "A removed clue."
   }
 }

@@ -1,4 +1,4 @@
-// Follows the links out from one building, to find the most that they say about each of the others.
+// Follows the links out from one date, to find the most that they say about each of the others.
 import ./chain { Chain }
 import ./clues { Dating, year_of }
 import ./links { Link }
@@ -8,7 +8,7 @@ part search_proofs
 // A forward search finds chains that start at its origin, and a backward one those that end there.
 pub type Direction = forward | backward
 
-// The strongest chain between the origin and each building that has been reached.
+// The strongest chain between the origin and each date that has been reached.
 pub type Chains = Map<Int, Chain>
 
 pub data Contradiction { chain: Chain }
@@ -112,8 +112,8 @@ pub spec fn are_drawn_from(
   origin: Int,
   direction: Direction,
 ) -> Bool {
-  every building, chain in chains {
-    direction.order(chain.start, chain.end) == (origin, building) and uses_only(chain, links)
+  every date, chain in chains {
+    direction.order(chain.start, chain.end) == (origin, date) and uses_only(chain, links)
   }
 }
 
@@ -129,5 +129,5 @@ spec fn is_spent(link: Link, known: Chains, best: Chains, direction: Direction) 
 }
 
 spec fn is_no_weaker(chains: Chains, than: Chains) -> Bool {
-  every building, chain in than { chains.get(building) is some(now) and now.gap >= chain.gap }
+  every date, chain in than { chains.get(date) is some(now) and now.gap >= chain.gap }
 }

@@ -1,5 +1,5 @@
 // Why a search ends. Each round makes a chain one link longer than the last round did, and no chain
-// visits a building twice, so the number of links limits the number of rounds.
+// visits a date twice, so the number of links limits the number of rounds.
 part of search
 
 // What's true of the chains after this many rounds.
@@ -20,7 +20,7 @@ spec fn is_on_course(
     }
 }
 
-// Going back to a building that the chain has visited couldn't beat what's known of that building.
+// Going back to a date that the chain has visited couldn't beat what's known of that date.
 spec fn cannot_turn_back(
   chain: Chain,
   chains: Chains,
@@ -48,8 +48,8 @@ spec fn slack(chain: Chain, dating: Dating) -> Int {
 
 // Each chain is the one that was known, or a known one with a link that still had something to add.
 spec fn are_grown_from(chains: Chains, known: Chains, links: [Link], direction: Direction) -> Bool {
-  every building, chain in chains {
-    known.get(building) == chain or any link in links { is_grown_by(chain, link, known, direction) }
+  every date, chain in chains {
+    known.get(date) == chain or any link in links { is_grown_by(chain, link, known, direction) }
   }
 }
 
@@ -73,7 +73,7 @@ spec fn is_next_round(
     and are_grown_from(chains, known, links, direction)
 }
 
-// Away from the origin, a link only adds slack. So it can't strengthen the chain of a building that
+// Away from the origin, a link only adds slack. So it can't strengthen the chain of a date that
 // has already been visited, which has no more slack than this one.
 proof fn grown_chain_goes_on(
   chain: Chain,
@@ -124,14 +124,14 @@ proof fn round_keeps_course(
     is_on_course(chains, links, origin, direction, rounds + 1)
   }
 
-  prove every building, chain in chains {
+  prove every date, chain in chains {
     visits_once(chain, direction)
-      and (known.get(building) == chain
-        or (chain.links.size > rounds and (building != origin or chain.gap > 0)))
-      and (building == origin or cannot_turn_back(chain, chains, links, origin, direction))
+      and (known.get(date) == chain
+        or (chain.links.size > rounds and (date != origin or chain.gap > 0)))
+      and (date == origin or cannot_turn_back(chain, chains, links, origin, direction))
   } by {
     if links.first_where(link => is_grown_by(chain, link, known, direction)) is some(link) {
-      prove direction.far(link) == building
+      prove direction.far(link) == date
       grown_chain_goes_on(chain, link, chains, known, links, origin, direction, rounds)
     }
   }

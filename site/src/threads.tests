@@ -1,4 +1,4 @@
-import ./clues { Delay, Fact, Id, Period, Year }
+import ./clues { Date, Delay, Fact, Period, Year }
 import ./dated { Dated }
 import ./findings { review }
 import ./ranges { Range }
@@ -45,7 +45,7 @@ test "every clue has a bead, which is in the picture and clear of the others" (
   is_sorted: Bool,
 ) {
   town =
-    town_with(sayings.flat_map(it => List.filled(it.sources, (Id(it.subject), it.about.fact()))))
+    town_with(sayings.flat_map(it => List.filled(it.sources, (Date(it.subject), it.about.fact()))))
   buildings = dated.along_street(town, review(town))
   plan = if is_sorted {
     layout.timeline(buildings, Axis(town.period, F64(width)))

@@ -1,6 +1,6 @@
 // Everything that the historian has written down about one town.
 import json { Json }
-import ./clues { Clue, Id, Period }
+import ./clues { Clue, Id, Period, Year, fall_of, is_fall }
 
 pub type Kind =
   | cottage
@@ -16,16 +16,19 @@ pub type Kind =
   | station
   | observatory
 
-pub data Building { key id: Id, name: Text, kind: Kind }
+pub data Building { key id: Id, name: Text, kind: Kind, is_lost: Bool = false }
 
-// Every building went up within `period`. The buildings are in their order along the street, and
-// the clues from the oldest to the newest.
+// Every building went up within `period`, and the lost ones came down by `gone_by`, which is none
+// if it was left blank. The buildings are in their order along the street, and the clues from the
+// oldest to the newest.
 pub type Town {
   pub name: Text,
-  pub period: Period,
+  pub readonly period: Period,
+  pub readonly gone_by: Year? = none,
   pub readonly buildings: List<Building>,
   pub readonly clues: List<Clue>,
 }
+  claim (@gone_by else @period.last) >= @period.last
   claim every clue in @clues { has_all_of(@buildings, clue) }
   // allow(slow-guard): A town is typed in by hand, so it stays small.
   claim every j in 0..@buildings.size {
@@ -42,13 +45,32 @@ pub fn has_id(buildings: [Building], id: Int) -> Bool {
   buildings.any(building => building.id == id)
 }
 
-// Whether each building that the clue names is among these.
+pub fn has_date(buildings: [Building], date: Int) -> Bool {
+  buildings.any(it => it.id == date or (it.is_lost and fall_of(it.id) == date))
+}
+
+// Whether each date that the clue names belongs to one of these buildings.
 pub fn has_all_of(buildings: [Building], clue: Clue) -> Bool {
-  has_id(buildings, clue.subject) and has_id(buildings, clue.other() else clue.subject)
+  has_date(buildings, clue.subject) and has_date(buildings, clue.other() else clue.subject)
 }
 
 pub fn Town.new(name: Str, period: Period) -> Town {
   Town { name, period, buildings: [], clues: [] }
+}
+
+// The last year in which a lost building can have come down.
+pub fn Town.last_fall(self) -> Year { @gone_by else @period.last }
+
+// The last year that the town allows for a date, before any clue is counted.
+pub fn Town.last_year_for(self, date: Int) -> Year {
+  if is_fall(date) { @last_fall() } else { @period.last }
+}
+
+pub fn Town.set_period(edit self, period: Period, gone_by: Year? = none) {
+  require (gone_by else period.last) >= period.last
+  claim identical(self, Town { ..old self, period, gone_by })
+
+  (@period, @gone_by) = (period, gone_by)
 }
 
 pub fn Town.building(self, id: Int) -> Building? { @buildings.first_where(it => it.id == id) }
@@ -83,9 +105,17 @@ fn unused_id(taken: [Id]) -> Id {
   never
 }
 
-// Replaces the building that has this one's id, or else adds it at the end of the street.
+// Replaces the building that has this one's id, or else adds it at the end of the street. If it
+// isn't lost, any clues about its fall go.
 pub fn Town.put_building(edit self, building: Building) {
-  claim @buildings.has(building) and @clues == old @clues and @period == old @period
+  claim @buildings.has(building) and @period == old @period and @gone_by == old @gone_by
+  claim @clues
+    == if has_date(old @buildings, -building.id) and not building.is_lost {
+      (old @clues).filter(clue => not clue.is_about(-building.id))
+    } else {
+      old @clues
+    }
+
   claim @buildings
     == if has_id(old @buildings, building.id) {
       (old @buildings).map(it => if it.id == building.id { building } else { it })
@@ -94,6 +124,10 @@ pub fn Town.put_building(edit self, building: Building) {
     }
 
   if @buildings.find_where(it => it.id == building.id) is some(at) {
+    if @buildings[at].is_lost and not building.is_lost {
+      @clues.retain(clue => not clue.is_about(fall_of(building.id)))
+    }
+
     @buildings[at] = building
   } else {
     @buildings.push(building)
@@ -106,7 +140,7 @@ pub fn Town.move_building(edit self, from: Size, to: Size) {
   claim @buildings[to] == (old @buildings)[from]
   claim @buildings[..to] + @buildings[to + 1..]
     == (old @buildings)[..from] + (old @buildings)[from + 1..]
-  claim @period == old @period
+  claim @period == old @period and @gone_by == old @gone_by
 
   building = @buildings.remove(from)
   @buildings.insert(to, building)
@@ -116,7 +150,7 @@ pub fn Town.move_building(edit self, from: Size, to: Size) {
 pub fn Town.remove_building(edit self, id: Id) {
   claim @buildings == (old @buildings).filter(building => building.id != id)
   claim @clues == (old @clues).filter(clue => not clue.mentions(id))
-  claim @period == old @period
+  claim @period == old @period and @gone_by == old @gone_by
 
   @clues.retain(clue => not clue.mentions(id))
   @buildings.retain(building => building.id != id)
@@ -126,7 +160,8 @@ pub fn Town.remove_building(edit self, id: Id) {
 // that it gives way to the clues in force if it contradicts them.
 pub fn Town.put_clue(edit self, clue: Clue) {
   require has_all_of(@buildings, clue)
-  claim @clues.has(clue) and @buildings == old @buildings and @period == old @period
+  claim @clues.has(clue) and @buildings == old @buildings
+  claim @period == old @period and @gone_by == old @gone_by
   claim every other in old @clues { other.id == clue.id or @clues.has(other) }
   claim if every other in old @clues { other.id != clue.id } { @clues == old @clues + [clue] }
   claim @clues
@@ -157,7 +192,7 @@ spec fn differ_only_in_source(one: Clue, other: Clue) -> Bool {
 
 pub fn Town.remove_clue(edit self, id: Id) {
   claim @clues == (old @clues).filter(clue => clue.id != id)
-  claim @buildings == old @buildings and @period == old @period
+  claim @buildings == old @buildings and @period == old @period and @gone_by == old @gone_by
 
   @clues.retain(clue => clue.id != id)
 }

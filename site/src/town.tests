@@ -1,4 +1,4 @@
-import ./clues { Delay }
+import ./clues { Delay, fall_of }
 import ./towns { bank, chapel, inn, town_with }
 
 test "a building that's removed takes just its own clues with it" {
@@ -10,6 +10,24 @@ test "a building that's removed takes just its own clues with it" {
   town.remove_building(chapel)
   expect town.buildings.map(it => it.name) == ["Bank", "Inn"]
   expect town.clues.map(it => it.id) == [3]
+}
+
+test "a building that's no longer lost loses just the clues about its fall" {
+  var town = town_with(
+    [
+      (bank, :after(fall_of(inn), Delay {})),
+      (inn, :after_year(1820)),
+      (fall_of(inn), :before_year(1890)),
+      (fall_of(bank), :after(inn, Delay {})),
+    ],
+    lost: [bank, inn],
+  )
+  town.put_building(Building { id: inn, name: "Swan", kind: :inn, is_lost: true })
+  expect town.clues.size == 4
+  town.put_building(Building { id: inn, name: "Swan", kind: :inn })
+  expect town.clues.map(it => it.id) == [2, 4]
+  town.remove_building(bank)
+  expect town.clues.map(it => it.id) == [2]
 }
 
 test "a clue whose source is corrected keeps its place, and one that says more goes last" {

@@ -28,7 +28,11 @@ pub view TownForm(is_new: Bool) {
     trimmed: Text = unicode.trim(@name)
     if is_new { return town_actions.switch_to(Town(trimmed, period)) }
     editing.close()
-    moved = notebook.change(town => (town.name, town.period) = (copy trimmed, period))
+    moved = notebook.change(town => {
+      town.name = copy trimmed
+      town.set_period(period)
+    })
+
     if not moved.is_empty() { toasts.show(impact.summary(moved)) }
   }
 

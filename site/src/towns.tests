@@ -1,5 +1,5 @@
 // Small towns for the tests of the rules.
-import ./clues { Clue, Fact, Id, Period }
+import ./clues { Clue, Date, Fact, Id, Period, Year }
 import ./town { Building, Town }
 
 pub const chapel: Id = 1
@@ -7,16 +7,27 @@ pub const bank: Id = 2
 pub const inn: Id = 3
 
 // A town of three buildings, whose clues are numbered from 1.
-pub fn town_with(facts: [(Id, Fact)], period: Period = Period { first: 1800, last: 1900 }) -> Town {
+pub fn town_with(
+  facts: [(Date, Fact)],
+  period: Period = Period { first: 1800, last: 1900 },
+  lost: [Id] = [],
+  gone_by: Year? = none,
+) -> Town {
   var town = Town("Testbury", period)
   town.put_building(Building { id: chapel, name: "Chapel", kind: :chapel })
   town.put_building(Building { id: bank, name: "Bank", kind: :bank })
   town.put_building(Building { id: inn, name: "Inn", kind: :inn })
+  town.set_period(period, gone_by)
+  for id in lost { lose(edit town, id) }
   for (subject, fact) in facts {
     town.put_clue(Clue { id: town.new_clue_id(), subject, fact })
   }
 
   town
+}
+
+pub fn lose(edit town: Town, id: Id) {
+  town.put_building(Building { ..town.building(id) else panic("no such building"), is_lost: true })
 }
 
 // Only a file that was written by hand would have these ids.
