@@ -1,14 +1,15 @@
 // Retells a chain as steps that a person can follow, each with what's known so far.
-import ./clues { calendar }
+import ./clues { Date, calendar, is_fall }
 import ./links { Link, Reason }
-import ./town { Town }
-import ./wording { name, years }
+import ./town { Town, is_lost }
+import ./wording { as_seen_from, event, name, years }
 
 pub data Step { link: Link, conclusion: Text }
 
 pub fn statement(town: Town, reason: Reason) -> Text {
   match reason {
     :founding => "Nothing here was built before {town.period.first}."
+    :survey if town.has_losses() => "Everything here was built by {town.period.last}."
     :survey => "Everything here was standing by {town.period.last}."
     :last_fall => "Everything lost was gone by {town.last_fall()}."
     :lifetime(id) => "{name(town, id)} can’t come down before it’s built."
@@ -16,24 +17,28 @@ pub fn statement(town: Town, reason: Reason) -> Text {
   }
 }
 
-// The links lead from the calendar to a building.
+// The links lead from the calendar to a date.
 pub fn for_earliest(town: Town, path: [Link]) -> List<Step> {
   claim result.map(step => step.link) == path
 
   List.filled_by(path.size, at => {
-    year = total_gap(path[..at + 1])
-    Step { link: path[at], conclusion: "So {name(town, path[at].to)} dates from {year} or later." }
+    (date, year) = (path[at].to, total_gap(path[..at + 1]))
+    verb = if is_fall(date) { "came down in" } else { "dates from" }
+    Step { link: path[at], conclusion: "So {name(town, date)} {verb} {year} or later." }
   })
 }
 
-// The links lead from a building to the calendar, so they're told from the last to the first.
+// The links lead from a date to the calendar, so they're told from the last to the first.
 pub fn for_latest(town: Town, path: [Link]) -> List<Step> {
   claim result.map(step => step.link) == path.reversed()
 
   List
     .filled_by(path.size, at => {
-      year = -total_gap(path[at..])
-      Step { link: path[at], conclusion: "So {name(town, path[at].from)} was standing by {year}." }
+      (date, year) = (path[at].from, -total_gap(path[at..]))
+      Step {
+        link: path[at],
+        conclusion: "So {name(town, date)} was {state_after(town, date)} by {year}.",
+      }
     })
     .reversed()
 }
@@ -47,25 +52,33 @@ pub fn for_contradiction(town: Town, ring: [Link]) -> List<Step> {
   start = ring.find_where(link => link.from == calendar) else return for_circle(town, ring)
   var path = ring[start..] + ring[..start]
   closing = path.pop() else never
+  state = state_after(town, closing.from)
   conclusion =
-    "But that has it standing by {-closing.gap}, which is {years(total_gap(ring))} too soon."
+    "But that has it {state} by {-closing.gap}, which is {years(total_gap(ring))} too soon."
   for_earliest(town, path) + [Step { link: closing, conclusion }]
 }
 
-// With no year to go by, each building is compared with the first.
+// What's sure of a building once this date is past. A lost one may not be standing any more.
+fn state_after(town: Town, date: Date) -> Text {
+  if is_fall(date) { return "down" }
+  if is_lost(town.buildings, date) { "built" } else { "standing" }
+}
+
+// With no year to go by, each date is compared with the first.
 fn for_circle(town: Town, ring: [Link]) -> List<Step> {
   claim result.map(step => step.link) == ring
 
   List.filled_by(ring.size, at => {
-    (first, reached) = (name(town, ring[0].from), name(town, ring[at].to))
+    (first, reached) = (ring[0].from, ring[at].to)
     when = relative(total_gap(ring[..at + 1]))
-    conclusion = if at == ring.size - 1 {
-      "But then {first} came {when} itself."
+    is_last = at == ring.size - 1
+    finding = if is_fall(first) or is_fall(reached) {
+      "{event(town, reached)} {when} {as_seen_from(town, reached, first)}"
     } else {
-      "So {reached} came {when} {first}."
+      "{name(town, reached)} came {when} {if is_last { "itself" } else { name(town, first) }}"
     }
 
-    Step { link: ring[at], conclusion }
+    Step { link: ring[at], conclusion: "{if is_last { "But then" } else { "So" }} {finding}." }
   })
 }
 

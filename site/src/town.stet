@@ -45,6 +45,10 @@ pub fn has_id(buildings: [Building], id: Int) -> Bool {
   buildings.any(building => building.id == id)
 }
 
+pub fn is_lost(buildings: [Building], id: Int) -> Bool {
+  buildings.any(it => it.id == id and it.is_lost)
+}
+
 pub fn has_date(buildings: [Building], date: Int) -> Bool {
   buildings.any(it => it.id == date or (it.is_lost and fall_of(it.id) == date))
 }
@@ -57,6 +61,8 @@ pub fn has_all_of(buildings: [Building], clue: Clue) -> Bool {
 pub fn Town.new(name: Str, period: Period) -> Town {
   Town { name, period, buildings: [], clues: [] }
 }
+
+pub fn Town.has_losses(self) -> Bool { @buildings.any(it => it.is_lost) }
 
 // The last year in which a lost building can have come down.
 pub fn Town.last_fall(self) -> Year { @gone_by else @period.last }

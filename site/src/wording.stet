@@ -1,21 +1,37 @@
 // Puts dates and clues into words.
-import ./clues { Clue, Delay }
+import ./clues { Clue, Date, Delay, building_of, is_fall }
 import ./ranges { Range }
 import ./town { Town }
 
 pub fn sentence(town: Town, clue: Clue) -> Text {
+  other = clue.other().map(date => as_seen_from(town, clue.subject, date)) else ""
   when = match clue.fact {
-    :after(other, delay) => compared(delay, "after", name(town, other), "later")
-    :before(other, delay) => compared(delay, "before", name(town, other), "earlier")
-    :within(other, 0) => "in the same year as {name(town, other)}"
-    :within(other, limit) => "within {years(limit)} of {name(town, other)}"
+    :after(_, delay) => compared(delay, "after", other, "later")
+    :before(_, delay) => compared(delay, "before", other, "earlier")
+    :within(_, 0) => "in the same year as {other}"
+    :within(date, limit) if is_fall(date) or is_fall(clue.subject) =>
+      "within {years(limit)} of when {other}"
+    :within(_, limit) => "within {years(limit)} of {other}"
     :after_year(year) => "after {year}"
     :before_year(year) => "before {year}"
     :during(period) if period.first == period.last => "in {period.first}"
     :during(period) => "between {period.first} and {period.last}"
   }
 
-  "{name(town, clue.subject)} was built {when}."
+  "{event(town, clue.subject)} {when}."
+}
+
+pub fn verb(date: Date) -> Text {
+  if is_fall(date) { "came down" } else { "was built" }
+}
+
+// Such as "Heron Inn came down".
+pub fn event(town: Town, date: Date) -> Text { "{name(town, date)} {verb(date)}" }
+
+// Names the date that the subject is compared with. A name is enough if neither is a fall.
+pub fn as_seen_from(town: Town, subject: Date, other: Date) -> Text {
+  if not is_fall(subject) and not is_fall(other) { return name(town, other) }
+  if building_of(subject) == building_of(other) { "it {verb(other)}" } else { event(town, other) }
 }
 
 // `side` is "after" or "before", and `further` is "later" or "earlier" to match.
@@ -30,8 +46,9 @@ fn compared(delay: Delay, side: Str, other: Str, further: Str) -> Text {
   }
 }
 
-pub fn name(town: Town, building: Int) -> Text {
-  town.building(building)?.name else "A removed building"
+// The name of the building whose date this is.
+pub fn name(town: Town, date: Date) -> Text {
+  town.building(building_of(date))?.name else "A removed building"
 }
 
 pub fn years(count: Int) -> Text { count.with_noun("year", "years") }
