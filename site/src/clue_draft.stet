@@ -1,8 +1,16 @@
 // A clue as it stands in the form, where it may be half finished.
 import unicode
 import ./choice { Choice, choose }
-import ./clues { Clue, Delay, Fact, Id, Period, Year, Years }
-import ./town { Town, has_all_of }
+import ./clues { Clue, Delay, Date, Fact, Id, Period, Year, Years, building_of, fall_of, is_fall }
+import ./town { Town, has_all_of, is_lost }
+import ./wording
+
+pub table Topic | label: Str {
+  built         | "When a building was built"
+  fall          | "When a lost building came down"
+  standing      | "A year when a building was standing"
+  site          | "Whose site a building was built on"
+}
 
 pub table Relation | label: Str {
   after            | "after another building"
@@ -14,11 +22,13 @@ pub table Relation | label: Str {
   between          | "between two years"
 }
 
-// It has every field of the form. The relation says which of them count.
+// It has every field of the form. The topic and the relation say which of them count.
 pub data ClueDraft {
+  topic: Topic = :built,
   subject: Choice? = none,
   relation: Relation = :after,
   other: Choice? = none,
+  is_other_a_fall: Bool = false,
   least: Text = "",
   most: Text = "",
   year: Text = "",
@@ -31,7 +41,17 @@ pub data Mistake { message: Text }
 // The clue that the form saves, which is a new one unless `existing` is being edited.
 pub fn ClueDraft.to_clue(self, town: Town, existing: Clue?) -> Clue {
   claim if succeeds {
-    has_all_of(town.buildings, result) and result.other() != result.subject
+    has_all_of(town.buildings, result)
+      and result.other() != result.subject
+      and not result.is_on_own_site()
+  }
+
+  // Neither side ever turns from a fall into a building's going up, or the other way.
+  claim if succeeds {
+    is_fall(result.subject) == (@topic == :fall)
+      and (if result.other() is some(other) {
+        is_fall(other) == (@topic == :site or @is_other_a_fall)
+      })
   }
 
   // It's only ever about the buildings that were chosen for it.
@@ -51,14 +71,25 @@ pub fn ClueDraft.to_clue(self, town: Town, existing: Clue?) -> Clue {
   Clue { ..clue, is_set_aside: existing?.is_set_aside else false }
 }
 
-spec fn is_chosen(field: Choice?, town: Town, building: Id) -> Bool {
-  field is some(chosen) and chosen.id == building and chosen.is_in(town)
+spec fn is_chosen(field: Choice?, town: Town, date: Date) -> Bool {
+  field is some(chosen) and chosen.id == date.abs() and chosen.is_in(town)
 }
 
 fn ClueDraft.read(self, town: Town, id: Id) -> Clue {
-  subject = known(town, @subject)
+  building = known(town, @subject)
     else fail Mistake { message: "Choose the building that it’s about." }
-  fact: Fact = match @relation {
+  subject = read_date(town, building, @topic == :fall)
+  fact: Fact = match @topic {
+    :built | :fall => @read_relation(town)
+    :standing => :standing_in(read_year(@year))
+    :site => :on_site_of(@read_site(town))
+  }
+
+  Clue { id, subject, fact, source: unicode.trim(@source) }
+}
+
+fn ClueDraft.read_relation(self, town: Town) -> Fact {
+  match @relation {
     :after => :after(@read_other(town), @read_delay())
     :before => :before(@read_other(town), @read_delay())
     :within => :within(@read_other(town), read_years(@most))
@@ -67,17 +98,39 @@ fn ClueDraft.read(self, town: Town, id: Id) -> Clue {
     :in_year => :during(read_period(@year, @year))
     :between => :during(read_period(@year, @last_year))
   }
-
-  Clue { id, subject, fact, source: unicode.trim(@source) }
 }
 
 fn known(town: Town, field: Choice?) -> Id? {
   if field is some(chosen) and chosen.is_in(town) { chosen.id } else { none }
 }
 
-fn ClueDraft.read_other(self, town: Town) -> Id {
-  if @other?.id == @subject?.id { fail Mistake { message: "Choose two different buildings." } }
-  known(town, @other) else fail Mistake { message: "Choose the other building." }
+fn read_date(town: Town, building: Id, is_a_fall: Bool) -> Date {
+  if not is_a_fall { return building }
+  if is_lost(town.buildings, building) { return fall_of(building) }
+  fail Mistake {
+    message: "{wording.name(town, building)} isn’t lost. Tick “No longer standing” in its own form first.",
+  }
+}
+
+fn ClueDraft.read_other(self, town: Town) -> Date {
+  building = known(town, @other) else fail Mistake { message: "Choose the other building." }
+  if building == @subject?.id and @is_other_a_fall == (@topic == :fall) {
+    fail Mistake {
+      message: if is_lost(town.buildings, building) {
+        "Choose two different buildings, or this one’s two different dates."
+      } else {
+        "Choose two different buildings."
+      },
+    }
+  }
+
+  read_date(town, building, @is_other_a_fall)
+}
+
+fn ClueDraft.read_site(self, town: Town) -> Id {
+  building = known(town, @other) else fail Mistake { message: "Choose the other building." }
+  if building == @subject?.id { fail Mistake { message: "Choose two different buildings." } }
+  building_of(read_date(town, building, true))
 }
 
 fn ClueDraft.read_delay(self) -> Delay {
@@ -115,8 +168,10 @@ pub fn ClueDraft.forget_lost(edit self, town: Town) {
 
 pub fn of_clue(town: Town, clue: Clue) -> ClueDraft {
   draft = ClueDraft {
-    subject: choose(town, clue.subject),
-    other: choose(town, clue.other().map(id => Int(id))),
+    topic: if is_fall(clue.subject) { :fall } else { :built },
+    subject: choose(town, building_of(clue.subject)),
+    other: choose(town, clue.other().map(date => Int(building_of(date)))),
+    is_other_a_fall: clue.other() is some(other) and is_fall(other),
     source: clue.source,
   }
 
@@ -132,6 +187,8 @@ pub fn of_clue(town: Town, clue: Clue) -> ClueDraft {
       year: "{period.first}",
       last_year: "{period.last}",
     }
+    :standing_in(year) => ClueDraft { ..draft, topic: :standing, year: "{year}" }
+    :on_site_of(_) => ClueDraft { ..draft, topic: :site }
   }
 }
 

@@ -1,9 +1,9 @@
-import ./towns { bank, chapel, town_with, town_with_largest_ids }
+import ./towns { bank, chapel, inn, town_with, town_with_largest_ids }
 import ./wording
 
 // The form's answer, which is the clue as a sentence or else what's wrong with it.
 fn answer(draft: ClueDraft) -> Text {
-  town = town_with([])
+  town = town_with([], lost: [inn])
   clue = draft.read(town, 1) catch mistake { return mistake.message }
   wording.sentence(town, clue)
 }
@@ -69,4 +69,48 @@ test "a clue that's opened and saved again is unchanged" (delay: Delay, period: 
     clue = Clue { id: 4, subject: bank, fact, source: "A map" }
     expect of_clue(town_with([]), clue).read(town_with([]), 4) == clue
   }
+}
+
+const lost_inn = choose(town_with([], lost: [inn]), inn)
+
+test "each topic makes the clue that its words say" {
+  filled = ClueDraft { ..pair, subject: lost_inn, year: "1850" }
+  expect answer(ClueDraft { ..filled, topic: :fall }) == "Inn came down after Chapel was built."
+  expect answer(ClueDraft { ..filled, topic: :fall, other: lost_inn })
+    == "Inn came down after it was built."
+  expect answer(ClueDraft { ..pair, other: lost_inn, is_other_a_fall: true })
+    == "Bank was built after Inn came down."
+  expect answer(ClueDraft { ..filled, topic: :standing }) == "Inn was standing in 1850."
+  expect answer(ClueDraft { ..pair, topic: :standing, year: "1850" })
+    == "Bank was standing in 1850."
+  expect answer(ClueDraft { ..pair, topic: :site, other: lost_inn })
+    == "Bank was built on the site of Inn."
+}
+
+test "only a lost building has a fall or a site, and no date is compared with itself" {
+  expect answer(ClueDraft { ..pair, topic: :fall }).starts_with("Bank isn’t lost.")
+  expect answer(ClueDraft { ..pair, is_other_a_fall: true }).starts_with("Chapel isn’t lost.")
+  expect answer(ClueDraft { ..pair, topic: :site }).starts_with("Chapel isn’t lost.")
+  own = ClueDraft { subject: lost_inn, other: lost_inn }
+  expect answer(ClueDraft { ..own, topic: :site }) == "Choose two different buildings."
+  expect answer(each(own, ClueDraft { ..own, topic: :fall, is_other_a_fall: true }))
+    == "Choose two different buildings, or this one’s two different dates."
+}
+
+test "a clue about a lost building that's opened and saved again is unchanged" (
+  delay: Delay,
+  year: Year,
+) {
+  town = town_with(
+    [
+      (fall_of(inn), :after(inn, delay)),
+      (inn, :before(fall_of(inn), delay)),
+      (fall_of(inn), :within(fall_of(bank), delay.least)),
+      (fall_of(inn), :before_year(year)),
+      (inn, :standing_in(year)),
+      (bank, :on_site_of(inn)),
+    ],
+    lost: [bank, inn],
+  )
+  for clue in town.clues { expect of_clue(town, clue).read(town, clue.id) == clue }
 }

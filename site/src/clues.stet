@@ -1,5 +1,6 @@
 // What a historian can say about a building's dates, and what each statement means.
 import json { Json }
+import ./town { Building, is_lost }
 
 pub type Id = Int where it >= 1
 pub type Year = Int where 1 <= it <= 9999, "Enter a year from 1 to 9999."
@@ -27,6 +28,8 @@ pub type Fact =
   | after_year(Year)
   | before_year(Year)
   | during(Period)
+  | standing_in(Year)
+  | on_site_of(Id)
 
 // A clue that's set aside stays in the notebook, but has no say in the dates.
 pub data Clue {
@@ -35,7 +38,7 @@ pub data Clue {
   fact: Fact,
   source: Text = "",
   is_set_aside: Bool = false,
-}
+} where not (is_fall(subject) and fact is :standing_in(_) | :on_site_of(_))
 
 pub Period is Json
 pub Clue is Json
@@ -44,13 +47,16 @@ pub Clue is Json
 pub fn Clue.other(self) -> Date? {
   match @fact {
     :after(other, _) | :before(other, _) | :within(other, _) => other
-    :after_year(_) | :before_year(_) | :during(_) => none
+    :on_site_of(building) => fall_of(building)
+    :after_year(_) | :before_year(_) | :during(_) | :standing_in(_) => none
   }
 }
 
+// "Was standing in" isn't about a fall, since it can be said of a building that has none.
 pub fn Clue.is_about(self, date: Int) -> Bool {
   claim result == match @fact {
     :after(other, _) | :before(other, _) | :within(other, _) => date == @subject or date == other
+    :on_site_of(building) => date == @subject or date == -building
     else => date == @subject
   }
 
@@ -62,6 +68,8 @@ pub fn Clue.mentions(self, building: Id) -> Bool {
 
   @is_about(building) or @is_about(fall_of(building))
 }
+
+pub fn Clue.is_on_own_site(self) -> Bool { @fact is :on_site_of(building) and building == @subject }
 
 // One way that history might have gone: a year for each date.
 pub type Dating = SpecMap<Int, Int>
@@ -75,7 +83,7 @@ pub spec fn year_of(dating: Dating, date: Int) -> Int {
 }
 
 // This is the meaning of a clue, by which all the claims about dates are judged.
-pub spec fn Clue.allows(self, dating: Dating) -> Bool {
+pub spec fn Clue.allows(self, buildings: [Building], dating: Dating) -> Bool {
   year = year_of(dating, @subject)
   match @fact {
     :after(other, delay) => delay.includes(year - year_of(dating, other))
@@ -84,6 +92,9 @@ pub spec fn Clue.allows(self, dating: Dating) -> Bool {
     :after_year(limit) => year > limit
     :before_year(limit) => year < limit
     :during(period) => period.first <= year <= period.last
+    :standing_in(seen) => year <= seen
+      and (if is_lost(buildings, @subject) { seen <= year_of(dating, -@subject) })
+    :on_site_of(building) => year >= year_of(dating, -building)
   }
 }
 

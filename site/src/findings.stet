@@ -32,7 +32,7 @@ pub fn review(town: Town) -> Findings {
     if clue.is_set_aside { continue }
 
     // A history that fits this clue and all of the accepted ones shows that they're consistent.
-    if is_guess_good and guess.agrees_with(clue) {
+    if is_guess_good and guess.agrees_with(town, clue) {
       accepted.push(clue)
       continue
     }

@@ -71,6 +71,7 @@ fn is_true(clue: Clue, years: [Int]) -> Bool {
     :after_year(limit) => limit < year
     :before_year(limit) => year < limit
     :during(period) => period.first <= year <= period.last
+    :standing_in(_) | :on_site_of(_) => panic("histories.tests draws these")
   }
 }
 
@@ -141,7 +142,7 @@ test "in a longer street, the clues in force are those that a search for each wo
   // So none of them needed that search. Towns this large are too costly for `review`'s tested
   // claim.
   guess = Guess(town)
-  expect accepted.all(clue => guess.agrees_with(clue))
+  expect accepted.all(clue => guess.agrees_with(town, clue))
 }
 
 test "a delay travels the whole street, though its clues were entered from the far end" {

@@ -24,7 +24,7 @@ pub fn Guess.new(town: Town) -> Guess {
   var onward: Onward = Map()
   for clue in town.clues {
     if clue.is_set_aside { continue }
-    added = links.of_clue(clue)
+    added = links.of_clue(town.buildings, clue)
     for link in added { onward.get_or_insert(link.from, []).push(link) }
     match guess.put_off(town, added, onward) {
       some(later) => guess = later
@@ -67,10 +67,10 @@ fn Guess.put_off(self, town: Town, added: [Link], onward: Onward) -> Guess? {
   none
 }
 
-pub fn Guess.agrees_with(self, clue: Clue) -> Bool {
-  claim result == clue.allows(@dating())
+pub fn Guess.agrees_with(self, town: Town, clue: Clue) -> Bool {
+  claim result == clue.allows(town.buildings, @dating())
 
-  links.of_clue(clue).all(link => @keeps(link))
+  links.of_clue(town.buildings, clue).all(link => @keeps(link))
 }
 
 fn Guess.keeps(self, link: Link) -> Bool { @year(link.to) >= @year(link.from) + link.gap }

@@ -1,6 +1,6 @@
 // Compares `review` with trying every history of a small town that has lost buildings. The model
 // here is written from the ticket's words, and shares nothing with meaning.stet.
-import ./clues { Clue, Date, Delay, Fact, Id, Period, Year, fall_of }
+import ./clues { Clue, Date, Delay, Fact, Id, Period, building_of, fall_of }
 import ./findings { review }
 import ./guess { Guess }
 import ./ranges { Range }
@@ -9,7 +9,7 @@ import ./towns { bank, chapel, inn, lose, town_with }
 
 type Few = Int where 0 <= it <= 5
 type Which = chapel | bank | inn | bank_fall | inn_fall
-type Form = after | before | within | after_year | before_year | during
+type Form = after | before | within | after_year | before_year | during | standing_in | on_site_of
 data Sketch { subject: Which, form: Form, other: Which, low: Few, extra: Few? }
 
 // The inn is lost, the chapel isn't, and the bank may be.
@@ -35,6 +35,8 @@ fn Setting.saying(self, sketch: Sketch) -> (Date, Fact) {
     :after_year => :after_year(1800 + low)
     :before_year => :before_year(1806 - low)
     :during => :during(Period { first: 1800 + low, last: 1800 + low + (sketch.extra else 0) })
+    :standing_in => return (building_of(@date(sketch.subject)), :standing_in(1801 + low))
+    :on_site_of => return (if low < 3 { chapel } else { bank }, :on_site_of(inn))
   }
 
   (@date(sketch.subject), fact)
@@ -87,6 +89,8 @@ fn is_true(clue: Clue, history: [Life]) -> Bool {
     :after_year(limit) => limit < year
     :before_year(limit) => year < limit
     :during(period) => period.first <= year <= period.last
+    :standing_in(seen) => year <= seen <= history[clue.subject - 1].down
+    :on_site_of(building) => year >= history[building - 1].down
   }
 }
 
@@ -114,7 +118,7 @@ test "both dates of each building are those of trying every history" (setting: S
 
   // No clue in force needed a search.
   guess = Guess(town)
-  expect found.in_force.all(clue => guess.agrees_with(clue))
+  expect found.in_force.all(clue => guess.agrees_with(town, clue))
 }
 
 test "losing a building moves no year in which any was built" (setting: Setting) {

@@ -1,6 +1,6 @@
 // Every clue comes down to one or two statements of the same form, which are called links.
 import ./clues { Clue, Dating, Delay, Id, calendar, fall_of, is_fall, year_of }
-import ./town { Building, Town, has_date, has_id }
+import ./town { Building, Town, has_date, has_id, is_lost }
 
 // Where a link comes from: one end of the town's period, the year by which everything lost was
 // gone, the rule that a building can't come down before it's built, or a clue.
@@ -33,19 +33,22 @@ pub spec fn Link.is_backed_by(self, town: Town, clues: [Clue]) -> Bool {
       and has_date(town.buildings, @from)
       and @gap == -(town.gone_by else town.period.last)
     :lifetime(id) => @from == id and @to == -id and has_date(town.buildings, @to) and @gap == 0
-    :clue(id) => any clue in clues { clue.id == id and @follows_from(clue) }
+    :clue(id) => any clue in clues { clue.id == id and @follows_from(town.buildings, clue) }
   }
 }
 
-pub spec fn Link.follows_from(self, clue: Clue) -> Bool {
-  @touches(clue.subject) and every dating: Dating {
-    if clue.allows(dating) { @holds(dating) }
+pub spec fn Link.follows_from(self, buildings: [Building], clue: Clue) -> Bool {
+  @touches(pivot(clue)) and every dating: Dating {
+    if clue.allows(buildings, dating) { @holds(dating) }
   }
 }
 
-pub fn of_clue(clue: Clue) -> List<Link> {
-  claim every dating: Dating { all_hold(result, dating) == clue.allows(dating) }
-  claim every link in result { link.reason == :clue(clue.id) and link.follows_from(clue) }
+// A date that each of the clue's links starts or ends at.
+pub fn pivot(clue: Clue) -> Int { if clue.fact is :standing_in(_) { calendar } else { clue.subject } }
+
+pub fn of_clue(buildings: [Building], clue: Clue) -> List<Link> {
+  claim every dating: Dating { all_hold(result, dating) == clue.allows(buildings, dating) }
+  claim every link in result { link.reason == :clue(clue.id) and link.follows_from(buildings, clue) }
 
   (subject, reason) = (clue.subject, Reason.clue(clue.id))
   match clue.fact {
@@ -55,6 +58,12 @@ pub fn of_clue(clue: Clue) -> List<Link> {
     :after_year(year) => [Link { from: calendar, to: subject, gap: year + 1, reason }]
     :before_year(year) => [Link { from: subject, to: calendar, gap: 1 - year, reason }]
     :during(period) => apart(calendar, subject, period.first, period.last, reason)
+    :standing_in(year) => {
+      built = Link { from: subject, to: calendar, gap: -year, reason }
+      if not is_lost(buildings, subject) { return [built] }
+      [built, Link { from: calendar, to: fall_of(subject), gap: year, reason }]
+    }
+    :on_site_of(building) => [Link { from: fall_of(building), to: subject, gap: 0, reason }]
   }
 }
 

@@ -6,7 +6,7 @@ import ./town { Town, has_all_of }
 pub spec fn fits(town: Town, clues: [Clue], dating: Dating) -> Bool {
   is_in_period(town, dating)
     and are_falls_in_order(town, dating)
-    and every clue in clues { clue.allows(dating) }
+    and every clue in clues { clue.allows(town.buildings, dating) }
 }
 
 spec fn is_in_period(town: Town, dating: Dating) -> Bool {

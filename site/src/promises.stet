@@ -179,7 +179,7 @@ pub proof fn marks_mean_disputes(town: Town, at: Size) {
   claim every clue in town.clues {
     if not shown.is_disputed and clue.mentions(shown.id) and not clue.is_set_aside {
       every dating: Dating {
-        if fits(town, evidence, dating) { clue.allows(dating) }
+        if fits(town, evidence, dating) { clue.allows(town.buildings, dating) }
       }
     }
   }

@@ -2,7 +2,7 @@
 // clues.
 import ./chain { Chain }
 import ./clues { Clue, Dating, calendar, year_of }
-import ./links { Link, all_hold }
+import ./links { Link, all_hold, pivot }
 import ./meaning { are_consistent, fits, is_possible }
 import ./search {
   Chains, Direction, are_drawn_from, can_hold_away_from, hold_away_from, is_settled,
@@ -74,7 +74,7 @@ proof fn reaches_all(
 pub proof fn only_new_links_can_break(town: Town, accepted: [Clue], clue: Clue, all: [Link]) {
   require are_consistent(town, accepted)
   require every link in all { link.is_backed_by(town, accepted + [clue]) }
-  claim can_hold_away_from(all, clue.subject)
+  claim can_hold_away_from(all, pivot(clue))
 }
 
 // A chain that left the new clue out would be true of any history that fits the accepted ones.

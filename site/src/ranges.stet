@@ -67,7 +67,7 @@ pub fn links_of(town: Town, clues: [Clue]) -> List<Link> {
   claim range_proofs.stand_for(result, town, clues)
   claim every link in result { link.is_backed_by(town, clues) }
 
-  clues.flat_map(links.of_clue) + town.buildings.flat_map(it => links.of_building(town, it))
+  clues.flat_map(it => links.of_clue(town.buildings, it)) + town.buildings.flat_map(it => links.of_building(town, it))
 }
 
 pub fn narrow(town: Town, clues: [Clue]) -> Ranges {
@@ -109,13 +109,13 @@ pub fn contradiction(town: Town, accepted: [Clue], clue: Clue) -> Chain? {
   clues = accepted + [clue]
   all = links_of(town, clues)
 
-  // Any contradiction has to pass through the new clue's subject, so the search starts there.
+  // Any contradiction has to pass through the new clue's pivot, so the search starts there.
   proof range_proofs.only_new_links_can_break(town, accepted, clue, all)
-  chains = strongest_chains(all, clue.subject, :forward) catch found {
+  chains = strongest_chains(all, links.pivot(clue), :forward) catch found {
     proof range_proofs.new_clue_is_to_blame(town, accepted, clue, found.chain)
     return found.chain
   }
 
-  proof range_proofs.settling_shows_consistency(town, clues, all, chains, clue.subject)
+  proof range_proofs.settling_shows_consistency(town, clues, all, chains, links.pivot(clue))
   none
 }

@@ -16,6 +16,8 @@ pub fn sentence(town: Town, clue: Clue) -> Text {
     :before_year(year) => "before {year}"
     :during(period) if period.first == period.last => "in {period.first}"
     :during(period) => "between {period.first} and {period.last}"
+    :standing_in(year) => return "{name(town, clue.subject)} was standing in {year}."
+    :on_site_of(building) => "on the site of {name(town, building)}"
   }
 
   "{event(town, clue.subject)} {when}."
