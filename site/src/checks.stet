@@ -1,10 +1,10 @@
 // The checks that a town has to pass, whether it comes through the forms or from a file. They
 // aren't claims on Town, since a browser may have saved a town that fails them, and mustn't lose
 // it.
-import json
+import json { Json }
 import unicode
-import ./clues { Id }
-import ./town { Town }
+import ./clues { Clue, Id, Period, Year, building_of, fall_of, is_fall }
+import ./town { Building, Town }
 
 pub fn is_blank(name: Str) -> Bool { unicode.trim(name).is_empty() }
 
@@ -21,7 +21,9 @@ pub spec fn is_sound(town: Town) -> Bool {
     and (every one in town.buildings {
       every other in town.buildings { one.id == other.id or not are_alike(other.name, one.name) }
     })
-    and every clue in town.clues { clue.other() != clue.subject }
+    and every clue in town.clues {
+      clue.other() != clue.subject and clue.fact != :on_site_of(building_of(clue.subject))
+    }
 }
 
 pub type Flaw =
@@ -30,14 +32,42 @@ pub type Flaw =
   | nameless_building
   | repeated_name(Text)
   | self_comparison(clue: Id)
+  | same_fall_twice(clue: Id)
+  | own_site(clue: Id)
+  | not_lost(clue: Id, building: Text)
+  | gone_too_soon
 
 pub fn read_town(text: Str) -> Town {
   claim succeeds == (json.try_decode<Town>(text) is some(town) and is_sound(town))
   claim if succeeds { json.try_decode<Town>(text) == result }
 
-  town = json.try_decode<Town>(text) else fail Flaw.not_a_town
+  town = json.try_decode<Town>(text) else fail why_not_a_town(text)
   check(town)
   town
+}
+
+// What a file says, before it's held to the claims on Town.
+data Contents {
+  period: Period,
+  gone_by: Year? = none,
+  buildings: List<Building>,
+  clues: List<Clue>,
+}
+
+Contents is Json
+
+// No Town can break these rules, so a file that does is read again to find the reason.
+fn why_not_a_town(text: Str) -> Flaw {
+  file = json.try_decode<Contents>(text) else return :not_a_town
+  if file.gone_by is some(year) and year < file.period.last { return :gone_too_soon }
+  for clue in file.clues {
+    if file.buildings.first_where(it => not it.is_lost and clue.is_about(fall_of(it.id)))
+        is some(standing) {
+      return :not_lost(clue.id, standing.name)
+    }
+  }
+
+  :not_a_town
 }
 
 // A file is only made if it will open again, as the same town.
@@ -59,6 +89,12 @@ fn check(town: Town) {
   }
 
   for clue in town.clues {
-    if clue.other() == clue.subject { fail Flaw.self_comparison(clue.id) }
+    if clue.is_on_own_site() { fail Flaw.own_site(clue.id) }
+    if clue.other() != clue.subject { continue }
+    fail if is_fall(clue.subject) {
+      Flaw.same_fall_twice(clue.id)
+    } else {
+      Flaw.self_comparison(clue.id)
+    }
   }
 }

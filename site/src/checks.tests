@@ -1,6 +1,6 @@
-import ./clues { Delay, Fact, Period }
+import ./clues { Date, Delay, Fact }
 import ./sample
-import ./towns { bank, chapel, town_with, town_with_largest_ids }
+import ./towns { bank, chapel, inn, town_with, town_with_largest_ids }
 
 test "a town with none of the flaws opens as it was" {
   town =
@@ -38,4 +38,22 @@ test "a file with a clue that compares a building with itself is refused" {
   fact = each(Fact.after(bank, Delay {}), Fact.before(bank, Delay {}), Fact.within(bank, 3))
   town = town_with([(chapel, fact), (bank, fact)])
   expect read_town(json.encode(town)) fails Flaw.self_comparison(2)
+}
+
+test "a file that needs a building to be lost is refused unless it is" {
+  saying = each(
+    (fall_of(inn), Fact.before_year(1850)),
+    (Date(bank), Fact.after(fall_of(inn), Delay {})),
+    (Date(bank), Fact.on_site_of(inn)),
+  )
+  town = town_with([(inn, :standing_in(1820)), saying], lost: [inn], gone_by: 1950)
+  text = json.encode(town)
+  expect read_town(text) == town
+  expect read_town(text.replace(`"is_lost":true`, `"is_lost":false`)) fails Flaw.not_lost(2, "Inn")
+}
+
+test "a file can't have a building's fall standing in a year, or built on a site" {
+  fact = each(Fact.standing_in(1850), Fact.on_site_of(inn))
+  text = json.encode(town_with([(bank, fact)], lost: [bank, inn]))
+  expect read_town(text.replace(`"subject":2`, `"subject":-2`)) fails Flaw.not_a_town
 }

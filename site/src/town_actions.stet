@@ -62,5 +62,9 @@ fn describe(flaw: checks.Flaw) -> Text {
     :nameless_building => "has a building with no name"
     :repeated_name(name) => "has two buildings called {name}"
     :self_comparison(clue) => "compares a building with itself in clue {clue}"
+    :same_fall_twice(clue) => "compares a building’s coming down with itself in clue {clue}"
+    :own_site(clue) => "puts a building on its own site in clue {clue}"
+    :not_lost(clue, name) => "has {name} come down in clue {clue}, though it isn’t lost"
+    :gone_too_soon => "has everything lost gone before the period’s last year"
   }
 }

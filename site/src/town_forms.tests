@@ -1,6 +1,6 @@
 import json
 import test_tabs { BrowserTab, css, open_tab }
-import ./clues { Delay }
+import ./clues { Delay, fall_of }
 import ./reading { messages, open_file, plot, tab_with }
 import ./town { Building }
 import ./towns { bank, inn, town_with }
@@ -79,6 +79,28 @@ test "a file that the forms would have refused changes nothing, and the person i
   )
   tab = open_tab("/")
   open_file(tab, text)
+  expect tab.is_visible("That file {flaw}, so nothing has changed.")
+  expect tab.count(css(".plot")) == 10 and tab.stored(:unsent, "town") is none
+}
+
+test "a file that breaks a rule about lost buildings is refused, with the reason" {
+  set_time_limit(2m)
+  sound = json.encode(
+    town_with(
+      [(bank, :on_site_of(inn)), (fall_of(inn), :after(inn, Delay {}))],
+      lost: [inn],
+      gone_by: 1950,
+    )
+  )
+  (was, now, flaw) = each(
+    (`"subject":-3`, `"subject":-1`, "has Chapel come down in clue 2, though it isn’t lost"),
+    (`"on_site_of":3`, `"on_site_of":1`, "has Chapel come down in clue 1, though it isn’t lost"),
+    (`"subject":2`, `"subject":3`, "puts a building on its own site in clue 1"),
+    (`"after":[3`, `"after":[-3`, "compares a building’s coming down with itself in clue 2"),
+    ("1950", "1899", "has everything lost gone before the period’s last year"),
+  )
+  tab = open_tab("/")
+  open_file(tab, sound.replace(was, now))
   expect tab.is_visible("That file {flaw}, so nothing has changed.")
   expect tab.count(css(".plot")) == 10 and tab.stored(:unsent, "town") is none
 }
