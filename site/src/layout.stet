@@ -2,9 +2,17 @@
 import ./axis { Axis }
 import ./dated { Dated }
 import ./drawings
+import ./lettering { line_height }
 
-// `x` and `y` are the middle of the building's doorstep.
-pub data Spot { building: Dated, x: F64, y: F64, scale: F64 }
+// `x` and `y` are the middle of the building's doorstep, and `name` has a text for each line.
+pub data Spot {
+  building: Dated,
+  x: F64,
+  y: F64,
+  scale: F64,
+  name: List<Text>,
+  is_named_on_left: Bool = false,
+}
 
 // Only the timeline has an axis.
 pub data Layout { width: F64, height: F64, spots: List<Spot>, axis: Axis? = none }
@@ -14,37 +22,82 @@ const street_height = 400.0
 const verge = 20.0
 const alley = 6.0
 
-// The buildings shrink to fit the window, until they'd be too small and the street scrolls instead.
-pub fn street(buildings: [Dated], window_width: F64) -> Layout {
-  frontage = buildings.sum(lot_width)
-  scale = ((window_width - 2.0 * verge) / max(frontage, 1.0)).clamp(0.8, 1.25)
-  width = max(window_width, (frontage * scale + 2.0 * verge).round())
-  var left = (width - frontage * scale) / 2.0, spots = List<Spot>()
-  for building in buildings {
-    lot = lot_width(building) * scale
-    spots.push(Spot { building, x: left + lot / 2.0, y: ground, scale })
-    left += lot
-  }
+const smallest_scale = 0.8
 
-  Layout { width, height: street_height, spots }
+// A lot is as wide as its building, unless its nameplate needs more.
+data Lot { name: Text, frontage: F64, least_for_words: F64 }
+
+fn Lot.new(building: Dated) -> Lot {
+  name = lettering.shortened(building.name)
+  Lot {
+    name,
+    frontage: drawings.of_kind(building.kind).width + alley,
+    least_for_words: lettering.widest_word(name),
+  }
 }
 
-fn lot_width(building: Dated) -> F64 { drawings.of_kind(building.kind).width + alley }
+fn Lot.width(self, scale: F64) -> F64 { max(@frontage * scale, @least_for_words + alley) }
+
+// The buildings shrink to fit the window, until they'd be too small and the street scrolls instead.
+pub fn street(buildings: [Dated], window_width: F64) -> Layout {
+  lots = buildings.map(it => Lot(it))
+  scale = scale_to_fit(lots, window_width - 2.0 * verge)
+  frontage = lots.sum(lot => lot.width(scale))
+  width = max(window_width, (frontage + 2.0 * verge).round())
+  var left = (width - frontage) / 2.0, spots = List<Spot>()
+  for at, lot in lots {
+    room = max(lot.frontage * scale - alley, lot.least_for_words)
+    name = lettering.wrapped(lot.name, room)
+    spots.push(Spot {
+      building: buildings[at],
+      x: left + lot.width(scale) / 2.0,
+      y: ground,
+      scale,
+      name,
+    })
+
+    left += lot.width(scale)
+  }
+
+  // The river has room for two lines.
+  most_lines = spots.map(spot => spot.name.size).max() else 0
+  Layout { width, height: street_height + line_height * F64(max(most_lines - 2, 0)), spots }
+}
+
+fn scale_to_fit(lots: [Lot], room: F64) -> F64 {
+  var scale = (room / max(lots.sum(lot => lot.frontage), 1.0)).clamp(smallest_scale, 1.25)
+  while scale > smallest_scale and lots.sum(lot => lot.width(scale)).round() > room {
+    scale = max(scale - 0.01, smallest_scale)
+  }
+
+  scale
+}
 
 const row_height = 58.0
 
+// How far a caption is from its building's doorstep.
+pub const caption_offset = 28.0
+const dates_width = 62.0
+
 // Each building has a row, oldest first, and stands at the middle of its range.
 pub fn timeline(buildings: [Dated], axis: Axis) -> Layout {
-  rows_height = row_height * F64(buildings.size) + 36.0
-  height = max(rows_height, street_height)
-  var y = (height - rows_height) / 2.0, spots = List<Spot>()
+  var y = 0.0, spots = List<Spot>()
   for building in dated.by_age(buildings) {
-    y += row_height
     x = (axis.x_of(building.range.earliest) + axis.x_of(building.range.latest)) / 2.0
     scale = min(0.33, 48.0 / drawings.of_kind(building.kind).height)
-    spots.push(Spot { building, x, y, scale })
+
+    // The threads swing to the left, so a caption goes on the right whenever there's room.
+    whole = lettering.shortened(building.name)
+    (left, right) = (x - caption_offset, axis.width - x - caption_offset)
+    is_named_on_left = right < max(lettering.width_of(whole), dates_width) and right < left
+    name = lettering.wrapped(whole, if is_named_on_left { left } else { right })
+    y += row_height + line_height * F64(max(name.size - 1, 0))
+    spots.push(Spot { building, x, y, scale, name, is_named_on_left })
   }
 
+  rows_height = y + 36.0
+  height = max(rows_height, street_height)
+  for edit spot in spots { spot.y += (height - rows_height) / 2.0 }
   Layout { width: axis.width, height, spots, axis }
 }
 

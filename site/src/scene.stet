@@ -5,6 +5,7 @@ import ./dragging
 import ./drawings
 import ./facade { Facade }
 import ./layout { Spot }
+import ./lettering { line_height }
 import ./notebook
 import ./presence { patina, presence }
 import ./scenery { Scenery }
@@ -109,7 +110,6 @@ view Plot(spot: Spot, is_lifted: Bool) {
 
 view Nameplate(spot: Spot) {
   building = spot.building
-  room = drawings.of_kind(building.kind).width * spot.scale
 
   <g
     id="nameplate-{building.id}"
@@ -119,8 +119,10 @@ view Nameplate(spot: Spot) {
   >
     if building.is_disputed { <DisputeTag x={0.0} y={11.0}/> }
     <text class="years" y="32">{wording.span(building.range)}</text>
-    for index, line in wording.wrapped(building.name, (room / 7.0).to_int_clamped()) key index {
-      <text y={51 + 16 * index}>{line}</text>
+
+    // The spaces don't show, but keep the words apart in the nameplate's text.
+    for index, line in spot.name key index {
+      <text class="name" y={51.0 + line_height * F64(index)}>"{line} "</text>
     }
   </g>
 }

@@ -16,7 +16,8 @@ fn on_timeline(clue: Clue, plan: Layout, axis: Axis) -> Thread? {
     :after(other, _) | :before(other, _) | :within(other, _) =>
       between(here, try doorstep(plan, other))
     :on_site_of(other) => between(here, try doorstep(plan, other))
-    :after_year(year) | :before_year(year) | :standing_in(year) => between(here, peg(axis, year, here.y))
+    :after_year(year) | :before_year(year) | :standing_in(year) =>
+      between(here, peg(axis, year, here.y))
     :during(period) => between(peg(axis, period.first, here.y), peg(axis, period.last, here.y))
   }
 }

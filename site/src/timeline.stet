@@ -1,7 +1,8 @@
 // What's drawn round the buildings once they've been sorted by age.
 import ./attention
 import ./dispute_tag { DisputeTag }
-import ./layout { Layout, Spot }
+import ./layout { Layout, Spot, caption_offset }
+import ./lettering { line_height }
 import ./presence { presence, years_to_green }
 import ./viewing
 import ./wording
@@ -45,22 +46,26 @@ view Bar(spot: Spot) {
 pub view Labels(plan: Layout) {
   <g class="after-landing">
     for spot in plan.spots key spot.building.id {
-      <Caption spot={spot} room={plan.width - spot.x}/>
+      <Caption spot={spot}/>
     }
   </g>
 }
 
-// The threads swing to the left, so a caption goes on the right whenever there's room.
-view Caption(spot: Spot, room: F64) {
-  name = wording.shortened(spot.building.name, 22)
-  is_on_left = room < 28.0 + 6.8 * F64(max(name.char_count(), 9)) and room < spot.x
-  x = if is_on_left { spot.x - 28.0 } else { spot.x + 28.0 }
+view Caption(spot: Spot) {
+  side = if spot.is_named_on_left { -1.0 } else { 1.0 }
+  x = spot.x + side * caption_offset
+  top = spot.y - 20.0 - line_height * F64(spot.name.size - 1)
 
-  <g class="caption" class.on-left={is_on_left} aria-hidden="true">
-    <text class="name" x={x} y={spot.y - 20.0}>{name}</text>
-    <text class="years" x={x} y={spot.y - 6.0}>{wording.span(spot.building.range)}</text>
-    if spot.building.is_disputed {
-      <DisputeTag x={if is_on_left { x - 28.0 } else { x + 28.0 }} y={spot.y - 42.0}/>
+  <g
+    id="caption-{spot.building.id}"
+    class="caption"
+    class.on-left={spot.is_named_on_left}
+    aria-hidden="true"
+  >
+    for index, line in spot.name key index {
+      <text class="name" x={x} y={top + line_height * F64(index)}>{line}</text>
     }
+    <text class="years" x={x} y={spot.y - 6.0}>{wording.span(spot.building.range)}</text>
+    if spot.building.is_disputed { <DisputeTag x={x + side * 28.0} y={top - 22.0}/> }
   </g>
 }
