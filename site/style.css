@@ -14,6 +14,7 @@
   --night: #16243a;
   --lamp: #ffd77e;
   --ghost: #cfeaff;
+  --rubble: #c9a9a0;
   --copper: #ec8648;
   --verdigris: #5cc8a8;
   --alarm: #ff8a80;

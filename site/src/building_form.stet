@@ -13,6 +13,7 @@ import ./town { Building, Kind }
 pub view BuildingForm(existing: Building? = none) {
   var name: Text = existing?.name else ""
   var kind: Kind = existing?.kind else :house
+  var is_lost = existing?.is_lost else false
   var has_picked_kind = existing is not none
 
   live problem: Text? = if checks.is_blank(@name) {
@@ -31,7 +32,7 @@ pub view BuildingForm(existing: Building? = none) {
 
   fn save() {
     id = existing?.id else notebook.town.new_building_id()
-    building = Building { id, name: unicode.trim(@name), kind: @kind }
+    building = Building { id, name: unicode.trim(@name), kind: @kind, is_lost: @is_lost }
     editing.close()
     _ = notebook.change(town => town.put_building(building))
     attention.select(id)
@@ -55,6 +56,7 @@ pub view BuildingForm(existing: Building? = none) {
         autofocus
       />
     </label>
+    <label><input type="checkbox" checked={edit @is_lost}/>"No longer standing"</label>
     <fieldset>
       <legend>"Looks most like"</legend>
       <div class="kinds">

@@ -1,11 +1,12 @@
 // Buildings together with their ranges, which is the form in which the page shows them.
-import ./clues { Id }
+import ./clues { Id, fall_of }
 import ./findings { Findings }
 import ./ranges { Range }
 import ./town { Kind, Town }
 
-// A building is disputed if a clue in dispute names it, and so is left out of its range.
-pub data Dated { key id: Id, name: Text, kind: Kind, range: Range, is_disputed: Bool }
+// `range` is when it was built, and `fall` when it came down, if it's lost. A building is disputed
+// if a clue in dispute names it, and so is left out of its ranges.
+pub data Dated { key id: Id, name: Text, kind: Kind, range: Range, fall: Range? = none, is_disputed: Bool }
 
 pub fn along_street(town: Town, found: Findings) -> List<Dated> {
   town.buildings.map(it => Dated {
@@ -13,6 +14,7 @@ pub fn along_street(town: Town, found: Findings) -> List<Dated> {
     name: it.name,
     kind: it.kind,
     range: found.ranges.of_date(it.id),
+    fall: if it.is_lost { found.ranges.of_date(fall_of(it.id)) } else { none },
     is_disputed: not found.disputes_about(it.id).is_empty(),
   })
 }

@@ -19,6 +19,19 @@ const drawings = Kind.all.map(draw)
 
 pub fn of_kind(kind: Kind) -> read Drawing { drawings[Int(kind)] }
 
+// The stumps of a gone building's walls, a stone at a time.
+pub fn footings(width: F64) -> Text {
+  stone = width / 10.0
+  var path = ""
+  for column, courses in [4, 3, 1, 1, 0, 1, 2, 2, 3] {
+    for course in 0..courses {
+      path.add(box(F64(column - 4) * stone, F64(course) * 8.0, stone, 8.0))
+    }
+  }
+
+  path
+}
+
 fn draw(kind: Kind) -> Drawing {
   match kind {
     :cottage => cottage()

@@ -33,6 +33,8 @@
 :global(.lifted) .is-unbuilt .outline { transform: none; opacity: 0.35 }
 :global(.lifted) .edge { stroke-width: 3.5; stroke-dasharray: 9 5 }
 .is-solid .outline { opacity: 0 }
+.is-gone .outline { transform: scaleY(0); opacity: 0; transition: none }
+.footings { fill: var(--rubble); stroke: #3a2b2e; stroke-width: 1 }
 
 /* Stone fades in, but gives way to the ghost at once, so it never shows in too early a year. */
 .is-solid .masonry { opacity: 1; transition: opacity 0.6s }

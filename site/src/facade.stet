@@ -1,4 +1,4 @@
-// Draws one building, as a ghost or in stone.
+// Draws one building, as a ghost, in stone, or as the footings that it left.
 import ./drawings
 import ./presence { Patina, Presence }
 import ./town { Kind }
@@ -29,6 +29,7 @@ pub view Facade(kind: Kind, presence: Presence, patina: Patina, place: Place, nu
       <path class="door" d={drawing.door}/>
       <path class="ironwork" d={drawing.ironwork}/>
     </g>
+    if presence == :gone { <path class="footings" d={drawings.footings(drawing.width)}/> }
   </g>
 }
 

@@ -1,8 +1,10 @@
 // Compares `review` with trying every history of a small town that has lost buildings. The model
 // here is written from the ticket's words, and shares nothing with meaning.stet.
 import ./clues { Clue, Date, Delay, Fact, Id, Period, building_of, fall_of }
+import ./dated
 import ./findings { review }
 import ./guess { Guess }
+import ./presence { Presence, presence }
 import ./ranges { Range }
 import ./town { Town }
 import ./towns { bank, chapel, inn, lose, town_with }
@@ -119,6 +121,23 @@ test "both dates of each building are those of trying every history" (setting: S
   // No clue in force needed a search.
   guess = Guess(town)
   expect found.in_force.all(clue => guess.agrees_with(town, clue))
+}
+
+test "a building is solid or gone just when every history has it so" (setting: Setting) {
+  town = setting.town()
+  (histories, _) = weigh(town)
+  for at, building in dated.along_street(town, review(town)) {
+    lives = histories.map(history => history[at])
+    for year in 1800..=1806 {
+      standing = lives.count(life => life.built <= year <= life.down)
+      expect match presence(building, year) {
+        :solid => standing == lives.size
+        :ghost => 0 < standing < lives.size
+        :gone => lives.all(life => life.down < year)
+        :unbuilt => lives.all(life => life.built > year)
+      }
+    }
+  }
 }
 
 test "losing a building moves no year in which any was built" (setting: Setting) {

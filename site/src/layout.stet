@@ -3,6 +3,7 @@ import ./axis { Axis }
 import ./dated { Dated }
 import ./drawings
 import ./lettering { line_height }
+import ./wording
 
 // `x` and `y` are the middle of the building's doorstep, and `name` has a text for each line.
 pub data Spot {
@@ -24,6 +25,11 @@ const alley = 6.0
 
 const smallest_scale = 0.8
 
+// The room for "came down 1850–1857", or for just a range.
+fn dates_width(building: Dated) -> F64 {
+  if building.fall is none { 62.0 } else { 138.0 }
+}
+
 // A lot is as wide as its building, unless its nameplate needs more.
 data Lot { name: Text, frontage: F64, least_for_words: F64 }
 
@@ -32,7 +38,7 @@ fn Lot.new(building: Dated) -> Lot {
   Lot {
     name,
     frontage: drawings.of_kind(building.kind).width + alley,
-    least_for_words: lettering.widest_word(name),
+    least_for_words: max(lettering.widest_word(name), dates_width(building)),
   }
 }
 
@@ -59,9 +65,9 @@ pub fn street(buildings: [Dated], window_width: F64) -> Layout {
     left += lot.width(scale)
   }
 
-  // The river has room for two lines.
-  most_lines = spots.map(spot => spot.name.size).max() else 0
-  Layout { width, height: street_height + line_height * F64(max(most_lines - 2, 0)), spots }
+  // The river has room for three lines.
+  most_lines = spots.map(spot => wording.dates(spot.building).size + spot.name.size).max() else 0
+  Layout { width, height: street_height + line_height * F64(max(most_lines - 3, 0)), spots }
 }
 
 fn scale_to_fit(lots: [Lot], room: F64) -> F64 {
@@ -77,7 +83,6 @@ const row_height = 58.0
 
 // How far a caption is from its building's doorstep.
 pub const caption_offset = 28.0
-const dates_width = 62.0
 
 // Each building has a row, oldest first, and stands at the middle of its range.
 pub fn timeline(buildings: [Dated], axis: Axis) -> Layout {
@@ -89,7 +94,8 @@ pub fn timeline(buildings: [Dated], axis: Axis) -> Layout {
     // The threads swing to the left, so a caption goes on the right whenever there's room.
     whole = lettering.shortened(building.name)
     (left, right) = (x - caption_offset, axis.width - x - caption_offset)
-    is_named_on_left = right < max(lettering.width_of(whole), dates_width) and right < left
+    is_named_on_left =
+      right < max(lettering.width_of(whole), dates_width(building)) and right < left
     name = lettering.wrapped(whole, if is_named_on_left { left } else { right })
     y += row_height + line_height * F64(max(name.size - 1, 0))
     spots.push(Spot { building, x, y, scale, name, is_named_on_left })

@@ -1,6 +1,6 @@
 // What a town's clues allow, said plainly. None of this runs. It's what the code is proved against.
 import ./clues { Clue, Dating, year_of }
-import ./town { Town, has_all_of }
+import ./town { Building, Town, has_all_of }
 
 // Whether history could have gone this way.
 pub spec fn fits(town: Town, clues: [Clue], dating: Dating) -> Bool {
@@ -24,6 +24,15 @@ spec fn are_falls_in_order(town: Town, dating: Dating) -> Bool {
         <= (town.gone_by else town.period.last)
     }
   }
+}
+
+// A building stands from the year that it's built through the year that it comes down.
+pub spec fn is_standing(building: Building, dating: Dating, year: Int) -> Bool {
+  year_of(dating, building.id) <= year and not is_down(building, dating, year)
+}
+
+pub spec fn is_down(building: Building, dating: Dating, year: Int) -> Bool {
+  building.is_lost and year_of(dating, -building.id) < year
 }
 
 pub spec fn are_consistent(town: Town, clues: [Clue]) -> Bool {

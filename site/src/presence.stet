@@ -1,15 +1,21 @@
 // How a building looks in a given year.
+import ./dated { Dated }
 import ./ranges { Range }
 
-// A ghost is standing in some of the histories that the clues allow, and not yet in others.
+// A ghost is standing in some of the histories that the clues allow, and not in others.
 pub table Presence | label: Str {
+  gone | "gone"
   unbuilt          | "not yet built"
   ghost            | "perhaps standing"
   solid            | "certainly standing"
 }
 
-pub fn presence(range: Range, year: Int) -> Presence {
-  if year >= range.latest { :solid } else if year >= range.earliest { :ghost } else { :unbuilt }
+// A building still stands in the year that it comes down.
+pub fn presence(building: Dated, year: Int) -> Presence {
+  if building.fall is some(fall) and year > fall.latest { return :gone }
+  if year < building.range.earliest { return :unbuilt }
+  may_be_down = building.fall is some(fall) and year > fall.earliest
+  if year < building.range.latest or may_be_down { :ghost } else { :solid }
 }
 
 // Real copper takes anything from 10 to 50 years. This is for the picture, and dates nothing.
@@ -38,7 +44,8 @@ fn weathering(age: Int) -> Int { age.clamp(0, years_to_green) * 100 / years_to_g
 
 test "a building is a ghost from its earliest year, and solid from its latest" {
   range = Range { earliest: 1820, latest: 1835 }
-  seen = [1819, 1820, 1834, 1835].map(year => presence(range, year))
+  building = Dated { id: 1, name: "Inn", kind: :inn, range, is_disputed: false }
+  seen = [1819, 1820, 1834, 1835].map(year => presence(building, year))
   expect seen == [:unbuilt, :ghost, :ghost, :solid]
   expect patina(range, 1838) == Patina { least: 10, most: 60 }
 }

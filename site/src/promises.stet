@@ -6,34 +6,46 @@ import ./clues { Clue, Dating, year_of }
 import ./dated { along_street }
 import ./findings { review }
 import ./links { all_hold }
-import ./meaning { are_consistent, fits, in_force, is_possible }
+import ./meaning { are_consistent, fits, in_force, is_down, is_possible, is_standing }
 import ./presence { presence }
 import ./town { Building, Town }
 
-// A building is solid just when every history that the clues allow has it standing, and is left
-// out just when none does.
-pub proof fn solid_means_certain(town: Town, building: Building, year: Int) {
-  require town.buildings.has(building) and review(town) returns _
+// A building is solid just when every history that the clues allow has it standing, gone just when
+// every one has it down, and left out just when none has it built. It's a ghost just when some have
+// it standing and some don't.
+pub proof fn solid_means_certain(town: Town, at: Size, year: Int) {
+  require at < town.buildings.size and review(town) returns _
+  require along_street(town, review(town)) returns _
 
+  spec building = town.buildings[at]
   spec evidence = in_force(town, town.clues)
-  spec range = review(town).ranges.of_date(building.id)
-  claim (presence(range, year) == :solid) == every dating: Dating {
-    if fits(town, evidence, dating) { year_of(dating, building.id) <= year }
+  spec shown = presence(along_street(town, review(town))[at], year)
+  claim (shown == :solid) == every dating: Dating {
+    if fits(town, evidence, dating) { is_standing(building, dating, year) }
   }
 
-  claim (presence(range, year) == :unbuilt) == every dating: Dating {
+  claim (shown == :gone) == every dating: Dating {
+    if fits(town, evidence, dating) { is_down(building, dating, year) }
+  }
+
+  claim (shown == :unbuilt) == every dating: Dating {
     if fits(town, evidence, dating) { year_of(dating, building.id) > year }
   }
 
-  prove range.is_exact(town, evidence, building.id)
+  claim if shown == :ghost {
+    any dating: Dating { fits(town, evidence, dating) and is_standing(building, dating, year) }
+  }
+
+  each_building_shows_its_range(town, at)
   prove every dating: Dating {
     if fits(town, evidence, dating) {
       is_possible(town, evidence, building.id, year_of(dating, building.id))
+        and is_possible(town, evidence, -building.id, year_of(dating, -building.id))
     }
   }
 }
 
-// The page draws from `along_street`, which gives each building its own range and no other's.
+// The page draws from `along_street`, which gives each building its own ranges and no other's.
 pub proof fn each_building_shows_its_range(town: Town, at: Size) {
   require at < town.buildings.size and review(town) returns _
   require along_street(town, review(town)) returns _
@@ -44,6 +56,12 @@ pub proof fn each_building_shows_its_range(town: Town, at: Size) {
   claim street[at].id == building.id and street[at].name == building.name
   claim street[at].range == review(town).ranges.of_date(building.id)
   claim street[at].range.is_exact(town, in_force(town, town.clues), building.id)
+  claim match street[at].fall {
+    some(fall) => building.is_lost
+      and fall == review(town).ranges.of_date(-building.id)
+      and fall.is_exact(town, in_force(town, town.clues), -building.id)
+    none => not building.is_lost
+  }
 }
 
 // Adding a clue never widens a range, whether it's consistent or not.

@@ -27,3 +27,23 @@ pub fn open_file(tab: BrowserTab, bytes: [u8]) {
   tab.click("Open a file…")
   tab.drop_files(css(".drop-zone"), ["town.json"])
 }
+
+// Ticks or unticks "No longer standing".
+pub fn toggle_lost(tab: BrowserTab, name: Str) {
+  tab.click(css(".row-link", text: name))
+  tab.click("Edit {name}")
+  tab.click("No longer standing")
+  tab.click("Save")
+}
+
+// How the picture shows a building in each of these years, such as "ghost".
+pub fn states(tab: BrowserTab, building: Int, years: [Int]) -> List<Text> {
+  var seen = List<Text>()
+  for year in years {
+    tab.type("Year shown", "{year}")
+    classes = tab.attribute(css("#building-{building} .facade"), "class") else ""
+    seen.push(classes.cut_last('-').1 else "")
+  }
+
+  seen
+}

@@ -36,6 +36,7 @@ svg :global([tabindex]) { scroll-margin-bottom: 72px }
 }
 
 .nameplate.is-unbuilt { fill: #9aa9bf }
+.nameplate.is-gone { fill: var(--rubble) }
 .nameplate.is-ghost { fill: var(--ghost); font-style: italic }
 .years { font: 600 12px var(--font-sans); letter-spacing: 0.03em }
 .is-solid .years { fill: var(--lamp) }

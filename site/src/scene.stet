@@ -69,8 +69,8 @@ pub view Scene() {
 view Plot(spot: Spot, is_lifted: Bool) {
   building = spot.building
   drawing = drawings.of_kind(building.kind)
-  state = presence(building.range, viewing.year)
-  dates = wording.span(building.range) + if building.is_disputed { ", disputed" } else { "" }
+  state = presence(building, viewing.year)
+  dates = wording.dates(building).join(", ") + if building.is_disputed { ", disputed" } else { "" }
 
   <g
     id="plot-{building.id}"
@@ -110,19 +110,22 @@ view Plot(spot: Spot, is_lifted: Bool) {
 
 view Nameplate(spot: Spot) {
   building = spot.building
+  dates = wording.dates(building)
 
   <g
     id="nameplate-{building.id}"
-    class="nameplate is-{presence(building.range, viewing.year).name}"
+    class="nameplate is-{presence(building, viewing.year).name}"
     transform="translate({spot.x} {spot.y})"
     aria-hidden="true"
   >
     if building.is_disputed { <DisputeTag x={0.0} y={11.0}/> }
-    <text class="years" y="32">{wording.span(building.range)}</text>
+    for index, line in dates key index {
+      <text class="years" y={32.0 + line_height * F64(index)}>{line}</text>
+    }
 
     // The spaces don't show, but keep the words apart in the nameplate's text.
     for index, line in spot.name key index {
-      <text class="name" y={51.0 + line_height * F64(index)}>"{line} "</text>
+      <text class="name" y={35.0 + line_height * F64(dates.size + index)}>"{line} "</text>
     }
   </g>
 }

@@ -78,6 +78,7 @@
 .is-solid::before { background: var(--lamp) }
 .is-ghost::before { border: 1px dashed var(--ghost); background: #cfeaff26 }
 .is-unbuilt::before { border-bottom: 2px solid #7d8ca3 }
+.is-gone::before { border: solid var(--rubble); border-width: 0 3px 4px }
 
 .key {
   margin: 0;

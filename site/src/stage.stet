@@ -40,6 +40,7 @@ view Caption() {
   <p class="key">
     if attention.selected is some(building) {
       "{building.name} dates from {wording.span(building.range)}"
+      if building.fall is some(fall) { " and came down in {wording.span(fall)}" }
       if building.is_disputed { ", but that’s disputed. " } else { ". " }
       <button class="link" on.click={Window.scroll_to("dossier")}>"See how we know"</button>
     } else {
@@ -79,7 +80,8 @@ view Playback() {
 view Tally() {
   <ul class="tally">
     for state in Presence.all.reversed() {
-      count = notebook.buildings.count(it => presence(it.range, viewing.year) == state)
+      if state == :gone and not notebook.town.has_losses() { continue }
+      count = notebook.buildings.count(it => presence(it, viewing.year) == state)
       <li class="is-{state.name}">"{count} {state.label}"</li>
     }
   </ul>

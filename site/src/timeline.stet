@@ -34,7 +34,7 @@ view Bar(spot: Spot) {
 
   <line
     id="bar-{spot.building.id}"
-    class="bar is-{presence(range, viewing.year).name}"
+    class="bar is-{presence(spot.building, viewing.year).name}"
     x1={viewing.axis.x_of(range.earliest)}
     x2={viewing.axis.x_of(range.latest)}
     y1={spot.y + 3.0}

@@ -1,5 +1,6 @@
 // Puts dates and clues into words.
 import ./clues { Clue, Date, Delay, building_of, is_fall }
+import ./dated { Dated }
 import ./ranges { Range }
 import ./town { Town }
 
@@ -57,4 +58,10 @@ pub fn years(count: Int) -> Text { count.with_noun("year", "years") }
 
 pub fn span(range: Range) -> Text {
   if range.earliest == range.latest { "{range.latest}" } else { "{range.earliest}–{range.latest}" }
+}
+
+// A building's range, or if it's lost, its two ranges with what each of them is.
+pub fn dates(building: Dated) -> List<Text> {
+  fall = building.fall else return [span(building.range)]
+  ["built {span(building.range)}", "came down {span(fall)}"]
 }
