@@ -3,6 +3,7 @@ import unicode
 import widgets/toasts
 import ./attention
 import ./checks
+import ./clues { fall_of }
 import ./editing
 import ./facade { Portrait }
 import ./form_dialog { FormDialog }
@@ -24,6 +25,12 @@ pub view BuildingForm(existing: Building? = none) {
     none
   }
 
+  live is_unticked = existing?.is_lost == true and not @is_lost
+  live clues_at_stake = match existing {
+    some(building) => notebook.town.clues.count(clue => clue.is_about(fall_of(building.id)))
+    none => 0
+  }
+
   // Someone who types "Old Bank" gets a bank, unless they've picked something else.
   fn guess_kind() {
     if @has_picked_kind { return }
@@ -34,7 +41,12 @@ pub view BuildingForm(existing: Building? = none) {
     id = existing?.id else notebook.town.new_building_id()
     building = Building { id, name: unicode.trim(@name), kind: @kind, is_lost: @is_lost }
     editing.close()
-    _ = notebook.change(town => town.put_building(building))
+    if @is_unticked {
+      toasts.show(unticking_report(building.name, @clues_at_stake))
+    }
+
+    moved = notebook.change(town => town.put_building(building))
+    if not moved.is_empty() { toasts.show(impact.summary(moved)) }
     attention.select(id)
   }
 
@@ -57,6 +69,11 @@ pub view BuildingForm(existing: Building? = none) {
       />
     </label>
     <label><input type="checkbox" checked={edit @is_lost}/>"No longer standing"</label>
+    if @is_unticked and @clues_at_stake > 0 {
+      <p class="alert warning">
+        "Saving will delete {@clues_at_stake.with_noun("clue", "clues")} about its coming down or its site."
+      </p>
+    }
     <fieldset>
       <legend>"Looks most like"</legend>
       <div class="kinds">
@@ -77,9 +94,14 @@ pub view BuildingForm(existing: Building? = none) {
   </FormDialog>
 }
 
+fn unticking_report(name: Str, deleted: Int) -> Text {
+  if deleted == 0 { return "{name} is no longer lost. No clues were deleted." }
+  "Deleted {deleted.with_noun("clue", "clues")} about {name}’s coming down or its site. You can undo that."
+}
+
 fn delete(building: Building) {
-  lost = notebook.town.clues.count(clue => clue.mentions(building.id))
-  also = if lost == 0 { "" } else { " and its {lost.with_noun("clue", "clues")}" }
+  count = notebook.town.clues.count(clue => clue.mentions(building.id))
+  also = if count == 0 { "" } else { " and its {count.with_noun("clue", "clues")}" }
   toasts.show("Deleted {building.name}{also}. You can undo that.")
   editing.close()
   attention.select(none)

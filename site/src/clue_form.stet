@@ -124,6 +124,6 @@ view Forecast(clue: Clue) {
     <p>"That fits, but changes no dates."</p>
   }
   for shift in @outcome.shifts {
-    <p>"{shift.name}: {span(shift.was)} → " <b>{span(shift.now)}</b></p>
+    <p>"{shift.label()}: {span(shift.was)} → " <b>{span(shift.now)}</b></p>
   }
 }

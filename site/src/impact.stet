@@ -1,30 +1,60 @@
 // What a change to the town does to the dates.
-import ./clues { Clue, Id }
+import ./clues { Clue, Date, building_of, fall_of }
 import ./dated { Dated }
 import ./findings { review }
 import ./ranges { Range }
 import ./town { Town }
-import ./wording { span }
+import ./wording { span, verb }
 
-pub data Shift { key id: Id, name: Text, was: Range, now: Range }
+// `name` and `is_lost` are those of the date's building.
+pub data Shift { key date: Date, name: Text, is_lost: Bool, was: Range, now: Range }
 
+// Only a date that's there both before and after can shift.
 pub fn shifts(before: [Dated], after: [Dated]) -> List<Shift> {
   claim every shift in result {
     shift.was != shift.now
-      and before.any(it => it.id == shift.id and it.range == shift.was)
-      and after.any(it => it.id == shift.id and it.name == shift.name and it.range == shift.now)
+      and before.any(it => has_range(it, shift.date, shift.was))
+      and after.any(it => it.name == shift.name and has_range(it, shift.date, shift.now))
   }
 
   claim every now in after {
-    if before.first_where(it => it.id == now.id) is some(was) and was.range != now.range {
-      result.any(shift => shift.id == now.id)
+    if before.first_where(it => it.id == now.id) is some(was) {
+      (if was.range != now.range { result.any(shift => shift.date == now.id) })
+        and if was.fall is not none and now.fall is not none and was.fall != now.fall {
+          result.any(shift => shift.date == -now.id)
+        }
     }
   }
 
-  after.filter_map(it => {
-    was = try before.first_where(earlier => earlier.id == it.id)?.range
-    if was == it.range { none } else { Shift { id: it.id, name: it.name, was, now: it.range } }
-  })
+  var moved = List<Shift>()
+  for now in after {
+    was = before.first_where(it => it.id == now.id) else continue
+    if was.range != now.range {
+      moved.push(Shift {
+        date: now.id,
+        name: now.name,
+        is_lost: now.fall is not none,
+        was: was.range,
+        now: now.range,
+      })
+    }
+
+    if was.fall is some(from) and now.fall is some(to) and from != to {
+      moved.push(Shift { date: fall_of(now.id), name: now.name, is_lost: true, was: from, now: to })
+    }
+  }
+
+  moved
+}
+
+spec fn has_range(building: Dated, date: Int, range: Range) -> Bool {
+  (date == building.id and building.range == range)
+    or (date == -building.id and building.fall == range)
+}
+
+// A name is enough for a building that has only one date.
+pub fn Shift.label(self) -> Text {
+  if @is_lost { "{@name} {verb(@date)}" } else { @name }
 }
 
 // Dates can shift even if the clue ends up in dispute, since it no longer says what it used to.
@@ -41,11 +71,16 @@ pub fn forecast(town: Town, before: [Dated], clue: Clue) -> Outcome {
 }
 
 pub fn summary(moved: [Shift]) -> Text {
-  match moved {
-    [] => "No dates changed."
-    [only] => "{only.name} went from {span(only.was)} to {span(only.now)}."
-    else => "The dates of {moved.size} buildings {verb_for(moved)}."
+  match Set.of(moved.map(it => building_of(it.date))).size {
+    0 => "No dates changed."
+    1 => moved.map(retold).join(" ")
+    count => "The dates of {count} buildings {verb_for(moved)}."
   }
+}
+
+fn retold(shift: Shift) -> Text {
+  subject = if shift.is_lost { "The year that {shift.label()}" } else { shift.label() }
+  "{subject} went from {span(shift.was)} to {span(shift.now)}."
 }
 
 fn verb_for(moved: [Shift]) -> Text {

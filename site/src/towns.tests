@@ -1,5 +1,6 @@
 // Small towns for the tests of the rules.
 import ./clues { Clue, Date, Fact, Id, Period, Year }
+import ./sample
 import ./town { Building, Town }
 
 pub const chapel: Id = 1
@@ -35,5 +36,14 @@ pub fn town_with_largest_ids() -> Town {
   var town = town_with([])
   town.put_building(Building { id: Int.max_value(), name: "Mill", kind: :windmill })
   town.put_clue(Clue { id: Int.max_value(), subject: Int.max_value(), fact: :after_year(1850) })
+  town
+}
+
+// Copperwick with Heron Inn lost. It was standing in 1850, and Savings Bank is on its site.
+pub fn copperwick_without_inn() -> Town {
+  var town = sample.copperwick()
+  lose(edit town, 4)
+  town.put_clue(Clue { id: 16, subject: 4, fact: :standing_in(1850) })
+  town.put_clue(Clue { id: 17, subject: 6, fact: :on_site_of(4) })
   town
 }
