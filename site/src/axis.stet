@@ -1,5 +1,5 @@
 // The run of years that the slider and the timeline share.
-import ./clues { Period }
+import ./clues { Period, Year }
 import ./presence { years_to_green }
 
 // The room at each side, in pixels. scrubber.css leaves the same.
@@ -7,9 +7,11 @@ const margin = 36.0
 
 pub data Axis { first: Int, last: Int, width: F64 }
 
-// It starts before anything can have been built, and ends when every roof has to be green.
-pub fn Axis.new(period: Period, width: F64) -> Axis {
-  Axis { first: period.first - 1, last: period.last + years_to_green, width }
+// It starts before anything can have been built, and ends when every roof has to be green and
+// everything lost has to be gone.
+pub fn Axis.new(period: Period, width: F64, gone_by: Year? = none) -> Axis {
+  last = max(period.last + years_to_green, (gone_by else period.last) + 1)
+  Axis { first: period.first - 1, last, width }
 }
 
 pub fn Axis.pixels_per_year(self) -> F64 { (@width - 2.0 * margin) / F64(@last - @first) }

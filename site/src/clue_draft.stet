@@ -150,6 +150,19 @@ pub fn read_period(first_text: Str, last_text: Str) -> Period {
   Period { first, last }
 }
 
+// A blank stands for the period's last year, whatever that's later changed to.
+pub fn read_gone_by(text: Str, period: Period) -> Year? {
+  claim if succeeds { (result else period.last) >= period.last }
+
+  if text.is_blank() { return none }
+  year = read_year(text)
+  if year < period.last {
+    fail Mistake { message: "“Everything lost was gone by” can’t be earlier than {period.last}." }
+  }
+
+  year
+}
+
 fn read_year(text: Str) -> Year {
   if text.trim().to_int() is some(number) and Year.of(number) is some(year) { return year }
   fail Mistake { message: "Enter a year from 1 to 9999, such as 1850." }

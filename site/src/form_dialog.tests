@@ -42,23 +42,26 @@ fn open_form(tab: BrowserTab, form: Str) -> Text {
 fn rival_towns(form: Str) -> List<Town> {
   town = sample.copperwick()
   (clue, inn) = (town.clues[1], town.buildings[3])
-  var rivals = List.filled(3, town)
+  var rivals = List.filled(4, town)
   match form {
     "clue" => {
       rivals[0].put_clue(Clue { ..clue, source: "A map" })
       rivals[1].put_clue(Clue { ..clue, fact: :after_year(1799) })
       rivals[2].put_clue(Clue { ..clue, subject: 2 })
+      rivals[3].put_clue(Clue { ..clue, fact: :standing_in(1812) })
     }
     "building" => {
       rivals[0].put_building(Building { ..inn, name: "Swan Inn" })
       rivals[1].put_building(Building { ..inn, kind: :house })
       rivals[2] = Town("Elsewhere", town.period)
       rivals[2].put_building(Building { id: inn.id, name: "Gaol", kind: :hall })
+      rivals[3].put_building(Building { ..inn, is_lost: true })
     }
     else => {
       rivals[0].name = "Elsewhere"
       rivals[1].set_period(Period { first: 1700, last: 1900 })
       rivals[2].set_period(Period { first: 1790, last: 1950 })
+      rivals[3].set_period(town.period, 1950)
     }
   }
 
@@ -68,7 +71,7 @@ fn rival_towns(form: Str) -> List<Town> {
 test "no form saves or deletes over a change that it hasn't shown, or loses what was typed" {
   set_time_limit(3m)
   form = each("clue", "building", "town")
-  rival = json.encode(rival_towns(form)[each(0..3)])
+  rival = json.encode(rival_towns(form)[each(0..4)])
   tab = open_tab("/")
   field = open_form(tab, form)
   tab.type(field, "Typed here")

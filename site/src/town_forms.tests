@@ -180,3 +180,28 @@ test "changing the period says which dates moved, and changing the name says not
   expect tab.has_text(css("#town-menu"), typed)
   expect messages(tab).join(" ") == said
 }
+
+test "the year by which everything lost was gone follows the period, unless it's given" {
+  set_time_limit(2m)
+  tab = tab_with(town_with([], lost: [inn]))
+  choose(tab, "Name and period…")
+  expect tab.value("Everything lost was gone by") == ""
+  tab.type("Everything was built by", "1910")
+  tab.click("Save")
+  expect tab.texts(css("#nameplate-3 .years")) == ["built 1800–1910", "came down 1800–1910"]
+  expect tab.attribute("Year shown", "max") == "1940"
+
+  choose(tab, "Name and period…")
+  tab.type("Everything lost was gone by", "1970")
+  tab.click("Save")
+  expect tab.is_visible("The year that Inn came down went from 1800–1910 to 1800–1970.")
+  expect tab.attribute("Year shown", "max") == "1971"
+
+  choose(tab, "Name and period…")
+  tab.type("Everything was built by", "1971")
+  tab.click("Save")
+  expect tab.is_visible("“Everything lost was gone by” can’t be earlier than 1971.")
+  tab.type("Everything lost was gone by", "")
+  tab.click("Save")
+  expect tab.texts(css("#nameplate-3 .years")) == ["built 1800–1971", "came down 1800–1971"]
+}
