@@ -13,10 +13,9 @@ pub live selected = notebook.buildings.first_where(it => it.id == @selected_id)
 pub live dispute =
   notebook.findings.dispute_over(@disputed_id else 0) else notebook.findings.disputes.first()
 
-// The links that fix the two ends of the selected building's range.
+// The links that fix the ends of the selected building's ranges.
 live lit_links: List<Link> = match @selected {
-  some(building) => notebook.findings.ranges.why_earliest(building.id).links
-    + notebook.findings.ranges.why_latest(building.id).links
+  some(building) => building.supporting_links(notebook.findings)
   none => []
 }
 

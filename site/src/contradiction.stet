@@ -64,7 +64,7 @@ view ChainLink(step: Step, is_last: Bool, is_left_out: Bool) {
       if is_left_out { <span class="badge danger">"Left out of the dates"</span> }
     </Evidence>
     <div class="upshot">
-      if not is_last and notebook.town.building(step.link.to) is some(building) {
+      if not is_last and notebook.town.building(step.link.to.abs()) is some(building) {
         <Portrait kind={building.kind} place={:chain}/>
       } else {
         <span class="snap"><Icon name={icons.unlink}/></span>
@@ -83,7 +83,7 @@ view ChainLink(step: Step, is_last: Bool, is_left_out: Bool) {
         >
           "Change"
         </button>
-      } else {
+      } else if reason is not :lifetime(_) {
         <button class="small" on.click={editing.open(:town)}>"Change the period"</button>
       }
     </footer>

@@ -1,6 +1,7 @@
 // Buildings together with their ranges, which is the form in which the page shows them.
 import ./clues { Id, fall_of }
 import ./findings { Findings }
+import ./links { Link }
 import ./ranges { Range }
 import ./town { Kind, Town }
 
@@ -17,6 +18,12 @@ pub fn along_street(town: Town, found: Findings) -> List<Dated> {
     fall: if it.is_lost { found.ranges.of_date(fall_of(it.id)) } else { none },
     is_disputed: not found.disputes_about(it.id).is_empty(),
   })
+}
+
+// The links of every chain that "How we know" gives for the building.
+pub fn Dated.supporting_links(self, found: Findings) -> List<Link> {
+  dates: List<Int> = if @fall is none { [@id] } else { [@id, fall_of(@id)] }
+  dates.flat_map(date => found.ranges.why_earliest(date).links + found.ranges.why_latest(date).links)
 }
 
 // The oldest comes first. Where ranges overlap nobody knows the order, so this goes by their

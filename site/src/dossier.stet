@@ -1,12 +1,13 @@
-// Explains how the selected building's range follows from the clues.
+// Explains how the selected building's ranges follow from the clues.
 import icons { Icon }
 import ./attention
-import ./clues { Id }
+import ./clues { Date, Id, fall_of }
 import ./dated { Dated }
 import ./editing
 import ./evidence { Evidence }
 import ./facade { Portrait }
 import ./notebook
+import ./ranges { Range }
 import ./reasoning { Step }
 import ./town_actions
 import ./wording
@@ -54,15 +55,16 @@ view Overview() {
 }
 
 view Case(building: Dated) {
-  (town, ranges) = (notebook.town, notebook.findings.ranges)
-
   <div class="subject">
     <Portrait kind={building.kind} place={:dossier}/>
     <div>
       <h3>{building.name}</h3>
-      <p id="verdict">
-        "{wording.span(building.range)} · {building.range.size().with_noun("possible year", "possible years")}"
-      </p>
+      if building.fall is some(fall) {
+        <p id="verdict">"Built {verdict(building.range)}"</p>
+        <p id="verdict-fall">"Came down {verdict(fall)}"</p>
+      } else {
+        <p id="verdict">{verdict(building.range)}</p>
+      }
       <button
         class="small"
         aria-label="Edit {building.name}"
@@ -75,13 +77,26 @@ view Case(building: Dated) {
   for dispute in notebook.findings.disputes_about(building.id) key dispute.clue.id {
     <LeftOut clue={dispute.clue.id}/>
   }
-  <h4>"Not before {building.range.earliest}"</h4>
-  <Steps
-    id="why-earliest"
-    steps={reasoning.for_earliest(town, ranges.why_earliest(building.id).links)}
-  />
-  <h4>"Not after {building.range.latest}"</h4>
-  <Steps id="why-latest" steps={reasoning.for_latest(town, ranges.why_latest(building.id).links)}/>
+  <Ends id="why" date={building.id} range={building.range} verb={building.fall.map(_ => "Built")}/>
+  if building.fall is some(fall) {
+    <Ends id="why-fall" date={fall_of(building.id)} range={fall} verb="Came down"/>
+  }
+}
+
+fn verdict(range: Range) -> Text {
+  "{wording.span(range)} · {range.size().with_noun("possible year", "possible years")}"
+}
+
+// The chains to the two ends of one date's range. A verb says which, if the building has two.
+view Ends(id: Literal, date: Date, range: Range, verb: Str?) {
+  (town, ranges) = (notebook.town, notebook.findings.ranges)
+  lower: Text = if verb is some(it) { "{it} no earlier than" } else { "Not before" }
+  upper: Text = if verb is some(it) { "{it} no later than" } else { "Not after" }
+
+  <h4>"{lower} {range.earliest}"</h4>
+  <Steps id="{id}-earliest" steps={reasoning.for_earliest(town, ranges.why_earliest(date).links)}/>
+  <h4>"{upper} {range.latest}"</h4>
+  <Steps id="{id}-latest" steps={reasoning.for_latest(town, ranges.why_latest(date).links)}/>
 }
 
 view LeftOut(clue: Id) {

@@ -2,6 +2,7 @@ import test_tabs { css, open_tab }
 import ./clues { Clue }
 import ./reading { tab_with }
 import ./sample
+import ./towns { copperwick_without_inn }
 
 with test_tabs
 
@@ -87,4 +88,38 @@ test "each of a building's disputed clues opens its own chain" {
     tab.click("See the chain for clue {clue}")
     expect tab.texts(css("#contradiction .left-out .number-bead")) == ["{clue}"]
   }
+}
+
+test "a lost building's dossier has a chain for all four ends, and never calls it standing by a year" {
+  set_time_limit(2m)
+  tab = tab_with(copperwick_without_inn())
+  tab.click("Heron Inn")
+  expect tab.texts(css("#verdict, #verdict-fall"))
+    == ["Built 1803–1827 · 25 possible years", "Came down 1850–1857 · 8 possible years"]
+  expect tab.texts(css("h4")).map(it => it.lower_ascii()) == [
+    "built no earlier than 1803",
+    "built no later than 1827",
+    "came down no earlier than 1850",
+    "came down no later than 1857",
+  ]
+  expect tab.texts(css("#why-earliest .number-bead")) == ["2", "3"]
+  expect tab.texts(css("#why-latest .conclusion"))
+    == ["So Harker’s Mill was standing by 1812.", "So Heron Inn was built by 1827."]
+  expect tab.texts(css("#why-fall-earliest :is(.statement, .conclusion)"))
+    == ["Heron Inn was standing in 1850.", "So Heron Inn came down in 1850 or later."]
+  expect tab.texts(css("#why-fall-latest :is(.number-bead, .conclusion)"))
+    == ["7", "So Savings Bank was standing by 1857.", "17", "So Heron Inn was down by 1857."]
+  expect tab.texts(css(".is-lit .number-bead")) == ["17", "16", "7", "3", "2"]
+}
+
+test "the table gives a lost building's green years only if it's certainly standing in the last" {
+  set_time_limit(2m)
+  (seen, green) = each((1856, "—"), (1857, "1833–1857"))
+  var town = copperwick_without_inn()
+  town.put_clue(Clue { id: 16, subject: 4, fact: :standing_in(seen) })
+  tab = tab_with(town)
+  expect tab.texts(css("tr:has(.fall) td:last-child")) == [green]
+  expect tab.texts(css(".fall")) == ["came down {if seen == 1856 { "1856–1857" } else { "1857" }}"]
+  tab.click("Roof green")
+  expect tab.texts(css("tbody .green"))[..2] == ["1820–1830", "1828–1842"]
 }

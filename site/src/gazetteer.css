@@ -8,3 +8,5 @@ section :global(:is(col, th)) { width: 6rem !important; min-width: 0 !important 
 section :global(:is(col, th):first-child) { width: auto !important }
 section :global(:is(td, th)) { padding-inline: 5px }
 .badge { display: block; width: fit-content; margin: 2px 0 0 auto }
+.fall { display: block; color: var(--copper-text); font-size: 0.8rem; line-height: 1.25; white-space: normal }
+.fall span { display: block; font-size: 0.875rem; font-weight: 600 }

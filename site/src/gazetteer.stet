@@ -7,25 +7,24 @@ import ./clues { Id }
 import ./dated { Dated }
 import ./editing
 import ./notebook
-import ./presence { years_to_green }
+import ./presence { green_years, years_to_green }
 import ./ranges { Range }
 import ./wording
 
 // The table sorts by fields, so there's one for each column.
-pub data Entry { id: Id, name: Text, built: Range, green: Range, is_disputed: Bool }
+pub data Entry { id: Id, name: Text, built: Range, fall: Range?, green: Range?, green_by: Int?, is_disputed: Bool }
 pub Entry is fields.Fields
 
 fn entry_for(building: Dated) -> Entry {
-  built = building.range
-  green = Range { earliest: built.earliest + years_to_green, latest: built.latest + years_to_green }
-  Entry { id: building.id, name: building.name, built, green, is_disputed: building.is_disputed }
+  green = green_years(building)
+  Entry { id: building.id, name: building.name, built: building.range, fall: building.fall, green, green_by: green?.latest, is_disputed: building.is_disputed }
 }
 
 pub view Gazetteer() {
   live columns = [
     column("name", "Building", cell_class: "wrap"),
     column("built.earliest", "Built"),
-    column("green.latest", "Roof green"),
+    column("green_by", "Roof green"),
   ]
   live table = data_table.table(
     notebook.buildings.map(entry_for),
@@ -59,12 +58,15 @@ pub view Gazetteer() {
           </button>
           "built.earliest" => {
             <b>{wording.span(entry.built)}</b>
+            if entry.fall is some(fall) { " " <span class="fall">"came down " <span>{wording.span(fall)}</span></span> }
             if entry.is_disputed { " " <span class="badge danger">"Disputed"</span> }
           }
-          else => <span class="green">{wording.span(entry.green)}</span>
+          else => if entry.green is some(green) { <span class="green">{wording.span(green)}</span> } else { "—" }
         }
       }
     </data_table.Table>
-    <p class="hint">"Copper is taken to turn green in {years_to_green} years."</p>
+    <p class="hint">"Copper is taken to turn green in {years_to_green} years."
+      if notebook.town.has_losses() { " A lost building’s years are given only if it certainly stood that long." }
+    </p>
   </section>
 }

@@ -21,6 +21,18 @@ pub fn presence(building: Dated, year: Int) -> Presence {
 // Real copper takes anything from 10 to 50 years. This is for the picture, and dates nothing.
 pub const years_to_green = 30
 
+// The years in which the roof may have turned. A building that might be down by the last of them
+// has none.
+pub fn green_years(building: Dated) -> Range? {
+  claim if result is some(green) {
+    green.earliest == building.range.earliest + 30 and green.latest == building.range.latest + 30
+  }
+
+  built = building.range
+  green = Range { earliest: built.earliest + years_to_green, latest: built.latest + years_to_green }
+  if building.fall is none or presence(building, green.latest) == :solid { green } else { none }
+}
+
 // The least and the most that a roof can have weathered, from 0 for new copper to 100 for green.
 pub data Patina { least: Int, most: Int }
 

@@ -7,7 +7,7 @@ import ./dated { along_street }
 import ./findings { review }
 import ./links { all_hold }
 import ./meaning { are_consistent, fits, in_force, is_down, is_possible, is_standing }
-import ./presence { presence }
+import ./presence { green_years, presence }
 import ./town { Building, Town }
 
 // A building is solid just when every history that the clues allow has it standing, gone just when
@@ -43,6 +43,22 @@ pub proof fn solid_means_certain(town: Town, at: Size, year: Int) {
         and is_possible(town, evidence, -building.id, year_of(dating, -building.id))
     }
   }
+}
+
+// A building's "Roof green" years are given just when it's certainly standing in the last of them.
+pub proof fn green_roofs_were_standing(town: Town, at: Size) {
+  require at < town.buildings.size and review(town) returns _
+  require along_street(town, review(town)) returns _
+
+  spec shown = along_street(town, review(town))[at]
+  claim (green_years(shown) is not none) == every dating: Dating {
+    if fits(town, in_force(town, town.clues), dating) {
+      is_standing(town.buildings[at], dating, shown.range.latest + 30)
+    }
+  }
+
+  each_building_shows_its_range(town, at)
+  solid_means_certain(town, at, shown.range.latest + 30)
 }
 
 // The page draws from `along_street`, which gives each building its own ranges and no other's.
