@@ -12,6 +12,12 @@ pub table Topic | label: Str {
   site          | "Whose site a building was built on"
 }
 
+// Which of the other building's dates a clue compares with.
+pub table Event | label: Str {
+  built         | "when it was built"
+  fall          | "when it came down"
+}
+
 pub table Relation | label: Str {
   after            | "after another building"
   before           | "before another building"
@@ -28,7 +34,7 @@ pub data ClueDraft {
   subject: Choice? = none,
   relation: Relation = :after,
   other: Choice? = none,
-  is_other_a_fall: Bool = false,
+  other_event: Event = :built,
   least: Text = "",
   most: Text = "",
   year: Text = "",
@@ -50,7 +56,7 @@ pub fn ClueDraft.to_clue(self, town: Town, existing: Clue?) -> Clue {
   claim if succeeds {
     is_fall(result.subject) == (@topic == :fall)
       and (if result.other() is some(other) {
-        is_fall(other) == (@topic == :site or @is_other_a_fall)
+        is_fall(other) == (@topic == :site or @other_event == :fall)
       })
   }
 
@@ -114,7 +120,7 @@ fn read_date(town: Town, building: Id, is_a_fall: Bool) -> Date {
 
 fn ClueDraft.read_other(self, town: Town) -> Date {
   building = known(town, @other) else fail Mistake { message: "Choose the other building." }
-  if building == @subject?.id and @is_other_a_fall == (@topic == :fall) {
+  if building == @subject?.id and (@other_event == :fall) == (@topic == :fall) {
     fail Mistake {
       message: if is_lost(town.buildings, building) {
         "Choose two different buildings, or this one’s two different dates."
@@ -124,7 +130,7 @@ fn ClueDraft.read_other(self, town: Town) -> Date {
     }
   }
 
-  read_date(town, building, @is_other_a_fall)
+  read_date(town, building, @other_event == :fall)
 }
 
 fn ClueDraft.read_site(self, town: Town) -> Id {
@@ -174,7 +180,7 @@ fn read_years(text: Str) -> Years {
 }
 
 // Empties each field whose building is no longer in the town.
-pub fn ClueDraft.forget_lost(edit self, town: Town) {
+pub fn ClueDraft.forget_missing(edit self, town: Town) {
   if known(town, @subject) is none { @subject = none }
   if known(town, @other) is none { @other = none }
 }
@@ -184,7 +190,7 @@ pub fn of_clue(town: Town, clue: Clue) -> ClueDraft {
     topic: if is_fall(clue.subject) { :fall } else { :built },
     subject: choose(town, building_of(clue.subject)),
     other: choose(town, clue.other().map(date => Int(building_of(date)))),
-    is_other_a_fall: clue.other() is some(other) and is_fall(other),
+    other_event: if clue.other() is some(other) and is_fall(other) { :fall } else { :built },
     source: clue.source,
   }
 

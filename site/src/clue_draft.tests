@@ -78,7 +78,7 @@ test "each topic makes the clue that its words say" {
   expect answer(ClueDraft { ..filled, topic: :fall }) == "Inn came down after Chapel was built."
   expect answer(ClueDraft { ..filled, topic: :fall, other: lost_inn })
     == "Inn came down after it was built."
-  expect answer(ClueDraft { ..pair, other: lost_inn, is_other_a_fall: true })
+  expect answer(ClueDraft { ..pair, other: lost_inn, other_event: :fall })
     == "Bank was built after Inn came down."
   expect answer(ClueDraft { ..filled, topic: :standing }) == "Inn was standing in 1850."
   expect answer(ClueDraft { ..pair, topic: :standing, year: "1850" })
@@ -89,11 +89,11 @@ test "each topic makes the clue that its words say" {
 
 test "only a lost building has a fall or a site, and no date is compared with itself" {
   expect answer(ClueDraft { ..pair, topic: :fall }).starts_with("Bank isn’t lost.")
-  expect answer(ClueDraft { ..pair, is_other_a_fall: true }).starts_with("Chapel isn’t lost.")
+  expect answer(ClueDraft { ..pair, other_event: :fall }).starts_with("Chapel isn’t lost.")
   expect answer(ClueDraft { ..pair, topic: :site }).starts_with("Chapel isn’t lost.")
   own = ClueDraft { subject: lost_inn, other: lost_inn }
   expect answer(ClueDraft { ..own, topic: :site }) == "Choose two different buildings."
-  expect answer(each(own, ClueDraft { ..own, topic: :fall, is_other_a_fall: true }))
+  expect answer(each(own, ClueDraft { ..own, topic: :fall, other_event: :fall }))
     == "Choose two different buildings, or this one’s two different dates."
 }
 

@@ -2,7 +2,7 @@
 import ./attention
 import ./choice { Choice, choose }
 import ./clue_actions
-import ./clue_draft { ClueDraft, Relation }
+import ./clue_draft { ClueDraft, Event, Relation, Topic }
 import ./clues { Clue }
 import ./editing
 import ./form_dialog { FormDialog, NumberField }
@@ -30,10 +30,10 @@ pub view ClueForm(existing: Clue? = none) {
 
   live reading = read_draft(@draft, notebook.town, existing)
 
-  task forget_lost_buildings {
+  task forget_missing_buildings {
     restart on notebook.town
 
-    @draft.forget_lost(notebook.town)
+    @draft.forget_missing(notebook.town)
   }
 
   fn save() {
@@ -55,16 +55,28 @@ pub view ClueForm(existing: Clue? = none) {
     on.save={save()}
     on.delete={delete()}
   >
+    <label>
+      "Kind of clue"
+      <select value={edit @draft.topic}>
+        for topic in Topic.all { <option value={topic.name}>{topic.label}</option> }
+      </select>
+    </label>
     <div class="side-by-side">
       <BuildingField label="This building" chosen={edit @draft.subject}/>
-      <label>
-        "was built"
-        <select value={edit @draft.relation}>
-          for relation in Relation.all { <option value={relation.name}>{relation.label}</option> }
-        </select>
-      </label>
+      match @draft.topic {
+        :built | :fall => <label>
+          if @draft.topic == :fall { "came down" } else { "was built" }
+          <select value={edit @draft.relation}>
+            for relation in Relation.all { <option value={relation.name}>{relation.label}</option> }
+          </select>
+        </label>
+        :standing => <NumberField label="was standing in" text={edit @draft.year} hint="A year"/>
+        :site => <BuildingField label="was built on the site of" chosen={edit @draft.other}/>
+      }
     </div>
-    <div class="side-by-side"><Particulars draft={edit @draft}/></div>
+    if @draft.topic is :built | :fall {
+      <div class="side-by-side"><Particulars draft={edit @draft}/></div>
+    }
     <label>
       "How do you know?"
       <input value={edit @draft.source} placeholder="A map, a deed, a datestone… (optional)"/>
@@ -82,13 +94,13 @@ pub view ClueForm(existing: Clue? = none) {
 view Particulars(edit draft: ClueDraft) {
   match @draft.relation {
     :after | :before => {
-      <BuildingField label="The other building" chosen={edit @draft.other}/>
+      <OtherDate draft={edit @draft}/>
       <NumberField label="By at least (years)" text={edit @draft.least} hint="1"/>
       <NumberField label="By at most (years)" text={edit @draft.most} hint="No limit"/>
       <p class="hint same-year">"If it may have been in the same year, make “By at least” 0."</p>
     }
     :within => {
-      <BuildingField label="The other building" chosen={edit @draft.other}/>
+      <OtherDate draft={edit @draft}/>
       <NumberField label="Give or take (years)" text={edit @draft.most}/>
     }
     :after_year | :before_year | :in_year => <NumberField label="Year" text={edit @draft.year}/>
@@ -96,6 +108,19 @@ view Particulars(edit draft: ClueDraft) {
       <NumberField label="Earliest year" text={edit @draft.year}/>
       <NumberField label="Latest year" text={edit @draft.last_year}/>
     }
+  }
+}
+
+// The choice of date stays on show while it's a fall, even if another tab leaves nothing lost.
+view OtherDate(edit draft: ClueDraft) {
+  <BuildingField label="The other building" chosen={edit @draft.other}/>
+  if notebook.town.has_losses() or @draft.other_event == :fall {
+    <label>
+      "Counting from"
+      <select value={edit @draft.other_event}>
+        for it in Event.all { <option value={it.name}>{it.label}</option> }
+      </select>
+    </label>
   }
 }
 

@@ -1,8 +1,9 @@
 // Lost buildings, from the form to the picture.
 import json
-import test_tabs { css, open_tab }
-import ./reading { messages, plot, states, tab_with, toggle_lost }
-import ./towns { copperwick_without_inn }
+import test_tabs { BrowserTab, css, open_tab }
+import ./reading { messages, open_file, plot, states, tab_with, toggle_lost }
+import ./sample
+import ./towns { copperwick_without_inn, lose }
 
 with test_tabs
 
@@ -52,4 +53,184 @@ test "deleting a lost building deletes the clues about either of its dates" {
   tab.click("Delete")
   expect tab.is_visible("Deleted Heron Inn and its 4 clues. You can undo that.")
   expect tab.count(css("#clue-3, #clue-4, #clue-16, #clue-17")) == 0
+}
+
+fn tab_with_lost(building: Int) -> BrowserTab {
+  var town = sample.copperwick()
+  lose(edit town, building)
+  tab = tab_with(town)
+  tab.set_reduced_motion(true)
+  tab
+}
+
+// Opens "Add a clue", and fills in each field that's named.
+fn fill_clue(tab: BrowserTab, topic: Str, building: Str, fields: [(Str, Str)]) {
+  tab.click("Add a clue")
+  tab.type("Kind of clue", topic)
+  tab.type("This building", building)
+  for (field, text) in fields { tab.type(field, text) }
+}
+
+fn fill_standing(tab: BrowserTab, building: Str, year: Str) {
+  fill_clue(tab, "A year when a building was standing", building, [("was standing in", year)])
+}
+
+fn fill_site(tab: BrowserTab, building: Str, site: Str) {
+  fill_clue(tab, "Whose site a building was built on", building, [
+    ("was built on the site of", site),
+  ])
+}
+
+const fall = "When a lost building came down"
+
+fn dates(tab: BrowserTab, building: Int) -> Text {
+  tab.texts(css("#nameplate-{building} .years")).join(", ")
+}
+
+test "evidence flows both ways between an inn and the bank on its site, and is kept" {
+  set_time_limit(3m)
+  tab = tab_with_lost(4)
+  fill_standing(tab, "Heron Inn", "1850")
+  tab.click("Save")
+  fill_site(tab, "Savings Bank", "Heron Inn")
+  expect tab.texts(css(".forecast p")) == [
+    "Savings Bank was built on the site of Heron Inn.",
+    "Heron Inn came down: 1850–1900 → 1850–1857",
+    "Savings Bank: 1823–1857 → 1850–1857",
+    "Doctor’s House: 1826–1873 → 1853–1873",
+  ]
+  tab.click("Save")
+  expect tab.stored(:unsent, "town") == json.encode(copperwick_without_inn())
+  tab.click(css("#town-menu"))
+  tab.click("Download this town")
+  from_file = open_tab("/", browser: "library")
+  open_file(from_file, tab.downloads()[0].body)
+  reloaded = open_tab("/")
+  reloaded.reload()
+  for it in [tab, reloaded, from_file] {
+    expect [4, 6, 8].map(id => dates(it, id))
+      == ["built 1803–1827, came down 1850–1857", "1850–1857", "1853–1873"]
+    expect states(it, 4, [1826, 1827, 1850, 1851, 1857, 1858])
+      == ["ghost", "solid", "solid", "ghost", "ghost", "gone"]
+  }
+}
+
+test "a sighting after the site was built on is in dispute, until an older clue gives way" {
+  set_time_limit(2m)
+  tab = tab_with(copperwick_without_inn())
+  before = tab.texts(css(".nameplate .years"))
+  fill_standing(tab, "Heron Inn", "1860")
+  tab.click("Save")
+  expect tab.texts(css("#contradiction .number-bead")) == ["18", "17", "7"]
+  expect tab.has_text(css("#shortfall"), "miss by 3 years")
+  expect tab.texts(css(".nameplate .years")) == before
+  expect tab.texts(css("tr:has(.badge) .row-link")) == ["Heron Inn"]
+  tab.click("Set clue 7 aside")
+  expect tab.count(css("#contradiction")) == 0
+  expect [4, 6, 8, 7, 3, 10].map(id => dates(tab, id)) == [
+    "built 1803–1827, came down 1860–1870",
+    "1860–1870",
+    "1863–1873",
+    "1864–1874",
+    "1872–1890",
+    "1882–1900",
+  ]
+  expect tab.texts(css("tr:has(.fall) .green")) == ["1833–1857"]
+}
+
+test "a fall can be later than the period, and can date its own building" {
+  set_time_limit(3m)
+  tab = tab_with_lost(3)
+  fill_clue(tab, fall, "Alhambra", [("came down", "in a known year"), ("Year", "1962")])
+  tab.click("Save")
+  expect tab.texts(css("#contradiction :is(.statement, .conclusion)")) == [
+    "Alhambra came down in 1962.",
+    "So Alhambra came down in 1962 or later.",
+    "Everything lost was gone by 1900.",
+    "But that has it down by 1900, which is 62 years too soon.",
+  ]
+  expect tab.texts(css("tr:has(.badge) .row-link")) == ["Alhambra"]
+  tab.click("Change the period")
+  tab.type("Everything lost was gone by", "1899")
+  tab.click("Save")
+  expect tab.is_visible("“Everything lost was gone by” can’t be earlier than 1900.")
+  tab.type("Everything lost was gone by", "1970")
+  tab.click("Save")
+  expect tab.count(css("#contradiction")) == 0 and dates(tab, 10) == "1876–1900"
+  expect states(tab, 3, [1889, 1890, 1962, 1963, 1971])
+    == ["ghost", "solid", "solid", "gone", "gone"]
+  expect tab.texts(css("#year")) == ["1971"]
+
+  fill_clue(tab, fall, "Alhambra", [
+    ("The other building", "Alhambra"),
+    ("By at least (years)", "80"),
+    ("By at most (years)", "90"),
+  ])
+  tab.click("Save")
+  expect tab.texts(css("#clue-17 .statement"))
+    == ["Alhambra came down 80 to 90 years after it was built."]
+  expect [3, 10].map(id => dates(tab, id)) == ["built 1872–1882, came down 1962", "1882–1900"]
+}
+
+test "a building can't come down before it's built, but can in the same year" {
+  set_time_limit(2m)
+  tab = tab_with_lost(9)
+  fill_clue(tab, fall, "Station", [("came down", "before a year"), ("Year", "1860")])
+  tab.click("Save")
+  expect tab.texts(css("#contradiction .statement")) == [
+    "Station was built in 1866.",
+    "Station can’t come down before it’s built.",
+    "Station came down before 1860.",
+  ]
+  expect tab.has_text(css("#shortfall"), "miss by 7 years")
+  expect not tab.is_visible("Change the period")
+  tab.click("Change clue 16")
+  tab.type("came down", "in a known year")
+  tab.type("Year", "1866")
+  tab.click("Save")
+  expect tab.count(css("#contradiction")) == 0
+  expect states(tab, 9, [1865, 1866, 1867]) == ["unbuilt", "solid", "gone"]
+}
+
+test "the form won't give a fall or a site to a building that isn't lost, or put one on its own site" {
+  set_time_limit(3m)
+  tab = tab_with_lost(4)
+  stored = tab.stored(:unsent, "town")
+  attempt = each(0..4)
+  match attempt {
+    0 => fill_clue(tab, fall, "Town Hall", [("came down", "after a year"), ("Year", "1880")])
+    1 => fill_clue(tab, fall, "Heron Inn", [
+      ("The other building", "Town Hall"), ("Counting from", "when it came down"),
+    ])
+    2 => fill_site(tab, "Savings Bank", "Town Hall")
+    else => fill_site(tab, "Heron Inn", "Heron Inn")
+  }
+
+  tab.click("Save")
+  expect tab.has_text(
+    css("dialog .danger"),
+    if attempt < 3 { "Town Hall isn’t lost." } else { "two different buildings" },
+  )
+  expect tab.stored(:unsent, "town") == stored
+}
+
+test "a clue that needs a lost building isn't saved once another tab has unticked it" {
+  set_time_limit(3m)
+  first = tab_with_lost(4)
+  second = open_tab("/")
+  match each("site", "subject", "other") {
+    "site" => fill_site(first, "Savings Bank", "Heron Inn")
+    "subject" => fill_clue(first, fall, "Heron Inn", [("The other building", "Station")])
+    else => fill_clue(first, "When a building was built", "Savings Bank", [
+      ("The other building", "Heron Inn"), ("Counting from", "when it came down"),
+    ])
+  }
+
+  first.type("How do you know?", "A deed")
+  expect first.count(css(".forecast .sentence")) == 1
+  toggle_lost(second, "Heron Inn")
+  first.click("Save")
+  expect first.stored(:unsent, "town") == json.encode(sample.copperwick())
+  expect first.has_text(css("dialog .danger"), "Heron Inn isn’t lost.")
+  expect first.value("How do you know?") == "A deed"
 }
