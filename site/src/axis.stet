@@ -1,6 +1,7 @@
 // The run of years that the slider and the timeline share.
 import ./clues { Period, Year }
 import ./presence { years_to_green }
+import ./ranges { Range }
 
 // The room at each side, in pixels. scrubber.css leaves the same.
 const margin = 36.0
@@ -17,6 +18,8 @@ pub fn Axis.new(period: Period, width: F64, gone_by: Year? = none) -> Axis {
 pub fn Axis.pixels_per_year(self) -> F64 { (@width - 2.0 * margin) / F64(@last - @first) }
 
 pub fn Axis.x_of(self, year: Int) -> F64 { margin + F64(year - @first) * @pixels_per_year() }
+
+pub fn Axis.middle_of(self, range: Range) -> F64 { (@x_of(range.earliest) + @x_of(range.latest)) / 2.0 }
 
 // Round years, which are far enough apart for their labels.
 pub fn Axis.ticks(self) -> List<Int> {

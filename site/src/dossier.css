@@ -15,6 +15,7 @@
 .subject { display: flex; align-items: center; gap: 16px; --portrait-size: 96px }
 h3 { margin: 0; font-size: 1.4rem; font-weight: 400; overflow-wrap: anywhere }
 #verdict, #verdict-fall { margin: 2px 0 6px; color: var(--muted-foreground) }
+.count { white-space: nowrap }
 
 .left-out { margin-top: 16px; padding: 10px 12px; border: 1px dashed var(--alarm-text); border-radius: 8px }
 .caveat { margin: 0 0 8px }

@@ -60,10 +60,10 @@ view Case(building: Dated) {
     <div>
       <h3>{building.name}</h3>
       if building.fall is some(fall) {
-        <p id="verdict">"Built {verdict(building.range)}"</p>
-        <p id="verdict-fall">"Came down {verdict(fall)}"</p>
+        <p id="verdict">"Built " <Verdict range={building.range}/></p>
+        <p id="verdict-fall">"Came down " <Verdict range={fall}/></p>
       } else {
-        <p id="verdict">{verdict(building.range)}</p>
+        <p id="verdict"><Verdict range={building.range}/></p>
       }
       <button
         class="small"
@@ -83,8 +83,9 @@ view Case(building: Dated) {
   }
 }
 
-fn verdict(range: Range) -> Text {
-  "{wording.span(range)} · {range.size().with_noun("possible year", "possible years")}"
+view Verdict(range: Range) {
+  "{wording.span(range)} · "
+  <span class="count">{range.size().with_noun("possible year", "possible years")}</span>
 }
 
 // The chains to the two ends of one date's range. A verb says which, if the building has two.

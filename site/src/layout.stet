@@ -27,7 +27,7 @@ const smallest_scale = 0.8
 
 // The room for "came down 1850–1857", or for just a range.
 fn dates_width(building: Dated) -> F64 {
-  if building.fall is none { 62.0 } else { 138.0 }
+  if building.fall is none { 62.0 } else { 148.0 }
 }
 
 // A lot is as wide as its building, unless its nameplate needs more.
@@ -81,6 +81,9 @@ fn scale_to_fit(lots: [Lot], room: F64) -> F64 {
 
 const row_height = 58.0
 
+// How far a lost building's second bar is below its doorstep.
+pub const fall_offset = 15.0
+
 // How far a caption is from its building's doorstep.
 pub const caption_offset = 28.0
 
@@ -88,7 +91,7 @@ pub const caption_offset = 28.0
 pub fn timeline(buildings: [Dated], axis: Axis) -> Layout {
   var y = 0.0, spots = List<Spot>()
   for building in dated.by_age(buildings) {
-    x = (axis.x_of(building.range.earliest) + axis.x_of(building.range.latest)) / 2.0
+    x = axis.middle_of(building.range)
     scale = min(0.33, 48.0 / drawings.of_kind(building.kind).height)
 
     // The threads swing to the left, so a caption goes on the right whenever there's room.
@@ -97,8 +100,9 @@ pub fn timeline(buildings: [Dated], axis: Axis) -> Layout {
     is_named_on_left =
       right < max(lettering.width_of(whole), dates_width(building)) and right < left
     name = lettering.wrapped(whole, if is_named_on_left { left } else { right })
-    y += row_height + line_height * F64(max(name.size - 1, 0))
+    y += row_height + line_height * F64(max(name.size + wording.dates(building).size - 2, 0))
     spots.push(Spot { building, x, y, scale, name, is_named_on_left })
+    if building.fall is not none { y += fall_offset }
   }
 
   rows_height = y + 36.0

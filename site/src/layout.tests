@@ -2,6 +2,7 @@ import test_tabs { BrowserTab, css, open_tab }
 import ./reading { tab_with }
 import ./sample
 import ./town { Building }
+import ./towns { lose }
 
 with test_tabs
 
@@ -51,7 +52,11 @@ test "any name of 30 characters is shown in full, in a window of any width" {
     "🏠".repeat(30),
   ]
   var town = sample.copperwick()
-  for at, name in names { town.put_building(Building { ..town.buildings[at], name }) }
+  for at, name in names {
+    town.put_building(Building { ..town.buildings[at], name, is_lost: at % 3 != 0 })
+  }
+
+  for id in [9, 10] { lose(edit town, id) }
   tab = tab_with(town)
   tab.set_reduced_motion(true)
   tab.resize(each(320, 1280), 900)

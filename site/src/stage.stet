@@ -45,6 +45,7 @@ view Caption() {
       <button class="link" on.click={Window.scroll_to("dossier")}>"See how we know"</button>
     } else {
       {viewing.arrangement.caption}
+      if notebook.town.has_losses() { " {viewing.arrangement.about_losses}" }
     }
   </p>
 }

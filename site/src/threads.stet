@@ -1,35 +1,39 @@
 // The clues, as threads that hang between the buildings.
 import ./axis { Axis }
-import ./clues { Clue }
+import ./clues { Clue, Date, building_of, fall_of, is_fall }
 import ./drawings
-import ./layout { Layout }
+import ./layout { Layout, fall_offset }
 
 pub data Point { x: F64, y: F64 }
 
 // The thread is a quadratic curve, which hangs toward `sag`.
 pub data Thread { from: Point, sag: Point, to: Point }
 
-// A clue about a year is tied to that year, on its building's own row.
+// A clue about a year is tied to that year, on its date's own row.
 fn on_timeline(clue: Clue, plan: Layout, axis: Axis) -> Thread? {
-  here = try doorstep(plan, clue.subject)
+  here = try on_bar(plan, axis, clue.subject)
   match clue.fact {
     :after(other, _) | :before(other, _) | :within(other, _) =>
-      between(here, try doorstep(plan, other))
-    :on_site_of(other) => between(here, try doorstep(plan, other))
+      between(here, try on_bar(plan, axis, other))
+    :on_site_of(building) => between(here, try on_bar(plan, axis, fall_of(building)))
     :after_year(year) | :before_year(year) | :standing_in(year) =>
       between(here, peg(axis, year, here.y))
     :during(period) => between(peg(axis, period.first, here.y), peg(axis, period.last, here.y))
   }
 }
 
-// On the street a thread hangs from roof to roof, or for a year, runs down to the nameplate.
-fn over_street(clue: Clue, plan: Layout) -> Thread? {
-  from = try rooftop(plan, clue.subject)
-  to = try match clue.other() {
-    some(other) => rooftop(plan, other)
-    none => doorstep(plan, clue.subject)
-  }
+fn on_bar(plan: Layout, axis: Axis, date: Date) -> Point? {
+  if not is_fall(date) { return doorstep(plan, date) }
+  spot = try plan.spot_of(building_of(date))
+  Point { x: axis.middle_of(try spot.building.fall), y: spot.y + fall_offset }
+}
 
+// On the street a thread hangs from roof to roof, or if it has only one building, runs down to the
+// nameplate.
+fn over_street(clue: Clue, plan: Layout) -> Thread? {
+  (building, other) = (building_of(clue.subject), building_of(clue.other() else clue.subject))
+  from = try rooftop(plan, building)
+  to = try if other == building { doorstep(plan, building) } else { rooftop(plan, other) }
   Thread { from, sag: Point { x: (from.x + to.x) / 2.0, y: (from.y + to.y) / 2.0 + 40.0 }, to }
 }
 
@@ -50,8 +54,8 @@ fn peg(axis: Axis, year: Int, y: F64) -> Point {
 
 // A thread along one row hangs below it. One between rows swings left, away from the names.
 fn between(from: Point, to: Point) -> Thread {
-  sag = if from.y == to.y {
-    Point { x: (from.x + to.x) / 2.0, y: from.y + 38.0 }
+  sag = if (from.y - to.y).abs() < 2.0 * fall_offset {
+    Point { x: (from.x + to.x) / 2.0, y: max(from.y, to.y) + 38.0 }
   } else {
     Point { x: max(min(from.x, to.x) - 70.0, 0.0), y: (from.y + to.y) / 2.0 + 16.0 }
   }

@@ -1,9 +1,9 @@
-import ./clues { Date, Delay, Fact, Period, Year }
+import ./clues { Date, Delay, Fact, Period, Year, fall_of }
 import ./dated { Dated }
 import ./findings { review }
 import ./ranges { Range }
 import ./town { Kind }
-import ./towns { town_with }
+import ./towns { inn, town_with }
 
 test "on the street, two clues about one building's year don't hide each other's beads" {
   range = Range { earliest: 1790, latest: 1800 }
@@ -25,18 +25,32 @@ type Width = Int where 280 <= it <= 2000
 
 // Something that's said about one of three buildings, by one source or several.
 data Saying { subject: Lot, about: Topic, sources: Sources }
-type Topic = after(Lot) | before_year(Year) | in_year(Year) | in_period(Lot)
+
+type Topic =
+  | after(Lot)
+  | before_year(Year)
+  | in_year(Year)
+  | in_period(Lot)
+  | on_site
+  | lasted
+  | fell_in(Year)
 
 // The smallest picture only has room for so many beads.
 type Sayings = List<Saying> where it.size <= 15
 
-fn Topic.fact(self) -> Fact {
-  match self {
+// The inn is lost.
+fn Saying.clue(self) -> (Date, Fact) {
+  fact: Fact = match @about {
     :after(other) => :after(other, Delay {})
     :before_year(year) => :before_year(year)
     :in_year(year) => :during(Period { first: year, last: year })
     :in_period(third) => :during(Period { first: 1750 + 50 * third, last: 1750 + 50 * third })
+    :on_site => :on_site_of(inn)
+    :lasted => :before(fall_of(inn), Delay {})
+    :fell_in(year) => return (fall_of(inn), :during(Period { first: year, last: year }))
   }
+
+  (@subject, fact)
 }
 
 test "every clue has a bead, which is in the picture and clear of the others" (
@@ -44,8 +58,7 @@ test "every clue has a bead, which is in the picture and clear of the others" (
   width: Width,
   is_sorted: Bool,
 ) {
-  town =
-    town_with(sayings.flat_map(it => List.filled(it.sources, (Date(it.subject), it.about.fact()))))
+  town = town_with(sayings.flat_map(it => List.filled(it.sources, it.clue())), lost: [inn])
   buildings = dated.along_street(town, review(town))
   plan = if is_sorted {
     layout.timeline(buildings, Axis(town.period, F64(width)))

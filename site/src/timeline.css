@@ -4,6 +4,10 @@
 .bar { stroke: #56688a; stroke-width: 7; stroke-linecap: round }
 .bar.is-ghost { stroke: #a5c4e0 }
 .bar.is-solid { stroke: #dcb965; transition: stroke 0.4s }
+.bar.is-gone { stroke: #7d6a6c }
+.fall { stroke: var(--rubble) }
+.leader { fill: none; stroke: var(--rubble); stroke-width: 1.5; stroke-dasharray: 1.5 4 }
+.hatch { fill: var(--rubble) }
 
 .green { fill: var(--verdigris) }
 

@@ -1,9 +1,9 @@
 import test_tabs { BrowserTab, css }
-import ./clues { Fact, Period }
+import ./clues { Clue, Delay, Fact, Period, fall_of }
 import ./reading { tab_with }
 import ./sample
 import ./town { Town }
-import ./towns { bank, town_with }
+import ./towns { bank, copperwick_without_inn, town_with }
 
 with test_tabs
 
@@ -82,4 +82,29 @@ test "using the slider doesn't scroll the timeline away" {
   top = tab.bounding_box(css("#scene")).y
   tab.type("Year shown", "1850")
   expect tab.bounding_box(css("#scene")).y == top
+}
+
+test "a lost building has a second bar, to which the clues about its fall are strung" {
+  var town = copperwick_without_inn()
+  town.put_clue(Clue { id: 18, subject: fall_of(4), fact: :after(4, Delay {}) })
+  tab = sorted(town)
+  expect tab.texts(css(".caption .name"))[2] == "Heron Inn"
+  expect tab.texts(css("#caption-4 .years")) == ["built 1803–1827", "came down 1850–1857"]
+
+  // It reaches 3 pixels beyond 1850 and 1857, so that a single year shows.
+  expect tab.attribute(css("#fall-4"), "x") == "521"
+    and tab.attribute(css("#fall-4"), "width") == "62"
+  expect tab.count(css("#scene .fall")) == 1
+  expect tab.attribute(css("#thread-16 path"), "d") == "M244 190Q384 228 524 190"
+  expect (tab.attribute(css("#thread-17 path"), "d") else "").ends_with(" 552 205")
+  expect tab.attribute(css("#thread-18 path"), "d") == "M552 205Q398 243 244 190"
+}
+
+test "a lost building has a green dot only if it's certainly standing then" {
+  (seen, dots) = each((1856, 0), (1857, 1))
+  var town = copperwick_without_inn()
+  town.put_clue(Clue { id: 16, subject: 4, fact: :standing_in(seen) })
+  tab = sorted(town)
+  expect tab.count(css(".green[cx='580'] + #bar-4")) == dots
+    and tab.count(css("#scene .green")) == 9 + dots
 }

@@ -3,9 +3,9 @@ import ./axis { Axis }
 import ./clues { Period }
 import ./notebook
 
-pub table Arrangement | label: Str    | caption: Str {
-  street              | "Street"      | "Drag through time. A ghost turns solid once every date that the clues allow has it standing."
-  by_age              | "Sort by age" | "A bar covers the years that the clues allow, and a numbered thread is a clue. By the green dot, the roof has turned."
+pub table Arrangement | label: Str    | caption: Str | about_losses: Str {
+  street              | "Street"      | "Drag through time. A ghost turns solid once every date that the clues allow has it standing." | "Footings mark one that’s gone."
+  by_age              | "Sort by age" | "A bar covers the years that the clues allow, and a numbered thread is a clue. By the green dot, the roof has turned." | "A hatched bar is when a building came down."
 }
 
 pub var arrangement = Arrangement.street
