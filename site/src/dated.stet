@@ -26,6 +26,18 @@ pub fn Dated.supporting_links(self, found: Findings) -> List<Link> {
   dates.flat_map(date => found.ranges.why_earliest(date).links + found.ranges.why_latest(date).links)
 }
 
+// The numbers of the clues that "How we know" cites for any of these buildings.
+pub fn cited_clues(buildings: [Dated], found: Findings) -> Set<Id> {
+  var cited = Set<Id>()
+  for building in buildings {
+    for link in building.supporting_links(found) {
+      if link.reason is :clue(id) { cited.add(id) }
+    }
+  }
+
+  cited
+}
+
 // The oldest comes first. Where ranges overlap nobody knows the order, so this goes by their
 // middles.
 pub fn by_age(buildings: [Dated]) -> List<Dated> {

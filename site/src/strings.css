@@ -12,3 +12,7 @@
 .lit { color: var(--lamp) }
 .tangled { color: var(--alarm) }
 .inspected { color: white }
+
+.thread.faded { opacity: 0.2 }
+.bead.faded { color: #8391a8 }
+.bead.faded circle { stroke-opacity: 0.45 }

@@ -108,3 +108,34 @@ test "a lost building has a green dot only if it's certainly standing then" {
   expect tab.count(css(".green[cx='580'] + #bar-4")) == dots
     and tab.count(css("#scene .green")) == 9 + dots
 }
+
+test "a thread that dates no building is faded, until its bead is pointed at or has the focus" {
+  set_time_limit(2m)
+  var town = sample.copperwick()
+  town.put_clue(Clue { id: 16, subject: 2, fact: :before(10, Delay {}) })
+  tab = sorted(town)
+  expect tab.count(css(".thread")) == 14 and tab.count(css(".thread.faded")) == 1
+  expect tab.count(css("#thread-16.faded")) == 1 and tab.texts(css(".bead.faded")) == ["16"]
+  tab.hover(css(".bead", text: "16"))
+  expect tab.count(css(".faded")) == 0
+  tab.hover(css("#year"))
+  expect tab.count(css("#thread-16.faded")) == 1
+  tab.focus(css(".bead", text: "16"))
+  expect tab.count(css(".faded")) == 0
+  tab.focus("Year shown")
+  expect tab.count(css("#thread-16.faded")) == 1
+}
+
+test "a thread isn't faded if it dates just a fall, or is in the contradiction on show" {
+  set_time_limit(2m)
+  var town = copperwick_without_inn()
+  town.put_clue(Clue { id: 18, subject: 2, fact: :before(10, Delay {}) })
+  town.put_clue(Clue { id: 19, subject: 2, fact: :after_year(1804) })
+  town.put_clue(Clue { id: 20, subject: 10, fact: :before(2, Delay {}) })
+  tab = sorted(town)
+
+  // Clue 16 dates only the inn's fall, and clue 17 has left clue 6 with nothing to add.
+  expect tab.texts(css(".bead.faded")) == ["6", "18"]
+  tab.click("Clue 20")
+  expect tab.texts(css(".bead.tangled")) == ["18", "20"] and tab.texts(css(".bead.faded")) == ["6"]
+}
