@@ -20,3 +20,5 @@ li {
 .disputed { color: var(--alarm-text); font-size: 0.85rem; font-weight: 600 }
 .is-tangled, .is-inspected { background: light-dark(#fcefe9, #2a1b1c) }
 .is-lit { background: light-dark(#fdf0cd, #3a321c) }
+.narrowing { margin-top: 8px; font-size: 0.85rem; overflow-wrap: anywhere }
+b { color: var(--copper-text) }

@@ -1,4 +1,4 @@
-// Every clue, with the last one entered at the top.
+// Every clue, or just the picked building's, with the last one entered at the top.
 import icons { Icon }
 import ./attention
 import ./clue_actions
@@ -8,6 +8,20 @@ import ./evidence { Evidence }
 import ./notebook
 
 pub view ClueList() {
+  var is_narrowed = false
+
+  live only_about = if @is_narrowed { attention.selected } else { none }
+  live listed = match @only_about {
+    some(building) => notebook.town.clues.filter(it => it.mentions(building.id))
+    none => notebook.town.clues
+  }
+
+  task widen_when_put_away {
+    run while attention.selected is none
+
+    @is_narrowed = false
+  }
+
   <section class="panel" aria-label="Clues" tabindex="-1">
     <header>
       <h2>"Clues"</h2>
@@ -24,11 +38,21 @@ pub view ClueList() {
         "There are no clues yet. Even “the bank came after the chapel” is a start."
       </p>
     } else {
-      <p class="hint">
-        "{notebook.town.clues.size.with_noun("clue", "clues")}. Tick one to trust it, or untick to set it aside."
+      all = notebook.town.clues.size.with_noun("clue", "clues")
+      <p class="hint" role="status">
+        if @only_about is some(building) {
+          <b>"Narrowed to {building.name}: {@listed.size} of {all}. "</b>
+        } else {
+          "{all}. "
+        }
+        "Tick one to trust it, or untick to set it aside."
       </p>
+      <label class="narrowing">
+        <input type="checkbox" checked={edit @is_narrowed} disabled={attention.selected is none}/>
+        "Only clues that name {attention.selected?.name else "the picked building"}"
+      </label>
       <ul>
-        for clue in notebook.town.clues.sorted_by(it => -it.id) { <Row clue={clue}/> }
+        for clue in @listed.sorted_by(it => -it.id) { <Row clue={clue}/> }
       </ul>
     }
   </section>

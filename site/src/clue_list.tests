@@ -1,5 +1,6 @@
 import test_tabs { css, open_tab }
-import ./reading { plot }
+import ./reading { plot, tab_with }
+import ./towns { copperwick_without_inn }
 
 with test_tabs
 
@@ -32,4 +33,32 @@ test "two tabs share the town, and one can't undo the other's work" {
   second.click("Trust clue 2")
   expect first.count(css(".aside")) == 4 and second.count(css(".aside")) == 4
   expect first.is_disabled("Undo")
+}
+
+const listed = "[aria-label=Clues] .number-bead"
+
+test "the list can be narrowed to the clues that name the picked building, and says so" {
+  tab = open_tab("/")
+  expect tab.is_disabled("Only clues that name the picked building")
+  tab.click("Savings Bank")
+  expect tab.count(css(listed)) == 15 and not tab.has_text(css("body"), "Narrowed")
+  tab.click("Only clues that name Savings Bank")
+  expect tab.texts(css(listed)) == ["14", "10", "7", "6"]
+  expect tab.has_text(css("body"), "Narrowed to Savings Bank: 4 of 15 clues.")
+  tab.click("Only clues that name Savings Bank")
+  expect tab.count(css(listed)) == 15
+}
+
+test "a narrowed list follows the pick, covers both dates, and ends when the building is put away" {
+  set_time_limit(2m)
+  tab = tab_with(copperwick_without_inn())
+  tab.click("Ferry Cottage")
+  tab.click("Only clues that name Ferry Cottage")
+  expect tab.texts(css(listed)) == ["1"]
+  tab.click("Heron Inn")
+  expect tab.texts(css(listed)) == ["17", "16", "4", "3"]
+  tab.click("Put this building away")
+  expect tab.count(css(listed)) == 17
+  tab.click("Heron Inn")
+  expect tab.count(css(listed)) == 17
 }
