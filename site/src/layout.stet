@@ -12,8 +12,11 @@ pub data Spot {
   y: F64,
   scale: F64,
   name: List<Text>,
-  is_named_on_left: Bool = false,
+  caption: Caption? = none,
 }
+
+// The room that a building's name and dates take up beside it on the timeline.
+pub data Caption { is_on_left: Bool, width: F64, height: F64 }
 
 // Only the timeline has an axis.
 pub data Layout { width: F64, height: F64, spots: List<Spot>, axis: Axis? = none }
@@ -97,11 +100,14 @@ pub fn timeline(buildings: [Dated], axis: Axis) -> Layout {
     // The threads swing to the left, so a caption goes on the right whenever there's room.
     whole = lettering.shortened(building.name)
     (left, right) = (x - caption_offset, axis.width - x - caption_offset)
-    is_named_on_left =
-      right < max(lettering.width_of(whole), dates_width(building)) and right < left
-    name = lettering.wrapped(whole, if is_named_on_left { left } else { right })
-    y += row_height + line_height * F64(max(name.size + wording.dates(building).size - 2, 0))
-    spots.push(Spot { building, x, y, scale, name, is_named_on_left })
+    is_on_left = right < max(lettering.width_of(whole), dates_width(building)) and right < left
+    name = lettering.wrapped(whole, if is_on_left { left } else { right })
+    lines = name.size + wording.dates(building).size
+    var width = dates_width(building)
+    for line in name { width = max(width, lettering.width_of(line)) }
+    caption = Caption { is_on_left, width, height: line_height * F64(lines) + 3.0 }
+    y += row_height + line_height * F64(max(lines - 2, 0))
+    spots.push(Spot { building, x, y, scale, name, caption })
     if building.fall is not none { y += fall_offset }
   }
 
@@ -109,6 +115,13 @@ pub fn timeline(buildings: [Dated], axis: Axis) -> Layout {
   height = max(rows_height, street_height)
   for edit spot in spots { spot.y += (height - rows_height) / 2.0 }
   Layout { width: axis.width, height, spots, axis }
+}
+
+// Whether a point is on the caption, or within `margin` of it.
+pub fn Spot.is_caption_near(self, x: F64, y: F64, margin: F64) -> Bool {
+  caption = @caption else return false
+  across = (if caption.is_on_left { @x - x } else { x - @x }) - caption_offset
+  -margin < @y - y < caption.height + margin and -margin < across < caption.width + margin
 }
 
 pub fn Layout.spot_of(self, building: Int) -> Spot? {

@@ -1,10 +1,17 @@
-import test_tabs { BrowserTab, css, open_tab }
+import test_tabs { BoundingBox, BrowserTab, css, open_tab }
 import ./reading { tab_with }
 import ./sample
 import ./town { Building }
 import ./towns { lose }
 
 with test_tabs
+
+fn are_apart(one: BoundingBox, other: BoundingBox) -> Bool {
+  one.x > other.x + other.width
+    or other.x > one.x + one.width
+    or one.y > other.y + other.height
+    or other.y > one.y + one.height
+}
 
 // Every line of text in these signs is in the picture, and clear of the other signs' lines.
 fn expect_legible(tab: BrowserTab, sign: Str, buildings: Int) {
@@ -14,12 +21,7 @@ fn expect_legible(tab: BrowserTab, sign: Str, buildings: Int) {
     for one in lines {
       expect scene.x <= one.x and one.x + one.width <= scene.x + scene.width
       expect scene.y <= one.y and one.y + one.height <= scene.y + scene.height
-      for other in signs[..at].flat_map(it => copy it) {
-        expect one.x > other.x + other.width
-          or other.x > one.x + one.width
-          or one.y > other.y + other.height
-          or other.y > one.y + one.height
-      }
+      expect signs[..at].all(others => others.all(other => are_apart(one, other)))
     }
   }
 }
@@ -36,6 +38,23 @@ test "a building that's given a long name shows all of it, clear of its neighbor
     tab.click(view)
     expect tab.texts(css("#{sign}-2 .name")).join(" ") == "Primitive Methodist Chapel"
     expect_legible(tab, sign, 10)
+  }
+}
+
+test "no bead covers a name on the timeline, whichever side that's on" {
+  set_time_limit(2m)
+  var town = sample.copperwick()
+  for building in copy town.buildings {
+    town.put_building(Building { ..building, name: "Primitive Methodist Chapel {building.id}" })
+  }
+
+  tab = tab_with(town)
+  tab.set_reduced_motion(true)
+  tab.resize(each(360, 700), 900)
+  tab.click("Sort by age")
+  names = tab.bounding_boxes(css(".caption .name"))
+  for bead in tab.bounding_boxes(css(".bead circle")) {
+    expect names.all(name => are_apart(name, bead))
   }
 }
 

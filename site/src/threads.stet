@@ -115,10 +115,17 @@ fn best_near(knot: Point, strung: [Strung], plan: Layout) -> Point {
   knot
 }
 
-// A bead may cover a building if it has to, but never another bead.
+// A bead may cover a building if it has to, but never a caption or another bead.
 fn best_of(places: [Point], strung: [Strung], plan: Layout) -> Point? {
-  free = places.filter(place => is_in_picture(place, plan) and is_clear_of_beads(place, strung))
-  free.first_where(place => is_clear_of_buildings(place, plan)) else free.first()
+  var best: Point? = none
+  for place in places {
+    if not (is_in_picture(place, plan) and is_clear_of_beads(place, strung)) { continue }
+    if plan.spots.any(spot => spot.is_caption_near(place.x, place.y, bead_radius)) { continue }
+    if is_clear_of_buildings(place, plan) { return place }
+    best = best else place
+  }
+
+  best
 }
 
 fn is_in_picture(place: Point, plan: Layout) -> Bool {

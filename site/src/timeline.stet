@@ -76,17 +76,13 @@ pub view Labels(plan: Layout) {
 }
 
 view Caption(spot: Spot) {
-  side = if spot.is_named_on_left { -1.0 } else { 1.0 }
+  is_on_left = spot.caption?.is_on_left == true
+  side = if is_on_left { -1.0 } else { 1.0 }
   x = spot.x + side * caption_offset
   dates = wording.dates(spot.building)
   top = spot.y - 20.0 - line_height * F64(spot.name.size + dates.size - 2)
 
-  <g
-    id="caption-{spot.building.id}"
-    class="caption"
-    class.on-left={spot.is_named_on_left}
-    aria-hidden="true"
-  >
+  <g id="caption-{spot.building.id}" class="caption" class.on-left={is_on_left} aria-hidden="true">
     for index, line in spot.name key index {
       <text class="name" x={x} y={top + line_height * F64(index)}>{line}</text>
     }
