@@ -13,3 +13,6 @@ p { margin: 0 }
 b { color: var(--primary-text) }
 .clash { color: var(--alarm-text); font-weight: 600 }
 .same-year { grid-column: 1 / -1 }
+
+/* With this field there are four, which go two to a row. */
+.side-by-side:has(.counting-from) { grid-template-columns: repeat(auto-fit, minmax(min(14rem, 100%), 1fr)) }

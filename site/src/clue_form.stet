@@ -77,6 +77,9 @@ pub view ClueForm(existing: Clue? = none) {
     if @draft.topic is :built | :fall {
       <div class="side-by-side"><Particulars draft={edit @draft}/></div>
     }
+    if @draft.topic == :fall and @draft.relation is :after | :before | :within {
+      <p class="hint">"To say how long it stood, choose it as the other building too."</p>
+    }
     <label>
       "How do you know?"
       <input value={edit @draft.source} placeholder="A map, a deed, a datestone… (optional)"/>
@@ -115,7 +118,7 @@ view Particulars(edit draft: ClueDraft) {
 view OtherDate(edit draft: ClueDraft) {
   <BuildingField label="The other building" chosen={edit @draft.other}/>
   if notebook.town.has_losses() or @draft.other_event == :fall {
-    <label>
+    <label class="counting-from">
       "Counting from"
       <select value={edit @draft.other_event}>
         for it in Event.all { <option value={it.name}>{it.label}</option> }
