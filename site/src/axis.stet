@@ -19,7 +19,9 @@ pub fn Axis.pixels_per_year(self) -> F64 { (@width - 2.0 * margin) / F64(@last -
 
 pub fn Axis.x_of(self, year: Int) -> F64 { margin + F64(year - @first) * @pixels_per_year() }
 
-pub fn Axis.middle_of(self, range: Range) -> F64 { (@x_of(range.earliest) + @x_of(range.latest)) / 2.0 }
+pub fn Axis.middle_of(self, range: Range) -> F64 {
+  (@x_of(range.earliest) + @x_of(range.latest)) / 2.0
+}
 
 // Round years, which are far enough apart for their labels.
 pub fn Axis.ticks(self) -> List<Int> {

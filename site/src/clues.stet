@@ -92,8 +92,8 @@ pub spec fn Clue.allows(self, buildings: [Building], dating: Dating) -> Bool {
     :after_year(limit) => year > limit
     :before_year(limit) => year < limit
     :during(period) => period.first <= year <= period.last
-    :standing_in(seen) => year <= seen
-      and (if is_lost(buildings, @subject) { seen <= year_of(dating, -@subject) })
+    :standing_in(seen) =>
+      year <= seen and (if is_lost(buildings, @subject) { seen <= year_of(dating, -@subject) })
     :on_site_of(building) => year >= year_of(dating, -building)
   }
 }

@@ -7,7 +7,14 @@ import ./town { Kind, Town }
 
 // `range` is when it was built, and `fall` when it came down, if it's lost. A building is disputed
 // if a clue in dispute names it, and so is left out of its ranges.
-pub data Dated { key id: Id, name: Text, kind: Kind, range: Range, fall: Range? = none, is_disputed: Bool }
+pub data Dated {
+  key id: Id,
+  name: Text,
+  kind: Kind,
+  range: Range,
+  fall: Range? = none,
+  is_disputed: Bool,
+}
 
 pub fn along_street(town: Town, found: Findings) -> List<Dated> {
   town.buildings.map(it => Dated {
@@ -23,7 +30,9 @@ pub fn along_street(town: Town, found: Findings) -> List<Dated> {
 // The links of every chain that "How we know" gives for the building.
 pub fn Dated.supporting_links(self, found: Findings) -> List<Link> {
   dates: List<Int> = if @fall is none { [@id] } else { [@id, fall_of(@id)] }
-  dates.flat_map(date => found.ranges.why_earliest(date).links + found.ranges.why_latest(date).links)
+  dates.flat_map(
+    date => found.ranges.why_earliest(date).links + found.ranges.why_latest(date).links
+  )
 }
 
 // The numbers of the clues that "How we know" cites for any of these buildings.

@@ -29,7 +29,9 @@ pub view Facade(kind: Kind, presence: Presence, patina: Patina, place: Place, nu
       <path class="door" d={drawing.door}/>
       <path class="ironwork" d={drawing.ironwork}/>
     </g>
-    if presence == :gone { <path class="footings" d={drawings.footings(drawing.width)}/> }
+    if presence == :gone {
+      <path class="footings" d={drawings.footings(drawing.width)}/>
+    }
   </g>
 }
 

@@ -12,12 +12,29 @@ import ./ranges { Range }
 import ./wording
 
 // The table sorts by fields, so there's one for each column.
-pub data Entry { id: Id, name: Text, built: Range, fall: Range?, green: Range?, green_by: Int?, is_disputed: Bool }
+pub data Entry {
+  id: Id,
+  name: Text,
+  built: Range,
+  fall: Range?,
+  green: Range?,
+  green_by: Int?,
+  is_disputed: Bool,
+}
+
 pub Entry is fields.Fields
 
 fn entry_for(building: Dated) -> Entry {
   green = green_years(building)
-  Entry { id: building.id, name: building.name, built: building.range, fall: building.fall, green, green_by: green?.latest, is_disputed: building.is_disputed }
+  Entry {
+    id: building.id,
+    name: building.name,
+    built: building.range,
+    fall: building.fall,
+    green,
+    green_by: green?.latest,
+    is_disputed: building.is_disputed,
+  }
 }
 
 pub view Gazetteer() {
@@ -58,15 +75,24 @@ pub view Gazetteer() {
           </button>
           "built.earliest" => {
             <b>{wording.span(entry.built)}</b>
-            if entry.fall is some(fall) { " " <span class="fall">"came down " <span>{wording.span(fall)}</span></span> }
+            if entry.fall is some(fall) {
+              " " <span class="fall">"came down " <span>{wording.span(fall)}</span></span>
+            }
             if entry.is_disputed { " " <span class="badge danger">"Disputed"</span> }
           }
-          else => if entry.green is some(green) { <span class="green">{wording.span(green)}</span> } else { "—" }
+          else => if entry.green is some(green) {
+            <span class="green">{wording.span(green)}</span>
+          } else {
+            "—"
+          }
         }
       }
     </data_table.Table>
-    <p class="hint">"Copper is taken to turn green in {years_to_green} years."
-      if notebook.town.has_losses() { " A lost building’s years are given only if it certainly stood that long." }
+    <p class="hint">
+      "Copper is taken to turn green in {years_to_green} years."
+      if notebook.town.has_losses() {
+        " A lost building’s years are given only if it certainly stood that long."
+      }
     </p>
   </section>
 }

@@ -23,7 +23,10 @@ fn ems_of(letter: Str) -> F64 {
   if letter == "’" { return 0.28 }
 
   // Ideographs and emoji take three bytes or more, and most alphabets two.
-  if letter.size > 1 { return if letter.size > 2 { 1.3 } else { 1.15 } }
+  if letter.size > 1 {
+    return if letter.size > 2 { 1.3 } else { 1.15 }
+  }
+
   match letter[0] {
     ' ' | '.' | ',' | '\'' => 0.28
     'f' | 'i' | 'j' | 'l' | 'r' | 't' | '-' => 0.38

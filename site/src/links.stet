@@ -44,11 +44,15 @@ pub spec fn Link.follows_from(self, buildings: [Building], clue: Clue) -> Bool {
 }
 
 // A date that each of the clue's links starts or ends at.
-pub fn pivot(clue: Clue) -> Int { if clue.fact is :standing_in(_) { calendar } else { clue.subject } }
+pub fn pivot(clue: Clue) -> Int {
+  if clue.fact is :standing_in(_) { calendar } else { clue.subject }
+}
 
 pub fn of_clue(buildings: [Building], clue: Clue) -> List<Link> {
   claim every dating: Dating { all_hold(result, dating) == clue.allows(buildings, dating) }
-  claim every link in result { link.reason == :clue(clue.id) and link.follows_from(buildings, clue) }
+  claim every link in result {
+    link.reason == :clue(clue.id) and link.follows_from(buildings, clue)
+  }
 
   (subject, reason) = (clue.subject, Reason.clue(clue.id))
   match clue.fact {

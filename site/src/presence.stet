@@ -4,7 +4,7 @@ import ./ranges { Range }
 
 // A ghost is standing in some of the histories that the clues allow, and not in others.
 pub table Presence | label: Str {
-  gone | "gone"
+  gone             | "gone"
   unbuilt          | "not yet built"
   ghost            | "perhaps standing"
   solid            | "certainly standing"

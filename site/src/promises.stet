@@ -33,7 +33,9 @@ pub proof fn solid_means_certain(town: Town, at: Size, year: Int) {
   }
 
   claim if shown == :ghost {
-    any dating: Dating { fits(town, evidence, dating) and is_standing(building, dating, year) }
+    any dating: Dating {
+      fits(town, evidence, dating) and is_standing(building, dating, year)
+    }
   }
 
   each_building_shows_its_range(town, at)

@@ -67,7 +67,8 @@ pub fn links_of(town: Town, clues: [Clue]) -> List<Link> {
   claim range_proofs.stand_for(result, town, clues)
   claim every link in result { link.is_backed_by(town, clues) }
 
-  clues.flat_map(it => links.of_clue(town.buildings, it)) + town.buildings.flat_map(it => links.of_building(town, it))
+  clues.flat_map(it => links.of_clue(town.buildings, it))
+    + town.buildings.flat_map(it => links.of_building(town, it))
 }
 
 pub fn narrow(town: Town, clues: [Clue]) -> Ranges {

@@ -6,7 +6,11 @@ import ./wording
 
 pub view Threads(strung: [Strung]) {
   for it in strung key it.clue.id {
-    <g id="thread-{it.clue.id}" class="thread {attention.emphasis(it.clue.id).name}" class.faded={attention.is_faded(it.clue.id)}>
+    <g
+      id="thread-{it.clue.id}"
+      class="thread {attention.emphasis(it.clue.id).name}"
+      class.faded={attention.is_faded(it.clue.id)}
+    >
       <path d={it.thread.path()}/>
       if it.knot != it.bead {
         <line x1={it.knot.x} y1={it.knot.y} x2={it.bead.x} y2={it.bead.y}/>
