@@ -17,7 +17,12 @@ pub fn Guess.new(town: Town) -> Guess {
   claim fits(town, [], result.dating())
 
   var guess = Guess { years: Map.of(town.buildings, it => (Int(it.id), Int(town.period.first))) }
-  for building in town.buildings {
+  for at, building in town.buildings {
+    invariant every it in town.buildings { guess.years.get(it.id) == Int(town.period.first) }
+    invariant every it in town.buildings[..at] {
+      if it.is_lost { guess.years.get(-it.id) == Int(town.period.first) }
+    }
+
     if building.is_lost { guess.years[fall_of(building.id)] = town.period.first }
   }
 

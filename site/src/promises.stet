@@ -6,9 +6,11 @@ import ./clues { Clue, Dating, year_of }
 import ./dated { along_street }
 import ./findings { review }
 import ./links { all_hold }
+import ./loss_proofs
 import ./meaning { are_consistent, fits, in_force, is_down, is_possible, is_standing }
 import ./presence { green_years, presence }
-import ./town { Building, Town }
+import ./ranges { Range }
+import ./town { Building, Town, has_date }
 
 // A building is solid just when every history that the clues allow has it standing, gone just when
 // every one has it down, and left out just when none has it built. It's a ghost just when some have
@@ -39,10 +41,16 @@ pub proof fn solid_means_certain(town: Town, at: Size, year: Int) {
   }
 
   each_building_shows_its_range(town, at)
-  prove every dating: Dating {
-    if fits(town, evidence, dating) {
-      is_possible(town, evidence, building.id, year_of(dating, building.id))
-        and is_possible(town, evidence, -building.id, year_of(dating, -building.id))
+  dated = along_street(town, review(town))[at]
+  range_decides(town, evidence, building.id, dated.range, year)
+  if dated.fall is some(fall) {
+    range_decides(town, evidence, -building.id, fall, year)
+
+    // It's standing in any history where it goes up or comes down in that very year.
+    prove every dating: Dating {
+      if fits(town, evidence, dating) {
+        year_of(dating, building.id) <= year_of(dating, -building.id)
+      }
     }
   }
 }
@@ -83,12 +91,12 @@ pub proof fn each_building_shows_its_range(town: Town, at: Size) {
 }
 
 // Adding a clue never widens a range, whether it's consistent or not.
-pub proof fn a_new_clue_never_widens(before: Town, clue: Clue, after: Town, building: Building) {
+pub proof fn a_new_clue_never_widens(before: Town, clue: Clue, after: Town, date: Int) {
   require have_same_street(before, after) and after.clues == before.clues + [clue]
-  require before.buildings.has(building) and review(before) returns _ and review(after) returns _
+  require has_date(before.buildings, date) and review(before) returns _ and review(after) returns _
 
-  spec was = review(before).ranges.of_date(building.id)
-  spec now = review(after).ranges.of_date(building.id)
+  spec was = review(before).ranges.of_date(date)
+  spec now = review(after).ranges.of_date(date)
   claim was.earliest <= now.earliest <= now.latest <= was.latest
 
   same_street_same_verdicts(before, after, before.clues)
@@ -96,29 +104,29 @@ pub proof fn a_new_clue_never_widens(before: Town, clue: Clue, after: Town, buil
 
   // The older clues keep their verdicts, so the new one can only rule histories out.
   prove newer == older or newer == older + [clue]
-  more_evidence_never_widens(before, after, building)
+  more_evidence_never_widens(before, after, date)
 }
 
 // Whatever is typed into "Add a clue", saving it keeps every other clue and widens no range.
-pub proof fn the_form_never_widens(before: Town, draft: ClueDraft, clue: Clue, building: Building) {
+pub proof fn the_form_never_widens(before: Town, draft: ClueDraft, clue: Clue, date: Int) {
   require draft.to_clue(before, none) returns made and made == clue
-  require before.buildings.has(building) and before.with_clue(clue) returns _
+  require has_date(before.buildings, date) and before.with_clue(clue) returns _
 
   spec after = before.with_clue(clue)
 
   require review(before) returns _ and review(after) returns _
 
-  spec was = review(before).ranges.of_date(building.id)
-  spec now = review(after).ranges.of_date(building.id)
+  spec was = review(before).ranges.of_date(date)
+  spec now = review(after).ranges.of_date(date)
   claim after.clues == before.clues + [clue]
   claim was.earliest <= now.earliest <= now.latest <= was.latest
 
-  a_new_clue_never_widens(before, clue, after, building)
+  a_new_clue_never_widens(before, clue, after, date)
 }
 
 // Nor does ticking a clue that was set aside, which is the other way to add one.
-pub proof fn trusting_never_widens(before: Town, clue: Clue, building: Building) {
-  require before.clues.has(clue) and clue.is_set_aside and before.buildings.has(building)
+pub proof fn trusting_never_widens(before: Town, clue: Clue, date: Int) {
+  require before.clues.has(clue) and clue.is_set_aside and has_date(before.buildings, date)
 
   spec trusted = Clue { ..clue, is_set_aside: false }
 
@@ -128,8 +136,8 @@ pub proof fn trusting_never_widens(before: Town, clue: Clue, building: Building)
 
   require review(before) returns _ and review(after) returns _
 
-  spec was = review(before).ranges.of_date(building.id)
-  spec now = review(after).ranges.of_date(building.id)
+  spec was = review(before).ranges.of_date(date)
+  spec now = review(after).ranges.of_date(date)
   claim was.earliest <= now.earliest <= now.latest <= was.latest
 
   others = before.clues.filter(it => it.id != clue.id)
@@ -138,22 +146,74 @@ pub proof fn trusting_never_widens(before: Town, clue: Clue, building: Building)
   prove after.clues == others + [trusted]
   set_aside_has_no_say(before, before.clues, clue.id)
   same_street_same_verdicts(before, after, others)
-  more_evidence_never_widens(before, after, building)
+  more_evidence_never_widens(before, after, date)
 }
 
-// The period's ends count as clues too. Drawing them in widens nothing, if the clues in force still
-// fit.
-pub proof fn a_shorter_period_never_widens(before: Town, after: Town, building: Building) {
+// The period's ends count as clues too, as does the year by which everything lost was gone. Drawing
+// them in widens nothing, if the clues in force still fit.
+pub proof fn a_shorter_period_never_widens(before: Town, after: Town, date: Int) {
   require is_drawn_in(before, after) and after.clues == before.clues
   require are_consistent(after, in_force(before, before.clues))
-  require before.buildings.has(building) and review(before) returns _ and review(after) returns _
+  require has_date(before.buildings, date) and review(before) returns _ and review(after) returns _
 
-  spec was = review(before).ranges.of_date(building.id)
-  spec now = review(after).ranges.of_date(building.id)
+  spec was = review(before).ranges.of_date(date)
+  spec now = review(after).ranges.of_date(date)
   claim was.earliest <= now.earliest <= now.latest <= was.latest
 
   shorter_period_same_verdicts(before, after, before.clues)
-  more_evidence_never_widens(before, after, building)
+  more_evidence_never_widens(before, after, date)
+}
+
+// Neither end of a building's fall is earlier than that end of the range in which it was built.
+pub proof fn nothing_falls_before_it_is_built(town: Town, at: Size) {
+  require at < town.buildings.size and review(town) returns _
+  require along_street(town, review(town)) returns _
+
+  spec shown = along_street(town, review(town))[at]
+  claim if shown.fall is some(fall) {
+    shown.range.earliest <= fall.earliest and shown.range.latest <= fall.latest
+  }
+
+  each_building_shows_its_range(town, at)
+  fall = shown.fall else return
+  evidence = in_force(town, town.clues)
+  prove is_possible(town, evidence, shown.id, shown.range.latest)
+    and is_possible(town, evidence, -shown.id, fall.earliest)
+  prove every dating: Dating {
+    if fits(town, evidence, dating) {
+      is_possible(town, evidence, shown.id, year_of(dating, shown.id))
+        and is_possible(town, evidence, -shown.id, year_of(dating, -shown.id))
+    }
+  }
+}
+
+// Ticking "No longer standing" moves the range in which no building was built, even if that puts a
+// clue in dispute. `after` is what `put_building` claims to make of `before`.
+pub proof fn losing_moves_no_building(
+  before: Town,
+  ticked: Building,
+  after: Town,
+  building: Building,
+) {
+  require ticked.is_lost and not has_date(before.buildings, -ticked.id)
+  require after.buildings
+    == before.buildings.map(it => if it.id == ticked.id { ticked } else { it })
+  require after.clues == before.clues
+    and after.period == before.period
+    and after.gone_by == before.gone_by
+  require before.buildings.has(building) and review(before) returns _ and review(after) returns _
+  claim review(after).ranges.of_date(building.id) == review(before).ranges.of_date(building.id)
+
+  loss_proofs.same_years_are_possible(before, ticked, after, building.id)
+  prove has_date(before.buildings, building.id) and has_date(after.buildings, building.id)
+  (was, now) =
+    (review(before).ranges.of_date(building.id), review(after).ranges.of_date(building.id))
+  (older, newer) = (in_force(before, before.clues), in_force(after, after.clues))
+  prove was.is_exact(before, older, building.id) and now.is_exact(after, newer, building.id)
+  prove is_possible(before, older, building.id, was.earliest)
+    and is_possible(before, older, building.id, was.latest)
+  prove is_possible(after, newer, building.id, now.earliest)
+    and is_possible(after, newer, building.id, now.latest)
 }
 
 // There's a chain to show just when the clues that aren't set aside can't all be true.
@@ -228,8 +288,24 @@ pub proof fn marks_mean_disputes(town: Town, at: Size) {
   }
 }
 
+// Every history has the date within its range, and some have it at each end or in the given year.
+proof fn range_decides(town: Town, clues: [Clue], date: Int, range: Range, year: Int) {
+  require range.is_exact(town, clues, date)
+  claim every dating: Dating {
+    if fits(town, clues, dating) { range.earliest <= year_of(dating, date) <= range.latest }
+  }
+
+  claim is_possible(town, clues, date, range.earliest)
+    and is_possible(town, clues, date, range.latest)
+  claim if range.earliest <= year <= range.latest { is_possible(town, clues, date, year) }
+
+  prove every dating: Dating {
+    if fits(town, clues, dating) { is_possible(town, clues, date, year_of(dating, date)) }
+  }
+}
+
 spec fn have_same_street(one: Town, other: Town) -> Bool {
-  one.buildings == other.buildings and one.period == other.period
+  one.buildings == other.buildings and one.period == other.period and one.gone_by == other.gone_by
 }
 
 proof fn same_street_same_verdicts(one: Town, other: Town, clues: [Clue]) {
@@ -246,6 +322,7 @@ spec fn is_drawn_in(before: Town, after: Town) -> Bool {
   before.buildings == after.buildings
     and before.period.first <= after.period.first
     and after.period.last <= before.period.last
+    and (after.gone_by else after.period.last) <= (before.gone_by else before.period.last)
 }
 
 proof fn shorter_period_same_verdicts(before: Town, after: Town, clues: [Clue]) {
@@ -275,23 +352,23 @@ proof fn set_aside_has_no_say(town: Town, clues: [Clue], id: Int) {
     == older.filter(it => it.id != id) + if newest.id != id { [newest] } else { [] }
 }
 
-proof fn more_evidence_never_widens(before: Town, after: Town, building: Building) {
+proof fn more_evidence_never_widens(before: Town, after: Town, date: Int) {
   spec older = in_force(before, before.clues)
   spec newer = in_force(after, after.clues)
 
   require is_drawn_in(before, after) and every clue in older { newer.has(clue) }
-  require before.buildings.has(building) and review(before) returns _ and review(after) returns _
+  require has_date(before.buildings, date) and review(before) returns _ and review(after) returns _
 
-  spec was = review(before).ranges.of_date(building.id)
-  spec now = review(after).ranges.of_date(building.id)
+  spec was = review(before).ranges.of_date(date)
+  spec now = review(after).ranges.of_date(date)
   claim was.earliest <= now.earliest <= now.latest <= was.latest
 
   prove every dating: Dating {
     if fits(after, newer, dating) { fits(before, older, dating) }
   }
 
-  prove is_possible(after, newer, building.id, now.earliest)
-    and is_possible(after, newer, building.id, now.latest)
-  prove is_possible(before, older, building.id, now.earliest)
-    and is_possible(before, older, building.id, now.latest)
+  prove is_possible(after, newer, date, now.earliest)
+    and is_possible(after, newer, date, now.latest)
+  prove is_possible(before, older, date, now.earliest)
+    and is_possible(before, older, date, now.latest)
 }
