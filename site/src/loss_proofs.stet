@@ -57,6 +57,7 @@ proof fn clues_in_force_agree(before: Town, ticked: Building, after: Town, clues
   clues_in_force_agree(before, ticked, after, earlier)
   (older, newer) = (in_force(before, earlier), in_force(after, earlier))
   if is_too_late(newest, before, ticked.id) {
+    // It goes into dispute, but it ruled out no history while it was in force.
     prove every dating: Dating {
       fits(before, older + [newest], dating) == fits(before, older, dating)
         and not fits(after, newer + [newest], dating)
@@ -85,7 +86,4 @@ pub proof fn same_years_are_possible(before: Town, ticked: Building, after: Town
   }
 
   clues_in_force_agree(before, ticked, after, before.clues)
-  prove every dating: Dating {
-    year_of(with_late_fall(dating, before, ticked.id), building) == year_of(dating, building)
-  }
 }

@@ -67,7 +67,6 @@ pub proof fn green_roofs_were_standing(town: Town, at: Size) {
     }
   }
 
-  each_building_shows_its_range(town, at)
   solid_means_certain(town, at, shown.range.latest + 30)
 }
 
@@ -175,10 +174,7 @@ pub proof fn nothing_falls_before_it_is_built(town: Town, at: Size) {
   }
 
   each_building_shows_its_range(town, at)
-  fall = shown.fall else return
   evidence = in_force(town, town.clues)
-  prove is_possible(town, evidence, shown.id, shown.range.latest)
-    and is_possible(town, evidence, -shown.id, fall.earliest)
   prove every dating: Dating {
     if fits(town, evidence, dating) {
       is_possible(town, evidence, shown.id, year_of(dating, shown.id))
@@ -205,7 +201,6 @@ pub proof fn losing_moves_no_building(
   claim review(after).ranges.of_date(building.id) == review(before).ranges.of_date(building.id)
 
   loss_proofs.same_years_are_possible(before, ticked, after, building.id)
-  prove has_date(before.buildings, building.id) and has_date(after.buildings, building.id)
   (was, now) =
     (review(before).ranges.of_date(building.id), review(after).ranges.of_date(building.id))
   (older, newer) = (in_force(before, before.clues), in_force(after, after.clues))

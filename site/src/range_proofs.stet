@@ -82,12 +82,6 @@ pub proof fn new_clue_is_to_blame(town: Town, accepted: [Clue], clue: Clue, chai
   require are_consistent(town, accepted) and chain.is_absurd()
   require every link in chain.links { link.is_backed_by(town, accepted + [clue]) }
   claim chain.cites(clue)
-
-  if not chain.cites(clue) {
-    prove every dating: Dating {
-      if fits(town, accepted, dating) { all_hold(chain.links, dating) }
-    }
-  }
 }
 
 // The gaps from any one date become a history, once they're shifted to put the calendar at 0.
