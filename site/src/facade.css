@@ -35,6 +35,8 @@
 .is-solid .outline { opacity: 0 }
 .is-gone .outline { transform: scaleY(0); opacity: 0; transition: none }
 .footings { fill: var(--rubble); stroke: #3a2b2e; stroke-width: 1 }
+/* At the timeline's size the joints would blur the stones, and the stumps would be too low to see. */
+:global(.lifted) .footings { stroke: var(--rubble); transform: scaleY(2) }
 
 /* Stone fades in, but gives way to the ghost at once, so it never shows in too early a year. */
 .is-solid .masonry { opacity: 1; transition: opacity 0.6s }
