@@ -13,7 +13,7 @@ STONE = "getComputedStyle(document.querySelector('#building-6 .masonry')).opacit
 SOLID = "document.querySelectorAll('.plot .is-solid').length"
 LINGERING = """document.getAnimations()
   .map(animation => animation.effect.target)
-  .filter(part => part.closest('.is-ghost, .is-unbuilt') && !part.closest('.outline'))
+  .filter(part => part.closest('.is-ghost, .is-unbuilt, .is-gone') && !part.closest('.outline'))
   .map(part => part.getAttribute('class'))"""
 
 
@@ -26,6 +26,17 @@ def changes(page):
     page.click("[aria-label='Trust clue 8']")
     yield 1868, "undoing a clue", lambda: page.click("[aria-label='Undo']")
     page.click("[aria-label='Redo']")
+    yield 1930, "losing a building", lambda: toggle_station(page)
+    yield 1866, "going on to when it may be down", lambda: page.type(YEAR, "1867")
+    toggle_station(page)
+
+
+def toggle_station(page):
+    station = "[...it.querySelectorAll('.row-link')].find(row => row.textContent == 'Station')"
+    page.act_on("table", f"{station}.click()")
+    page.click("[aria-label='Edit Station']")
+    page.click("dialog [type=checkbox]")
+    page.click("dialog .primary")
 
 
 problems = []

@@ -26,11 +26,24 @@ def large_town():
     }
 
 
-def choose_file(page):
+def lost_town():
+    """The same, but each building is lost, and the third after it is on its site."""
+    town = large_town()
+    for building in town["buildings"]:
+        building["is_lost"] = True
+    for clue in town["clues"]:
+        earlier = clue["fact"]["after"][0]
+        if earlier == clue["subject"] - 3:
+            clue["fact"] = {"on_site_of": earlier}
+
+    return town
+
+
+def choose_file(page, town):
     page.act_on(
         "input[type=file]",
         f"""const chosen = new DataTransfer()
-        chosen.items.add(new File([{json.dumps(json.dumps(large_town()))}], 'town.json'))
+        chosen.items.add(new File([{json.dumps(json.dumps(town))}], 'town.json'))
         it.files = chosen.files
         it.dispatchEvent(new Event('change', {{ bubbles: true }}))""",
     )
@@ -60,10 +73,14 @@ with new_profile() as profile, open_page(profile) as page:
     page.send("Performance.enable")
     page.click("#town-menu")
     page.click("[role=menuitem]:nth-of-type(5)")
-    check(page, "Opening the file", lambda: choose_file(page), last, "1798–1900")
+    check(page, "Opening the file", lambda: choose_file(page, large_town()), last, "1798–1900")
     check(page, "Reloading", page.load, last, "1798–1900")
     check(page, "Unticking", lambda: page.click("[aria-label='Trust clue 1']"), last, "1796–1900")
     page.click("[aria-label='Edit clue 3']")
     check(page, "Typing", lambda: page.type("dialog input", "9"), ".forecast", "→ 1803–1900")
     check(page, "Saving", lambda: page.click("dialog .primary"), last, "1803–1900")
     check(page, "Sorting", lambda: page.click("[role=tab]:last-child"), ".caption", "Number 2")
+    page.click("#town-menu")
+    page.click("[role=menuitem]:nth-of-type(5)")
+    first, fall = "#caption-1", "came down 1200–1308"
+    check(page, "Opening a lost town", lambda: choose_file(page, lost_town()), first, fall)

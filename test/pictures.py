@@ -2,7 +2,8 @@
 """Checks rule 1 in the pixels that Chromium draws, which a page test can't read.
 
 `photograph` in site/src/scene.tests takes the pictures. Its town has a building of each kind, and
-they all date from 1823 to 1857. The pictures are left in tmp/screenshots.
+they all date from 1823 to 1857. `photograph_ruins` does the same with all of them lost. The
+pictures are left in tmp/screenshots.
 """
 import ast
 import json
@@ -21,6 +22,9 @@ STATES = {1822: "unbuilt", 1823: "ghost", 1856: "ghost", 1857: "solid"}
 # pale tint takes it up to 0.3 of the way.
 MOST_STONE = 0.4
 
+# The color of footings, which is --rubble in site/style.css.
+RUBBLE = (0xC9, 0xA9, 0xA0)
+
 
 def main():
     parts = photograph()
@@ -34,6 +38,11 @@ def main():
         for kind, walls, sign in parts[view]:
             found = [*check_walls(kind, walls, pictures, behind), *check_sign(sign, pictures)]
             problems += [f"The {kind} on the {view}: {problem}" for problem in found]
+
+        pictures = {year: read_png(f"{view}-lost-{year}") for year in [1822, 1857, 1858]}
+        for kind, walls, footings in parts[f"lost {view}"]:
+            found = check_ruin(kind, walls, footings, pictures)
+            problems += [f"The lost {kind} on the {view}: {problem}" for problem in found]
 
     sys.exit("\n".join(problems) or 0)
 
@@ -61,6 +70,20 @@ def check_walls(kind, box, pictures, behind):
         yield "its ghost looks too much like a building that isn't there yet."
 
 
+def check_ruin(kind, walls, footings, pictures):
+    """It's unbuilt in 1822, a ghost in 1857 and gone in 1858, so it never has solid walls."""
+
+    def share(year, box, color):
+        points = points_in(box)
+        return sum(dist(pictures[year](*point), color) < 12 for point in points) / len(points)
+
+    for year in pictures:
+        if (share(year, footings, RUBBLE) > 1 / 10) != (year == 1858):
+            yield f"its footings are wrong in {year}."
+        if share(year, walls, wall_colors()[kind]) > 1 / 20:
+            yield f"its walls are solid in {year}."
+
+
 def check_sign(box, pictures):
     """The sign is the years on a nameplate, or the bar on the timeline. Gold means solid."""
     points = points_in(box)
@@ -75,12 +98,14 @@ def check_sign(box, pictures):
 
 def photograph():
     """Takes the pictures, and says where each building's parts are in them."""
-    lines = ['photograph("street")', 'photograph("timeline")', "photograph_backdrop()"]
+    calls = {view: f'photograph("{view}")' for view in ["street", "timeline"]}
+    calls |= {f"lost {view}": f'photograph_ruins("{view}")' for view in calls}
+    lines = [*calls.values(), "photograph_backdrop()"]
     command = ["stet", "eval", "site/src/scene.stet", "--json", "--for", "5m", *lines]
     report = json.loads(subprocess.run(command, stdout=subprocess.PIPE).stdout)
     assert report["ok"], report
-    street, timeline = [line["cases"][0]["results"][0] for line in report["lines"][:2]]
-    return {"street": ast.literal_eval(street), "timeline": ast.literal_eval(timeline)}
+    results = [line["cases"][0]["results"][0] for line in report["lines"][: len(calls)]]
+    return {name: ast.literal_eval(result) for name, result in zip(calls, results)}
 
 
 def wall_colors():

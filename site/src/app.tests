@@ -1,8 +1,9 @@
 import json
 import test_tabs { BrowserTab, css, open_tab }
 import ./clues { Clue, Delay, Fact, Period }
-import ./reading { messages, plot }
+import ./reading { messages, plot, tab_with }
 import ./town { Building, Kind, Town }
+import ./towns { copperwick_without_inn }
 
 with test_tabs
 
@@ -38,14 +39,14 @@ test "a large town can be worked on" {
 
 test "clicking and typing at random breaks nothing" {
   set_time_limit(3m)
-  tab = open_tab("/")
+  tab = if each(false, true) { tab_with(copperwick_without_inn()) } else { open_tab("/") }
   tab.click("Trust clue 15")
   tab.run_random_steps(80)
 }
 
 test "nothing but the street has to be scrolled sideways" {
   set_time_limit(2m)
-  tab = open_tab("/")
+  tab = if each(false, true) { tab_with(copperwick_without_inn()) } else { open_tab("/") }
   tab.click("Trust clue 15")
   for width in [360, 768, 1150, 1280] {
     tab.resize(width, 800)
@@ -70,6 +71,7 @@ test "whatever is edited, the page speaks of moved dates just when some have mov
     "Edit clue 8; Delete",
     "Add a building; Name=School; Save",
     "Station; Edit Station; Name=Halt; Save",
+    "Station; Edit Station; No longer standing; Save",
     "Station; Edit Station; Delete",
     "Harker’s Mill; Edit Harker’s Mill; Delete",
     "Ferry Cottage; Edit Ferry Cottage; Delete",

@@ -1,6 +1,7 @@
 // Lost buildings, from the form to the picture.
 import json
 import test_tabs { BrowserTab, css, open_tab }
+import ./clues { Clue }
 import ./reading { messages, open_file, plot, states, tab_with, toggle_lost }
 import ./sample
 import ./towns { copperwick_without_inn, lose }
@@ -25,6 +26,19 @@ test "a lost building with no clues about its fall is never solid, and in the en
   expect tab.count(css("#building-4 .footings, #nameplate-4.is-gone")) == 2
   expect tab.texts(css(".tally li"))
     == ["9 certainly standing", "0 perhaps standing", "0 not yet built", "1 gone"]
+}
+
+test "a sighting after everything lost was gone is in dispute only while its building is lost" {
+  set_time_limit(2m)
+  var town = sample.copperwick()
+  town.put_clue(Clue { id: 16, subject: 4, fact: :standing_in(1950) })
+  tab = tab_with(town)
+  before = tab.texts(css("tbody b"))
+  toggle_lost(tab, "Heron Inn")
+  expect tab.has_text(css("#shortfall"), "miss by 50 years") and tab.texts(css("tbody b")) == before
+  toggle_lost(tab, "Heron Inn")
+  expect tab.count(css("#contradiction")) == 0
+  expect messages(tab) == ["Heron Inn is no longer lost. No clues were deleted."]
 }
 
 test "unticking deletes the clues about a fall or a site, says so, and is undone in one step" {

@@ -67,6 +67,36 @@ pub fn photograph(arrangement: Str) -> List<(Text, List<F64>, List<F64>)> {
   })
 }
 
+// The same for a street where all are lost, and so are gone in 1858. It gives where the footings
+// are.
+pub fn photograph_ruins(arrangement: Str) -> List<(Text, List<F64>, List<F64>)> {
+  var town = Town("Sampleton", period)
+  for kind in Kind.all {
+    town.put_building(Building { id: Int(kind) + 1, name: kind.name, kind, is_lost: true })
+  }
+
+  tab = still_tab(town)
+  if arrangement == "timeline" {
+    tab.click("Sort by age")
+    tab.resize(600, 1450)
+  } else {
+    tab.resize(1900, 600)
+  }
+
+  for year in [1822, 1857, 1858] {
+    tab.type("Year shown", "{year}")
+    tab.screenshot("{arrangement}-lost-{year}")
+  }
+
+  town.buildings.map(
+    it => (
+      copy it.name,
+      box_of(tab, "#building-{it.id} .walls"),
+      box_of(tab, "#building-{it.id} .footings"),
+    )
+  )
+}
+
 pub fn photograph_backdrop() { still_tab(Town("Sampleton", period)).screenshot("backdrop") }
 
 // With no motion, a picture never catches a building halfway through fading.
