@@ -117,11 +117,13 @@ pub fn timeline(buildings: [Dated], axis: Axis) -> Layout {
   Layout { width: axis.width, height, spots, axis }
 }
 
-// Whether a point is on the caption, or within `margin` of it.
-pub fn Spot.is_caption_near(self, x: F64, y: F64, margin: F64) -> Bool {
-  caption = @caption else return false
-  across = (if caption.is_on_left { @x - x } else { x - @x }) - caption_offset
-  -margin < @y - y < caption.height + margin and -margin < across < caption.width + margin
+// Whether a point is on a caption, or within `margin` of one. The rows are further apart than that,
+// so only the first one below the point needs a look.
+pub fn Layout.is_caption_near(self, x: F64, y: F64, margin: F64) -> Bool {
+  spot = @spots.get(@spots.partition_point(it => it.y + margin <= y)) else return false
+  caption = spot.caption else return false
+  across = (if caption.is_on_left { spot.x - x } else { x - spot.x }) - caption_offset
+  spot.y - y < caption.height + margin and -margin < across < caption.width + margin
 }
 
 pub fn Layout.spot_of(self, building: Int) -> Spot? {

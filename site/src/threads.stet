@@ -120,7 +120,7 @@ fn best_of(places: [Point], strung: [Strung], plan: Layout) -> Point? {
   var best: Point? = none
   for place in places {
     if not (is_in_picture(place, plan) and is_clear_of_beads(place, strung)) { continue }
-    if plan.spots.any(spot => spot.is_caption_near(place.x, place.y, bead_radius)) { continue }
+    if plan.is_caption_near(place.x, place.y, bead_radius) { continue }
     if is_clear_of_buildings(place, plan) { return place }
     best = best else place
   }
