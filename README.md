@@ -1,10 +1,11 @@
 # When the Roofs Turned Green
 
-A web page for local historians who know that the bank came after the chapel, and not much more. You enter buildings and clues, and it narrows each building's date to a range of years and grows the town's skyline from them.
+A web page for local historians who know that the bank came after the chapel, and not much more. You enter buildings and clues, and it narrows each building's dates to ranges of years and grows the town's skyline from them.
 
 - **Drag the picture or the slider,** or press Play. A building rises as a ghost in the first year that it might be standing, and turns solid once it has to be. Its copper roof then turns green.
 - **Sort by age** lifts the buildings onto a timeline, with the clues strung between them.
-- **Pick a building** to follow the clues to each end of its range.
+- **Pick a building** to follow the clues to each end of its range, or to narrow the list to its clues.
+- **Tick "No longer standing"** in a building's form, and the year that it came down is narrowed too. "Kind of clue" then lets you say when that was, or what was built on its site.
 - **Add a clue,** and the form shows what it will do before you save it. Untick one to set it aside. In the example, tick clue 15 to see a contradiction, and the two buildings whose dates it disputes.
 - **The town's menu** starts a town of your own, rearranges the street, and downloads or opens a file. The browser keeps one town, and changes can be undone until the page is reloaded or another tab changes it.
 
@@ -30,12 +31,12 @@ Where SPEC.md is silent, the page does this:
 - A building turns solid by the clues in force, even while another clue about it is in dispute. It's marked as disputed just when a clue in dispute names it: on its nameplate, on the timeline, in the table and to a screen reader. "How we know" names each such clue and opens its chain, where the link that's left out is labeled. A clue that's set aside marks nothing.
 - A clue counts as the newest once its meaning is changed or it's trusted again. So making a clue stricter can put it in dispute, and widen ranges. The form shows that beforehand.
 - Deleting a building deletes the clues that mention it.
-- Changing the period or deleting a building says which dates moved, as saving a clue does. If none moved, they say nothing of dates. Nor do Undo, Redo and opening another town.
+- Changing the period or deleting a building says which dates moved, as saving a clue does. If they were one building's, it gives the years, and otherwise it counts the buildings. If none moved, they say nothing of dates. Nor do Undo, Redo and opening another town.
 - A town and its buildings need names, no two buildings can have the same one, and a clue can't compare a date with itself. A file that breaks one of these is refused, with the reason. A town that the browser has already saved still opens, but has to be mended before it can be downloaded.
 - If another tab changes what an open form is editing, the form says so and won't save or delete it. If another tab deletes it, the form closes.
 - A clue is only ever saved about the buildings that were chosen for it. If another tab deletes, replaces or renames one of them, that choice goes back to "Choose…", and the rest of the form stays. That goes for a clue that's being edited too. A building of the same name in another town counts as a replacement, and a town with another name is another town, unless it has just the same buildings.
 - A new clue gets the number after the highest, or if a file has used the largest there is, the lowest that's free.
-- A town can be of any size. The largest that was timed has 2,000 buildings and about 6,000 clues. It took 8 to 10 seconds to open, and up to 7 for a step. When all 2,000 followed one another in a single chain, it took 84 seconds to open.
+- A town can be of any size. The largest that was timed has 2,000 buildings and about 6,000 clues. It took 12 seconds to open and up to 8 for a step, or 17 and 12 with every building lost. When all 2,000 followed one another in a single chain, with none lost, an earlier version took 84 seconds to open.
 - A saved town that can't be read is offered as a download, exactly as it was stored. The warning and its offer stay through changes and reloads, until they're dismissed. If there are several, each has its own warning. The last one that was dismissed stays in the browser's storage as "town.dismissed", where only a programmer can reach it.
 - Copper takes 30 years to turn green. A roof is shaded from the least to the most that it can have weathered.
 
@@ -48,7 +49,7 @@ For buildings that are lost:
 - "Was built on the site of" means in the year that the other came down, or later. The other has to be another building, and lost. Each keeps its own plot, and the clue says nothing of any third building on that site.
 - Unticking "No longer standing" deletes the clues about that building's coming down or its site, even those that are set aside. The page says how many and which dates moved, and Undo restores them. "Was standing in" clues stay. A date that appears or goes with the tick doesn't count as having moved.
 - A clue that needs a building to be lost can't be saved unless it is. If another tab unticks it, a new clue's form keeps all that was entered, and says why it won't save.
-- A file that breaks one of these is refused, with the reason.
+- A file that breaks one of these is refused, with the reason. In a file, a clue names a building's coming down by minus its id.
 - The mark of a dispute is the building's, whichever of its dates the clue names.
 - No sentence calls a building standing when it may have gone. Of a lost one, and of the period in a town that has one, the page says "built by" in place of "standing by".
 - A lost building's "Roof green" years are given only if it's certainly standing in the last of them. Sorting goes by when buildings were built.
@@ -57,47 +58,51 @@ To keep a busy town readable:
 
 - On the timeline, a clue's thread is faded unless some building's "How we know" cites it, it's in the contradiction on show, or its bead has the pointer or the focus.
 - The list of clues can be narrowed to those that name the picked building, and says so. It follows the pick, and is whole again once the building is put away.
-- A name of up to 30 characters is shown in full on its nameplate and on the timeline. A longer one is cut to 30.
+- A name of up to 30 characters is shown in full on its nameplate and on the timeline, over as many lines as it needs. A lot widens if its nameplate needs the room. A longer name is cut to 30.
 
 ## What's proved
 
-These hold for every town, including one with clues that allow the same year, as long as memory holds out. They're judged against `Clue.allows` and [meaning.stet](site/src/meaning.stet), which say plainly what clues mean. The three rules are in [promises.stet](site/src/promises.stet). No proof says what a view draws or what a button calls, so each rule has a last stretch that's only tested.
+These hold for every town, including one with lost buildings or with clues that allow the same year, as long as memory holds out. They're judged against `Clue.allows` and [meaning.stet](site/src/meaning.stet), which say plainly what clues mean. The four rules are in [promises.stet](site/src/promises.stet). No proof says what a view draws or what a button calls, so each rule has a last stretch that's only tested.
 
 | | Proved | Where the proof stops, and tests take over |
 |-|-|-|
-| The dates | A range holds every year that the clues in force allow for its building, and no other. Each end has a chain of those clues, and the period's ends, that leads to it. Working this out always finishes, and never panics. | How long it takes. It's tested that only a clue in dispute costs a search, and [test/large_town.py](test/large_town.py) times a town of 300 buildings and 894 clues. |
-| Rule 1 | A building counts as solid just when every history that those clues allow has it standing, and as not yet built just when none does. The list that the page draws from gives each building its own range. | That the building, its nameplate, its bar and the tally show this for the chosen year. Page tests read them on both sides of a range's ends, and [test/pictures.py](test/pictures.py) checks the pixels of the first three, for every kind of building. [test/fading.py](test/fading.py) checks that stone and gold go at once when a building stops being certain. |
-| The marks | The list that the page draws from has a building as disputed just when it's named by a clue that's trusted but not in force. | That the nameplate, the timeline, the table and the label for a screen reader show this, that "How we know" names those clues, and that a chain labels the one that's left out. |
-| Rule 2 | Saving the clue that "Add a clue" makes, whatever was typed, keeps every other clue and widens no range. Trusting a clue that was set aside widens none either, nor does shortening the town's period, if the clues in force still fit it. | That the form makes the clue that its words say and forecasts its effect, and that Save and the tick box store that clue. |
-| Rule 3 | A contradiction is reported just when the trusted clues can't all be true within the town's period. A clue has a chain just when it's trusted but not in force. That chain is a closed loop that no dates can satisfy, includes the clue, and visits no building twice. Each link follows from the clue, or the end of the period, that it cites, and the retelling has a step for each link, in order. | The words and years in each step, that "See why" opens that clue's chain, and the threads in the picture. That the chain is the shortest is tested on one example. |
+| The dates | A range holds every year that the clues in force allow for its building to have been built, or to have come down, and no other. Each end has a chain that leads to it, made of those clues, the town's own years, and the rule that nothing comes down before it's built. Working this out always finishes, and never panics. | How long it takes. It's tested that only a clue in dispute costs a search, and [test/large_town.py](test/large_town.py) times a town of 300 buildings and 894 clues, and opens it with all of them lost. |
+| Rule 1 | A building counts as solid just when every history that those clues allow has it standing, as gone just when every one has it down, and as not yet built just when none has it built. Otherwise it's a ghost, and some history has it standing. The list that the page draws from gives each building its own ranges, and a second one just if it's lost. | That the building, its nameplate, its bar and the tally show this for the chosen year. Page tests read them on both sides of a range's ends, and [test/pictures.py](test/pictures.py) checks the pixels of the first three, for every kind of building, and of its footings. [test/fading.py](test/fading.py) checks that stone and gold go at once when a building stops being certain. |
+| The marks | The list that the page draws from has a building as disputed just when either of its dates is named by a clue that's trusted but not in force. | That the nameplate, the timeline, the table and the label for a screen reader show this, that "How we know" names those clues, and that a chain labels the one that's left out. |
+| Rule 2 | Saving the clue that "Add a clue" makes, whatever was typed, keeps every other clue and widens no range of either date. Trusting a clue that was set aside widens none either, nor does shortening the town's period or making "Everything lost was gone by" earlier, if the clues in force still fit. | That the form makes the clue that its words say and forecasts its effect, and that Save and the tick box store that clue. |
+| Rule 3 | A contradiction is reported just when the trusted clues can't all be true within the town's own years. A clue has a chain just when it's trusted but not in force. That chain is a closed loop that no dates can satisfy, includes the clue, and visits no date twice. Each link follows from the clue, the town's year or the building's lifetime that it cites, and the retelling has a step for each link, in order. | The words and years in each step, that "See why" opens that clue's chain, and the threads in the picture. That the chain is the shortest is tested on one example. |
+| Rule 4 | Only histories in which nothing comes down before it's built are counted, and neither end of a building's second range is earlier than that end of its first. Making a building lost leaves the range in which each one was built as it was, even if that puts a clue in dispute. | That the tick box stores that building. |
 
 These are proved too:
 
-- No clue names a building that isn't in the town, and no two buildings or clues share an id. The id for a new one is never one that's in use.
-- The clue that the form makes names only the buildings that were chosen, and only while they have the names that they were chosen by. That the form's fields hold and show those choices, and that another town's namesake doesn't count, is only tested.
-- Saving or deleting a clue, or saving a building, leaves the others as they were. A clue keeps its place if just its source changes, and otherwise becomes the newest. Deleting a building removes just the clues that mention it.
-- A file is accepted just when it reads as a town that has no blank name, no two buildings of the same name, and no clue that compares a building with itself. What counts as blank or the same is only tested.
+- No clue names a building that isn't in the town, or the coming down or the site of one that isn't lost. "Everything lost was gone by" is never before the period's last year. No two buildings or clues share an id. The id for a new one is never one that's in use.
+- The clue that the form makes names only the buildings that were chosen, and only while they have the names that they were chosen by. Each side is a coming down just if that was chosen, and it never compares a date with itself or puts a building on its own site. That the form's fields hold and show those choices, and that another town's namesake doesn't count, is only tested.
+- Saving or deleting a clue leaves the other clues as they were, and saving a building the other buildings. A clue keeps its place if just its source changes, and otherwise becomes the newest. Deleting a building removes just the clues that mention it, and unticking "No longer standing" just those about its coming down or its site. The number that the page gives is only tested.
+- A file is accepted just when it reads as a town that has no blank name, no two buildings of the same name, and no clue that compares a date with itself or puts a building on its own site. What counts as blank or the same is only tested, and so is the reason that's given.
 - The text for a download is made just when the town passes those checks, and it reads back as the same town. That the menu downloads that text is only tested.
 - Moving a building puts it in the chosen place, and keeps the others in their order.
-- Comparing the dates before and after a change lists just the ranges that differ. That the forecast and the messages compare the right dates is only tested.
+- Comparing the dates before and after a change lists just the ranges that differ, of the dates that are there both times. That the forecast and the messages compare the right dates is only tested.
 - Sorting by age keeps every building, and never puts one above another whose range is earlier at one end and no later at the other.
+- A building has "Roof green" years just when every history has it standing in the last of them. That the table and the timeline leave out the others is only tested.
 - A roof's least and most weathering are just those of its building's latest and earliest years, and cover every year between. Its colors are only tested.
 
 ## What's checked as the page runs
 
-- A town that's read from a file or from the browser has valid years, no shared ids and no clue about a missing building.
-- A clue that's saved is about buildings that are in the town, and a building is only moved to a place on the street.
+- A town that's read from a file or from the browser has valid years, no shared ids, and no clue about a missing building or about the coming down of one that isn't lost.
+- A clue that's saved is about dates that the town has, "Everything lost was gone by" isn't set before the period's last year, and a building is only moved to a place on the street.
 
 ## What else is only tested
 
 - That the forms refuse a blank or repeated name.
 - That each clue's bead is in the picture and clear of the others, with up to 60 clues about three buildings. Hundreds in one spot would run out of room.
+- That no bead covers a name, and that names of 30 characters are whole and clear of each other. Their widths are estimated, and have been tried only in Liberation Serif and its fallbacks.
+- Which threads are faded, which clues a narrowed list has, and that no sentence calls a lost building standing.
 - The rest of what's drawn or said: the street's layout, the timeline, the table and the messages.
 - Dragging, playing, rearranging, undo, saving, downloading and opening files, two tabs at once, narrow windows, and that the slider doesn't cover what has the focus.
 - That a saved town that can't be read stays on offer, and downloads as it was stored.
 - That saved work outlasts a browser that's killed, by [test/crash.py](test/crash.py).
 
-As a check on meaning.stet itself, the dates are compared with trying every history of small towns.
+As a check on meaning.stet itself, the dates, and what's solid or gone, are compared with trying every history of small towns, with and without lost buildings.
 
 Apart from that check of rule 1, the animations aren't tested.
 
@@ -109,8 +114,8 @@ It's all in site/src.
 |-|-|
 | What's entered | clues, town, choice, clue_draft, checks, sample |
 | Working out the dates | links, chain, search, guess, ranges, findings, presence, dated, impact |
-| Proofs | meaning, search_proofs, range_proofs, promises |
-| Words and geometry | wording, reasoning, axis, layout, threads, shapes, drawings |
+| Proofs | meaning, search_proofs, range_proofs, loss_proofs, promises |
+| Words and geometry | wording, reasoning, axis, lettering, layout, threads, shapes, drawings |
 | State | notebook, unreadable, viewing, attention, dragging, editing, clue_actions, town_actions |
 | Views | the rest, from app.stet down |
 
