@@ -221,6 +221,7 @@ pub proof fn contradictions_are_found(town: Town) {
 
   if found.disputes.first() is some(dispute) {
     prove every clue in found.in_force + [dispute.clue] { trusted.has(clue) }
+    prove every link in dispute.chain.links { link.is_backed_by(town, trusted) }
     prove every dating: Dating {
       if fits(town, trusted, dating) { all_hold(dispute.chain.links, dating) }
     }
