@@ -21,6 +21,7 @@ It's written in Stet, whose pages are experimental, and has been tried only in C
 2. Adding a consistent clue never widens a range of years, for either of a building's dates.
 3. Contradictory clues are shown as a chain that you can inspect.
 4. No building comes down before it's built, and ticking "No longer standing" never moves the range in which any building was built.
+5. While a clue that a building "was not standing in" a year is in force, that building is neither solid nor a ghost in that year.
 
 Where SPEC.md is silent, the page does this:
 
@@ -53,6 +54,17 @@ For buildings that are lost:
 - The mark of a dispute is the building's, whichever of its dates the clue names.
 - No sentence calls a building standing when it may have gone. Of a lost one, and of the period in a town that has one, the page says "built by" in place of "standing by".
 - A lost building's "Roof green" years are given only if it's certainly standing in the last of them. Sorting goes by when buildings were built.
+
+For a building that "was not standing in" a year:
+
+- It's the opposite of "was standing in", so the two contradict each other if they have the same building and year. The year can be outside the town's period.
+- Of a building that isn't lost, it means that it was built after that year.
+- A lost building was either not yet built or already gone, so the form asks which, and won't save until it's told. The clue then adds "It had not yet been built" or "It had already come down". It never guesses, even where the other clues leave only one answer, since they may change.
+- **The limit:** you can't say "one or the other, but I don't know which". That could leave a gap in the middle of a range, and a contradiction that no single chain shows. If you're unsure, try each answer in the form. When the forecast says that one contradicts what's known, the clues in force leave only the other.
+- Ticking "No longer standing" leaves such a clue meaning "not yet built", as rule 4 requires. The building's form says so first, and you can then edit the clue.
+- "Already gone" is a clue about the building's coming down, so it means before that year, unticking deletes it, and a file names it by minus the building's id. "Not yet built" stays when the building is unticked.
+
+On a phone, a form's fields scroll if they don't fit. Save and Cancel stay in view below them, and so does the reason that it won't save.
 
 To keep a busy town readable:
 
