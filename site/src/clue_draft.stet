@@ -9,6 +9,7 @@ pub table Topic | label: Str {
   built         | "When a building was built"
   fall          | "When a lost building came down"
   standing      | "A year when a building was standing"
+  not_standing  | "A year when a building was not standing"
   site          | "Whose site a building was built on"
 }
 
@@ -16,6 +17,12 @@ pub table Topic | label: Str {
 pub table Event | label: Str {
   built         | "when it was built"
   fall          | "when it came down"
+}
+
+// Why a building was not standing. Only a lost one can have been gone.
+pub table Absence | label: Str {
+  unbuilt         | "Not yet built"
+  gone            | "Already gone"
 }
 
 pub table Relation | label: Str {
@@ -35,6 +42,7 @@ pub data ClueDraft {
   relation: Relation = :after,
   other: Choice? = none,
   other_event: Event = :built,
+  absence: Absence? = none,
   least: Text = "",
   most: Text = "",
   year: Text = "",
@@ -54,7 +62,7 @@ pub fn ClueDraft.to_clue(self, town: Town, existing: Clue?) -> Clue {
 
   // Neither side ever turns from a fall into a building's going up, or the other way.
   claim if succeeds {
-    is_fall(result.subject) == (@topic == :fall)
+    is_fall(result.subject) == (@topic == :fall or (@topic == :not_standing and @absence == :gone))
       and (if result.other() is some(other) {
         is_fall(other) == (@topic == :site or @other_event == :fall)
       })
@@ -84,10 +92,12 @@ spec fn is_chosen(field: Choice?, town: Town, date: Date) -> Bool {
 fn ClueDraft.read(self, town: Town, id: Id) -> Clue {
   building = known(town, @subject)
     else fail Mistake { message: "Choose the building that it’s about." }
-  subject = read_date(town, building, @topic == :fall)
+  is_gone = @topic == :not_standing and @read_absence(town, building) == :gone
+  subject = read_date(town, building, @topic == :fall or is_gone)
   fact: Fact = match @topic {
     :built | :fall => @read_relation(town)
     :standing => :standing_in(read_year(@year))
+    :not_standing => :not_standing_in(read_year(@year))
     :site => :on_site_of(@read_site(town))
   }
 
@@ -103,6 +113,14 @@ fn ClueDraft.read_relation(self, town: Town) -> Fact {
     :before_year => :before_year(read_year(@year))
     :in_year => :during(read_period(@year, @year))
     :between => :during(read_period(@year, @last_year))
+  }
+}
+
+fn ClueDraft.read_absence(self, town: Town, building: Id) -> Absence {
+  if @absence is some(answer) { return answer }
+  if not is_lost(town.buildings, building) { return :unbuilt }
+  fail Mistake {
+    message: "{wording.name(town, building)} is lost, so say whether it was not yet built or already gone.",
   }
 }
 
@@ -207,8 +225,20 @@ pub fn of_clue(town: Town, clue: Clue) -> ClueDraft {
       last_year: "{period.last}",
     }
     :standing_in(year) => ClueDraft { ..draft, topic: :standing, year: "{year}" }
+    :not_standing_in(year) => ClueDraft {
+      ..draft,
+      topic: :not_standing,
+      year: "{year}",
+      absence: absence_of(town, clue.subject),
+    }
     :on_site_of(_) => ClueDraft { ..draft, topic: :site }
   }
+}
+
+// It's left open for a building that isn't lost, so that the form asks if a lost one is chosen.
+fn absence_of(town: Town, subject: Date) -> Absence? {
+  if is_fall(subject) { return :gone }
+  if is_lost(town.buildings, subject) { :unbuilt } else { none }
 }
 
 fn ClueDraft.with_delay(self, relation: Relation, delay: Delay) -> ClueDraft {

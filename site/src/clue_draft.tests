@@ -108,9 +108,27 @@ test "a clue about a lost building that's opened and saved again is unchanged" (
       (fall_of(inn), :within(fall_of(bank), delay.least)),
       (fall_of(inn), :before_year(year)),
       (inn, :standing_in(year)),
+      (inn, :not_standing_in(year)),
+      (fall_of(inn), :not_standing_in(year)),
+      (chapel, :not_standing_in(year)),
       (bank, :on_site_of(inn)),
     ],
     lost: [bank, inn],
   )
   for clue in town.clues { expect of_clue(town, clue).read(town, clue.id) == clue }
+}
+
+test "only of a lost building does “was not standing” need a reason" {
+  of_bank = ClueDraft { ..pair, topic: :not_standing, year: "1850" }
+  expect answer(ClueDraft { ..of_bank, absence: each(none, some(Absence.unbuilt)) })
+    == "Bank was not standing in 1850."
+  expect answer(ClueDraft { ..of_bank, absence: :gone }).starts_with("Bank isn’t lost.")
+  of_inn = ClueDraft { ..of_bank, subject: lost_inn }
+  expect answer(of_inn) == "Inn is lost, so say whether it was not yet built or already gone."
+  expect answer(ClueDraft { ..of_inn, absence: :unbuilt })
+    == "Inn was not standing in 1850. It had not yet been built."
+  expect answer(ClueDraft { ..of_inn, absence: :gone })
+    == "Inn was not standing in 1850. It had already come down."
+  expect answer(ClueDraft { ..of_inn, absence: :gone, topic: :standing })
+    == "Inn was standing in 1850."
 }

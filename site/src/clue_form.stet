@@ -2,13 +2,13 @@
 import ./attention
 import ./choice { Choice, choose }
 import ./clue_actions
-import ./clue_draft { ClueDraft, Event, Relation, Topic }
+import ./clue_draft { Absence, ClueDraft, Event, Relation, Topic }
 import ./clues { Clue }
 import ./editing
 import ./form_dialog { FormDialog, NumberField }
 import ./impact
 import ./notebook
-import ./town { Town }
+import ./town { Town, is_lost }
 import ./wording { span }
 
 type Reading = finished(Clue) | unfinished(Text)
@@ -71,12 +71,18 @@ pub view ClueForm(existing: Clue? = none) {
           </select>
         </label>
         :standing => <NumberField label="was standing in" text={edit @draft.year} hint="A year"/>
+        :not_standing => <NumberField
+          label="was not standing in"
+          text={edit @draft.year}
+          hint="A year"
+        />
         :site => <BuildingField label="was built on the site of" chosen={edit @draft.other}/>
       }
     </div>
     if @draft.topic is :built | :fall {
       <div class="side-by-side"><Particulars draft={edit @draft}/></div>
     }
+    if @draft.topic == :not_standing { <WhyAbsent draft={edit @draft}/> }
     if @draft.topic == :fall and @draft.relation is :after | :before | :within {
       <p class="hint">"To say how long it stood, choose it as the other building too."</p>
     }
@@ -124,6 +130,23 @@ view OtherDate(edit draft: ClueDraft) {
         for it in Event.all { <option value={it.name}>{it.label}</option> }
       </select>
     </label>
+  }
+}
+
+// "Already gone" stays on show even if the building isn't lost, so that it can be changed.
+view WhyAbsent(edit draft: ClueDraft) {
+  if @draft.absence == :gone
+      or (@draft.subject is some(chosen) and is_lost(notebook.town.buildings, chosen.id)) {
+    <label>
+      "Not yet built, or already gone?"
+      <select value={edit @draft.absence}>
+        <option value="">"Choose…"</option>
+        for it in Absence.all { <option value={it.name}>{it.label}</option> }
+      </select>
+    </label>
+    <p class="hint">
+      "A lost building could be either, and the dates need to know which. If you’re unsure, try each to see whether it fits."
+    </p>
   }
 }
 

@@ -21,6 +21,8 @@ pub data Period { first: Year, last: Year } where first <= last
 // How long after one date another came. A `least` of 0 allows the same year.
 pub data Delay { least: Years = 1, most: Years? = none } where least <= (most else least)
 
+// A lost building can be missing in a year for two reasons, so the subject of `not_standing_in`
+// says which. It's the building if that wasn't yet built, and its fall if it was already gone.
 pub type Fact =
   | after(Date, Delay)
   | before(Date, Delay)
@@ -30,6 +32,7 @@ pub type Fact =
   | during(Period)
   | standing_in(Year)
   | on_site_of(Id)
+  | not_standing_in(Year)
 
 // A clue that's set aside stays in the notebook, but has no say in the dates.
 pub data Clue {
@@ -48,7 +51,7 @@ pub fn Clue.other(self) -> Date? {
   match @fact {
     :after(other, _) | :before(other, _) | :within(other, _) => other
     :on_site_of(building) => fall_of(building)
-    :after_year(_) | :before_year(_) | :during(_) | :standing_in(_) => none
+    :after_year(_) | :before_year(_) | :during(_) | :standing_in(_) | :not_standing_in(_) => none
   }
 }
 
@@ -95,6 +98,7 @@ pub spec fn Clue.allows(self, buildings: [Building], dating: Dating) -> Bool {
     :standing_in(seen) =>
       year <= seen and (if is_lost(buildings, @subject) { seen <= year_of(dating, -@subject) })
     :on_site_of(building) => year >= year_of(dating, -building)
+    :not_standing_in(missed) => if is_fall(@subject) { year < missed } else { year > missed }
   }
 }
 

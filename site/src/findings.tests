@@ -71,7 +71,7 @@ fn is_true(clue: Clue, years: [Int]) -> Bool {
     :after_year(limit) => limit < year
     :before_year(limit) => year < limit
     :during(period) => period.first <= year <= period.last
-    :standing_in(_) | :on_site_of(_) => panic("histories.tests draws these")
+    :standing_in(_) | :not_standing_in(_) | :on_site_of(_) => panic("histories.tests draws these")
   }
 }
 

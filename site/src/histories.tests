@@ -11,7 +11,18 @@ import ./towns { bank, chapel, inn, lose, town_with }
 
 type Few = Int where 0 <= it <= 5
 type Which = chapel | bank | inn | bank_fall | inn_fall
-type Form = after | before | within | after_year | before_year | during | standing_in | on_site_of
+
+type Form =
+  | after
+  | before
+  | within
+  | after_year
+  | before_year
+  | during
+  | standing_in
+  | not_standing_in
+  | on_site_of
+
 data Sketch { subject: Which, form: Form, other: Which, low: Few, extra: Few? }
 
 // The inn is lost, the chapel isn't, and the bank may be.
@@ -38,6 +49,7 @@ fn Setting.saying(self, sketch: Sketch) -> (Date, Fact) {
     :before_year => :before_year(1806 - low)
     :during => :during(Period { first: 1800 + low, last: 1800 + low + (sketch.extra else 0) })
     :standing_in => return (building_of(@date(sketch.subject)), :standing_in(1801 + low))
+    :not_standing_in => :not_standing_in(1800 + low)
     :on_site_of => return (if low < 3 { chapel } else { bank }, :on_site_of(inn))
   }
 
@@ -92,6 +104,11 @@ fn is_true(clue: Clue, history: [Life]) -> Bool {
     :before_year(limit) => year < limit
     :during(period) => period.first <= year <= period.last
     :standing_in(seen) => year <= seen <= history[clue.subject - 1].down
+    :not_standing_in(missed) => {
+      life = history[clue.subject.abs() - 1]
+      is_said_to_be_gone = clue.subject < 0
+      not (life.built <= missed <= life.down) and is_said_to_be_gone == (life.built <= missed)
+    }
     :on_site_of(building) => year >= history[building - 1].down
   }
 }

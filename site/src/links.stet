@@ -1,5 +1,5 @@
 // Every clue comes down to one or two statements of the same form, which are called links.
-import ./clues { Clue, Dating, Delay, Id, calendar, fall_of, is_fall, year_of }
+import ./clues { Clue, Dating, Delay, Id, Year, calendar, fall_of, is_fall, year_of }
 import ./town { Building, Town, has_date, has_id, is_lost }
 
 // Where a link comes from: one end of the town's period, the year by which everything lost was
@@ -59,8 +59,8 @@ pub fn of_clue(buildings: [Building], clue: Clue) -> List<Link> {
     :after(other, delay) => delayed(other, subject, delay, reason)
     :before(other, delay) => delayed(subject, other, delay, reason)
     :within(other, years) => apart(other, subject, -years, years, reason)
-    :after_year(year) => [Link { from: calendar, to: subject, gap: year + 1, reason }]
-    :before_year(year) => [Link { from: subject, to: calendar, gap: 1 - year, reason }]
+    :after_year(year) => [later_than(year, subject, reason)]
+    :before_year(year) => [earlier_than(year, subject, reason)]
     :during(period) => apart(calendar, subject, period.first, period.last, reason)
     :standing_in(year) => {
       built = Link { from: subject, to: calendar, gap: -year, reason }
@@ -68,6 +68,8 @@ pub fn of_clue(buildings: [Building], clue: Clue) -> List<Link> {
       [built, Link { from: calendar, to: fall_of(subject), gap: year, reason }]
     }
     :on_site_of(building) => [Link { from: fall_of(building), to: subject, gap: 0, reason }]
+    :not_standing_in(year) if is_fall(subject) => [earlier_than(year, subject, reason)]
+    :not_standing_in(year) => [later_than(year, subject, reason)]
   }
 }
 
@@ -83,6 +85,14 @@ pub fn of_building(town: Town, building: Building) -> List<Link> {
     Link { from: id, to: fall, gap: 0, reason: :lifetime(id) },
     Link { from: fall, to: calendar, gap: -town.last_fall(), reason: :last_fall },
   ]
+}
+
+fn later_than(year: Year, date: Int, reason: Reason) -> Link {
+  Link { from: calendar, to: date, gap: year + 1, reason }
+}
+
+fn earlier_than(year: Year, date: Int, reason: Reason) -> Link {
+  Link { from: date, to: calendar, gap: 1 - year, reason }
 }
 
 fn delayed(from: Int, to: Int, delay: Delay, reason: Reason) -> List<Link> {

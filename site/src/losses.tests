@@ -2,7 +2,9 @@
 import json
 import test_tabs { BrowserTab, css, open_tab }
 import ./clues { Clue }
-import ./reading { messages, open_file, plot, states, tab_with, toggle_lost }
+import ./reading {
+  dates, fill_clue, fill_standing, messages, open_file, plot, states, tab_with, toggle_lost,
+}
 import ./sample
 import ./towns { copperwick_without_inn, lose }
 
@@ -77,18 +79,6 @@ fn tab_with_lost(building: Int) -> BrowserTab {
   tab
 }
 
-// Opens "Add a clue", and fills in each field that's named.
-fn fill_clue(tab: BrowserTab, topic: Str, building: Str, fields: [(Str, Str)]) {
-  tab.click("Add a clue")
-  tab.type("Kind of clue", topic)
-  tab.type("This building", building)
-  for (field, text) in fields { tab.type(field, text) }
-}
-
-fn fill_standing(tab: BrowserTab, building: Str, year: Str) {
-  fill_clue(tab, "A year when a building was standing", building, [("was standing in", year)])
-}
-
 fn fill_site(tab: BrowserTab, building: Str, site: Str) {
   fill_clue(tab, "Whose site a building was built on", building, [
     ("was built on the site of", site),
@@ -96,10 +86,6 @@ fn fill_site(tab: BrowserTab, building: Str, site: Str) {
 }
 
 const fall = "When a lost building came down"
-
-fn dates(tab: BrowserTab, building: Int) -> Text {
-  tab.texts(css("#nameplate-{building} .years")).join(", ")
-}
 
 test "evidence flows both ways between an inn and the bank on its site, and is kept" {
   set_time_limit(3m)

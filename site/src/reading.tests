@@ -47,3 +47,19 @@ pub fn states(tab: BrowserTab, building: Int, years: [Int]) -> List<Text> {
 
   seen
 }
+
+// Opens "Add a clue", and fills in each field that's named.
+pub fn fill_clue(tab: BrowserTab, topic: Str, building: Str, fields: [(Str, Str)]) {
+  tab.click("Add a clue")
+  tab.type("Kind of clue", topic)
+  tab.type("This building", building)
+  for (field, text) in fields { tab.type(field, text) }
+}
+
+pub fn fill_standing(tab: BrowserTab, building: Str, year: Str) {
+  fill_clue(tab, "A year when a building was standing", building, [("was standing in", year)])
+}
+
+pub fn dates(tab: BrowserTab, building: Int) -> Text {
+  tab.texts(css("#nameplate-{building} .years")).join(", ")
+}

@@ -16,7 +16,7 @@ fn on_timeline(clue: Clue, plan: Layout, axis: Axis) -> Thread? {
     :after(other, _) | :before(other, _) | :within(other, _) =>
       between(here, try on_bar(plan, axis, other))
     :on_site_of(building) => between(here, try on_bar(plan, axis, fall_of(building)))
-    :after_year(year) | :before_year(year) | :standing_in(year) =>
+    :after_year(year) | :before_year(year) | :standing_in(year) | :not_standing_in(year) =>
       between(here, peg(axis, year, here.y))
     :during(period) => between(peg(axis, period.first, here.y), peg(axis, period.last, here.y))
   }

@@ -139,3 +139,12 @@ test "a thread isn't faded if it dates just a fall, or is in the contradiction o
   tab.click("Clue 20")
   expect tab.texts(css(".bead.tangled")) == ["18", "20"] and tab.texts(css(".bead.faded")) == ["6"]
 }
+
+test "the thread of “was not standing” runs to its year, from the date that it narrows" {
+  var town = copperwick_without_inn()
+  town.put_clue(Clue { id: 18, subject: 4, fact: :not_standing_in(1800) })
+  town.put_clue(Clue { id: 19, subject: fall_of(4), fact: :not_standing_in(1870) })
+  tab = sorted(town)
+  expect tab.attribute(css("#thread-18 path"), "d") == "M244 190Q184 228 124 190"
+  expect tab.attribute(css("#thread-19 path"), "d") == "M552 205Q618 243 684 205"
+}

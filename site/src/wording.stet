@@ -2,7 +2,7 @@
 import ./clues { Clue, Date, Delay, building_of, is_fall }
 import ./dated { Dated }
 import ./ranges { Range }
-import ./town { Town }
+import ./town { Town, is_lost }
 
 pub fn sentence(town: Town, clue: Clue) -> Text {
   other = clue.other().map(date => as_seen_from(town, clue.subject, date)) else ""
@@ -18,10 +18,18 @@ pub fn sentence(town: Town, clue: Clue) -> Text {
     :during(period) if period.first == period.last => "in {period.first}"
     :during(period) => "between {period.first} and {period.last}"
     :standing_in(year) => return "{name(town, clue.subject)} was standing in {year}."
+    :not_standing_in(year) => return absence(town, clue.subject, year)
     :on_site_of(building) => "on the site of {name(town, building)}"
   }
 
   "{event(town, clue.subject)} {when}."
+}
+
+// Only a lost building has more than one way to be missing.
+fn absence(town: Town, date: Date, year: Int) -> Text {
+  seen = "{name(town, date)} was not standing in {year}."
+  if is_fall(date) { return "{seen} It had already come down." }
+  if is_lost(town.buildings, date) { "{seen} It had not yet been built." } else { seen }
 }
 
 pub fn verb(date: Date) -> Text {
