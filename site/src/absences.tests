@@ -1,8 +1,10 @@
 // Buildings that were not standing in a year, from the form to the picture.
 import json
 import test_tabs { BrowserTab, css, open_tab }
-import ./clues { Clue }
-import ./reading { dates, fill_clue, fill_standing, open_file, states, tab_with }
+import ./clues { Clue, fall_of }
+import ./reading {
+  dates, fill_clue, fill_standing, messages, open_file, states, tab_with, toggle_lost,
+}
 import ./sample
 import ./town { Town }
 import ./towns { copperwick_without_inn }
@@ -190,4 +192,66 @@ test "of a lost building, the form asks whether it was not yet built or already 
   expect dates(tab, 4) == "built {after}" and states(tab, 4, [year.to_int() else 0]) == [state]
   tab.click("Edit clue 18")
   expect tab.value("Kind of clue") == "not_standing" and tab.value(why) == state
+}
+
+test "ticking “No longer standing” says that the clue still means not yet built, until it's edited" {
+  set_time_limit(2m)
+  tab = tab_with(with_meadow())
+  tab.click("Weavers’ Chapel")
+  tab.click("Edit Weavers’ Chapel")
+  expect tab.count(css("dialog .warning")) == 0
+  tab.click("No longer standing")
+  expect tab.has_text(
+    css("dialog .warning"),
+    "Its 1 clue saying “was not standing in” will still mean “not yet built”.",
+  )
+  tab.click("Save")
+  expect dates(tab, 5) == "built 1841–1847, came down 1841–1900" and messages(tab).is_empty()
+  expect tab.texts(css("#clue-16 .statement"))
+    == ["Weavers’ Chapel was not standing in 1840. It had not yet been built."]
+  tab.click("Edit clue 16")
+  tab.type(why, "Already gone")
+  tab.click("Save")
+  expect dates(tab, 5) == "built 1822–1839, came down 1822–1839"
+}
+
+test "unticking deletes a clue that it was already gone, and keeps one that it was not yet built" {
+  set_time_limit(2m)
+  var town = copperwick_without_inn()
+  town.put_clue(Clue { id: 18, subject: 4, fact: :not_standing_in(1810) })
+  town.put_clue(Clue { id: 19, subject: fall_of(4), fact: :not_standing_in(1855) })
+  tab = tab_with(town)
+  toggle_lost(tab, "Heron Inn")
+  expect messages(tab).any(it => it.starts_with("Deleted 2 clues about Heron Inn’s coming down"))
+  expect tab.count(css("#clue-19")) == 0 and dates(tab, 4) == "1811–1827"
+  expect tab.texts(css("#clue-18 .statement")) == ["Heron Inn was not standing in 1810."]
+  tab.click("Undo")
+  expect tab.stored(:unsent, "town") == json.encode(town)
+}
+
+test "a clue that's moved to a lost building doesn't bring an answer that was never given" {
+  tab = tab_with(copperwick_without_inn()
+    .with_clue(Clue { id: 18, subject: 5, fact: :not_standing_in(1820) }))
+  tab.click("Edit clue 18")
+  tab.type("This building", "Heron Inn")
+  expect tab.value(why) == ""
+  tab.click("Save")
+  expect tab.has_text(css("dialog .danger"), "Heron Inn is lost, so say whether")
+}
+
+test "the form's question follows another tab's ticking and unticking, and no answer is swapped" {
+  set_time_limit(3m)
+  (first, second) = (open_tab("/"), open_tab("/"))
+  fill_absence(first, "Heron Inn", "1820")
+  toggle_lost(second, "Heron Inn")
+  first.click("Save")
+  expect first.has_text(css("dialog .danger"), "Heron Inn is lost, so say whether")
+  first.type(why, "Already gone")
+  second.click("Undo")
+  first.click("Save")
+  expect first.has_text(css("dialog .danger"), "Heron Inn isn’t lost.")
+  expect first.stored(:unsent, "town") == json.encode(sample.copperwick())
+  first.type(why, "Not yet built")
+  first.click("Save")
+  expect dates(second, 4) == "1821–1827"
 }

@@ -31,6 +31,13 @@ pub view BuildingForm(existing: Building? = none) {
     none => 0
   }
 
+  // Ticking moves no year of building, so these can't come to mean that it may have gone instead.
+  live absences = match existing {
+    some(building) if @is_lost and not building.is_lost =>
+      notebook.town.clues.count(it => it.subject == building.id and it.fact is :not_standing_in(_))
+    else => 0
+  }
+
   // Someone who types "Old Bank" gets a bank, unless they've picked something else.
   fn guess_kind() {
     if @has_picked_kind { return }
@@ -72,6 +79,12 @@ pub view BuildingForm(existing: Building? = none) {
     if @is_unticked and @clues_at_stake > 0 {
       <p class="alert warning">
         "Saving will delete {@clues_at_stake.with_noun("clue", "clues")} about its coming down or its site."
+      </p>
+    }
+    if @absences > 0 {
+      <p class="alert warning">
+        "Its {@absences.with_noun("clue", "clues")} saying “was not standing in” will still mean “not yet built”. "
+        "If it had already gone by then, edit the clue after you save this."
       </p>
     }
     <fieldset>

@@ -43,6 +43,7 @@ test "a file with a clue that compares a building with itself is refused" {
 test "a file that needs a building to be lost is refused unless it is" {
   saying = each(
     (fall_of(inn), Fact.before_year(1850)),
+    (fall_of(inn), Fact.not_standing_in(1850)),
     (Date(bank), Fact.after(fall_of(inn), Delay {})),
     (Date(bank), Fact.on_site_of(inn)),
   )

@@ -1,4 +1,4 @@
-import ./clues { Date, Delay, Fact, Period }
+import ./clues { Date, Delay, Fact, Period, fall_of }
 import ./dated
 import ./links { Reason }
 import ./town { Building }
@@ -42,6 +42,23 @@ test "the first and last years there are can be weighed" {
   )
   expect found.disputes.map(it => (it.clue.id, it.chain.gap)) == [(1, 1), (2, 1), (3, 1)]
   expect [chapel, bank, inn].map(id => span(found.ranges.of_date(id))) == ["1–9999", "9999", "1"]
+}
+
+test "a building can be missing in the first and last years there are" {
+  found = review(
+    town_with(
+      [
+        (chapel, :not_standing_in(9999)),
+        (fall_of(inn), :not_standing_in(1)),
+        (inn, :not_standing_in(1)),
+        (fall_of(inn), :not_standing_in(9999)),
+      ],
+      period: Period { first: 1, last: 9999 },
+      lost: [inn],
+    )
+  )
+  expect found.disputes.map(it => (it.clue.id, it.chain.gap)) == [(1, 1), (2, 1)]
+  expect span(found.ranges.of_date(inn)) == "2–9998"
 }
 
 // What follows compares `review` with trying every history of a town that lasts six years.
