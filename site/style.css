@@ -67,6 +67,32 @@ h2 { font-size: 1.5rem }
 
 .form-dialog { width: 36rem }
 .form-dialog h2 { font: 1.5rem var(--font-heading) }
+
+/* Only the fields scroll, so the buttons stay in view and can't cover one. */
+.form-dialog[open]:has(> form) { display: flex; flex-direction: column }
+.form-dialog > form { display: flex; flex-direction: column; min-height: 0 }
+
+.form-dialog .fields {
+  display: grid;
+  grid-template-columns: minmax(0, 1fr);
+  gap: 20px;
+  min-height: 6rem;
+  overflow-y: auto;
+  scroll-padding-block: 2rem 8px;
+
+  /* This leaves room for a focus ring, and puts the scroll bar at the dialog's edge. */
+  margin: -4px -24px;
+  padding: 4px 24px;
+
+  /* A shadow shows that there's more below. The first layer hides it once the end is reached. */
+  background:
+    linear-gradient(var(--popover) 0 0) bottom / 100% 16px no-repeat local,
+    linear-gradient(transparent, color-mix(in srgb, currentColor 18%, transparent))
+      bottom / 100% 14px no-repeat;
+}
+
+.form-dialog .fields > p { margin: 0 }
+.form-dialog .fields > h2 { margin-bottom: -8px }
 .form-dialog footer { justify-content: end }
 .form-dialog .delete { margin-right: auto; color: var(--alarm-text) }
 

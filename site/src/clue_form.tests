@@ -1,9 +1,11 @@
 import json
-import test_tabs { BrowserTab, css, open_tab }
+import test_tabs { BrowserTab, css, open_blank_tab, open_tab }
+import ./clue_draft { Topic }
 import ./clues { Clue, Period }
 import ./reading { open_file, plot, tab_with }
 import ./sample
 import ./town { Building, Town }
+import ./towns { copperwick_without_inn }
 
 with test_tabs
 
@@ -267,4 +269,44 @@ fn add_no_later_than(tab: BrowserTab, building: Str, other: Str) {
   tab.type("The other building", other)
   tab.type("By at least (years)", "0")
   tab.click("Save")
+}
+
+// Whether all of the target is within the frame, from its top to its bottom.
+fn is_within(tab: BrowserTab, target: Str, frame: Str) -> Bool {
+  (inner, outer) = (tab.bounding_box(target), tab.bounding_box(frame))
+  outer.y <= inner.y and inner.y + inner.height <= outer.y + outer.height
+}
+
+test "on a phone, Save and Cancel are in view for every kind of clue, and cover no field" {
+  set_time_limit(3m)
+  tab = open_blank_tab()
+  if each(false, true) { tab.add_touch_screen() }
+  tab.visit("/")
+  tab.store(:unsent, "town", json.encode(copperwick_without_inn()))
+  tab.resize(390, 800)
+  tab.set_reduced_motion(true)
+  (dialog, fields) = (css("dialog"), css("dialog .fields"))
+  for topic in Topic.all {
+    tab.click("Add a clue")
+    tab.type("Kind of clue", topic.label)
+    tab.type("This building", "Heron Inn")
+    frame = tab.bounding_box(dialog)
+    expect frame.y >= 0.0 and frame.y + frame.height <= 800.0
+    expect is_within(tab, "Save", dialog) and is_within(tab, "Cancel", dialog)
+    expect not tab.overflows_horizontally(dialog) and not tab.overflows_horizontally(fields)
+
+    // The reason for not saving takes room from the fields.
+    tab.click("Save")
+    expect is_within(tab, css("dialog .danger"), dialog) and is_within(tab, "Save", dialog)
+    expect not tab.bounding_box(fields).overlaps(tab.bounding_box(css("dialog .danger")))
+    tab.focus("Kind of clue")
+    for _ in 1..tab.count(css("dialog :is(input, select)")) {
+      tab.press("tab")
+      expect is_within(tab, css("dialog :focus"), fields)
+      expect not tab.bounding_box(css("dialog :focus")).overlaps(tab.bounding_box("Save"))
+    }
+
+    expect tab.is_focused("How do you know?")
+    tab.click("Cancel")
+  }
 }

@@ -26,8 +26,10 @@ pub view FormDialog<T: Copy + Equal + Owned>(
   // A stray click outside doesn't close this kind of dialog, and so can't lose what was typed.
   <dialog.AlertDialog class="form-dialog" aria-label={title} on.close={editing.close()}>
     <form on.submit={submit()}>
-      <h2>{title}</h2>
-      children()
+      <div class="fields">
+        <h2>{title}</h2>
+        children()
+      </div>
       if @is_outdated {
         <p class="alert danger" role="alert">
           "Another tab has changed this, and saving would erase that. Copy anything that you’ve typed, then cancel and open it again."
