@@ -68,6 +68,14 @@ pub fn ClueDraft.to_clue(self, town: Town, existing: Clue?) -> Clue {
       })
   }
 
+  // "Was not standing in" is saved as that, and of a lost building only once the reason is given.
+  claim if succeeds {
+    (result.fact is :not_standing_in(_)) == (@topic == :not_standing)
+      and if @topic == :not_standing and is_lost(town.buildings, result.subject.abs()) {
+        @absence is not none
+      }
+  }
+
   // It's only ever about the buildings that were chosen for it.
   claim if succeeds {
     is_chosen(@subject, town, result.subject)

@@ -2,7 +2,7 @@
 // proved to end and never to panic, so `review(town) returns _` only supposes that memory holds
 // out.
 import ./clue_draft { ClueDraft }
-import ./clues { Clue, Dating, year_of }
+import ./clues { Clue, Dating, Year, fall_of, year_of }
 import ./dated { along_street }
 import ./findings { review }
 import ./links { all_hold }
@@ -53,6 +53,47 @@ pub proof fn solid_means_certain(town: Town, at: Size, year: Int) {
       }
     }
   }
+}
+
+// While "was not standing in" is in force, its building is neither solid nor a ghost in that year.
+pub proof fn the_missing_are_not_shown(town: Town, at: Size, clue: Clue, year: Year) {
+  require at < town.buildings.size and review(town) returns _
+  require along_street(town, review(town)) returns _
+  require in_force(town, town.clues).has(clue) and clue.fact == :not_standing_in(year)
+  require clue.mentions(town.buildings[at].id)
+  claim presence(along_street(town, review(town))[at], year) is :unbuilt | :gone
+
+  solid_means_certain(town, at, year)
+}
+
+// In any history, "was standing in" is true just when the building stands in that year, and "was
+// not standing in" can be said just when it doesn't. Only a lost building needs the second reading.
+pub proof fn not_standing_is_the_opposite(
+  town: Town,
+  building: Building,
+  year: Year,
+  dating: Dating,
+) {
+  require town.buildings.has(building)
+
+  spec seen = Clue { id: 1, subject: building.id, fact: :standing_in(year) }
+  spec unbuilt = Clue { id: 1, subject: building.id, fact: :not_standing_in(year) }
+  spec gone = Clue { id: 1, subject: fall_of(building.id), fact: :not_standing_in(year) }
+  claim seen.allows(town.buildings, dating) == is_standing(building, dating, year)
+  claim (not is_standing(building, dating, year))
+    == (unbuilt.allows(town.buildings, dating)
+      or (building.is_lost and gone.allows(town.buildings, dating)))
+}
+
+// So the two are never both in force of the same building and year.
+pub proof fn opposites_are_never_both_in_force(town: Town, seen: Clue, missed: Clue, year: Year) {
+  require review(town) returns _ and seen.subject == missed.subject.abs()
+  require seen.fact == :standing_in(year) and missed.fact == :not_standing_in(year)
+
+  spec evidence = in_force(town, town.clues)
+  claim not (evidence.has(seen) and evidence.has(missed))
+
+  prove are_consistent(town, review(town).in_force)
 }
 
 // A building's "Roof green" years are given just when it's certainly standing in the last of them.
