@@ -39,6 +39,17 @@ def lost_town():
     return town
 
 
+def mapped_town():
+    """The lost town, with a year when each building was not yet built and one when it was gone."""
+    town = lost_town()
+    for id in range(1, BUILDINGS + 1):
+        for subject, year in [(id, 1200 + 2 * id), (-id, 1300 + 2 * id)]:
+            clue = {"subject": subject, "fact": {"not_standing_in": year}}
+            town["clues"].append({"id": len(town["clues"]) + 1, **clue})
+
+    return town
+
+
 def choose_file(page, town):
     page.act_on(
         "input[type=file]",
@@ -84,3 +95,7 @@ with new_profile() as profile, open_page(profile) as page:
     page.click("[role=menuitem]:nth-of-type(5)")
     first, fall = "#caption-1", "came down 1200–1308"
     check(page, "Opening a lost town", lambda: choose_file(page, lost_town()), first, fall)
+    page.click("#town-menu")
+    page.click("[role=menuitem]:nth-of-type(5)")
+    fall = "came down 1203–1301"
+    check(page, "Opening a mapped town", lambda: choose_file(page, mapped_town()), first, fall)
