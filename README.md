@@ -6,6 +6,7 @@ A web page for local historians who know that the bank came after the chapel, an
 - **Sort by age** lifts the buildings onto a timeline, with the clues strung between them.
 - **Pick a building** to follow the clues to each end of its range, or to narrow the list to its clues.
 - **Tick "No longer standing"** in a building's form, and the year that it came down is narrowed too. "Kind of clue" then lets you say when that was, or what was built on its site.
+- **Say what a map leaves out** with the kind of clue "A year when a building was not standing".
 - **Add a clue,** and the form shows what it will do before you save it. Untick one to set it aside. In the example, tick clue 15 to see a contradiction, and the two buildings whose dates it disputes.
 - **The town's menu** starts a town of your own, rearranges the street, and downloads or opens a file. The browser keeps one town, and changes can be undone until the page is reloaded or another tab changes it.
 
@@ -37,7 +38,7 @@ Where SPEC.md is silent, the page does this:
 - If another tab changes what an open form is editing, the form says so and won't save or delete it. If another tab deletes it, the form closes.
 - A clue is only ever saved about the buildings that were chosen for it. If another tab deletes, replaces or renames one of them, that choice goes back to "Choose…", and the rest of the form stays. That goes for a clue that's being edited too. A building of the same name in another town counts as a replacement, and a town with another name is another town, unless it has just the same buildings.
 - A new clue gets the number after the highest, or if a file has used the largest there is, the lowest that's free.
-- A town can be of any size. The largest that was timed has 2,000 buildings and about 6,000 clues. It took 12 seconds to open and up to 8 for a step, or 17 and 12 with every building lost. When all 2,000 followed one another in a single chain, with none lost, an earlier version took 84 seconds to open.
+- A town can be of any size. The largest street that was timed has 2,000 buildings and about 6,000 clues. It took 12 seconds to open and up to 8 for a step, or 17 and 12 with every building lost. With 4,000 "was not standing in" clues as well, a step took up to 18. When all 2,000 followed one another in a single chain, with none lost, an earlier version took 84 seconds to open.
 - A saved town that can't be read is offered as a download, exactly as it was stored. The warning and its offer stay through changes and reloads, until they're dismissed. If there are several, each has its own warning. The last one that was dismissed stays in the browser's storage as "town.dismissed", where only a programmer can reach it.
 - Copper takes 30 years to turn green. A roof is shaded from the least to the most that it can have weathered.
 
@@ -60,7 +61,7 @@ For a building that "was not standing in" a year:
 - It's the opposite of "was standing in", so the two contradict each other if they have the same building and year. The year can be outside the town's period.
 - Of a building that isn't lost, it means that it was built after that year.
 - A lost building was either not yet built or already gone, so the form asks which, and won't save until it's told. The clue then adds "It had not yet been built" or "It had already come down". It never guesses, even where the other clues leave only one answer, since they may change.
-- **The limit:** you can't say "one or the other, but I don't know which". That could leave a gap in the middle of a range, and a contradiction that no single chain shows. If you're unsure, try each answer in the form. When the forecast says that one contradicts what's known, the clues in force leave only the other.
+- **The limit:** you can't say "one or the other, but I don't know which". That could leave a gap in the middle of a range, or make a contradiction that no single chain shows. If you're unsure, try each answer in the form. When the forecast says that one contradicts what's known, the clues in force leave only the other.
 - Ticking "No longer standing" leaves such a clue meaning "not yet built", as rule 4 requires. The building's form says so first, and you can then edit the clue.
 - "Already gone" is a clue about the building's coming down, so it means before that year, unticking deletes it, and a file names it by minus the building's id. "Not yet built" stays when the building is unticked.
 
@@ -74,16 +75,17 @@ To keep a busy town readable:
 
 ## What's proved
 
-These hold for every town, including one with lost buildings or with clues that allow the same year, as long as memory holds out. They're judged against `Clue.allows` and [meaning.stet](site/src/meaning.stet), which say plainly what clues mean. The four rules are in [promises.stet](site/src/promises.stet). No proof says what a view draws or what a button calls, so each rule has a last stretch that's only tested.
+These hold for every town, including one with lost buildings or with clues that allow the same year, as long as memory holds out. They're judged against `Clue.allows` and [meaning.stet](site/src/meaning.stet), which say plainly what clues mean. The five rules are in [promises.stet](site/src/promises.stet). No proof says what a view draws or what a button calls, so each rule has a last stretch that's only tested.
 
 | | Proved | Where the proof stops, and tests take over |
 |-|-|-|
-| The dates | A range holds every year that the clues in force allow for its building to have been built, or to have come down, and no other. Each end has a chain that leads to it, made of those clues, the town's own years, and the rule that nothing comes down before it's built. Working this out always finishes, and never panics. | How long it takes. It's tested that only a clue in dispute costs a search, and [test/large_town.py](test/large_town.py) times a town of 300 buildings and 894 clues, and opens it with all of them lost. |
+| The dates | A range holds every year that the clues in force allow for its building to have been built, or to have come down, and no other. Each end has a chain that leads to it, made of those clues, the town's own years, and the rule that nothing comes down before it's built. Working this out always finishes, and never panics. | How long it takes. It's tested that only a clue in dispute costs a search, and [test/large_town.py](test/large_town.py) times a town of 300 buildings and 894 clues, and opens it with all of them lost, and with 600 more clues that say "was not standing in". |
 | Rule 1 | A building counts as solid just when every history that those clues allow has it standing, as gone just when every one has it down, and as not yet built just when none has it built. Otherwise it's a ghost, and some history has it standing. The list that the page draws from gives each building its own ranges, and a second one just if it's lost. | That the building, its nameplate, its bar and the tally show this for the chosen year. Page tests read them on both sides of a range's ends, and [test/pictures.py](test/pictures.py) checks the pixels of the first three, for every kind of building, and of its footings. [test/fading.py](test/fading.py) checks that stone and gold go at once when a building stops being certain. |
 | The marks | The list that the page draws from has a building as disputed just when either of its dates is named by a clue that's trusted but not in force. | That the nameplate, the timeline, the table and the label for a screen reader show this, that "How we know" names those clues, and that a chain labels the one that's left out. |
 | Rule 2 | Saving the clue that "Add a clue" makes, whatever was typed, keeps every other clue and widens no range of either date. Trusting a clue that was set aside widens none either, nor does shortening the town's period or making "Everything lost was gone by" earlier, if the clues in force still fit. | That the form makes the clue that its words say and forecasts its effect, and that Save and the tick box store that clue. |
 | Rule 3 | A contradiction is reported just when the trusted clues can't all be true within the town's own years. A clue has a chain just when it's trusted but not in force. That chain is a closed loop that no dates can satisfy, includes the clue, and visits no date twice. Each link follows from the clue, the town's year or the building's lifetime that it cites, and the retelling has a step for each link, in order. | The words and years in each step, that "See why" opens that clue's chain, and the threads in the picture. That the chain is the shortest is tested on one example. |
-| Rule 4 | Only histories in which nothing comes down before it's built are counted, and neither end of a building's second range is earlier than that end of its first. Making a building lost leaves the range in which each one was built as it was, even if that puts a clue in dispute. | That the tick box stores that building. |
+| Rule 4 | Only histories in which nothing comes down before it's built are counted, and neither end of a building's second range is earlier than that end of its first. Making a building lost leaves the range in which each one was built as it was, even if that puts a clue in dispute. | That the tick box stores that building, and what its form says of "was not standing in". |
+| Rule 5 | While "was not standing in" is in force, its building counts as not yet built or as gone in that year. It's never in force together with "was standing in" for the same building and year. In any history, a building isn't standing in a year just when "not yet built" is true of it, or it's lost and "already gone" is. The form saves it as that kind of clue, and of a lost building only with the answer that was chosen. | That the form saves the year that was typed, the clue's words, and where its thread ends. The picture is tested as for rule 1. |
 
 These are proved too:
 
@@ -111,6 +113,7 @@ These are proved too:
 - Which threads are faded, which clues a narrowed list has, and that no sentence calls a lost building standing.
 - The rest of what's drawn or said: the street's layout, the timeline, the table and the messages.
 - Dragging, playing, rearranging, undo, saving, downloading and opening files, two tabs at once, narrow windows, and that the slider doesn't cover what has the focus.
+- That Save and Cancel are in view and cover no field, for each kind of clue in a window 390 by 800. A phone's own keyboard hasn't been tried.
 - That a saved town that can't be read stays on offer, and downloads as it was stored.
 - That saved work outlasts a browser that's killed, by [test/crash.py](test/crash.py).
 
