@@ -75,30 +75,45 @@ To keep a busy town readable:
 
 ## What's proved
 
-These hold for every town, including one with lost buildings or with clues that allow the same year, as long as memory holds out. They're judged against `Clue.allows` and [meaning.stet](site/src/meaning.stet), which say plainly what clues mean. The five rules are in [promises.stet](site/src/promises.stet). No proof says what a view draws or what a button calls, so each rule has a last stretch that's only tested.
+The proofs hold for every town, as long as memory holds out. A *history* is one way that things might have gone: a year when each building was built, and one when each lost building came down. It's *possible* if it fits the town's period, "Everything lost was gone by" and the clues in force, and nothing in it comes down before it's built. A clue is *trusted* unless it's set aside.
 
-| | Proved | Where the proof stops, and tests take over |
-|-|-|-|
-| The dates | A range holds every year that the clues in force allow for its building to have been built, or to have come down, and no other. Each end has a chain that leads to it, made of those clues, the town's own years, and the rule that nothing comes down before it's built. Working this out always finishes, and never panics. | How long it takes. It's tested that only a clue in dispute costs a search, and [test/large_town.py](test/large_town.py) times a town of 300 buildings and 894 clues, and opens it with all of them lost, and with 600 more clues that say "was not standing in". |
-| Rule 1 | A building counts as solid just when every history that those clues allow has it standing, as gone just when every one has it down, and as not yet built just when none has it built. Otherwise it's a ghost, and some history has it standing. The list that the page draws from gives each building its own ranges, and a second one just if it's lost. | That the building, its nameplate, its bar and the tally show this for the chosen year. Page tests read them on both sides of a range's ends, and [test/pictures.py](test/pictures.py) checks the pixels of the first three, for every kind of building, and of its footings. [test/fading.py](test/fading.py) checks that stone and gold go at once when a building stops being certain. |
-| The marks | The list that the page draws from has a building as disputed just when either of its dates is named by a clue that's trusted but not in force. | That the nameplate, the timeline, the table and the label for a screen reader show this, that "How we know" names those clues, and that a chain labels the one that's left out. |
-| Rule 2 | Saving the clue that "Add a clue" makes, whatever was typed, keeps every other clue and widens no range of either date. Trusting a clue that was set aside widens none either, nor does shortening the town's period or making "Everything lost was gone by" earlier, if the clues in force still fit. | That the form makes the clue that its words say and forecasts its effect, and that Save and the tick box store that clue. |
-| Rule 3 | A contradiction is reported just when the trusted clues can't all be true within the town's own years. A clue has a chain just when it's trusted but not in force. That chain is a closed loop that no dates can satisfy, includes the clue, and visits no date twice. Each link follows from the clue, the town's year or the building's lifetime that it cites, and the retelling has a step for each link, in order. | The words and years in each step, that "See why" opens that clue's chain, and the threads in the picture. That the chain is the shortest is tested on one example. |
-| Rule 4 | Only histories in which nothing comes down before it's built are counted, and neither end of a building's second range is earlier than that end of its first. Making a building lost leaves the range in which each one was built as it was, even if that puts a clue in dispute. | That the tick box stores that building, and what its form says of "was not standing in". |
-| Rule 5 | While "was not standing in" is in force, its building counts as not yet built or as gone in that year. It's never in force together with "was standing in" for the same building and year. In any history, a building isn't standing in a year just when "not yet built" is true of it, or it's lost and "already gone" is. The form saves it as that kind of clue, and of a lost building only with the answer that was chosen. | That the form saves the year that was typed, the clue's words, and where its thread ends. The picture is tested as for rule 1. |
+Three gaps apply to all of the proofs, and only tests cover them:
 
-These are proved too:
+- **What you see and press.** The proofs are about the answers that the page works out. They don't cover its pictures, its sentences, or that a button or tick box makes the right change.
+- **What you type.** It isn't proved that a form accepts a good entry, or that it saves the years and the "before" or "after" that you gave.
+- **How long it takes.** Each clue in dispute adds to the time. With 600 buildings in one chain and 600 clues in dispute, a step took two minutes.
 
-- No clue names a building that isn't in the town, or the coming down or the site of one that isn't lost. "Everything lost was gone by" is never before the period's last year. No two buildings or clues share an id. The id for a new one is never one that's in use.
-- The clue that the form makes names only the buildings that were chosen, and only while they have the names that they were chosen by. Each side is a coming down just if that was chosen, and it never compares a date with itself or puts a building on its own site. That the form's fields hold and show those choices, and that another town's namesake doesn't count, is only tested.
-- Saving or deleting a clue leaves the other clues as they were, and saving a building the other buildings. A clue keeps its place if just its source changes, and otherwise becomes the newest. Deleting a building removes just the clues that mention it, and unticking "No longer standing" just those about its coming down or its site. The number that the page gives is only tested.
-- A file is accepted just when it reads as a town that has no blank name, no two buildings of the same name, and no clue that compares a date with itself or puts a building on its own site. What counts as blank or the same is only tested, and so is the reason that's given.
-- The text for a download is made just when the town passes those checks, and it reads back as the same town. That the menu downloads that text is only tested.
+The dates and the five rules:
+
+- **The dates.** A range holds every possible year for its date, and no other. Each end has a chain of reasons that leads to it, and uses no clue that isn't in force. Working this out always finishes, and never crashes.
+- **Rule 1.** A building is solid just when every possible history has it standing, gone just when every one has it down, and not yet built just when none has it built. Otherwise it's a ghost, and some possible history has it standing. Each building is given its own ranges, and has a second one just if it's lost.
+- **Rule 2.** Saving a new clue keeps every other clue, and widens no range. Trusting a clue that was set aside widens none either. Nor does shortening the period or making "Everything lost was gone by" earlier, if the clues in force still fit. Editing a clue can widen a range.
+- **Rule 3.** A contradiction is found just when the trusted clues can't all be true within the town's years. Every clue in dispute has a chain, and no other clue does. The chain includes that clue, can't be true as a whole, and visits no date twice. Each link follows from the reason that it cites, and is told as one step, in order. That the chain is the shortest is tested on one example.
+- **Rule 4.** Neither end of the range in which a building came down is earlier than that end of the range in which it was built. Making a building lost changes no range in which any was built, even if it puts a clue in dispute.
+- **Rule 5.** While "was not standing in" is in force, its building counts as not yet built or as gone in that year. The clue is never in force together with "was standing in" for the same building and year. "Not yet built" and "already gone" cover every way of not standing, but a clue says just one of them. The form saves it as this kind of clue, and for a lost building, only with the answer that you chose. The picture does sketch a building that's not yet built faintly on the timeline, and a ghost takes about half a second to sink when you go back to before it was built.
+- **The marks.** A building is marked as disputed just when a clue in dispute names either of its dates.
+
+Changing a town:
+
+- No clue names a building that isn't in the town, or the coming down or the site of one that isn't lost. No two buildings or clues share a number, and a new one never gets a number that's in use. "Everything lost was gone by" is never before the period's last year.
+- The form makes a clue only about the buildings and the dates that you chose, and only while those buildings keep their names. It never compares a date with itself, or puts a building on its own site. That a building of the same name in another town doesn't count is only tested.
+- Saving or deleting a clue leaves the other clues as they were. A clue keeps its place if just its source changes, and otherwise becomes the newest.
+- Saving a building leaves the other buildings as they were. Deleting one removes just the clues that mention it, and unticking "No longer standing" just those about its coming down or its site.
 - Moving a building puts it in the chosen place, and keeps the others in their order.
-- Comparing the dates before and after a change lists just the ranges that differ, of the dates that are there both times. That the forecast and the messages compare the right dates is only tested.
-- Sorting by age keeps every building, and never puts one above another whose range is earlier at one end and no later at the other.
-- A building has "Roof green" years just when every history has it standing in the last of them. That the table and the timeline leave out the others is only tested.
-- A roof's least and most weathering are just those of its building's latest and earliest years, and cover every year between. Its colors are only tested.
+- Comparing a town before and after a change lists just the ranges that moved. That the forecast and the messages compare the right two towns is only tested.
+
+Files:
+
+- A file is accepted just when it reads as a town, has no blank name and no two buildings of the same name, and has no clue that compares a date with itself or puts a building on its own site. What counts as blank or the same is only tested.
+- A download is made just when the town passes those checks, and it reads back as the same town.
+
+The timeline and the roofs:
+
+- "Sort by age" keeps every building, and never puts one above another whose range is earlier at one end and no later at the other.
+- A building has "Roof green" years just when every possible history has it standing in the last of them.
+- A roof's least and most weathering are those of the latest and earliest years in which it can have been built.
+
+The proofs take what a clue means from `Clue.allows` in [clues.stet](site/src/clues.stet), and from [meaning.stet](site/src/meaning.stet). The five rules are in [promises.stet](site/src/promises.stet).
 
 ## What's checked as the page runs
 
@@ -107,19 +122,22 @@ These are proved too:
 
 ## What else is only tested
 
-- That the forms refuse a blank or repeated name.
+- That a building, its nameplate, its bar and the tally show the right state on both sides of a range's ends. [test/pictures.py](test/pictures.py) checks the pixels, and [test/fading.py](test/fading.py) that stone and gold go at once when a building stops being certain.
+- That the form makes the clue that its words say, forecasts its effect and saves it, and that the forms refuse a blank or repeated name.
+- The words and years in "How we know" and in a chain, that "See why" opens the right chain, where the marks of a dispute appear, and where a thread ends.
+- Speed, by [test/large_town.py](test/large_town.py), in towns of 300 buildings and up to 1,494 clues, none of them in dispute.
 - That each clue's bead is in the picture and clear of the others, with up to 60 clues about three buildings. Hundreds in one spot would run out of room.
 - That no bead covers a name, and that names of 30 characters are whole and clear of each other. Their widths are estimated, and have been tried only in Liberation Serif and its fallbacks.
 - Which threads are faded, which clues a narrowed list has, and that no sentence calls a lost building standing.
 - The rest of what's drawn or said: the street's layout, the timeline, the table and the messages.
 - Dragging, playing, rearranging, undo, saving, downloading and opening files, two tabs at once, narrow windows, and that the slider doesn't cover what has the focus.
-- That Save and Cancel are in view and cover no field, for each kind of clue in a window 390 by 800. A phone's own keyboard hasn't been tried.
+- That Save and Cancel are in view and cover no field, for each kind of clue in a window 390 by 800. A message about the last change can hide them for a few seconds, and a phone's own keyboard hasn't been tried.
 - That a saved town that can't be read stays on offer, and downloads as it was stored.
 - That saved work outlasts a browser that's killed, by [test/crash.py](test/crash.py).
 
 As a check on meaning.stet itself, the dates, and what's solid or gone, are compared with trying every history of small towns, with and without lost buildings.
 
-Apart from that check of rule 1, the animations aren't tested.
+Apart from test/fading.py, the animations aren't tested.
 
 ## The code
 
