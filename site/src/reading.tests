@@ -63,3 +63,9 @@ pub fn fill_standing(tab: BrowserTab, building: Str, year: Str) {
 pub fn dates(tab: BrowserTab, building: Int) -> Text {
   tab.texts(css("#nameplate-{building} .years")).join(", ")
 }
+
+pub fn add_building(tab: BrowserTab, name: Str) {
+  tab.click("Add a building")
+  tab.type("Name", name)
+  tab.click("Save")
+}
