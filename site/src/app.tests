@@ -1,7 +1,7 @@
 import json
 import test_tabs { BrowserTab, css, open_tab }
 import ./clues { Clue, Delay, Fact, Period }
-import ./reading { messages, plot, tab_with }
+import ./reading { messages, plot, tab_with, take_steps }
 import ./town { Building, Kind, Town }
 import ./towns { copperwick_without_inn }
 
@@ -63,8 +63,6 @@ fn shown_ranges(tab: BrowserTab) -> Map<Text, Text> {
 
 test "whatever is edited, the page speaks of moved dates just when some have moved" {
   set_time_limit(5m)
-
-  // Each step is a click, or else a field and what's typed into it.
   steps = each(
     "Trust clue 1",
     "Edit clue 7; Year=1840; Save",
@@ -81,11 +79,7 @@ test "whatever is edited, the page speaks of moved dates just when some have mov
   tab = open_tab("/")
   tab.set_reduced_motion(true)
   before = shown_ranges(tab)
-  for step in steps.split_text("; ") {
-    (target, typed) = step.cut('=')
-    if typed is some(text) { tab.type(target, text) } else { tab.click(target) }
-  }
-
+  take_steps(tab, steps)
   moved = shown_ranges(tab).filter((name, now) => before.get(name) is some(was) and was != now)
   said = messages(tab).join(" ")
   match moved.keys() {

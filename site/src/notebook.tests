@@ -1,6 +1,8 @@
 // What the page says when the browser won't keep a change.
+import json
 import test_tabs { BrowserTab, css, open_tab, wait }
-import ./reading { add_building, open_file, plot }
+import ./reading { add_building, open_file, plot, take_steps }
+import ./towns { town_with }
 
 with test_tabs
 
@@ -43,4 +45,49 @@ test "the warning goes by itself once there's room for the town" {
   expect not is_warned(tab)
   tab.reload()
   expect tab.texts(css(".row-link"))[10..] == ["Forge", "Tannery"]
+}
+
+// Each way of changing the town, in an order that they can be taken in.
+const changes = [
+  "Trust clue 14",
+  "Undo",
+  "Redo",
+  "Edit clue 7; Year=1855; Save",
+  "Edit clue 8; Delete",
+  "Add a building; Name=Forge; Save",
+  "Edit Forge; Delete",
+  "Copperwick 1790–1900; Name and period…; Nothing was built before=1780; Save",
+  "rearrange",
+  "open a file",
+  "Testbury 1800–1900; Open the example; Replace",
+  "Start your own town; Name of the town=Little Snoring; Save",
+]
+
+fn make_change(tab: BrowserTab, change: Str) {
+  match change {
+    "rearrange" => {
+      take_steps(tab, "Copperwick 1780–1900; Rearrange the street…")
+      tab.press_in(css("dialog li:first-child button"), "space")
+      for key in ["down", "space"] { tab.press(key) }
+      tab.click("Done")
+    }
+    "open a file" => open_file(tab, json.encode(town_with([])))
+    else => take_steps(tab, change)
+  }
+}
+
+test "after every kind of change, there's a warning just if the browser didn't keep it" {
+  set_time_limit(5m)
+
+  // Whether the storage is full, for one change after another.
+  pattern = each("no", "yes", "yes yes no").words().list()
+  tab = open_tab("/")
+  tab.set_reduced_motion(true)
+  for at, change in changes {
+    is_full = pattern[at % pattern.size] == "yes"
+    tab.set_storage_full(is_full)
+    make_change(tab, change)
+    expect is_warned(tab) == is_full
+    if is_full and pattern.size == 1 { dismiss_warning(tab) }
+  }
 }

@@ -69,3 +69,11 @@ pub fn add_building(tab: BrowserTab, name: Str) {
   tab.type("Name", name)
   tab.click("Save")
 }
+
+// Each step is a click, or else a field and what's typed into it, as in "Edit clue 7; Year=1840".
+pub fn take_steps(tab: BrowserTab, steps: Str) {
+  for step in steps.split_text("; ") {
+    (target, typed) = step.cut('=')
+    if typed is some(text) { tab.type(target, text) } else { tab.click(target) }
+  }
+}
