@@ -39,6 +39,7 @@ Where SPEC.md is silent, the page does this:
 - A clue is only ever saved about the buildings that were chosen for it. If another tab deletes, replaces or renames one of them, that choice goes back to "Choose…", and the rest of the form stays. That goes for a clue that's being edited too. A building of the same name in another town counts as a replacement, and a town with another name is another town, unless it has just the same buildings.
 - A new clue gets the number after the highest, or if a file has used the largest there is, the lowest that's free.
 - A town can be of any size. The largest street that was timed has 2,000 buildings and about 6,000 clues. It took 12 seconds to open and up to 8 for a step, or 17 and 12 with every building lost. With 4,000 "was not standing in" clues as well, a step took up to 18. When all 2,000 followed one another in a single chain, with none lost, an earlier version took 84 seconds to open.
+- Every change that the browser doesn't save, because its storage is full or blocked, brings a warning that offers to download the town as you see it. The warning stays until you dismiss it or the town is saved, and comes back with the next change that isn't. Each change tries to save the whole town again. Until that works, the tab keeps its own town and doesn't follow another tab's changes, which it will then save over.
 - A saved town that can't be read is offered as a download, exactly as it was stored. The warning and its offer stay through changes and reloads, until they're dismissed. If there are several, each has its own warning. The last one that was dismissed stays in the browser's storage as "town.dismissed", where only a programmer can reach it.
 - Copper takes 30 years to turn green. A roof is shaded from the least to the most that it can have weathered.
 
@@ -133,6 +134,7 @@ The proofs take what a clue means from `Clue.allows` in [clues.stet](site/src/cl
 - Dragging, playing, rearranging, undo, saving, downloading and opening files, two tabs at once, narrow windows, and that the slider doesn't cover what has the focus.
 - That Save and Cancel are in view and cover no field, for each kind of clue in a window 390 by 800. A message about the last change can hide them for a few seconds, and a phone's own keyboard hasn't been tried.
 - That a saved town that can't be read stays on offer, and downloads as it was stored.
+- That each kind of change brings a warning just when it isn't saved. [test/blocked.py](test/blocked.py) tries storage that's blocked.
 - That saved work outlasts a browser that's killed, by [test/crash.py](test/crash.py).
 
 As a check on meaning.stet itself, the dates, and what's solid or gone, are compared with trying every history of small towns, with and without lost buildings.

@@ -11,8 +11,13 @@ var history = History<Town>.new(max_steps: 200)
 
 // Only the area `:unsent` outlasts a browser that's killed. Undo would erase what another tab has
 // just saved, so that ends the history here.
-live saved =
-  storage.slot("town", sample.copperwick(), area: :unsent, on.outside_change: @history.clear())
+live saved = storage.slot(
+  "town",
+  sample.copperwick(),
+  area: :unsent,
+  shows_notice: false,
+  on.outside_change: @history.clear(),
+)
 
 // An earlier version of the page kept the town here. It's read until something has been saved.
 live legacy = storage.slot("town", sample.copperwick())
@@ -21,6 +26,7 @@ live has_saved = @saved.found is not none or @saved.is_unreadable
 pub live town = if @has_saved { @saved.value } else { @legacy.value }
 pub live findings = review(@town)
 pub live buildings = dated.along_street(@town, @findings)
+pub live is_unsaved = @saved.has_failed
 pub live is_saved_unreadable = @saved.is_unreadable
 pub live is_legacy_unreadable = @legacy.is_unreadable
 pub live can_undo = @history.can_undo()
@@ -35,6 +41,10 @@ pub fn change(make_change: fn(edit Town)) -> List<Shift> {
   @history.record(@town)
   @saved.set(changed)
   impact.shifts(before, @buildings)
+}
+
+pub fn retry_saving() {
+  if @is_unsaved { @saved.set(@town) }
 }
 
 pub fn go_back() {

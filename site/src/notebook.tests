@@ -8,10 +8,8 @@ with test_tabs
 
 fn is_warned(tab: BrowserTab) -> Bool { tab.has_text(css("body"), "couldn't be saved") }
 
-// The warning outlasts the other messages, whose buttons have the same name as its own.
 fn dismiss_warning(tab: BrowserTab) {
-  wait(11s)
-  tab.click("Dismiss")
+  tab.click(css(".toast[data-kind=warning] [aria-label=Dismiss]"))
   expect not is_warned(tab)
 }
 
@@ -39,12 +37,27 @@ test "the warning goes by itself once there's room for the town" {
   tab = open_tab("/")
   tab.set_storage_full(true)
   add_building(tab, "Forge")
+  wait(1m)
   expect is_warned(tab)
   tab.set_storage_full(false)
   add_building(tab, "Tannery")
   expect not is_warned(tab)
   tab.reload()
   expect tab.texts(css(".row-link"))[10..] == ["Forge", "Tannery"]
+}
+
+test "the warning goes if the town is saved in place of one that couldn't be read" {
+  set_time_limit(2m)
+  tab = open_tab("/")
+  tab.store(:unsent, "town", "damaged")
+  tab.set_storage_full(true)
+  tab.click("Trust clue 14")
+  expect is_warned(tab)
+  tab.set_storage_full(false)
+  tab.click("Dismiss this warning")
+  expect not is_warned(tab)
+  tab.reload()
+  expect tab.is_checked("Trust clue 14") and tab.count(css(".unreadable")) == 0
 }
 
 // Each way of changing the town, in an order that they can be taken in.

@@ -44,6 +44,17 @@ pub fn download() {
   Files.download(File([text], "{notebook.town.name}.json"))
 }
 
+// Each change that isn't saved brings a fresh warning, which goes when the task is stopped.
+task warn_of_unsaved_work {
+  run while notebook.is_unsaved
+  restart on notebook.town
+
+  text = "Your changes couldn't be saved on this device. A reload would lose them."
+  while await toasts.show_with_button(text, "Download a copy", kind: :warning, duration: 0s) {
+    download()
+  }
+}
+
 pub action open_file(file: File) {
   queue if running
 

@@ -58,6 +58,8 @@ pub fn dismiss(text: Str) {
     )
   }
 
+  notebook.retry_saving()
+
   // After a slip of the finger, a programmer can still get at the last one.
   _ = Storage.set(:unsent, "town.dismissed", text)
   @texts = stored_texts()
