@@ -1,6 +1,6 @@
 // Ways for the page tests to open the page and read it back.
 import json
-import test_tabs { BrowserTab, css, open_tab }
+import test_tabs { BrowserTab, css, open_blank_tab, open_tab }
 import ./town { Town }
 
 // What the picture says about a building, such as "Station, 1866, certainly standing".
@@ -13,6 +13,15 @@ pub fn tab_with(town: Town) -> BrowserTab {
   tab = open_tab("/")
   tab.store(:unsent, "town", json.encode(town))
   tab.reload()
+  tab
+}
+
+pub fn open_phone() -> BrowserTab {
+  tab = open_blank_tab()
+  tab.add_touch_screen()
+  tab.visit("/")
+  tab.resize(390, 800)
+  tab.set_reduced_motion(true)
   tab
 }
 
