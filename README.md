@@ -66,6 +66,8 @@ For a building that "was not standing in" a year:
 - Ticking "No longer standing" leaves such a clue meaning "not yet built", as rule 4 requires. The building's form says so first, and you can then edit the clue.
 - "Already gone" is a clue about the building's coming down, so it means before that year, unticking deletes it, and a file names it by minus the building's id. "Not yet built" stays when the building is unticked.
 
+A finger moves through time only if it's dragged more sideways than up or down, on a picture that fits the window. Otherwise it scrolls the street or the page, and leaves the year alone. A mouse drags any picture.
+
 On a phone, a form's fields scroll if they don't fit. Save and Cancel stay in view below them, and so does the reason that it won't save.
 
 To keep a busy town readable:
@@ -132,6 +134,7 @@ The proofs take what a clue means from `Clue.allows` in [clues.stet](site/src/cl
 - Which threads are faded, which clues a narrowed list has, and that no sentence calls a lost building standing.
 - The rest of what's drawn or said: the street's layout, the timeline, the table and the messages.
 - Dragging, playing, rearranging, undo, saving, downloading and opening files, two tabs at once, narrow windows, and that the slider doesn't cover what has the focus.
+- That a finger that scrolls leaves the year alone. The touches are emulated, and a real phone hasn't been tried.
 - That Save and Cancel are in view and cover no field, for each kind of clue in a window 390 by 800. A message about the last change can hide them for a few seconds, and a phone's own keyboard hasn't been tried.
 - That a saved town that can't be read stays on offer, and downloads as it was stored.
 - That each kind of change brings a warning just when it isn't saved. [test/blocked.py](test/blocked.py) tries storage that's blocked.

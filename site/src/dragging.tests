@@ -31,8 +31,8 @@ test "a slanted swipe scrolls the page, and leaves the year alone" {
   set_time_limit(2m)
   tab = open_phone()
   tab.tap(each("Street", "Sort by age"))
-  before = tab.bounding_box(css(picture)).y
   tab.finger_down(css(picture), 200, 200)
+  before = tab.bounding_box(css(picture)).y
   tab.finger_move(css(picture), 160, 50)
   tab.finger_up()
   expect year(tab) == "1868" and tab.bounding_box(css(picture)).y < before
@@ -59,7 +59,6 @@ const swipes: List<List<(F64, F64)>> = [
 ]
 
 fn swipe(tab: BrowserTab, path: [(F64, F64)]) {
-  tab.finger_down(css(picture), 200, 200)
   for (x, y) in path { tab.finger_move(css(picture), 200.0 + x, 200.0 + y) }
   tab.finger_up()
 }
@@ -77,13 +76,14 @@ test "a finger goes through time just if it moves sideways on a picture that fit
   if shown == "timeline" { tab.tap("Sort by age") }
   for path in swipes {
     tab.type("Year shown", "1868")
-    (x, y) = path.last() else continue
+    tab.finger_down(css(picture), 200, 200)
+    (x, y) = path.last() else never
     if shown == "long street" or y.abs() > x.abs() {
       always(() => year(tab) == "1868", () => swipe(tab, path))
     } else {
-      before = tab.bounding_box(css("#scene"))
+      before = tab.bounding_box(css("h1"))
       swipe(tab, path)
-      expect tab.bounding_box(css("#scene")) == before
+      expect tab.bounding_box(css("h1")) == before
       expect year(tab) == "{1868 + (x * 141.0 / 318.0).round().to_int_clamped()}"
     }
 

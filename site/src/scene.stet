@@ -22,6 +22,8 @@ pub view Scene() {
     :by_age => layout.timeline(notebook.buildings, viewing.axis)
   }
 
+  live fits = @plan.width <= viewing.window_width
+
   // The timeline has every clue that's in force, and the street just those of a contradiction.
   live shown_clues = notebook.town.clues.filter(
     clue => attention.is_tangled(clue.id) or (@is_sorted and notebook.findings.in_force.has(clue))
@@ -34,11 +36,11 @@ pub view Scene() {
       viewBox="0 0 {@plan.width} {@plan.height}"
       style.width="{100.0 * @plan.width / viewing.window_width}%"
       role="group"
-      class.fits={@plan.width <= viewing.window_width}
+      class.fits={@fits}
       on.pointerdown={dragging.begin(event)}
-      on.pointermove={dragging.follow(event)}
+      on.pointermove={dragging.follow(event, @fits)}
       on.pointerup={dragging.end()}
-      on.pointercancel={dragging.end()}
+      on.pointercancel={dragging.cancel()}
       aria-label="{notebook.town.name} in {viewing.year}"
     >
       <Scenery width={@plan.width}/>
@@ -62,7 +64,7 @@ pub view Scene() {
       <g class="after-landing" key={@is_sorted}><Beads strung={@strung}/></g>
     </svg>
   </div>
-  if @plan.width > viewing.window_width { <p class="more">"The street scrolls sideways ↔"</p> }
+  if not @fits { <p class="more">"The street scrolls sideways ↔"</p> }
 }
 
 // The empty pointer handlers keep the click here, which the picture would otherwise capture.
