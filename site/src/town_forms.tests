@@ -2,6 +2,7 @@ import json
 import test_tabs { BrowserTab, css, open_tab }
 import ./clues { Delay, fall_of }
 import ./reading { messages, open_file, plot, tab_with }
+import ./sample
 import ./town { Building }
 import ./towns { bank, inn, town_with }
 
@@ -103,6 +104,46 @@ test "a file that breaks a rule about lost buildings is refused, with the reason
   open_file(tab, sound.replace(was, now))
   expect tab.is_visible("That file {flaw}, so nothing has changed.")
   expect tab.count(css(".plot")) == 10 and tab.stored(:unsent, "town") is none
+}
+
+test "a file with a misspelled field is refused by that field's name" {
+  set_time_limit(3m)
+  tab = open_tab("/")
+  choose(tab, "Download this town")
+  download = tab.downloads()[0].text()
+  (was, now, field) = each(
+    (`"most":15`, `"max":15`, "max"),
+    (`next door","is_set_aside"`, `next door","set_aside"`, "set_aside"),
+    (`"Heron Inn"`, `"Heron Inn","lost":true`, "lost"),
+    (`"Copperwick"`, `"Copperwick","gone":1950`, "gone"),
+  )
+  open_file(tab, download.replace(was, now))
+  expect messages(tab) == [
+    "That file has a field called “{field}” that this page doesn’t know, so nothing has changed.",
+  ]
+  expect plot(tab, 4) == "Heron Inn, 1803–1827, certainly standing"
+  expect tab.stored(:unsent, "town") is none
+}
+
+test "a file still opens without the fields that may be left out" {
+  set_time_limit(2m)
+  var text = json.encode(sample.copperwick()).replace(`,"is_lost":false`, "")
+  for clue in sample.copperwick().clues {
+    text = text.replace(`"source":` + "{json.quote(clue.source)},", "")
+  }
+
+  expect not text.contains("is_lost") and not text.contains("source")
+  tab = tab_with(town_with([]))
+  open_file(tab, text)
+  expect plot(tab, 4) == "Heron Inn, 1803–1827, certainly standing"
+}
+
+test "a town that the browser has already saved still opens with a field that isn't known" {
+  tab = open_tab("/")
+  text = json.encode(town_with([])).replace(`"Testbury"`, `"Testbury","gone":1950`)
+  tab.store(each(:unsent, :local), "town", text)
+  tab.reload()
+  expect tab.texts(css(".row-link")) == ["Chapel", "Bank", "Inn"]
 }
 
 test "a town that the browser has already saved still opens with such flaws, to be mended" {
