@@ -28,6 +28,7 @@ pub spec fn is_sound(town: Town) -> Bool {
 
 pub type Flaw =
   | not_a_town
+  | unknown_field(Text)
   | nameless_town
   | nameless_building
   | repeated_name(Text)

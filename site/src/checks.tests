@@ -58,3 +58,78 @@ test "a file can't have a building's fall standing in a year, or built on a site
   text = json.encode(town_with([(bank, fact)], lost: [bank, inn]))
   expect read_town(text.replace(`"subject":2`, `"subject":-2`)) fails Flaw.not_a_town
 }
+
+// A file with every kind of clue, and every field that a file can have.
+fn full_file() -> Text {
+  delay = Delay { least: 2, most: 9 }
+  facts: List<Fact> = [
+    :after(chapel, delay),
+    :before(chapel, delay),
+    :within(chapel, 3),
+    :after_year(1810),
+    :before_year(1890),
+    :during(Period { first: 1820, last: 1880 }),
+    :standing_in(1885),
+    :on_site_of(inn),
+    :not_standing_in(1815),
+  ]
+  json.encode(town_with(facts.map(fact => (Date(bank), fact)), lost: [inn], gone_by: 1950))
+}
+
+// The file with this field added, once for each of its objects.
+fn with_field(name: Str, value: Str) -> List<Text> {
+  file = full_file()
+  var files = List<Text>()
+  for at in 0..file.size {
+    field = "{json.quote(name)}:{value}"
+    if file[at] == '{' { files.push("{file[..at + 1]}{field},{file[at + 1..]}") }
+    if file[at] == '}' { files.push("{file[..at]},{field}{file[at..]}") }
+  }
+
+  files
+}
+
+test "a field that no file has is refused by name, wherever it is and whatever it holds" (
+  name: Text,
+  value: json.Sample,
+) {
+  if full_file().contains("{json.quote(name)}:") { return }
+  for file in with_field(name, value.tree().json()) {
+    expect read_town(file) fails Flaw.unknown_field(name)
+  }
+}
+
+test "a field that's repeated or in the wrong place is never passed over" {
+  (name, value) = each(
+    ("name", `"Mill"`),
+    ("gone_by", "1960"),
+    ("is_lost", "true"),
+    ("source", "null"),
+    ("most", "5"),
+    ("first", "1801"),
+    ("is_set_aside", "true"),
+    ("before_year", "1850"),
+  )
+  for file in with_field(name, value) { expect read_town(file) fails }
+}
+
+test "any field that's misspelled is named, even if the town can't do without it" {
+  file = full_file()
+  for at in 0..file.size {
+    if not file[at..].starts_with(`":`) { continue }
+    name = file[..at].cut_last('"').1 else never
+    expect read_town("{file[..at]}z{file[at..]}") fails Flaw.unknown_field("{name}z")
+  }
+}
+
+test "a file can be written in any of the ways that another program might write it" {
+  (was, now) = each(
+    (`"source":""`, `"source":null`),
+    (`"is_lost":false`, `"is_lost":null`),
+    ("1810", "1810.0"),
+    (`"most"`, `"m\u006fst"`),
+    (",", " ,\r\n\t"),
+  )
+  expect full_file().contains(was)
+  expect read_town(full_file().replace(was, now)) == read_town(full_file())
+}

@@ -69,6 +69,7 @@ pub action open_file(file: File) {
 fn describe(flaw: checks.Flaw) -> Text {
   match flaw {
     :not_a_town => "isn’t a town from this page"
+    :unknown_field(name) => "has a field called “{name}” that this page doesn’t know"
     :nameless_town => "has a town with no name"
     :nameless_building => "has a building with no name"
     :repeated_name(name) => "has two buildings called {name}"
