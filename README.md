@@ -35,6 +35,7 @@ Where SPEC.md is silent, the page does this:
 - Deleting a building deletes the clues that mention it.
 - Changing the period or deleting a building says which dates moved, as saving a clue does. If they were one building's, it gives the years, and otherwise it counts the buildings. If none moved, they say nothing of dates. Nor do Undo, Redo and opening another town.
 - A town and its buildings need names, no two buildings can have the same one, and a clue can't compare a date with itself. A file that breaks one of these is refused, with the reason. A town that the browser has already saved still opens, but has to be mended before it can be downloaded.
+- A file with a field that the page doesn't know is refused, wherever that field is, and the reason names it. A field that has a default may be left out. A town that the browser has already saved still opens with such a field.
 - If another tab changes what an open form is editing, the form says so and won't save or delete it. If another tab deletes it, the form closes.
 - A clue is only ever saved about the buildings that were chosen for it. If another tab deletes, replaces or renames one of them, that choice goes back to "Choose…", and the rest of the form stays. That goes for a clue that's being edited too. A building of the same name in another town counts as a replacement, and a town with another name is another town, unless it has just the same buildings.
 - A new clue gets the number after the highest, or if a file has used the largest there is, the lowest that's free.
@@ -107,7 +108,7 @@ Changing a town:
 
 Files:
 
-- A file is accepted just when it reads as a town, has no blank name and no two buildings of the same name, and has no clue that compares a date with itself or puts a building on its own site. What counts as blank or the same is only tested.
+- A file is accepted just when it reads as a town, has no blank name and no two buildings of the same name, and has no clue that compares a date with itself or puts a building on its own site. What counts as blank or the same is only tested. So is that a file with an unknown field doesn't read as a town, and that the reason names the field.
 - A download is made just when the town passes those checks, and it reads back as the same town.
 
 The timeline and the roofs:

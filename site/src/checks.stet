@@ -4,6 +4,7 @@
 import json { Json }
 import unicode
 import ./clues { Clue, Id, Period, Year, building_of, fall_of, is_fall }
+import ./file_fields
 import ./town { Building, Town }
 
 pub fn is_blank(name: Str) -> Bool { unicode.trim(name).is_empty() }
@@ -39,12 +40,24 @@ pub type Flaw =
   | gone_too_soon
 
 pub fn read_town(text: Str) -> Town {
-  claim succeeds == (json.try_decode<Town>(text) is some(town) and is_sound(town))
-  claim if succeeds { json.try_decode<Town>(text) == result }
+  claim succeeds == (decode_whole(text) is some(town) and is_sound(town))
+  claim if succeeds { decode_whole(text) == result }
 
-  town = json.try_decode<Town>(text) else fail why_not_a_town(text)
+  town = decode_whole(text) else fail why_not_a_town(text)
   check(town)
   town
+}
+
+// This skips no field. Unlike `json.decode_strict`, it still takes 1850.0, or null for a source.
+fn decode_whole(text: Str) -> Town? {
+  json.decode_known<Town>(
+    text,
+    :known,
+    accepts_quoted_numbers: false,
+    accepts_null_as_empty: true,
+  ) catch _ {
+    return none
+  }
 }
 
 // What a file says, before it's held to the claims on Town.
@@ -59,6 +72,7 @@ Contents is Json
 
 // No Town can break these rules, so a file that does is read again to find the reason.
 fn why_not_a_town(text: Str) -> Flaw {
+  if file_fields.first_unknown(text) is some(name) { return :unknown_field(name) }
   file = json.try_decode<Contents>(text) else return :not_a_town
   if file.gone_by is some(year) and year < file.period.last { return :gone_too_soon }
   for clue in file.clues {
