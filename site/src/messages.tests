@@ -1,7 +1,7 @@
 // Where the messages and the warning go while a form is open.
 import json
-import test_tabs { BrowserTab, css }
-import ./reading { add_building, fill_clue, messages, open_phone, toggle_lost }
+import test_tabs { BoundingBox, BrowserTab, css, wait }
+import ./reading { fill_clue, messages, open_file, open_phone, take_steps, toggle_lost }
 
 with test_tabs
 
@@ -25,4 +25,53 @@ test "on a phone, the last message leaves the next form's Save and Cancel in vie
 
   tab.tap("Cancel")
   expect tab.count(css("dialog")) == 0
+}
+
+fn is_inside(inner: BoundingBox, outer: BoundingBox) -> Bool {
+  outer.y <= inner.y and inner.y + inner.height <= outer.y + outer.height
+}
+
+// The way to each dialog that the page has.
+const forms = [
+  "Add a clue",
+  "Edit clue 3",
+  "Add a building",
+  "Heron Inn; Edit Heron Inn",
+  "Copperwick 1790–1900; Start your own town…",
+  "Copperwick 1790–1900; Name and period…",
+  "Copperwick 1790–1900; Rearrange the street…",
+  "Copperwick 1790–1900; Open a file…",
+  "Copperwick 1790–1900; Open the example",
+]
+
+test "in any window, the messages cover no part of any form, and the warning stays in view" {
+  set_time_limit(5m)
+  tab = open_phone()
+  tab.set_storage_full(true)
+  for clue in 1..=3 { tab.press_in("Trust clue {clue}", "space") }
+  for steps in forms {
+    tab.resize(1900, 800)
+    take_steps(tab, steps)
+    for (width, height) in [(390, 800), (320, 568), (390, 400), (800, 390), (1280, 800)] {
+      tab.resize(width, height)
+      window = BoundingBox { x: 0.0, y: 0.0, width: F64(width), height: F64(height) }
+      (form, list) = (tab.bounding_box(css("dialog")), tab.bounding_box(css(".toasts")))
+      expect messages(tab).size == 4 and not list.overlaps(form)
+      expect is_inside(form, window) and is_inside(list, window)
+      expect is_inside(tab.bounding_box("Download a copy"), list)
+      expect not tab.is_visible("Save") or is_inside(tab.bounding_box("Save"), form)
+    }
+
+    tab.press("escape")
+  }
+}
+
+test "a message that comes while a form is open is in view, and the form stays put when it goes" {
+  set_time_limit(2m)
+  tab = open_phone()
+  open_file(tab, `{"nickname": "Nowhere"}`)
+  (form, message) = (tab.bounding_box(css("dialog")), tab.bounding_box(css(".toast")))
+  expect not message.overlaps(form) and is_inside(message, tab.bounding_box(css(".toasts")))
+  wait(6s)
+  expect messages(tab).is_empty() and tab.bounding_box(css("dialog")) == form
 }
