@@ -69,7 +69,7 @@ For a building that "was not standing in" a year:
 
 A finger moves through time only if it's dragged more sideways than up or down, on a picture that fits the window. Otherwise it scrolls the street or the page, and leaves the year alone. A mouse drags any picture.
 
-On a phone, a form's fields scroll if they don't fit. Save and Cancel stay in view below them, and so does the reason that it won't save.
+On a phone, a form's fields scroll if they don't fit. Save and Cancel stay in view below them, and so does the reason that it won't save. In any window, messages and the warning move to the top while a form is open, and the form takes the room below them. If they're too many for a short window they scroll, with the warning first.
 
 To keep a busy town readable:
 
@@ -136,7 +136,7 @@ The proofs take what a clue means from `Clue.allows` in [clues.stet](site/src/cl
 - The rest of what's drawn or said: the street's layout, the timeline, the table and the messages.
 - Dragging, playing, rearranging, undo, saving, downloading and opening files, two tabs at once, narrow windows, and that the slider doesn't cover what has the focus.
 - That a finger that scrolls leaves the year alone. The touches are emulated, and a real phone hasn't been tried.
-- That Save and Cancel are in view and cover no field, for each kind of clue in a window 390 by 800. A message about the last change can hide them for a few seconds, and a phone's own keyboard hasn't been tried.
+- That Save and Cancel are in view and cover no field, for each kind of clue in a window 390 by 800. That no message or warning covers any form, in five sizes of window. A phone's own keyboard hasn't been tried.
 - That a saved town that can't be read stays on offer, and downloads as it was stored.
 - That each kind of change brings a warning just when it isn't saved. [test/blocked.py](test/blocked.py) tries storage that's blocked.
 - That saved work outlasts a browser that's killed, by [test/crash.py](test/crash.py).

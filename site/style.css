@@ -69,8 +69,8 @@ h2 { font-size: 1.5rem }
 .form-dialog h2 { font: 1.5rem var(--font-heading) }
 
 /* Only the fields scroll, so the buttons stay in view and can't cover one. */
-.form-dialog[open]:has(> form) { display: flex; flex-direction: column }
-.form-dialog > form { display: flex; flex-direction: column; min-height: 0 }
+.form-dialog[open] { display: flex; flex-direction: column }
+.form-dialog > :is(form, .stack) { display: flex; flex-direction: column; min-height: 0 }
 
 .form-dialog .fields {
   display: grid;

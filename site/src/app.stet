@@ -1,6 +1,5 @@
 import widgets/dialog
 import widgets/shortcuts { Command }
-import widgets/toasts
 import widgets/tooltips
 import ./attention
 import ./building_form { BuildingForm }
@@ -11,6 +10,7 @@ import ./dossier { Dossier }
 import ./editing
 import ./gazetteer { Gazetteer }
 import ./masthead { Masthead }
+import ./messages { WithMessages }
 import ./notebook
 import ./stage { Stage }
 import ./street_form { StreetForm }
@@ -47,9 +47,10 @@ view Page() {
         <ClueList/>
       </div>
     </main>
-    if editing.form is some(form) { <OpenForm form={form}/> }
-    <dialog.ConfirmDialog/>
-    <toasts.ToastList/>
+    <WithMessages>
+      if editing.form is some(form) { <OpenForm form={form}/> }
+      <dialog.ConfirmDialog/>
+    </WithMessages>
     <tooltips.Tooltips/>
   </div>
 }

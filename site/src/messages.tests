@@ -58,8 +58,9 @@ test "in any window, the messages cover no part of any form, and the warning sta
       (form, list) = (tab.bounding_box(css("dialog")), tab.bounding_box(css(".toasts")))
       expect messages(tab).size == 4 and not list.overlaps(form)
       expect is_inside(form, window) and is_inside(list, window)
-      expect is_inside(tab.bounding_box("Download a copy"), list)
-      expect not tab.is_visible("Save") or is_inside(tab.bounding_box("Save"), form)
+      expect is_inside(tab.bounding_box("Download town"), list)
+      buttons = tab.bounding_boxes(css("dialog :is(footer, .confirm-buttons) button"))
+      expect buttons.all(button => is_inside(button, form))
     }
 
     tab.press("escape")

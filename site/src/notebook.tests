@@ -21,7 +21,7 @@ test "a warning that was dismissed comes back, and its download has the unsaved 
   dismiss_warning(tab)
   add_building(tab, "Tannery")
   expect is_warned(tab)
-  tab.click("Download a copy")
+  tab.click("Download town")
   other = open_tab("/", browser: "library")
   open_file(other, tab.downloads()[0].body)
   expect other.count(css(".plot")) == 12

@@ -49,8 +49,8 @@ task warn_of_unsaved_work {
   run while notebook.is_unsaved
   restart on notebook.town
 
-  text = "Your changes couldn't be saved on this device. A reload would lose them."
-  while await toasts.show_with_button(text, "Download a copy", kind: :warning, duration: 0s) {
+  text = "Your changes couldn't be saved on this device."
+  while await toasts.show_with_button(text, "Download town", kind: :warning, duration: 0s) {
     download()
   }
 }

@@ -81,14 +81,16 @@ fn open_first(files: [File]) { town_actions.open_file(files.first() else return)
 pub view FileForm() {
   <dialog.Dialog class="form-dialog" aria-label="Open a town" on.close={editing.close()}>
     <div class="stack">
-      <h2>"Open a town"</h2>
-      <ReplacementWarning/>
-      <uploads.DropZone class="empty" on.files={open_first(value)}>
-        <p>"Drop a file here that was downloaded from this page."</p>
-        <uploads.FileButton accept=".json" multiple={false} on.files={open_first(value)}>
-          "Choose a file"
-        </uploads.FileButton>
-      </uploads.DropZone>
+      <div class="fields">
+        <h2>"Open a town"</h2>
+        <ReplacementWarning/>
+        <uploads.DropZone class="empty" on.files={open_first(value)}>
+          <p>"Drop a file here that was downloaded from this page."</p>
+          <uploads.FileButton accept=".json" multiple={false} on.files={open_first(value)}>
+            "Choose a file"
+          </uploads.FileButton>
+        </uploads.DropZone>
+      </div>
       <footer class="row">
         <button type="button" on.click={editing.close()}>"Cancel"</button>
       </footer>
