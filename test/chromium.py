@@ -115,6 +115,10 @@ class Page:
         event = "new Event('input', { bubbles: true })"
         self.act_on(selector, f"it.value = {json.dumps(text)}; it.dispatchEvent({event})")
 
+    def choose(self, selector, value):
+        self.type(selector, value)
+        self.act_on(selector, "it.dispatchEvent(new Event('change', { bubbles: true }))")
+
     def act_on(self, selector, code):
         """Runs code on the element `it`, and waits until the page has been drawn again."""
         self.evaluate(f"{{ const it = document.querySelector({json.dumps(selector)}); {code} }}")
