@@ -119,6 +119,15 @@ class Page:
         self.type(selector, value)
         self.act_on(selector, "it.dispatchEvent(new Event('change', { bubbles: true }))")
 
+    def choose_file(self, town):
+        self.act_on(
+            "input[type=file]",
+            f"""const chosen = new DataTransfer()
+            chosen.items.add(new File([{json.dumps(json.dumps(town))}], 'town.json'))
+            it.files = chosen.files
+            it.dispatchEvent(new Event('change', {{ bubbles: true }}))""",
+        )
+
     def act_on(self, selector, code):
         """Runs code on the element `it`, and waits until the page has been drawn again."""
         self.evaluate(f"{{ const it = document.querySelector({json.dumps(selector)}); {code} }}")

@@ -50,16 +50,6 @@ def mapped_town():
     return town
 
 
-def choose_file(page, town):
-    page.act_on(
-        "input[type=file]",
-        f"""const chosen = new DataTransfer()
-        chosen.items.add(new File([{json.dumps(json.dumps(town))}], 'town.json'))
-        it.files = chosen.files
-        it.dispatchEvent(new Event('change', {{ bubbles: true }}))""",
-    )
-
-
 def busy_seconds(page):
     """The page's own time on a processor, which leaves out the scripts that run beside this one."""
     metrics = page.send("Performance.getMetrics")["metrics"]
@@ -84,7 +74,7 @@ with new_profile() as profile, open_page(profile) as page:
     page.send("Performance.enable")
     page.click("#town-menu")
     page.click("[role=menuitem]:nth-of-type(5)")
-    check(page, "Opening the file", lambda: choose_file(page, large_town()), last, "1798–1900")
+    check(page, "Opening the file", lambda: page.choose_file(large_town()), last, "1798–1900")
     check(page, "Reloading", page.load, last, "1798–1900")
     check(page, "Unticking", lambda: page.click("[aria-label='Trust clue 1']"), last, "1796–1900")
     page.click("[aria-label='Edit clue 3']")
@@ -94,8 +84,8 @@ with new_profile() as profile, open_page(profile) as page:
     page.click("#town-menu")
     page.click("[role=menuitem]:nth-of-type(5)")
     first, fall = "#caption-1", "came down 1200–1308"
-    check(page, "Opening a lost town", lambda: choose_file(page, lost_town()), first, fall)
+    check(page, "Opening a lost town", lambda: page.choose_file(lost_town()), first, fall)
     page.click("#town-menu")
     page.click("[role=menuitem]:nth-of-type(5)")
     fall = "came down 1203–1301"
-    check(page, "Opening a mapped town", lambda: choose_file(page, mapped_town()), first, fall)
+    check(page, "Opening a mapped town", lambda: page.choose_file(mapped_town()), first, fall)
