@@ -76,6 +76,7 @@ To keep a busy town readable:
 - On the timeline, a clue's thread is faded unless some building's "How we know" cites it, it's in the contradiction on show, or its bead has the pointer or the focus.
 - The list of clues can be narrowed to those that name the picked building, and says so. It follows the pick, and is whole again once the building is put away.
 - A name of up to 30 characters is shown in full on its nameplate and on the timeline, over as many lines as it needs. A lot widens if its nameplate needs the room. A longer name is cut to 30.
+- A name or a source in Hebrew, Arabic or another right-to-left script reads from right to left, and doesn't reorder the years or words around it.
 
 ## What's proved
 
@@ -132,6 +133,7 @@ The proofs take what a clue means from `Clue.allows` in [clues.stet](site/src/cl
 - Speed, by [test/large_town.py](test/large_town.py), in towns of 300 buildings and up to 1,494 clues, none of them in dispute.
 - That each clue's bead is in the picture and clear of the others, with up to 60 clues about three buildings. Hundreds in one spot would run out of room.
 - That no bead covers a name, and that names of 30 characters are whole and clear of each other. Their widths are estimated, and have been tried only in Liberation Serif and its fallbacks.
+- That no name or source reorders what's around it, by [test/reading_order.py](test/reading_order.py), which measures where each letter lands.
 - Which threads are faded, which clues a narrowed list has, and that no sentence calls a lost building standing.
 - The rest of what's drawn or said: the street's layout, the timeline, the table and the messages.
 - Dragging, playing, rearranging, undo, saving, downloading and opening files, two tabs at once, narrow windows, and that the slider doesn't cover what has the focus.
@@ -151,10 +153,10 @@ It's all in site/src.
 
 | Part | Files |
 |-|-|
-| What's entered | clues, town, choice, clue_draft, checks, sample |
+| What's entered | clues, town, choice, clue_draft, checks, file_fields, sample |
 | Working out the dates | links, chain, search, guess, ranges, findings, presence, dated, impact |
 | Proofs | meaning, search_proofs, range_proofs, loss_proofs, promises |
-| Words and geometry | wording, reasoning, axis, lettering, layout, threads, shapes, drawings |
+| Words and geometry | wording, direction, reasoning, axis, lettering, layout, threads, shapes, drawings |
 | State | notebook, unreadable, viewing, attention, dragging, editing, clue_actions, town_actions |
 | Views | the rest, from app.stet down |
 

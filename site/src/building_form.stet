@@ -4,6 +4,7 @@ import widgets/toasts
 import ./attention
 import ./checks
 import ./clues { fall_of }
+import ./direction { isolated }
 import ./editing
 import ./facade { Portrait }
 import ./form_dialog { FormDialog }
@@ -49,7 +50,7 @@ pub view BuildingForm(existing: Building? = none) {
     building = Building { id, name: unicode.trim(@name), kind: @kind, is_lost: @is_lost }
     editing.close()
     if @is_unticked {
-      toasts.show(unticking_report(building.name, @clues_at_stake))
+      toasts.show(unticking_report(isolated(building.name), @clues_at_stake))
     }
 
     moved = notebook.change(town => town.put_building(building))
@@ -115,7 +116,7 @@ fn unticking_report(name: Str, deleted: Int) -> Text {
 fn delete(building: Building) {
   count = notebook.town.clues.count(clue => clue.mentions(building.id))
   also = if count == 0 { "" } else { " and its {count.with_noun("clue", "clues")}" }
-  toasts.show("Deleted {building.name}{also}. You can undo that.")
+  toasts.show("Deleted {isolated(building.name)}{also}. You can undo that.")
   editing.close()
   attention.select(none)
   moved = notebook.change(town => town.remove_building(building.id))

@@ -3,6 +3,7 @@ import icons { Icon }
 import ./attention
 import ./clue_actions
 import ./clues { Clue }
+import ./direction { isolated }
 import ./editing
 import ./evidence { Evidence }
 import ./notebook
@@ -41,7 +42,7 @@ pub view ClueList() {
       all = notebook.town.clues.size.with_noun("clue", "clues")
       <p class="hint" role="status">
         if @only_about is some(building) {
-          <b>"Narrowed to {building.name}: {@listed.size} of {all}. "</b>
+          <b>"Narrowed to {isolated(building.name)}: {@listed.size} of {all}. "</b>
         } else {
           "{all}. "
         }
@@ -49,7 +50,7 @@ pub view ClueList() {
       </p>
       <label class="narrowing">
         <input type="checkbox" checked={edit @is_narrowed} disabled={attention.selected is none}/>
-        "Only clues that name {attention.selected?.name else "the picked building"}"
+        "Only clues that name {isolated(attention.selected?.name else "the picked building")}"
       </label>
       <ul>
         for clue in @listed.sorted_by(it => -it.id) { <Row clue={clue}/> }

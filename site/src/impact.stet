@@ -1,6 +1,7 @@
 // What a change to the town does to the dates.
 import ./clues { Clue, Date, building_of, fall_of }
 import ./dated { Dated }
+import ./direction { isolated }
 import ./findings { review }
 import ./ranges { Range }
 import ./town { Town }
@@ -54,7 +55,7 @@ spec fn has_range(building: Dated, date: Int, range: Range) -> Bool {
 
 // A name is enough for a building that has only one date.
 pub fn Shift.label(self) -> Text {
-  if @is_lost { "{@name} {verb(@date)}" } else { @name }
+  if @is_lost { "{isolated(@name)} {verb(@date)}" } else { isolated(@name) }
 }
 
 // Dates can shift even if the clue ends up in dispute, since it no longer says what it used to.

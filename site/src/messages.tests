@@ -1,5 +1,4 @@
 // Where the messages and the warning go while a form is open.
-import json
 import test_tabs { BoundingBox, BrowserTab, css, wait }
 import ./reading { fill_clue, messages, open_file, open_phone, take_steps, toggle_lost }
 

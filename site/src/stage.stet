@@ -2,6 +2,7 @@
 import icons { Icon }
 import widgets/tabs
 import ./attention
+import ./direction { isolated }
 import ./editing
 import ./notebook
 import ./presence { Presence, presence }
@@ -39,7 +40,7 @@ pub view Stage() {
 view Caption() {
   <p class="key">
     if attention.selected is some(building) {
-      "{building.name} dates from {wording.span(building.range)}"
+      "{isolated(building.name)} dates from {wording.span(building.range)}"
       if building.fall is some(fall) { " and came down in {wording.span(fall)}" }
       if building.is_disputed { ", but that’s disputed. " } else { ". " }
       <button class="link" on.click={Window.scroll_to("dossier")}>"See how we know"</button>

@@ -4,6 +4,7 @@ import widgets/dialog
 import widgets/toasts
 import ./attention
 import ./checks
+import ./direction { isolated }
 import ./editing
 import ./notebook
 import ./sample
@@ -15,7 +16,8 @@ pub live is_example = notebook.town == sample.copperwick()
 // Whether replacing the open town would lose something that the person has entered.
 pub live has_own_work = not notebook.buildings.is_empty() and not @is_example
 
-pub live warning = "This replaces {notebook.town.name}. To keep it for good, download it first."
+pub live warning =
+  "This replaces {isolated(notebook.town.name)}. To keep it for good, download it first."
 
 pub fn switch_to(other: Town) {
   editing.close()
@@ -69,14 +71,14 @@ pub action open_file(file: File) {
 fn describe(flaw: checks.Flaw) -> Text {
   match flaw {
     :not_a_town => "isn’t a town from this page"
-    :unknown_field(name) => "has a field called “{name}” that this page doesn’t know"
+    :unknown_field(name) => "has a field called “{isolated(name)}” that this page doesn’t know"
     :nameless_town => "has a town with no name"
     :nameless_building => "has a building with no name"
-    :repeated_name(name) => "has two buildings called {name}"
+    :repeated_name(name) => "has two buildings called {isolated(name)}"
     :self_comparison(clue) => "compares a building with itself in clue {clue}"
     :same_fall_twice(clue) => "compares a building’s coming down with itself in clue {clue}"
     :own_site(clue) => "puts a building on its own site in clue {clue}"
-    :not_lost(clue, name) => "has {name} come down in clue {clue}, though it isn’t lost"
+    :not_lost(clue, name) => "has {isolated(name)} come down in clue {clue}, though it isn’t lost"
     :gone_too_soon => "has everything lost gone before the period’s last year"
   }
 }

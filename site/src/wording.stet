@@ -1,6 +1,7 @@
 // Puts dates and clues into words.
 import ./clues { Clue, Date, Delay, building_of, is_fall }
 import ./dated { Dated }
+import ./direction { isolated }
 import ./ranges { Range }
 import ./town { Town, is_lost }
 
@@ -57,9 +58,9 @@ fn compared(delay: Delay, side: Str, other: Str, further: Str) -> Text {
   }
 }
 
-// The name of the building whose date this is.
+// The name of the building whose date this is, ready to go in a sentence.
 pub fn name(town: Town, date: Date) -> Text {
-  town.building(building_of(date))?.name else "A removed building"
+  isolated(town.building(building_of(date))?.name else "A removed building")
 }
 
 pub fn years(count: Int) -> Text { count.with_noun("year", "years") }
