@@ -8,7 +8,7 @@ A web page for local historians who know that the bank came after the chapel, an
 - **Tick "No longer standing"** in a building's form, and the year that it came down is narrowed too. "Kind of clue" then lets you say when that was, or what was built on its site.
 - **Say what a map leaves out** with the kind of clue "A year when a building was not standing".
 - **Add a clue,** and the form shows what it will do before you save it. Untick one to set it aside. In the example, tick clue 15 to see a contradiction, and the two buildings whose dates it disputes.
-- **The town's menu** starts a town of your own, rearranges the street, and downloads or opens a file. The browser keeps one town, and changes can be undone until the page is reloaded or another tab changes it.
+- **The town's menu** starts a town of your own, rearranges the street, and downloads or opens a file. The browser keeps one town, and the last 200 changes can be undone until the page is reloaded or another tab changes it.
 
 It's written in Stet, whose pages are experimental, and has been tried only in Chromium.
 
@@ -40,6 +40,7 @@ Where SPEC.md is silent, the page does this:
 - A clue is only ever saved about the buildings that were chosen for it. If another tab deletes, replaces or renames one of them, that choice goes back to "Choose…", and the rest of the form stays. That goes for a clue that's being edited too. A building of the same name in another town counts as a replacement, and a town with another name is another town, unless it has just the same buildings.
 - A new clue gets the number after the highest, or if a file has used the largest there is, the lowest that's free.
 - A town can be of any size. The largest street that was timed has 2,000 buildings and about 6,000 clues. It took 12 seconds to open and up to 8 for a step, or 17 and 12 with every building lost. With 4,000 "was not standing in" clues as well, a step took up to 18. When all 2,000 followed one another in a single chain, with none lost, an earlier version took 84 seconds to open.
+- **Two limits:** Undo goes back 200 changes and no further. And a town with hundreds of buildings in one chain is slow, even while you type a clue's source. With 600 in a chain, each key took about 1.5 seconds, and with 300 the page about kept up.
 - Every change that the browser doesn't save, because its storage is full or blocked, brings a warning that offers to download the town as you see it. The warning stays until you dismiss it or the town is saved, and comes back with the next change that isn't. Each change tries to save the whole town again. Until that works, the tab keeps its own town and doesn't follow another tab's changes, which it will then save over.
 - A saved town that can't be read is offered as a download, exactly as it was stored. The warning and its offer stay through changes and reloads, until they're dismissed. If there are several, each has its own warning. The last one that was dismissed stays in the browser's storage as "town.dismissed", where only a programmer can reach it.
 - Copper takes 30 years to turn green. A roof is shaded from the least to the most that it can have weathered.
