@@ -2,12 +2,12 @@
 import json
 import test_tabs { BrowserTab, css, open_tab }
 import ./clues { Clue, fall_of }
-import ./reading {
-  dates, fill_clue, fill_standing, messages, open_file, states, tab_with, toggle_lost,
-}
+import ./opening { open_download, tab_with }
+import ./reading { dates, messages, ranges, states }
 import ./sample
+import ./steps { choose_from_menu, fill_clue, fill_standing, toggle_lost }
 import ./town { Town }
-import ./towns { copperwick_without_inn }
+import ./towns { copperwick_ranges, copperwick_without_inn }
 
 with test_tabs
 
@@ -17,13 +17,7 @@ fn fill_absence(tab: BrowserTab, building: Str, year: Str) {
   ])
 }
 
-fn ranges(tab: BrowserTab) -> List<Text> { tab.texts(css(".nameplate .years")) }
 fn chain(tab: BrowserTab) -> List<Text> { tab.texts(css("#contradiction .number-bead")) }
-
-const first_ranges: List<Text> = [
-  "1798–1812", "1790–1800", "1866–1890", "1803–1827", "1822–1847", "1823–1857", "1858–1874",
-  "1826–1873", "1866", "1876–1900",
-]
 
 const ranges_with_meadow: List<Text> = [
   "1806–1812", "1790–1800", "1866–1890", "1821–1827", "1841–1847", "1842–1857", "1858–1874",
@@ -64,10 +58,8 @@ test "a map with no chapel on it dates five buildings, as the form forecasts" {
 test "it's the same clue after a reload, and in a file" {
   set_time_limit(2m)
   tab = tab_with(with_meadow())
-  tab.click(css("#town-menu"))
-  tab.click("Download this town")
-  from_file = open_tab("/", browser: "library")
-  open_file(from_file, tab.downloads()[0].body)
+  choose_from_menu(tab, "Download this town")
+  from_file = open_download(tab)
   tab.reload()
   for it in [tab, from_file] {
     expect ranges(it) == ranges_with_meadow
@@ -83,11 +75,11 @@ test "it can be edited, set aside and deleted, and goes with its building" {
   expect ["Kind of clue", "This building", "was not standing in"].map(field => tab.value(field))
     == ["not_standing", "5", "1840"]
   tab.click("Delete")
-  expect ranges(tab) == first_ranges and tab.count(css("#clue-16")) == 0
+  expect ranges(tab) == copperwick_ranges() and tab.count(css("#clue-16")) == 0
   tab.click("Undo")
   expect ranges(tab) == ranges_with_meadow
   tab.click("Trust clue 16")
-  expect ranges(tab) == first_ranges and tab.count(css("#clue-16")) == 1
+  expect ranges(tab) == copperwick_ranges() and tab.count(css("#clue-16")) == 1
   tab.click("Weavers’ Chapel")
   tab.click("Edit Weavers’ Chapel")
   tab.click("Delete")
@@ -115,7 +107,7 @@ test "a year when the chapel had to be standing is in dispute, and moves nothing
   expect chain(tab) == ["16", "4", "3", "2"] and tab.has_text(css("#shortfall"), "miss by 4 years")
   expect tab.texts(css("#contradiction .statement"))[0]
     == "Weavers’ Chapel was not standing in 1850."
-  expect ranges(tab) == first_ranges
+  expect ranges(tab) == copperwick_ranges()
   expect tab.texts(css("tr:has(.badge) .row-link")) == ["Weavers’ Chapel"]
 }
 
@@ -127,7 +119,7 @@ test "a year before a building can have gone up fits, even outside the period" {
   expect tab.is_visible("That fits, but changes no dates.")
   tab.click("Save")
   expect tab.texts(css("#clue-16 .statement")) == ["{building} was not standing in {year}."]
-  expect ranges(tab) == first_ranges and chain(tab).is_empty()
+  expect ranges(tab) == copperwick_ranges() and chain(tab).is_empty()
 }
 
 test "a building is standing in the last year that it can have gone up" {

@@ -1,7 +1,8 @@
-import json
 import test_tabs { BrowserTab, css, open_tab }
 import ./clues { Clue, Delay, Fact, Period }
-import ./reading { messages, plot, tab_with, take_steps }
+import ./opening { tab_with }
+import ./reading { messages, plot }
+import ./steps { take_steps }
 import ./town { Building, Kind, Town }
 import ./towns { copperwick_without_inn }
 
@@ -23,9 +24,7 @@ fn large_town() -> Town {
 
 test "a large town can be worked on" {
   set_time_limit(2m)
-  tab = open_tab("/")
-  tab.store(:unsent, "town", json.encode(large_town()))
-  tab.reload()
+  tab = tab_with(large_town())
   expect plot(tab, 60) == "Number 60, 1718–1900, perhaps standing"
   tab.type("Year shown", "1800")
   expect tab.count(css(".plot .is-solid")) == 10

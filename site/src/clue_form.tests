@@ -2,22 +2,24 @@ import json
 import test_tabs { BrowserTab, css, open_blank_tab, open_tab }
 import ./clue_draft { Topic }
 import ./clues { Clue, Period }
-import ./reading { open_file, plot, tab_with }
+import ./opening { open_download, tab_with }
+import ./reading { is_inside, plot, ranges }
 import ./sample
+import ./steps { choose_from_menu, fill_built }
 import ./town { Building, Town }
-import ./towns { copperwick_without_inn }
+import ./towns { copperwick_ranges, copperwick_without_inn }
 
 with test_tabs
 
-fn begin_clue(tab: BrowserTab, building: Str, relation: Str) {
+test "a new clue starts out as one about when a building was built" {
+  tab = open_tab("/")
   tab.click("Add a clue")
-  tab.type("This building", building)
-  tab.type("was built", relation)
+  expect tab.value("Kind of clue") == "built" and tab.value("was built") == "after"
 }
 
 test "the form forecasts what a clue will do, and saving does just that" {
   tab = open_tab("/")
-  begin_clue(tab, "Savings Bank", "before a year")
+  fill_built(tab, "Savings Bank", "before a year")
   tab.type("Year", "1840")
   expect tab.texts(css(".forecast p")) == [
     "Savings Bank was built before 1840.",
@@ -62,9 +64,9 @@ test "whatever saving a clue does, the forecast lists just the ranges that then 
   var town = sample.copperwick()
   town.put_clue(Clue { ..town.clues[14], is_set_aside: false })
   tab = tab_with(town)
-  before = tab.texts(css(".nameplate .years"))
+  before = ranges(tab)
   if button == "Add a clue" {
-    begin_clue(tab, "Savings Bank", "after a year")
+    fill_built(tab, "Savings Bank", "after a year")
   } else {
     tab.click(button)
   }
@@ -73,7 +75,7 @@ test "whatever saving a clue does, the forecast lists just the ranges that then 
   forecast = tab.texts(css(".forecast p")).filter(line => line.contains("→"))
   tab.click("Save")
 
-  after = tab.texts(css(".nameplate .years"))
+  after = ranges(tab)
   var changes = List<Text>()
   for at, building in town.buildings {
     if before[at] != after[at] { changes.push("{building.name}: {before[at]} → {after[at]}") }
@@ -85,7 +87,7 @@ test "whatever saving a clue does, the forecast lists just the ranges that then 
 
 test "a half-filled clue isn't saved, and Escape abandons it" {
   tab = open_tab("/")
-  begin_clue(tab, "Station", "after another building")
+  fill_built(tab, "Station", "after another building")
   tab.click("Save")
   expect tab.is_visible("Choose the other building.")
   tab.press("escape")
@@ -94,7 +96,7 @@ test "a half-filled clue isn't saved, and Escape abandons it" {
 
 test "clues that go round in a circle are a contradiction, whatever the years" {
   tab = open_tab("/")
-  begin_clue(tab, "Savings Bank", "after another building")
+  fill_built(tab, "Savings Bank", "after another building")
   tab.type("The other building", "Town Hall")
   expect tab.is_visible("That contradicts what’s known. Save it to see the chain.")
   tab.click("Save")
@@ -108,7 +110,7 @@ test "clues that go round in a circle are a contradiction, whatever the years" {
 
 test "each of two contradictions can be inspected, and mended from its chain" {
   tab = open_tab("/")
-  begin_clue(tab, "Ferry Cottage", "in a known year")
+  fill_built(tab, "Ferry Cottage", "in a known year")
   tab.type("Year", "1805")
   tab.click("Save")
   tab.click("Trust clue 15")
@@ -127,7 +129,7 @@ test "each of two contradictions can be inspected, and mended from its chain" {
 
 test "a clue can't be saved about a building that another tab has just deleted" {
   (first, second) = (open_tab("/"), open_tab("/"))
-  begin_clue(first, "Station", "after a year")
+  fill_built(first, "Station", "after a year")
   first.type("Year", "1800")
   second.click("Station")
   second.click("Edit Station")
@@ -161,22 +163,19 @@ test "a new clue replaces no other, even when the clues are out of their numbers
   tab = open_tab("/")
   tab.click("Trust clue 7")
   tab.click("Trust clue 7")
-  begin_clue(tab, "Ferry Cottage", "after a year")
+  fill_built(tab, "Ferry Cottage", "after a year")
   tab.type("Year", "1792")
   tab.click("Save")
   expect tab.texts(css("#clue-16 .statement")) == ["Ferry Cottage was built after 1792."]
-  expect tab.texts(css(".nameplate .years")) == [
-    "1798–1812", "1793–1800", "1866–1890", "1803–1827", "1822–1847", "1823–1857", "1858–1874",
-    "1826–1873", "1866", "1876–1900",
-  ]
+  expect ranges(tab) == copperwick_ranges(except: [(2, "1793–1800")])
 }
 
 test "two tabs that are each adding a clue keep both" {
   set_time_limit(2m)
   (first, second) = (open_tab("/"), open_tab("/"))
-  begin_clue(first, "Ferry Cottage", "after a year")
+  fill_built(first, "Ferry Cottage", "after a year")
   first.type("Year", "1792")
-  begin_clue(second, "Ferry Cottage", "before a year")
+  fill_built(second, "Ferry Cottage", "before a year")
   second.type("Year", "1797")
   first.click("Save")
   second.click("Save")
@@ -187,7 +186,7 @@ test "two tabs that are each adding a clue keep both" {
 
 test "a new clue's buildings go back to “Choose…” when another tab opens a different town" {
   tab = open_tab("/")
-  begin_clue(tab, "Savings Bank", "after another building")
+  fill_built(tab, "Savings Bank", "after another building")
   tab.type("The other building", "Station")
   tab.type("How do you know?", "A deed")
   var other = Town("Elsewhere", sample.copperwick().period)
@@ -204,7 +203,7 @@ test "a new clue's buildings go back to “Choose…” when another tab opens a
 
 test "a new clue keeps its buildings when another tab only ticks a clue" {
   (first, second) = (open_tab("/"), open_tab("/"))
-  begin_clue(first, "Savings Bank", "after another building")
+  fill_built(first, "Savings Bank", "after another building")
   first.type("The other building", "Station")
   second.click("Trust clue 14")
   first.click("Save")
@@ -218,19 +217,14 @@ test "a clue can allow the same year, and still does after a reload and in a fil
   expect tab.is_visible("If it may have been in the same year, make “By at least” 0.")
   tab.type("By at least (years)", "0")
   tab.click("Save")
-  tab.click(css("#town-menu"))
-  tab.click("Download this town")
-  from_file = open_tab("/", browser: "library")
-  open_file(from_file, tab.downloads()[0].body)
+  choose_from_menu(tab, "Download this town")
+  from_file = open_download(tab)
   reloaded = open_tab("/")
   reloaded.reload()
   for it in [tab, reloaded, from_file] {
     expect it.texts(css("#clue-6 .statement"))
       == ["Savings Bank was built in the same year as Weavers’ Chapel, or later."]
-    expect it.texts(css(".nameplate .years")) == [
-      "1798–1812", "1790–1800", "1866–1890", "1803–1827", "1822–1847", "1822–1857", "1858–1874",
-      "1825–1873", "1866", "1876–1900",
-    ]
+    expect ranges(it) == copperwick_ranges(except: [(6, "1822–1857"), (8, "1825–1873")])
   }
 }
 
@@ -265,16 +259,10 @@ test "two clues that allow the same year can point at each other, unless one is 
 }
 
 fn add_no_later_than(tab: BrowserTab, building: Str, other: Str) {
-  begin_clue(tab, building, "before another building")
+  fill_built(tab, building, "before another building")
   tab.type("The other building", other)
   tab.type("By at least (years)", "0")
   tab.click("Save")
-}
-
-// Whether all of the target is within the frame, from its top to its bottom.
-fn is_within(tab: BrowserTab, target: Str, frame: Str) -> Bool {
-  (inner, outer) = (tab.bounding_box(target), tab.bounding_box(frame))
-  outer.y <= inner.y and inner.y + inner.height <= outer.y + outer.height
 }
 
 test "on a phone, Save and Cancel are in view for every kind of clue, and cover no field" {
@@ -292,18 +280,20 @@ test "on a phone, Save and Cancel are in view for every kind of clue, and cover 
     tab.type("This building", "Heron Inn")
     frame = tab.bounding_box(dialog)
     expect frame.y >= 0.0 and frame.y + frame.height <= 800.0
-    expect is_within(tab, "Save", dialog) and is_within(tab, "Cancel", dialog)
+    for button in ["Save", "Cancel"] { expect is_inside(tab.bounding_box(button), frame) }
     expect not tab.overflows_horizontally(dialog) and not tab.overflows_horizontally(fields)
 
     // The reason for not saving takes room from the fields.
     tab.click("Save")
-    expect is_within(tab, css("dialog .danger"), dialog) and is_within(tab, "Save", dialog)
-    expect not tab.bounding_box(fields).overlaps(tab.bounding_box(css("dialog .danger")))
+    (reason, grown) = (tab.bounding_box(css("dialog .danger")), tab.bounding_box(dialog))
+    expect is_inside(reason, grown) and is_inside(tab.bounding_box("Save"), grown)
+    expect not tab.bounding_box(fields).overlaps(reason)
     tab.focus("Kind of clue")
     for _ in 1..tab.count(css("dialog :is(input, select)")) {
       tab.press("tab")
-      expect is_within(tab, css("dialog :focus"), fields)
-      expect not tab.bounding_box(css("dialog :focus")).overlaps(tab.bounding_box("Save"))
+      reached = tab.bounding_box(css("dialog :focus"))
+      expect is_inside(reached, tab.bounding_box(fields))
+      expect not reached.overlaps(tab.bounding_box("Save"))
     }
 
     expect tab.is_focused("How do you know?")

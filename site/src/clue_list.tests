@@ -1,5 +1,6 @@
 import test_tabs { css, open_tab }
-import ./reading { plot, tab_with }
+import ./opening { tab_with }
+import ./reading { plot }
 import ./towns { copperwick_without_inn }
 
 with test_tabs

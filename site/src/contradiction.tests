@@ -1,13 +1,15 @@
 import test_tabs { BrowserTab, css, open_tab }
 import ./clues { Clue, Delay }
-import ./reading { plot, tab_with }
+import ./opening { tab_with }
+import ./reading { plot, ranges }
 import ./sample
+import ./steps { choose_from_menu }
 
 with test_tabs
 
 test "a clue that can't be true is shown as a chain, and changes no dates" {
   tab = open_tab("/")
-  before = tab.texts(css(".nameplate .years"))
+  before = ranges(tab)
   tab.click("Trust clue 15")
   expect tab.is_focused(css("#contradiction"))
   expect tab.texts(css("#contradiction :is(.statement, .conclusion)")) == [
@@ -22,7 +24,7 @@ test "a clue that can't be true is shown as a chain, and changes no dates" {
   ]
   expect tab.has_text(css("#shortfall"), "miss by 11 years")
   expect tab.has_text(css("#shortfall"), "leave out clue 15")
-  expect tab.texts(css(".nameplate .years")) == before
+  expect ranges(tab) == before
 }
 
 test "the chain is strung across the picture, where the link that's inspected stands out" {
@@ -121,8 +123,7 @@ test "a period that puts a clue in dispute marks just that clue's building, unti
   set_time_limit(2m)
   tab = open_tab("/")
   tab.set_reduced_motion(true)
-  tab.click(css("#town-menu"))
-  tab.click("Name and period…")
+  choose_from_menu(tab, "Name and period…")
   tab.type("Everything was standing by", "1860")
   tab.click("Save")
   expect tab.texts(css("li:has(.disputed) .number-bead")) == ["8"]

@@ -1,6 +1,6 @@
 import test_tabs { css, open_tab }
 import ./clues { Clue }
-import ./reading { tab_with }
+import ./opening { tab_with }
 import ./sample
 import ./towns { copperwick_without_inn }
 

@@ -2,7 +2,7 @@
 import json
 import sim { always }
 import test_tabs { BrowserTab, css }
-import ./reading { open_phone }
+import ./opening { open_phone }
 import ./sample
 import ./towns { town_with }
 

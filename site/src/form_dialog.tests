@@ -3,6 +3,7 @@ import json
 import test_tabs { BrowserTab, css, open_tab }
 import ./clues { Clue, Period }
 import ./sample
+import ./steps { choose_from_menu }
 import ./town { Building, Town }
 
 with test_tabs
@@ -31,8 +32,7 @@ fn open_form(tab: BrowserTab, form: Str) -> Text {
       "Name"
     }
     else => {
-      tab.click(css("#town-menu"))
-      tab.click("Name and period…")
+      choose_from_menu(tab, "Name and period…")
       "Name of the town"
     }
   }

@@ -1,5 +1,5 @@
 import test_tabs { BoundingBox, BrowserTab, css, open_tab }
-import ./reading { tab_with }
+import ./opening { tab_with }
 import ./sample
 import ./town { Building }
 import ./towns { lose }

@@ -2,10 +2,10 @@
 import json
 import test_tabs { BrowserTab, css, open_tab }
 import ./clues { Clue }
-import ./reading {
-  dates, fill_clue, fill_standing, messages, open_file, plot, states, tab_with, toggle_lost,
-}
+import ./opening { open_download, tab_with }
+import ./reading { dates, messages, plot, ranges, states }
 import ./sample
+import ./steps { choose_from_menu, fill_clue, fill_standing, toggle_lost }
 import ./towns { copperwick_without_inn, lose }
 
 with test_tabs
@@ -101,10 +101,8 @@ test "evidence flows both ways between an inn and the bank on its site, and is k
   ]
   tab.click("Save")
   expect tab.stored(:unsent, "town") == json.encode(copperwick_without_inn())
-  tab.click(css("#town-menu"))
-  tab.click("Download this town")
-  from_file = open_tab("/", browser: "library")
-  open_file(from_file, tab.downloads()[0].body)
+  choose_from_menu(tab, "Download this town")
+  from_file = open_download(tab)
   reloaded = open_tab("/")
   reloaded.reload()
   for it in [tab, reloaded, from_file] {
@@ -118,12 +116,12 @@ test "evidence flows both ways between an inn and the bank on its site, and is k
 test "a sighting after the site was built on is in dispute, until an older clue gives way" {
   set_time_limit(2m)
   tab = tab_with(copperwick_without_inn())
-  before = tab.texts(css(".nameplate .years"))
+  before = ranges(tab)
   fill_standing(tab, "Heron Inn", "1860")
   tab.click("Save")
   expect tab.texts(css("#contradiction .number-bead")) == ["18", "17", "7"]
   expect tab.has_text(css("#shortfall"), "miss by 3 years")
-  expect tab.texts(css(".nameplate .years")) == before
+  expect ranges(tab) == before
   expect tab.texts(css("tr:has(.badge) .row-link")) == ["Heron Inn"]
   tab.click("Set clue 7 aside")
   expect tab.count(css("#contradiction")) == 0

@@ -1,6 +1,8 @@
 // Where the messages and the warning go while a form is open.
 import test_tabs { BoundingBox, BrowserTab, css, wait }
-import ./reading { fill_clue, messages, open_file, open_phone, take_steps, toggle_lost }
+import ./opening { open_phone }
+import ./reading { is_inside, messages }
+import ./steps { fill_clue, open_file, take_steps, toggle_lost }
 
 with test_tabs
 
@@ -24,10 +26,6 @@ test "on a phone, the last message leaves the next form's Save and Cancel in vie
 
   tab.tap("Cancel")
   expect tab.count(css("dialog")) == 0
-}
-
-fn is_inside(inner: BoundingBox, outer: BoundingBox) -> Bool {
-  outer.y <= inner.y and inner.y + inner.height <= outer.y + outer.height
 }
 
 // The way to each dialog that the page has.

@@ -1,7 +1,9 @@
 // What the page says when the browser won't keep a change.
 import json
 import test_tabs { BrowserTab, css, open_tab, wait }
-import ./reading { add_building, open_file, plot, take_steps }
+import ./opening { open_download }
+import ./reading { plot }
+import ./steps { add_building, open_file, take_steps }
 import ./towns { town_with }
 
 with test_tabs
@@ -22,8 +24,7 @@ test "a warning that was dismissed comes back, and its download has the unsaved 
   add_building(tab, "Tannery")
   expect is_warned(tab)
   tab.click("Download town")
-  other = open_tab("/", browser: "library")
-  open_file(other, tab.downloads()[0].body)
+  other = open_download(tab)
   expect other.count(css(".plot")) == 12
   expect plot(other, 11) == "Forge, 1790–1900, perhaps standing"
   expect plot(other, 12) == "Tannery, 1790–1900, perhaps standing"

@@ -1,16 +1,12 @@
 // Rule 1, as it shows in the picture.
 import test_tabs { BrowserTab, css, open_tab }
 import ./clues { Period }
-import ./reading { plot, tab_with }
+import ./opening { tab_with }
+import ./reading { plot }
 import ./town { Building, Kind, Town }
+import ./towns { copperwick_spans }
 
 with test_tabs
-
-// The example's ranges, along the street.
-const spans = [
-  (1798, 1812), (1790, 1800), (1866, 1890), (1803, 1827), (1822, 1847), (1823, 1857), (1858, 1874),
-  (1826, 1873), (1866, 1866), (1876, 1900),
-]
 
 test "every sign of a building changes at the two ends of its range, and not a year sooner" {
   set_time_limit(3m)
@@ -20,7 +16,7 @@ test "every sign of a building changes at the two ends of its range, and not a y
 
   // These are the first building to rise, one in the middle, one with an exact date and the last.
   for id in [2, 6, 9, 10] {
-    (earliest, latest) = spans[id - 1]
+    (earliest, latest) = copperwick_spans[id - 1]
     for year in [earliest - 1, earliest, latest - 1, latest] {
       tab.type("Year shown", "{year}")
       (state, label) = if year < earliest {
@@ -36,9 +32,9 @@ test "every sign of a building changes at the two ends of its range, and not a y
       expect tab.count(css("#building-{id} .is-{state}")) == 1
       expect tab.count(css("#{if is_sorted { "bar" } else { "nameplate" }}-{id}.is-{state}")) == 1
       expect tab.texts(css(".tally li")) == [
-        "{spans.count(span => span.1 <= year)} certainly standing",
-        "{spans.count(span => span.0 <= year < span.1)} perhaps standing",
-        "{spans.count(span => year < span.0)} not yet built",
+        "{copperwick_spans.count(span => span.1 <= year)} certainly standing",
+        "{copperwick_spans.count(span => span.0 <= year < span.1)} perhaps standing",
+        "{copperwick_spans.count(span => year < span.0)} not yet built",
       ]
     }
   }

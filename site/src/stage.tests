@@ -1,13 +1,12 @@
 import test_tabs { css, open_blank_tab, open_tab, wait }
+import ./reading { ranges }
+import ./towns { copperwick_ranges }
 
 with test_tabs
 
 test "the street shows the range of each of the example's buildings" {
   tab = open_tab("/")
-  expect tab.texts(css(".nameplate .years")) == [
-    "1798–1812", "1790–1800", "1866–1890", "1803–1827", "1822–1847", "1823–1857", "1858–1874",
-    "1826–1873", "1866", "1876–1900",
-  ]
+  expect ranges(tab) == copperwick_ranges()
 }
 
 test "the bank is a ghost from its earliest year, and solid only from its latest" {

@@ -1,6 +1,6 @@
 import test_tabs { BrowserTab, css }
 import ./clues { Clue, Delay, Fact, Period, fall_of }
-import ./reading { tab_with }
+import ./opening { tab_with }
 import ./sample
 import ./town { Town }
 import ./towns { bank, copperwick_without_inn, town_with }

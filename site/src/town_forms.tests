@@ -1,20 +1,17 @@
 import json
 import test_tabs { BrowserTab, css, open_tab }
 import ./clues { Delay, fall_of }
-import ./reading { messages, open_file, plot, tab_with }
+import ./opening { open_download, tab_with }
+import ./reading { messages, plot }
 import ./sample
+import ./steps { choose_from_menu, open_file }
 import ./town { Building }
 import ./towns { bank, inn, town_with }
 
 with test_tabs
 
-fn choose(tab: BrowserTab, item: Str) {
-  tab.click(css("#town-menu"))
-  tab.click(item)
-}
-
 fn start_town(tab: BrowserTab) {
-  choose(tab, "Start your own town…")
+  choose_from_menu(tab, "Start your own town…")
   tab.type("Name of the town", "Little Snoring")
   tab.click("Save")
   tab.click("Add the first building")
@@ -27,17 +24,17 @@ test "someone's own town starts empty, and the example doesn't replace it unaske
   tab = open_tab("/")
   tab.click(each("Street", "Sort by age"))
   start_town(tab)
-  choose(tab, "Open the example")
+  choose_from_menu(tab, "Open the example")
   tab.click("Cancel")
   expect plot(tab, 1) == "Chapel, 1750–1950, perhaps standing" and tab.count(css(".plot")) == 1
-  choose(tab, "Open the example")
+  choose_from_menu(tab, "Open the example")
   tab.click("Replace")
   expect tab.count(css(".plot")) == 10
 }
 
 test "a period that's too short is a link in the chain, and can be changed from there" {
   tab = open_tab("/")
-  choose(tab, "Name and period…")
+  choose_from_menu(tab, "Name and period…")
   tab.type("Nothing was built before", "1901")
   tab.click("Save")
   expect tab.is_visible("Put the earlier year first.")
@@ -54,9 +51,8 @@ test "a period that's too short is a link in the chain, and can be changed from 
 test "a town that's downloaded opens in another browser" {
   tab = open_tab("/")
   tab.click("Trust clue 14")
-  choose(tab, "Download this town")
-  other = open_tab("/", browser: "library")
-  open_file(other, tab.downloads()[0].body)
+  choose_from_menu(tab, "Download this town")
+  other = open_download(tab)
   expect plot(other, 6) == "Savings Bank, 1847–1857, certainly standing"
 }
 
@@ -109,7 +105,7 @@ test "a file that breaks a rule about lost buildings is refused, with the reason
 test "a file with a misspelled field is refused by that field's name" {
   set_time_limit(3m)
   tab = open_tab("/")
-  choose(tab, "Download this town")
+  choose_from_menu(tab, "Download this town")
   download = tab.downloads()[0].text()
   (was, now, field) = each(
     (`"most":15`, `"max":15`, "max"),
@@ -158,7 +154,7 @@ test "a town that the browser has already saved still opens with such flaws, to 
 test "a town whose file wouldn't open again isn't downloaded until it's mended" {
   set_time_limit(2m)
   tab = tab_with(town_with([(bank, :after(bank, Delay {}))]))
-  choose(tab, "Download this town")
+  choose_from_menu(tab, "Download this town")
   expect tab.downloads().is_empty()
   expect tab.is_visible(
     "The file wouldn’t open again, since it compares a building with itself in clue 1. Mend that, and then download it."
@@ -166,15 +162,14 @@ test "a town whose file wouldn't open again isn't downloaded until it's mended" 
   tab.click("Edit clue 1")
   tab.type("The other building", "Inn")
   tab.click("Save")
-  choose(tab, "Download this town")
-  other = open_tab("/", browser: "library")
-  open_file(other, tab.downloads()[0].body)
+  choose_from_menu(tab, "Download this town")
+  other = open_download(tab)
   expect other.texts(css("#clue-1 .statement")) == ["Bank was built after Inn."]
 }
 
 test "a town can't be left without a name" {
   tab = open_tab("/")
-  choose(tab, "Name and period…")
+  choose_from_menu(tab, "Name and period…")
   tab.type("Name of the town", " ")
   tab.click("Save")
   expect tab.is_visible("Give the town a name.") and tab.stored(:unsent, "town") is none
@@ -202,9 +197,8 @@ test "when the browser's storage is full, the person is told and can still downl
   tab.set_storage_full(true)
   tab.click("Trust clue 14")
   expect tab.has_text(css("body"), "couldn't be saved")
-  choose(tab, "Download this town")
-  other = open_tab("/", browser: "library")
-  open_file(other, tab.downloads()[0].body)
+  choose_from_menu(tab, "Download this town")
+  other = open_download(tab)
   expect other.is_checked("Trust clue 14")
 }
 
@@ -215,7 +209,7 @@ test "changing the period says which dates moved, and changing the name says not
     ("Nothing was built before", "1780", "Ferry Cottage went from 1790–1800 to 1780–1800."),
     ("Name of the town", "Copperwick Magna", ""),
   )
-  choose(tab, "Name and period…")
+  choose_from_menu(tab, "Name and period…")
   tab.type(field, typed)
   tab.click("Save")
   expect tab.has_text(css("#town-menu"), typed)
@@ -225,20 +219,20 @@ test "changing the period says which dates moved, and changing the name says not
 test "the year by which everything lost was gone follows the period, unless it's given" {
   set_time_limit(2m)
   tab = tab_with(town_with([], lost: [inn]))
-  choose(tab, "Name and period…")
+  choose_from_menu(tab, "Name and period…")
   expect tab.value("Everything lost was gone by") == ""
   tab.type("Everything was built by", "1910")
   tab.click("Save")
   expect tab.texts(css("#nameplate-3 .years")) == ["built 1800–1910", "came down 1800–1910"]
   expect tab.attribute("Year shown", "max") == "1940"
 
-  choose(tab, "Name and period…")
+  choose_from_menu(tab, "Name and period…")
   tab.type("Everything lost was gone by", "1970")
   tab.click("Save")
   expect tab.is_visible("The year that Inn came down went from 1800–1910 to 1800–1970.")
   expect tab.attribute("Year shown", "max") == "1971"
 
-  choose(tab, "Name and period…")
+  choose_from_menu(tab, "Name and period…")
   tab.type("Everything was built by", "1971")
   tab.click("Save")
   expect tab.is_visible("“Everything lost was gone by” can’t be earlier than 1971.")

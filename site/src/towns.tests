@@ -1,4 +1,4 @@
-// Small towns for the tests of the rules.
+// Towns for the tests to start from.
 import ./clues { Clue, Date, Fact, Id, Period, Year }
 import ./sample
 import ./town { Building, Town }
@@ -37,6 +37,23 @@ pub fn town_with_largest_ids() -> Town {
   town.put_building(Building { id: Int.max_value(), name: "Mill", kind: :windmill })
   town.put_clue(Clue { id: Int.max_value(), subject: Int.max_value(), fact: :after_year(1850) })
   town
+}
+
+// Copperwick's ranges as it first opens, along the street.
+pub const copperwick_spans = [
+  (1798, 1812), (1790, 1800), (1866, 1890), (1803, 1827), (1822, 1847), (1823, 1857), (1858, 1874),
+  (1826, 1873), (1866, 1866), (1876, 1900),
+]
+
+// The same as the nameplates give them, apart from the buildings with these ids.
+pub fn copperwick_ranges(except: [(Id, Str)] = []) -> List<Text> {
+  var ranges = List<Text>()
+  for (earliest, latest) in copperwick_spans {
+    ranges.push(if earliest == latest { "{earliest}" } else { "{earliest}–{latest}" })
+  }
+
+  for (id, range) in except { ranges[id - 1] = range }
+  ranges
 }
 
 // Copperwick with Heron Inn lost. It was standing in 1850, and Savings Bank is on its site.
