@@ -119,6 +119,15 @@ class Page:
         self.type(selector, value)
         self.act_on(selector, "it.dispatchEvent(new Event('change', { bubbles: true }))")
 
+    def click_text(self, selector, text):
+        """Clicks the element that has just this text, of those that match the selector."""
+        matches = f"[...it.querySelectorAll({json.dumps(selector)})]"
+        self.act_on("body", f"{matches}.find(one => one.textContent == {json.dumps(text)}).click()")
+
+    def choose_from_menu(self, item):
+        self.click("#town-menu")
+        self.click_text("[role=menuitem]", item)
+
     def choose_file(self, town):
         self.act_on(
             "input[type=file]",

@@ -32,8 +32,7 @@ def changes(page):
 
 
 def toggle_station(page):
-    station = "[...it.querySelectorAll('.row-link')].find(row => row.textContent == 'Station')"
-    page.act_on("table", f"{station}.click()")
+    page.click_text(".row-link", "Station")
     page.click("[aria-label='Edit Station']")
     page.click("dialog [type=checkbox]")
     page.click("dialog .primary")

@@ -72,8 +72,7 @@ def check(page, name, step, selector, text):
 with new_profile() as profile, open_page(profile) as page:
     last = f"#nameplate-{BUILDINGS}"
     page.send("Performance.enable")
-    page.click("#town-menu")
-    page.click("[role=menuitem]:nth-of-type(5)")
+    page.choose_from_menu("Open a file…")
     check(page, "Opening the file", lambda: page.choose_file(large_town()), last, "1798–1900")
     check(page, "Reloading", page.load, last, "1798–1900")
     check(page, "Unticking", lambda: page.click("[aria-label='Trust clue 1']"), last, "1796–1900")
@@ -81,11 +80,9 @@ with new_profile() as profile, open_page(profile) as page:
     check(page, "Typing", lambda: page.type("dialog input", "9"), ".forecast", "→ 1803–1900")
     check(page, "Saving", lambda: page.click("dialog .primary"), last, "1803–1900")
     check(page, "Sorting", lambda: page.click("[role=tab]:last-child"), ".caption", "Number 2")
-    page.click("#town-menu")
-    page.click("[role=menuitem]:nth-of-type(5)")
+    page.choose_from_menu("Open a file…")
     first, fall = "#caption-1", "came down 1200–1308"
     check(page, "Opening a lost town", lambda: page.choose_file(lost_town()), first, fall)
-    page.click("#town-menu")
-    page.click("[role=menuitem]:nth-of-type(5)")
+    page.choose_from_menu("Open a file…")
     fall = "came down 1203–1301"
     check(page, "Opening a mapped town", lambda: page.choose_file(mapped_town()), first, fall)

@@ -110,11 +110,6 @@ def town_named(style):
     }
 
 
-def choose_from_menu(page, item):
-    page.click("#town-menu")
-    page.click(f"[role=menuitem]:nth-of-type({item})")
-
-
 def show_tooltip(page, selector):
     page.send("Input.dispatchMouseEvent", type="mouseMoved", x=0, y=0)
     page.act_on(selector, "it.scrollIntoView({ block: 'center' })")
@@ -128,7 +123,7 @@ def screens(page, style):
     """Goes through the places where a name is shown, and stops at each with some of its words."""
     town = town_named(style)
     first, _, lost = town["buildings"]
-    choose_from_menu(page, 5)
+    page.choose_from_menu("Open a file…")
     page.choose_file(town)
     yield "The biggest mystery"
     page.click("[aria-label='Clue 7 is in dispute. See why']")
@@ -160,10 +155,10 @@ def screens(page, style):
     edit_building(page, 3)
     page.click("dialog .delete")
     yield "and its"
-    choose_from_menu(page, 3)
+    page.choose_from_menu("Rearrange the street…")
     yield "Drag the buildings"
     page.click("dialog .primary")
-    choose_from_menu(page, 5)
+    page.choose_from_menu("Open a file…")
     page.choose_file({**town, "buildings": town["buildings"] + [{**first, "id": 4}]})
     yield "two buildings called"
     page.choose_file({**town, "buildings": town["buildings"][:2] + [{**lost, "is_lost": False}]})
