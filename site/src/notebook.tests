@@ -1,18 +1,57 @@
-// What the page says when the browser won't keep a change.
+// What the browser keeps, and what the page says when it won't keep a change.
 import json
 import test_tabs { BrowserTab, css, open_tab, wait }
-import ./opening { open_download }
+import ./clues { Delay }
+import ./opening { open_download, tab_with }
 import ./reading { plot }
-import ./steps { add_building, open_file, take_steps }
-import ./towns { town_with }
+import ./steps { add_building, choose_from_menu, open_file, take_steps }
+import ./town { Building }
+import ./towns { bank, inn, town_with }
 
 with test_tabs
+
+test "a town that the browser has already saved still opens with a field that isn't known" {
+  tab = open_tab("/")
+  text = json.encode(town_with([])).replace(`"Testbury"`, `"Testbury","gone":1950`)
+  tab.store(each(:unsent, :local), "town", text)
+  tab.reload()
+  expect tab.texts(css(".row-link")) == ["Chapel", "Bank", "Inn"]
+}
+
+test "a town that the browser has already saved still opens with such flaws, to be mended" {
+  var flawed = town_with([(bank, :after(bank, Delay {}))])
+  flawed.put_building(Building { id: inn, name: "Bank", kind: :inn })
+  tab = tab_with(flawed)
+  expect tab.texts(css(".row-link")) == ["Chapel", "Bank", "Bank"]
+  expect tab.texts(css("#contradiction .conclusion"))
+    == ["But then Bank came at least 1 year after itself."]
+}
+
+test "a town that an earlier version saved opens, and a change to it outlasts a reload" {
+  tab = open_tab("/")
+  tab.store(:local, "town", json.encode(town_with([(bank, :after_year(1850))])))
+  tab.reload()
+  expect plot(tab, bank) == "Bank, 1851–1900, perhaps standing"
+  tab.click("Trust clue 1")
+  tab.reload()
+  expect plot(tab, bank) == "Bank, 1800–1900, perhaps standing"
+}
 
 fn is_warned(tab: BrowserTab) -> Bool { tab.has_text(css("body"), "couldn't be saved") }
 
 fn dismiss_warning(tab: BrowserTab) {
   tab.click(css(".toast[data-kind=warning] [aria-label=Dismiss]"))
   expect not is_warned(tab)
+}
+
+test "when the browser's storage is full, the person is told and can still download their work" {
+  tab = open_tab("/")
+  tab.set_storage_full(true)
+  tab.click("Trust clue 14")
+  expect is_warned(tab)
+  choose_from_menu(tab, "Download this town")
+  other = open_download(tab)
+  expect other.is_checked("Trust clue 14")
 }
 
 test "a warning that was dismissed comes back, and its download has the unsaved work" {
