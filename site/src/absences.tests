@@ -5,7 +5,7 @@ import ./clues { Clue, fall_of }
 import ./opening { open_download, tab_with }
 import ./reading { dates, messages, ranges, states }
 import ./sample
-import ./steps { choose_from_menu, fill_clue, fill_standing, toggle_lost }
+import ./steps { choose_from_menu, fill_built, fill_clue, fill_standing, toggle_lost }
 import ./town { Town }
 import ./towns { copperwick_ranges, copperwick_without_inn }
 
@@ -138,6 +138,19 @@ test "a building is standing in the last year that it can have gone up" {
   tab.type("was not standing in", "1899")
   tab.click("Save")
   expect chain(tab).is_empty() and dates(tab, 10) == "1900"
+}
+
+test "a change in the kind of clue keeps the building and the year, and the forecast follows" {
+  set_time_limit(2m)
+  tab = open_tab("/")
+  fill_built(tab, "Savings Bank", "before a year")
+  tab.type("Year", "1850")
+  tab.type("Kind of clue", "A year when a building was not standing")
+  expect tab.value("This building") == "6" and tab.value("was not standing in") == "1850"
+  expect tab.texts(css(".forecast p"))[1..]
+    == ["Savings Bank: 1823–1857 → 1851–1857", "Doctor’s House: 1826–1873 → 1854–1873"]
+  tab.type("Kind of clue", "A year when a building was standing")
+  expect tab.texts(css(".forecast p"))[1..] == ["Savings Bank: 1823–1857 → 1823–1850"]
 }
 
 test "it can't be saved without a year" {

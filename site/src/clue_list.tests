@@ -1,6 +1,6 @@
 import test_tabs { css, open_tab }
 import ./opening { tab_with }
-import ./reading { plot }
+import ./reading { dates, plot }
 import ./towns { copperwick_without_inn }
 
 with test_tabs
@@ -62,4 +62,18 @@ test "a narrowed list follows the pick, covers both dates, and ends when the bui
   expect tab.count(css(listed)) == 17
   tab.click("Heron Inn")
   expect tab.count(css(listed)) == 17
+}
+
+test "Undo goes back 200 changes, and no further" {
+  set_time_limit(10m)
+  tab = open_tab("/")
+  tab.set_reduced_motion(true)
+  for _ in 0..201 { tab.press_in("Trust clue 14", "space") }
+  for _ in 0..199 { tab.press("ctrl+z") }
+  expect not tab.is_disabled("Undo")
+  tab.press("ctrl+z")
+  expect tab.is_disabled("Undo") and tab.is_checked("Trust clue 14")
+  expect dates(tab, 6) == "1847–1857"
+  tab.press("ctrl+shift+z")
+  expect dates(tab, 6) == "1823–1857"
 }

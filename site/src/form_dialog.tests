@@ -1,4 +1,4 @@
-// What a form does when another tab changes the town while it's open.
+// What a form does about a stray click, or another tab's change to the town while it's open.
 import json
 import test_tabs { BrowserTab, css, open_tab }
 import ./clues { Clue, Period }
@@ -7,6 +7,28 @@ import ./steps { choose_from_menu }
 import ./town { Building, Town }
 
 with test_tabs
+
+test "a click outside closes a dialog only if it has no fields to lose" {
+  set_time_limit(3m)
+  tab = open_tab("/")
+  tab.set_reduced_motion(true)
+  for (opener, is_in_menu, stays) in [
+    ("Rearrange the street…", true, false),
+    ("Open a file…", true, false),
+    ("Add a clue", false, true),
+    ("Add a building", false, true),
+    ("Name and period…", true, true),
+    ("Start your own town…", true, true),
+  ] {
+    if is_in_menu { choose_from_menu(tab, opener) } else { tab.click(opener) }
+    expect tab.count(css("dialog")) == 1
+    tab.point_at(css("dialog"), -20, 20)
+    tab.pointer_down()
+    tab.pointer_up()
+    expect (tab.count(css("dialog")) == 1) == stays
+    if stays { tab.click("Cancel") }
+  }
+}
 
 test "saving a clue doesn't erase the source that another tab has given it" {
   (first, second) = (open_tab("/"), open_tab("/"))

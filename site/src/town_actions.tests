@@ -82,6 +82,41 @@ test "a file with a misspelled field is refused by that field's name" {
   expect tab.stored(:unsent, "town") is none
 }
 
+test "a file's flaws are named one at a time, and it opens once the last is mended" {
+  set_time_limit(3m)
+  tab = open_tab("/")
+  choose_from_menu(tab, "Download this town")
+  flaws = [
+    (
+      `"name":"Copperwick"`,
+      `"name":"Copperwick","notes":""`,
+      "has a field called “notes” that this page doesn’t know",
+    ),
+    (
+      `"buildings"`,
+      `"gone_by":1899,"buildings"`,
+      "has everything lost gone before the period’s last year",
+    ),
+    (
+      `"id":7,"subject":6`,
+      `"id":7,"subject":-6`,
+      "has Savings Bank come down in clue 7, though it isn’t lost",
+    ),
+    (`"name":"Station"`, `"name":""`, "has a building with no name"),
+  ]
+  var text = tab.downloads()[0].text()
+  for (sound, flawed, _) in flaws { text = text.replace(sound, flawed) }
+  for (sound, flawed, reason) in flaws {
+    open_file(tab, text)
+    expect messages(tab).has("That file {reason}, so nothing has changed.")
+    tab.click("Cancel")
+    text = text.replace(flawed, sound)
+  }
+
+  open_file(tab, text)
+  expect tab.count(css("dialog")) == 0
+}
+
 test "a file still opens without the fields that may be left out" {
   set_time_limit(2m)
   var text = json.encode(sample.copperwick()).replace(`,"is_lost":false`, "")

@@ -1,7 +1,7 @@
 import test_tabs { BrowserTab, css, open_tab }
 import ./opening { tab_with }
 import ./reading { messages, plot }
-import ./steps { choose_from_menu }
+import ./steps { choose_from_menu, take_steps, toggle_lost }
 import ./towns { inn, town_with }
 
 with test_tabs
@@ -89,4 +89,30 @@ test "the year by which everything lost was gone follows the period, unless it's
   tab.type("Everything lost was gone by", "")
   tab.click("Save")
   expect tab.texts(css("#nameplate-3 .years")) == ["built 1800–1971", "came down 1800–1971"]
+}
+
+test "mistakes are named from the top of the form down, and a new town has its own fields" {
+  set_time_limit(2m)
+  tab = open_tab("/")
+  toggle_lost(tab, "Heron Inn")
+  choose_from_menu(tab, "Name and period…")
+  for (steps, reason) in [
+    (
+      "Name of the town=; Nothing was built before=1950; Everything lost was gone by=1800",
+      "Give the town a name.",
+    ),
+    ("Name of the town=Copperwick", "Put the earlier year first."),
+    ("Nothing was built before=1790", "“Everything lost was gone by” can’t be earlier than 1900."),
+  ] {
+    take_steps(tab, "{steps}; Save")
+    expect tab.texts(css("dialog .danger")) == [reason]
+  }
+
+  tab.click("Cancel")
+  choose_from_menu(tab, "Start your own town…")
+  expect tab.value("Nothing was built before") == "1750"
+  expect tab.value("Everything was standing by") == "1950"
+  expect tab.count(css("dialog input")) == 3
+  expect tab.texts(css("dialog .warning"))
+    == ["This replaces Copperwick. To keep it for good, download it first."]
 }
