@@ -12,10 +12,10 @@ import ./gazetteer { Gazetteer }
 import ./masthead { Masthead }
 import ./messages { WithMessages }
 import ./notebook
+import ./saving
 import ./stage { Stage }
 import ./street_form { StreetForm }
 import ./town_forms { FileForm, TownForm }
-import ./unreadable
 
 type Shortcut = undo | redo
 
@@ -38,7 +38,7 @@ view Page() {
   <div on.keydown={press(event)}>
     <Masthead/>
     <main>
-      for text in unreadable.texts { <UnreadableTown text={text}/> }
+      for text in saving.unreadable { <UnreadableTown text={text}/> }
       <Stage/>
       <div class="desk">
         if attention.dispute is some(dispute) { <Contradiction dispute={dispute}/> }
@@ -60,8 +60,8 @@ view UnreadableTown(text: Str) {
     <p>
       "The town that was saved in this browser couldn’t be read, so the example took its place. To keep what was saved, download it before you dismiss this."
     </p>
-    <button class="small" on.click={unreadable.download(text)}>"Download what was saved"</button>
-    <button class="small ghost" on.click={unreadable.dismiss(text)}>"Dismiss this warning"</button>
+    <button class="small" on.click={saving.download_unreadable(text)}>"Download what was saved"</button>
+    <button class="small ghost" on.click={saving.dismiss_unreadable(text)}>"Dismiss this warning"</button>
   </div>
 }
 

@@ -16,7 +16,7 @@ pub live is_example = notebook.town == sample.copperwick()
 // Whether replacing the open town would lose something that the person has entered.
 pub live has_own_work = not notebook.buildings.is_empty() and not @is_example
 
-pub live warning =
+pub live replacement_warning =
   "This replaces {isolated(notebook.town.name)}. To keep it for good, download it first."
 
 pub fn switch_to(other: Town) {
@@ -30,7 +30,7 @@ pub action open_example() {
   skip if running
 
   if @has_own_work
-      and not await dialog.confirm("Open the example?", detail: @warning, accept: "Replace") {
+      and not await dialog.confirm("Open the example?", detail: @replacement_warning, accept: "Replace") {
     return
   }
 
@@ -44,17 +44,6 @@ pub fn download() {
   }
 
   Files.download(File([text], "{notebook.town.name}.json"))
-}
-
-// Each change that isn't saved brings a fresh warning, which goes when the task is stopped.
-task warn_of_unsaved_work {
-  run while notebook.is_unsaved
-  restart on notebook.town
-
-  text = "Your changes couldn't be saved on this device."
-  while await toasts.show_with_button(text, "Download town", kind: :warning, duration: 0s) {
-    download()
-  }
 }
 
 pub action open_file(file: File) {

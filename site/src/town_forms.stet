@@ -99,5 +99,5 @@ pub view FileForm() {
 }
 
 view ReplacementWarning() {
-  if town_actions.has_own_work { <p class="alert warning">{town_actions.warning}</p> }
+  if town_actions.has_own_work { <p class="alert warning">{town_actions.replacement_warning}</p> }
 }
