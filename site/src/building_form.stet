@@ -1,14 +1,10 @@
 // Adds a building, or changes one.
 import unicode
-import widgets/toasts
-import ./attention
+import ./building_actions
 import ./checks
-import ./clues { fall_of }
-import ./direction { isolated }
 import ./editing
 import ./facade { Portrait }
 import ./form_dialog { FormDialog }
-import ./impact
 import ./notebook
 import ./town { Building, Kind }
 
@@ -27,10 +23,7 @@ pub view BuildingForm(existing: Building? = none) {
   }
 
   live is_unticked = existing?.is_lost == true and not @is_lost
-  live clues_at_stake = match existing {
-    some(building) => notebook.town.clues.count(clue => clue.is_about(fall_of(building.id)))
-    none => 0
-  }
+  live clues_at_stake = existing.map(it => building_actions.clues_about_fall(it.id)) else 0
 
   // Ticking moves no year of building, so these can't come to mean that it may have gone instead.
   live absences = match existing {
@@ -49,13 +42,12 @@ pub view BuildingForm(existing: Building? = none) {
     id = existing?.id else notebook.town.new_building_id()
     building = Building { id, name: unicode.trim(@name), kind: @kind, is_lost: @is_lost }
     editing.close()
-    if @is_unticked {
-      toasts.show(unticking_report(isolated(building.name), @clues_at_stake))
-    }
+    building_actions.save(building)
+  }
 
-    moved = notebook.change(town => town.put_building(building))
-    if not moved.is_empty() { toasts.show(impact.summary(moved)) }
-    attention.select(id)
+  fn delete() {
+    editing.close()
+    building_actions.delete(existing else return)
   }
 
   <FormDialog
@@ -64,7 +56,7 @@ pub view BuildingForm(existing: Building? = none) {
     problem={@problem}
     can_delete={existing is not none}
     on.save={save()}
-    on.delete={if existing is some(building) { delete(building) }}
+    on.delete={delete()}
   >
     <label>
       "Name"
@@ -106,19 +98,4 @@ pub view BuildingForm(existing: Building? = none) {
       </div>
     </fieldset>
   </FormDialog>
-}
-
-fn unticking_report(name: Str, deleted: Int) -> Text {
-  if deleted == 0 { return "{name} is no longer lost. No clues were deleted." }
-  "Deleted {deleted.with_noun("clue", "clues")} about {name}’s coming down or its site. You can undo that."
-}
-
-fn delete(building: Building) {
-  count = notebook.town.clues.count(clue => clue.mentions(building.id))
-  also = if count == 0 { "" } else { " and its {count.with_noun("clue", "clues")}" }
-  toasts.show("Deleted {isolated(building.name)}{also}. You can undo that.")
-  editing.close()
-  attention.select(none)
-  moved = notebook.change(town => town.remove_building(building.id))
-  if not moved.is_empty() { toasts.show(impact.summary(moved)) }
 }

@@ -1,5 +1,6 @@
 // The town that's open, what follows from its clues, and the changes that can be undone.
 import extra/undo { History }
+import widgets/toasts
 import ./dated
 import ./findings { review }
 import ./impact { Shift }
@@ -23,6 +24,12 @@ pub fn change(make_change: fn(edit Town)) -> List<Shift> {
   @history.record(@town)
   saving.save(changed)
   impact.shifts(before, @buildings)
+}
+
+// Says which dates the change moved, and says nothing if none did.
+pub fn change_and_report(make_change: fn(edit Town)) {
+  moved = change(make_change)
+  if not moved.is_empty() { toasts.show(impact.summary(moved)) }
 }
 
 pub fn go_back() {

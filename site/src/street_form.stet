@@ -1,11 +1,10 @@
 // Puts the buildings in the order that they have along the real street.
 import extra/sortable { Sortable }
 import widgets/dialog
+import ./building_actions
 import ./editing
 import ./facade { Portrait }
 import ./notebook
-
-fn move(from: Size, to: Size) { _ = notebook.change(town => town.move_building(from, to)) }
 
 pub view StreetForm() {
   <dialog.Dialog class="form-dialog" aria-label="Rearrange the street" on.close={editing.close()}>
@@ -20,7 +19,7 @@ pub view StreetForm() {
           id={it => it.id}
           name={it => it.name}
           label="The street"
-          on.move={move(value.from.index, value.to.index)}
+          on.move={building_actions.move(value.from.index, value.to.index)}
         >
           view row(building) {
             <span class="lot"><Portrait kind={building.kind} place={:form}/>{building.name}</span>

@@ -1,9 +1,11 @@
-// Swaps the whole town for another, and moves towns to and from files.
+// What can be done to the town as a whole: changing its name and period, swapping it for another,
+// and moving it to and from a file.
 import browser
 import widgets/dialog
 import widgets/toasts
 import ./attention
 import ./checks
+import ./clues { Period, Year }
 import ./direction { isolated }
 import ./editing
 import ./notebook
@@ -18,6 +20,13 @@ pub live has_own_work = not notebook.buildings.is_empty() and not @is_example
 
 pub live replacement_warning =
   "This replaces {isolated(notebook.town.name)}. To keep it for good, download it first."
+
+pub fn set_name_and_period(name: Str, period: Period, gone_by: Year?) {
+  notebook.change_and_report(town => {
+    town.name = name
+    town.set_period(period, gone_by)
+  })
+}
 
 pub fn switch_to(other: Town) {
   editing.close()

@@ -2,12 +2,10 @@
 import unicode
 import uploads
 import widgets/dialog
-import widgets/toasts
 import ./checks
 import ./clue_draft { read_gone_by, read_period }
 import ./editing
 import ./form_dialog { FormDialog, NumberField }
-import ./impact
 import ./notebook
 import ./town { Town }
 import ./town_actions
@@ -37,12 +35,7 @@ pub view TownForm(is_new: Bool) {
     trimmed: Text = unicode.trim(@name)
     if is_new { return town_actions.switch_to(Town(trimmed, period)) }
     editing.close()
-    moved = notebook.change(town => {
-      town.name = copy trimmed
-      town.set_period(period, last_fall)
-    })
-
-    if not moved.is_empty() { toasts.show(impact.summary(moved)) }
+    town_actions.set_name_and_period(trimmed, period, last_fall)
   }
 
   <FormDialog
@@ -99,5 +92,7 @@ pub view FileForm() {
 }
 
 view ReplacementWarning() {
-  if town_actions.has_own_work { <p class="alert warning">{town_actions.replacement_warning}</p> }
+  if town_actions.has_own_work {
+    <p class="alert warning">{town_actions.replacement_warning}</p>
+  }
 }
