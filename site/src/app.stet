@@ -15,7 +15,7 @@ import ./notebook
 import ./saving
 import ./stage { Stage }
 import ./street_form { StreetForm }
-import ./town_forms { FileForm, TownForm }
+import ./town_forms { FileForm, NewTownForm, TownForm }
 
 type Shortcut = undo | redo
 
@@ -60,15 +60,19 @@ view UnreadableTown(text: Str) {
     <p>
       "The town that was saved in this browser couldn’t be read, so the example took its place. To keep what was saved, download it before you dismiss this."
     </p>
-    <button class="small" on.click={saving.download_unreadable(text)}>"Download what was saved"</button>
-    <button class="small ghost" on.click={saving.dismiss_unreadable(text)}>"Dismiss this warning"</button>
+    <button class="small" on.click={saving.download_unreadable(text)}>
+      "Download what was saved"
+    </button>
+    <button class="small ghost" on.click={saving.dismiss_unreadable(text)}>
+      "Dismiss this warning"
+    </button>
   </div>
 }
 
 view OpenForm(form: editing.Form) {
   match form {
-    :new_town => <TownForm key="new" is_new={true}/>
-    :town => <TownForm key="open" is_new={false}/>
+    :new_town => <NewTownForm/>
+    :town => <TownForm/>
     :street => <StreetForm/>
     :file => <FileForm/>
     :new_clue => <ClueForm/>

@@ -1,8 +1,9 @@
 // A clue as it stands in the form, where it may be half finished.
 import unicode
 import ./choice { Choice, choose }
-import ./clues { Clue, Delay, Date, Fact, Id, Period, Year, Years, building_of, fall_of, is_fall }
+import ./clues { Clue, Delay, Date, Fact, Id, Years, building_of, fall_of, is_fall }
 import ./town { Town, has_all_of, is_lost }
+import ./typing { Mistake, read_period, read_year, read_years }
 import ./wording
 
 pub table Topic | label: Str {
@@ -49,8 +50,6 @@ pub data ClueDraft {
   last_year: Text = "",
   source: Text = "",
 }
-
-pub data Mistake { message: Text }
 
 // The clue that the form saves, which is a new one unless `existing` is being edited.
 pub fn ClueDraft.to_clue(self, town: Town, existing: Clue?) -> Clue {
@@ -174,35 +173,6 @@ fn ClueDraft.read_delay(self) -> Delay {
   }
 
   Delay { least, most }
-}
-
-pub fn read_period(first_text: Str, last_text: Str) -> Period {
-  (first, last) = (read_year(first_text), read_year(last_text))
-  if last < first { fail Mistake { message: "Put the earlier year first." } }
-  Period { first, last }
-}
-
-// A blank stands for the period's last year, whatever that's later changed to.
-pub fn read_gone_by(text: Str, period: Period) -> Year? {
-  claim if succeeds { (result else period.last) >= period.last }
-
-  if text.is_blank() { return none }
-  year = read_year(text)
-  if year < period.last {
-    fail Mistake { message: "“Everything lost was gone by” can’t be earlier than {period.last}." }
-  }
-
-  year
-}
-
-fn read_year(text: Str) -> Year {
-  if text.trim().to_int() is some(number) and Year.of(number) is some(year) { return year }
-  fail Mistake { message: "Enter a year from 1 to 9999, such as 1850." }
-}
-
-fn read_years(text: Str) -> Years {
-  if text.trim().to_int() is some(number) and Years.of(number) is some(years) { return years }
-  fail Mistake { message: "Enter a whole number of years up to 9999, such as 5." }
 }
 
 // Empties each field whose building is no longer in the town.

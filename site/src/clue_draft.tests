@@ -1,3 +1,4 @@
+import ./clues { Period, Year }
 import ./towns { bank, chapel, inn, town_with, town_with_largest_ids }
 import ./wording
 

@@ -9,11 +9,10 @@ import ./form_dialog { FormDialog, NumberField }
 import ./impact
 import ./notebook
 import ./town { Town, is_lost }
+import ./typing { Reading }
 import ./wording { span }
 
-type Reading = finished(Clue) | unfinished(Text)
-
-fn read_draft(draft: ClueDraft, town: Town, existing: Clue?) -> Reading {
+fn read_draft(draft: ClueDraft, town: Town, existing: Clue?) -> Reading<Clue> {
   clue = draft.to_clue(town, existing) catch mistake { return :unfinished(mistake.message) }
   :finished(clue)
 }
@@ -50,7 +49,7 @@ pub view ClueForm(existing: Clue? = none) {
   <FormDialog
     title={existing.map(clue => "Edit clue {clue.id}") else "Add a clue"}
     stored={existing.map(clue => (clue.subject, clue.fact, clue.source))}
-    problem={if @reading is :unfinished(why) { why } else { none }}
+    problem={@reading.problem()}
     can_delete={existing is not none}
     on.save={save()}
     on.delete={delete()}

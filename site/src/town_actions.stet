@@ -5,12 +5,12 @@ import widgets/dialog
 import widgets/toasts
 import ./attention
 import ./checks
-import ./clues { Period, Year }
 import ./direction { isolated }
 import ./editing
 import ./notebook
 import ./sample
 import ./town { Town }
+import ./town_draft { Outline }
 import ./viewing
 
 pub live is_example = notebook.town == sample.copperwick()
@@ -21,10 +21,10 @@ pub live has_own_work = not notebook.buildings.is_empty() and not @is_example
 pub live replacement_warning =
   "This replaces {isolated(notebook.town.name)}. To keep it for good, download it first."
 
-pub fn set_name_and_period(name: Str, period: Period, gone_by: Year?) {
+pub fn set_outline(outline: Outline) {
   notebook.change_and_report(town => {
-    town.name = name
-    town.set_period(period, gone_by)
+    town.name = copy outline.name
+    town.set_period(outline.period, outline.gone_by)
   })
 }
 
@@ -39,7 +39,11 @@ pub action open_example() {
   skip if running
 
   if @has_own_work
-      and not await dialog.confirm("Open the example?", detail: @replacement_warning, accept: "Replace") {
+      and not await dialog.confirm(
+        "Open the example?",
+        detail: @replacement_warning,
+        accept: "Replace",
+      ) {
     return
   }
 

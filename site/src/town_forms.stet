@@ -1,72 +1,80 @@
 // The dialogs that are about the town as a whole.
-import unicode
 import uploads
 import widgets/dialog
-import ./checks
-import ./clue_draft { read_gone_by, read_period }
 import ./editing
 import ./form_dialog { FormDialog, NumberField }
 import ./notebook
 import ./town { Town }
 import ./town_actions
+import ./town_draft { Outline, TownDraft }
+import ./typing { Reading }
 
-fn problem_with(name: Str, first: Str, last: Str, gone_by: Str) -> Text? {
-  if checks.is_blank(name) { return "Give the town a name." }
-  _ = read_gone_by(gone_by, read_period(first, last)) catch mistake { return mistake.message }
-  none
+fn read_draft(draft: TownDraft) -> Reading<Outline> {
+  outline = draft.to_outline() catch mistake { return :unfinished(mistake.message) }
+  :finished(outline)
 }
 
-pub view TownForm(is_new: Bool) {
-  var name: Text = if is_new { "" } else { notebook.town.name }
-  var first = if is_new { "1750" } else { "{notebook.town.period.first}" }
-  var last = if is_new { "1950" } else { "{notebook.town.period.last}" }
-  var gone_by = if not is_new and notebook.town.gone_by is some(year) { "{year}" } else { "" }
+pub view NewTownForm() {
+  var draft = TownDraft {}
 
-  // What's lost may have gone by the period's last year.
-  live last_label = if not is_new and notebook.town.has_losses() {
-    "Everything was built by"
-  } else {
-    "Everything was standing by"
-  }
+  live reading = read_draft(@draft)
 
   fn save() {
-    period = read_period(@first, @last) catch _ { return }
-    last_fall = read_gone_by(@gone_by, period) catch _ { return }
-    trimmed: Text = unicode.trim(@name)
-    if is_new { return town_actions.switch_to(Town(trimmed, period)) }
+    :finished(outline) = copy @reading else return
+    town_actions.switch_to(Town(outline.name, outline.period))
+  }
+
+  // It edits nothing, so no other tab's change can put it out of date.
+  nothing: TownDraft? = none
+
+  <FormDialog
+    title="Start your own town"
+    stored={nothing}
+    problem={@reading.problem()}
+    on.save={save()}
+  >
+    <NameAndPeriod draft={edit @draft} has_losses={false}/>
+    <ReplacementWarning/>
+  </FormDialog>
+}
+
+pub view TownForm() {
+  var draft = town_draft.of_town(notebook.town)
+
+  live reading = read_draft(@draft)
+
+  fn save() {
+    :finished(outline) = copy @reading else return
     editing.close()
-    town_actions.set_name_and_period(trimmed, period, last_fall)
+    town_actions.set_outline(outline)
   }
 
   <FormDialog
-    title={if is_new { "Start your own town" } else { "Name and period" }}
-    stored={
-      if is_new {
-        none
-      } else {
-        some((notebook.town.name, notebook.town.period, notebook.town.gone_by))
-      }
-    }
-    problem={problem_with(@name, @first, @last, @gone_by)}
+    title="Name and period"
+    stored={some(town_draft.of_town(notebook.town))}
+    problem={@reading.problem()}
     on.save={save()}
   >
-    <label>"Name of the town" <input value={edit @name} autocomplete="off" autofocus/></label>
-    <div class="side-by-side">
-      <NumberField label="Nothing was built before" text={edit @first}/>
-      <NumberField label={@last_label} text={edit @last}/>
-    </div>
+    <NameAndPeriod draft={edit @draft} has_losses={notebook.town.has_losses()}/>
+    <NumberField label="Everything lost was gone by" text={edit @draft.gone_by} hint={@draft.last}/>
     <p class="hint">
-      "These two years count as clues about every building, so if in doubt, set them wide."
+      "This counts as a clue about every building that’s no longer standing. Left blank, it’s the period’s last year."
     </p>
-    if is_new {
-      <ReplacementWarning/>
-    } else {
-      <NumberField label="Everything lost was gone by" text={edit @gone_by} hint={@last}/>
-      <p class="hint">
-        "This counts as a clue about every building that’s no longer standing. Left blank, it’s the period’s last year."
-      </p>
-    }
   </FormDialog>
+}
+
+view NameAndPeriod(edit draft: TownDraft, has_losses: Bool) {
+  // What's lost may have gone by the period's last year.
+  last_label = if has_losses { "Everything was built by" } else { "Everything was standing by" }
+
+  <label>"Name of the town" <input value={edit @draft.name} autocomplete="off" autofocus/></label>
+  <div class="side-by-side">
+    <NumberField label="Nothing was built before" text={edit @draft.first}/>
+    <NumberField label={last_label} text={edit @draft.last}/>
+  </div>
+  <p class="hint">
+    "These two years count as clues about every building, so if in doubt, set them wide."
+  </p>
 }
 
 fn open_first(files: [File]) { town_actions.open_file(files.first() else return) }
