@@ -1,4 +1,4 @@
-// The frame that all the forms share.
+// The frames of the forms: one for those with fields to save, and one for those that act at once.
 import widgets/dialog
 import ./editing
 
@@ -48,6 +48,23 @@ pub view FormDialog<T: Copy + Equal + Owned>(
       </footer>
     </form>
   </dialog.AlertDialog>
+}
+
+// There's nothing in it to lose, so a click outside closes it, as its one button does.
+pub view InstantDialog(title: Str, button: Str, is_primary: Bool = false, children: view()) {
+  <dialog.Dialog class="form-dialog" aria-label={title} on.close={editing.close()}>
+    <div class="stack">
+      <div class="fields">
+        <h2>{title}</h2>
+        children()
+      </div>
+      <footer class="row">
+        <button type="button" class.primary={is_primary} on.click={editing.close()}>
+          {button}
+        </button>
+      </footer>
+    </div>
+  </dialog.Dialog>
 }
 
 // It keeps the text as typed, so that the form can tell a blank from a mistake.

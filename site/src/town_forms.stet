@@ -1,8 +1,7 @@
 // The dialogs that are about the town as a whole.
 import uploads
-import widgets/dialog
 import ./editing
-import ./form_dialog { FormDialog, NumberField }
+import ./form_dialog { FormDialog, InstantDialog, NumberField }
 import ./notebook
 import ./town { Town }
 import ./town_actions
@@ -80,23 +79,15 @@ view NameAndPeriod(edit draft: TownDraft, has_losses: Bool) {
 fn open_first(files: [File]) { town_actions.open_file(files.first() else return) }
 
 pub view FileForm() {
-  <dialog.Dialog class="form-dialog" aria-label="Open a town" on.close={editing.close()}>
-    <div class="stack">
-      <div class="fields">
-        <h2>"Open a town"</h2>
-        <ReplacementWarning/>
-        <uploads.DropZone class="empty" on.files={open_first(value)}>
-          <p>"Drop a file here that was downloaded from this page."</p>
-          <uploads.FileButton accept=".json" multiple={false} on.files={open_first(value)}>
-            "Choose a file"
-          </uploads.FileButton>
-        </uploads.DropZone>
-      </div>
-      <footer class="row">
-        <button type="button" on.click={editing.close()}>"Cancel"</button>
-      </footer>
-    </div>
-  </dialog.Dialog>
+  <InstantDialog title="Open a town" button="Cancel">
+    <ReplacementWarning/>
+    <uploads.DropZone class="empty" on.files={open_first(value)}>
+      <p>"Drop a file here that was downloaded from this page."</p>
+      <uploads.FileButton accept=".json" multiple={false} on.files={open_first(value)}>
+        "Choose a file"
+      </uploads.FileButton>
+    </uploads.DropZone>
+  </InstantDialog>
 }
 
 view ReplacementWarning() {
