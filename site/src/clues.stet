@@ -35,6 +35,9 @@ pub type Fact =
   | not_standing_in(Year)
 
 // A clue that's set aside stays in the notebook, but has no say in the dates.
+//
+// A new field here or in Period or Delay, or a new kind of Fact, also goes in `held_by` in
+// refusal.stet, and in `full_file` in town_file.tests.
 pub data Clue {
   key id: Id,
   subject: Date,

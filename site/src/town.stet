@@ -16,11 +16,16 @@ pub type Kind =
   | station
   | observatory
 
+// A new field also goes in `held_by` in refusal.stet, and in `full_file` in town_file.tests.
 pub data Building { key id: Id, name: Text, kind: Kind, is_lost: Bool = false }
 
 // Every building went up within `period`, and the lost ones came down by `gone_by`, which is none
 // if it was left blank. The buildings are in their order along the street, and the clues from the
 // oldest to the newest.
+//
+// The fields' names are those in a file, and in the browser's storage. A new one also goes in
+// `held_by` in refusal.stet, in `Contents` there if a claim is about it, and in `full_file` in
+// town_file.tests.
 pub type Town {
   pub name: Text,
   pub readonly period: Period,

@@ -4,13 +4,15 @@ import browser
 import widgets/dialog
 import widgets/toasts
 import ./attention
-import ./checks
+import ./checks { Flaw }
 import ./direction { isolated }
 import ./editing
 import ./notebook
+import ./refusal { Refusal }
 import ./sample
 import ./town { Town }
 import ./town_draft { Outline }
+import ./town_file
 import ./viewing
 
 pub live is_example = notebook.town == sample.copperwick()
@@ -51,8 +53,8 @@ pub action open_example() {
 }
 
 pub fn download() {
-  text = checks.write_town(notebook.town) catch flaw {
-    why = "The file wouldn’t open again, since it {describe(flaw)}."
+  text = town_file.write_town(notebook.town) catch flaw {
+    why = "The file wouldn’t open again, since it {describe_flaw(flaw)}."
     return toasts.show("{why} Mend that, and then download it.", kind: :error)
   }
 
@@ -63,24 +65,33 @@ pub action open_file(file: File) {
   queue if running
 
   text = await Files.read_text(file)
-  town = checks.read_town(text else "") catch flaw {
-    return toasts.show("That file {describe(flaw)}, so nothing has changed.", kind: :error)
+  town = town_file.read_town(text else "") catch reason {
+    return toasts.show(
+      "That file {describe_refusal(reason)}, so nothing has changed.",
+      kind: :error,
+    )
   }
 
   switch_to(town)
 }
 
-fn describe(flaw: checks.Flaw) -> Text {
-  match flaw {
+fn describe_refusal(reason: Refusal) -> Text {
+  match reason {
     :not_a_town => "isn’t a town from this page"
     :unknown_field(name) => "has a field called “{isolated(name)}” that this page doesn’t know"
+    :gone_too_soon => "has everything lost gone before the period’s last year"
+    :not_lost(clue, name) => "has {isolated(name)} come down in clue {clue}, though it isn’t lost"
+    :unsound(flaw) => describe_flaw(flaw)
+  }
+}
+
+fn describe_flaw(flaw: Flaw) -> Text {
+  match flaw {
     :nameless_town => "has a town with no name"
     :nameless_building => "has a building with no name"
     :repeated_name(name) => "has two buildings called {isolated(name)}"
     :self_comparison(clue) => "compares a building with itself in clue {clue}"
     :same_fall_twice(clue) => "compares a building’s coming down with itself in clue {clue}"
     :own_site(clue) => "puts a building on its own site in clue {clue}"
-    :not_lost(clue, name) => "has {isolated(name)} come down in clue {clue}, though it isn’t lost"
-    :gone_too_soon => "has everything lost gone before the period’s last year"
   }
 }

@@ -1,4 +1,4 @@
-import ./clues { Date, Delay, Fact }
+import ./clues { Date, Delay, Fact, Period, fall_of }
 import ./sample
 import ./towns { bank, chapel, inn, town_with, town_with_largest_ids }
 
@@ -22,22 +22,22 @@ test "a file from before buildings could be lost opens with nothing lost" {
 test "a file with a blank name is refused" {
   text = json.encode(town_with([]))
   blank = each("", "  ", "\u{a0}\u{feff}")
-  expect read_town(text.replace("Testbury", blank)) fails Flaw.nameless_town
-  expect read_town(text.replace("Inn", blank)) fails Flaw.nameless_building
+  expect read_town(text.replace("Testbury", blank)) fails Refusal.unsound(:nameless_town)
+  expect read_town(text.replace("Inn", blank)) fails Refusal.unsound(:nameless_building)
 }
 
 test "a file with a repeated name is refused, however that's typed" {
   text = json.encode(town_with([])).replace("Chapel", "Café")
   expect read_town(
     text.replace("Inn", each("Café", " CAFÉ ", "Cafe\u{301}"))
-  ) fails Flaw.repeated_name("Café")
+  ) fails Refusal.unsound(:repeated_name("Café"))
   expect read_town(text.replace("Inn", "Cafe")) succeeds
 }
 
 test "a file with a clue that compares a building with itself is refused" {
   fact = each(Fact.after(bank, Delay {}), Fact.before(bank, Delay {}), Fact.within(bank, 3))
   town = town_with([(chapel, fact), (bank, fact)])
-  expect read_town(json.encode(town)) fails Flaw.self_comparison(2)
+  expect read_town(json.encode(town)) fails Refusal.unsound(:self_comparison(2))
 }
 
 test "a file that needs a building to be lost is refused unless it is" {
@@ -50,16 +50,20 @@ test "a file that needs a building to be lost is refused unless it is" {
   town = town_with([(inn, :standing_in(1820)), saying], lost: [inn], gone_by: 1950)
   text = json.encode(town)
   expect read_town(text) == town
-  expect read_town(text.replace(`"is_lost":true`, `"is_lost":false`)) fails Flaw.not_lost(2, "Inn")
+  expect read_town(text.replace(`"is_lost":true`, `"is_lost":false`)) fails Refusal.not_lost(
+    2,
+    "Inn",
+  )
 }
 
 test "a file can't have a building's fall standing in a year, or built on a site" {
   fact = each(Fact.standing_in(1850), Fact.on_site_of(inn))
   text = json.encode(town_with([(bank, fact)], lost: [bank, inn]))
-  expect read_town(text.replace(`"subject":2`, `"subject":-2`)) fails Flaw.not_a_town
+  expect read_town(text.replace(`"subject":2`, `"subject":-2`)) fails Refusal.not_a_town
 }
 
-// A file with every kind of clue, and every field that a file can have.
+// A file with every kind of clue, and every field that a file can have. The tests that use it fail
+// if `held_by` in refusal.stet lacks one of them.
 fn full_file() -> Text {
   delay = Delay { least: 2, most: 9 }
   facts: List<Fact> = [
@@ -95,7 +99,7 @@ test "a field that no file has is refused by name, wherever it is and whatever i
 ) {
   if full_file().contains("{json.quote(name)}:") { return }
   for file in with_field(name, value.tree().json()) {
-    expect read_town(file) fails Flaw.unknown_field(name)
+    expect read_town(file) fails Refusal.unknown_field(name)
   }
 }
 
@@ -118,7 +122,7 @@ test "any field that's misspelled is named, even if the town can't do without it
   for at in 0..file.size {
     if not file[at..].starts_with(`":`) { continue }
     name = file[..at].cut_last('"').1 else never
-    expect read_town("{file[..at]}z{file[at..]}") fails Flaw.unknown_field("{name}z")
+    expect read_town("{file[..at]}z{file[at..]}") fails Refusal.unknown_field("{name}z")
   }
 }
 
