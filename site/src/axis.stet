@@ -1,7 +1,8 @@
 // The run of years that the slider and the timeline share.
-import ./clues { Period, Year }
+import ./clues { Period }
 import ./presence { years_to_green }
 import ./ranges { Range }
+import ./town { Town }
 
 // The room at each side, in pixels. scrubber.css leaves the same.
 const margin = 36.0
@@ -10,9 +11,9 @@ pub data Axis { first: Int, last: Int, width: F64 }
 
 // It starts before anything can have been built, and ends when every roof has to be green and
 // everything lost has to be gone.
-pub fn Axis.new(period: Period, width: F64, gone_by: Year? = none) -> Axis {
-  last = max(period.last + years_to_green, (gone_by else period.last) + 1)
-  Axis { first: period.first - 1, last, width }
+pub fn Axis.new(town: Town, width: F64) -> Axis {
+  last = max(town.period.last + years_to_green, town.effective_gone_by() + 1)
+  Axis { first: town.period.first - 1, last, width }
 }
 
 pub fn Axis.pixels_per_year(self) -> F64 { (@width - 2.0 * margin) / F64(@last - @first) }
@@ -32,5 +33,5 @@ pub fn Axis.ticks(self) -> List<Int> {
   ticks
 }
 
-expect Axis(Period { first: 1790, last: 1870 }, 400.0).ticks()
+expect Axis(Town("Any", Period { first: 1790, last: 1870 }), 400.0).ticks()
   == [1800, 1820, 1840, 1860, 1880, 1900]

@@ -5,13 +5,13 @@ import ./links { Link }
 import ./ranges { Range }
 import ./town { Kind, Town }
 
-// `range` is when it was built, and `fall` when it came down, if it's lost. A building is disputed
+// `built` is when it went up, and `fall` when it came down, if it's lost. A building is disputed
 // if a clue in dispute names it, and so is left out of its ranges.
 pub data Dated {
   key id: Id,
   name: Text,
   kind: Kind,
-  range: Range,
+  built: Range,
   fall: Range? = none,
   is_disputed: Bool,
 }
@@ -21,7 +21,7 @@ pub fn along_street(town: Town, found: Findings) -> List<Dated> {
     id: it.id,
     name: it.name,
     kind: it.kind,
-    range: found.ranges.of_date(it.id),
+    built: found.ranges.of_date(it.id),
     fall: if it.is_lost { found.ranges.of_date(fall_of(it.id)) } else { none },
     is_disputed: not found.disputes_about(it.id).is_empty(),
   })
@@ -52,10 +52,10 @@ pub fn cited_clues(buildings: [Dated], found: Findings) -> Set<Id> {
 pub fn by_age(buildings: [Dated]) -> List<Dated> {
   claim is_permutation(result, buildings)
   claim every j in 0..result.size {
-    every i in 0..j { not is_older(result[j].range, result[i].range) }
+    every i in 0..j { not is_older(result[j].built, result[i].built) }
   }
 
-  buildings.sorted_by(it => it.range.earliest + it.range.latest)
+  buildings.sorted_by(it => it.built.earliest + it.built.latest)
 }
 
 spec fn is_older(one: Range, other: Range) -> Bool {

@@ -32,14 +32,14 @@ pub view Dossier() {
 
 view Overview() {
   <div class="overview">
-    if notebook.buildings.max_by(it => it.range.size()) is some(vaguest) {
+    if notebook.buildings.max_by(it => it.built.size()) is some(vaguest) {
       <Portrait kind={vaguest.kind} place={:dossier}/>
       <p>"Pick any building, in the picture or the table, to follow the clues that date it."</p>
-      if vaguest.range.size() > 1 {
+      if vaguest.built.size() > 1 {
         <p id="vaguest">
           "The biggest mystery is "
           <button class="link" on.click={attention.select(vaguest.id)}>{vaguest.name}</button>
-          ", which could date from any of {vaguest.range.size()} years."
+          ", which could date from any of {vaguest.built.size()} years."
         </p>
       }
     } else {
@@ -60,10 +60,10 @@ view Case(building: Dated) {
     <div>
       <h3>{building.name}</h3>
       if building.fall is some(fall) {
-        <p id="verdict">"Built " <Verdict range={building.range}/></p>
+        <p id="verdict">"Built " <Verdict range={building.built}/></p>
         <p id="verdict-fall">"Came down " <Verdict range={fall}/></p>
       } else {
-        <p id="verdict"><Verdict range={building.range}/></p>
+        <p id="verdict"><Verdict range={building.built}/></p>
       }
       <button
         class="small"
@@ -77,7 +77,7 @@ view Case(building: Dated) {
   for dispute in notebook.findings.disputes_about(building.id) key dispute.clue.id {
     <LeftOut clue={dispute.clue.id}/>
   }
-  <Ends id="why" date={building.id} range={building.range} verb={building.fall.map(_ => "Built")}/>
+  <Ends id="why" date={building.id} range={building.built} verb={building.fall.map(_ => "Built")}/>
   if building.fall is some(fall) {
     <Ends id="why-fall" date={fall_of(building.id)} range={fall} verb="Came down"/>
   }

@@ -29,7 +29,7 @@ fn entry_for(building: Dated) -> Entry {
   Entry {
     id: building.id,
     name: building.name,
-    built: building.range,
+    built: building.built,
     fall: building.fall,
     green,
     green_by: green?.latest,

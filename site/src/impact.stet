@@ -20,7 +20,7 @@ pub fn shifts(before: [Dated], after: [Dated]) -> List<Shift> {
 
   claim every now in after {
     if before.first_where(it => it.id == now.id) is some(was) {
-      (if was.range != now.range { result.any(shift => shift.date == now.id) })
+      (if was.built != now.built { result.any(shift => shift.date == now.id) })
         and if was.fall is not none and now.fall is not none and was.fall != now.fall {
           result.any(shift => shift.date == -now.id)
         }
@@ -30,13 +30,13 @@ pub fn shifts(before: [Dated], after: [Dated]) -> List<Shift> {
   var moved = List<Shift>()
   for now in after {
     was = before.first_where(it => it.id == now.id) else continue
-    if was.range != now.range {
+    if was.built != now.built {
       moved.push(Shift {
         date: now.id,
         name: now.name,
         is_lost: now.fall is not none,
-        was: was.range,
-        now: now.range,
+        was: was.built,
+        now: now.built,
       })
     }
 
@@ -49,7 +49,7 @@ pub fn shifts(before: [Dated], after: [Dated]) -> List<Shift> {
 }
 
 spec fn has_range(building: Dated, date: Int, range: Range) -> Bool {
-  (date == building.id and building.range == range)
+  (date == building.id and building.built == range)
     or (date == -building.id and building.fall == range)
 }
 

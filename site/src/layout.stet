@@ -94,7 +94,7 @@ pub const caption_offset = 28.0
 pub fn timeline(buildings: [Dated], axis: Axis) -> Layout {
   var y = 0.0, spots = List<Spot>()
   for building in dated.by_age(buildings) {
-    x = axis.middle_of(building.range)
+    x = axis.middle_of(building.built)
     scale = min(0.33, 48.0 / drawings.of_kind(building.kind).height)
 
     // The threads swing to the left, so a caption goes on the right whenever there's room.

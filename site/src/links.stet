@@ -4,7 +4,7 @@ import ./town { Building, Town, has_date, has_id, is_lost }
 
 // Where a link comes from: one end of the town's period, the year by which everything lost was
 // gone, the rule that a building can't come down before it's built, or a clue.
-pub type Reason = founding | survey | last_fall | lifetime(building: Id) | clue(Id)
+pub type Reason = founding | survey | gone_by | lifetime(building: Id) | clue(Id)
 
 // The largest gap is that of a building that went up after 9999.
 pub type Gap = Int where -10_000 <= it <= 10_000
@@ -28,7 +28,7 @@ pub spec fn Link.is_backed_by(self, town: Town, clues: [Clue]) -> Bool {
   match @reason {
     :founding => @from == calendar and has_id(town.buildings, @to) and @gap == town.period.first
     :survey => @to == calendar and has_id(town.buildings, @from) and @gap == -town.period.last
-    :last_fall => @to == calendar
+    :gone_by => @to == calendar
       and is_fall(@from)
       and has_date(town.buildings, @from)
       and @gap == -(town.gone_by else town.period.last)
@@ -83,7 +83,7 @@ pub fn of_building(town: Town, building: Building) -> List<Link> {
     founding,
     survey,
     Link { from: id, to: fall, gap: 0, reason: :lifetime(id) },
-    Link { from: fall, to: calendar, gap: -town.last_fall(), reason: :last_fall },
+    Link { from: fall, to: calendar, gap: -town.effective_gone_by(), reason: :gone_by },
   ]
 }
 

@@ -13,12 +13,12 @@ pub spec fn is_after_losing(before: Town, ticked: Building, after: Town) -> Bool
 }
 
 spec fn with_late_fall(dating: Dating, town: Town, id: Id) -> Dating {
-  dating.with_entry(-id, town.last_fall())
+  dating.with_entry(-id, town.effective_gone_by())
 }
 
 // Such a clue said nothing before, and can't be true afterward.
 spec fn is_too_late(clue: Clue, town: Town, id: Id) -> Bool {
-  clue.subject == id and clue.fact is :standing_in(year) and year > town.last_fall()
+  clue.subject == id and clue.fact is :standing_in(year) and year > town.effective_gone_by()
 }
 
 // The two sets of clues allow the same years for the buildings to have gone up.

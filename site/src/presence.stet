@@ -13,9 +13,9 @@ pub table Presence | label: Str {
 // A building still stands in the year that it comes down.
 pub fn presence(building: Dated, year: Int) -> Presence {
   if building.fall is some(fall) and year > fall.latest { return :gone }
-  if year < building.range.earliest { return :unbuilt }
+  if year < building.built.earliest { return :unbuilt }
   may_be_down = building.fall is some(fall) and year > fall.earliest
-  if year < building.range.latest or may_be_down { :ghost } else { :solid }
+  if year < building.built.latest or may_be_down { :ghost } else { :solid }
 }
 
 // Real copper takes anything from 10 to 50 years. This is for the picture, and dates nothing.
@@ -25,10 +25,10 @@ pub const years_to_green = 30
 // has none.
 pub fn green_years(building: Dated) -> Range? {
   claim if result is some(green) {
-    green.earliest == building.range.earliest + 30 and green.latest == building.range.latest + 30
+    green.earliest == building.built.earliest + 30 and green.latest == building.built.latest + 30
   }
 
-  built = building.range
+  built = building.built
   green = Range { earliest: built.earliest + years_to_green, latest: built.latest + years_to_green }
   if building.fall is none or presence(building, green.latest) == :solid { green } else { none }
 }
@@ -55,9 +55,9 @@ spec fn weathered(built: Int, year: Int) -> Int { (year - built).clamp(0, 30) * 
 fn weathering(age: Int) -> Int { age.clamp(0, years_to_green) * 100 / years_to_green }
 
 test "a building is a ghost from its earliest year, and solid from its latest" {
-  range = Range { earliest: 1820, latest: 1835 }
-  building = Dated { id: 1, name: "Inn", kind: :inn, range, is_disputed: false }
+  built = Range { earliest: 1820, latest: 1835 }
+  building = Dated { id: 1, name: "Inn", kind: :inn, built, is_disputed: false }
   seen = [1819, 1820, 1834, 1835].map(year => presence(building, year))
   expect seen == [:unbuilt, :ghost, :ghost, :solid]
-  expect patina(range, 1838) == Patina { least: 10, most: 60 }
+  expect patina(built, 1838) == Patina { least: 10, most: 60 }
 }

@@ -42,7 +42,7 @@ pub proof fn solid_means_certain(town: Town, at: Size, year: Int) {
 
   each_building_shows_its_range(town, at)
   dated = along_street(town, review(town))[at]
-  range_decides(town, evidence, building.id, dated.range, year)
+  range_decides(town, evidence, building.id, dated.built, year)
   if dated.fall is some(fall) {
     range_decides(town, evidence, -building.id, fall, year)
 
@@ -104,11 +104,11 @@ pub proof fn green_roofs_were_standing(town: Town, at: Size) {
   spec shown = along_street(town, review(town))[at]
   claim (green_years(shown) is not none) == every dating: Dating {
     if fits(town, in_force(town, town.clues), dating) {
-      is_standing(town.buildings[at], dating, shown.range.latest + 30)
+      is_standing(town.buildings[at], dating, shown.built.latest + 30)
     }
   }
 
-  solid_means_certain(town, at, shown.range.latest + 30)
+  solid_means_certain(town, at, shown.built.latest + 30)
 }
 
 // The page draws from `along_street`, which gives each building its own ranges and no other's.
@@ -120,8 +120,8 @@ pub proof fn each_building_shows_its_range(town: Town, at: Size) {
   spec building = town.buildings[at]
   claim street.size == town.buildings.size
   claim street[at].id == building.id and street[at].name == building.name
-  claim street[at].range == review(town).ranges.of_date(building.id)
-  claim street[at].range.is_exact(town, in_force(town, town.clues), building.id)
+  claim street[at].built == review(town).ranges.of_date(building.id)
+  claim street[at].built.is_exact(town, in_force(town, town.clues), building.id)
   claim match street[at].fall {
     some(fall) => building.is_lost
       and fall == review(town).ranges.of_date(-building.id)
@@ -211,7 +211,7 @@ pub proof fn nothing_falls_before_it_is_built(town: Town, at: Size) {
 
   spec shown = along_street(town, review(town))[at]
   claim if shown.fall is some(fall) {
-    shown.range.earliest <= fall.earliest and shown.range.latest <= fall.latest
+    shown.built.earliest <= fall.earliest and shown.built.latest <= fall.latest
   }
 
   each_building_shows_its_range(town, at)

@@ -18,7 +18,7 @@ pub spec fn stand_for(all: [Link], town: Town, clues: [Clue]) -> Bool {
         and joins(all, building.id, calendar, -town.period.last)
         and if building.is_lost {
           joins(all, building.id, -building.id, 0)
-            and joins(all, -building.id, calendar, -town.last_fall())
+            and joins(all, -building.id, calendar, -town.effective_gone_by())
         }
     }
 }

@@ -11,7 +11,7 @@ pub fn statement(town: Town, reason: Reason) -> Text {
     :founding => "Nothing here was built before {town.period.first}."
     :survey if town.has_losses() => "Everything here was built by {town.period.last}."
     :survey => "Everything here was standing by {town.period.last}."
-    :last_fall => "Everything lost was gone by {town.last_fall()}."
+    :gone_by => "Everything lost was gone by {town.effective_gone_by()}."
     :lifetime(id) => "{name(town, id)} can’t come down before it’s built."
     :clue(id) => town.clue(id).map(clue => wording.sentence(town, clue)) else "A removed clue."
   }

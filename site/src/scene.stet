@@ -101,7 +101,7 @@ view Plot(spot: Spot, is_lifted: Bool) {
       <Facade
         kind={building.kind}
         presence={state}
-        patina={patina(building.range, viewing.year)}
+        patina={patina(building.built, viewing.year)}
         place={:scene}
         number={building.id}
       />

@@ -40,7 +40,7 @@ pub view Stage() {
 view Caption() {
   <p class="key">
     if attention.selected is some(building) {
-      "{isolated(building.name)} dates from {wording.span(building.range)}"
+      "{isolated(building.name)} dates from {wording.span(building.built)}"
       if building.fall is some(fall) { " and came down in {wording.span(fall)}" }
       if building.is_disputed { ", but that’s disputed. " } else { ". " }
       <button class="link" on.click={Window.scroll_to("dossier")}>"See how we know"</button>

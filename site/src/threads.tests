@@ -6,8 +6,8 @@ import ./town { Kind }
 import ./towns { inn, town_with }
 
 test "on the street, two clues about one building's year don't hide each other's beads" {
-  range = Range { earliest: 1790, latest: 1800 }
-  building = Dated { id: 1, name: "Any", kind: each(Kind.all), range, is_disputed: false }
+  built = Range { earliest: 1790, latest: 1800 }
+  building = Dated { id: 1, name: "Any", kind: each(Kind.all), built, is_disputed: false }
   plan = layout.street([building], each(100.0, 1200.0))
   strung = string_up(
     [
@@ -61,7 +61,7 @@ test "every clue has a bead, which is in the picture and clear of the others" (
   town = town_with(sayings.flat_map(it => List.filled(it.sources, it.clue())), lost: [inn])
   buildings = dated.along_street(town, review(town))
   plan = if is_sorted {
-    layout.timeline(buildings, Axis(town.period, F64(width)))
+    layout.timeline(buildings, Axis(town, F64(width)))
   } else {
     layout.street(buildings, F64(width))
   }

@@ -35,7 +35,7 @@ pub view Rows(plan: Layout) {
 // After the range comes a thin line, which ends in the year when the roof has to be green. A lost
 // building has a second bar below, for its fall, with a dotted line to show whose it is.
 view Bar(spot: Spot) {
-  range = spot.building.range
+  built = spot.building.built
 
   if spot.building.fall is some(fall) {
     (from, to) = (viewing.axis.x_of(fall.earliest), viewing.axis.x_of(fall.latest))
@@ -51,16 +51,16 @@ view Bar(spot: Spot) {
     />
   }
   if green_years(spot.building) is some(years) {
-    (built, green) = (viewing.axis.x_of(range.latest), viewing.axis.x_of(years.latest))
-    <rect x={built} y={spot.y + 2.0} width={green - built} height="2" fill="url(#weathering)"/>
+    (latest, green) = (viewing.axis.x_of(built.latest), viewing.axis.x_of(years.latest))
+    <rect x={latest} y={spot.y + 2.0} width={green - latest} height="2" fill="url(#weathering)"/>
     <circle class="green" cx={green} cy={spot.y + 3.0} r="3.5"/>
   }
 
   <line
     id="bar-{spot.building.id}"
     class="bar is-{presence(spot.building, viewing.year).name}"
-    x1={viewing.axis.x_of(range.earliest)}
-    x2={viewing.axis.x_of(range.latest)}
+    x1={viewing.axis.x_of(built.earliest)}
+    x2={viewing.axis.x_of(built.latest)}
     y1={spot.y + 3.0}
     y2={spot.y + 3.0}
   />

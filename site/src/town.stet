@@ -69,12 +69,12 @@ pub fn Town.new(name: Str, period: Period) -> Town {
 
 pub fn Town.has_losses(self) -> Bool { @buildings.any(it => it.is_lost) }
 
-// The last year in which a lost building can have come down.
-pub fn Town.last_fall(self) -> Year { @gone_by else @period.last }
+// The year that `gone_by` stands for, even if it was left blank.
+pub fn Town.effective_gone_by(self) -> Year { @gone_by else @period.last }
 
 // The last year that the town allows for a date, before any clue is counted.
 pub fn Town.last_year_for(self, date: Int) -> Year {
-  if is_fall(date) { @last_fall() } else { @period.last }
+  if is_fall(date) { @effective_gone_by() } else { @period.last }
 }
 
 pub fn Town.set_period(edit self, period: Period, gone_by: Year? = none) {

@@ -13,7 +13,7 @@ pub var window_width = measured_width()
 var chosen_year: Int? = none
 pub var is_playing = false
 
-pub live axis = Axis(notebook.town.period, @window_width, gone_by: notebook.town.gone_by)
+pub live axis = Axis(notebook.town, @window_width)
 
 pub live year =
   (@chosen_year else opening_year(notebook.town.period)).clamp(@axis.first, @axis.last)

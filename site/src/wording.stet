@@ -71,6 +71,6 @@ pub fn span(range: Range) -> Text {
 
 // A building's range, or if it's lost, its two ranges with what each of them is.
 pub fn dates(building: Dated) -> List<Text> {
-  fall = building.fall else return [span(building.range)]
-  ["built {span(building.range)}", "came down {span(fall)}"]
+  fall = building.fall else return [span(building.built)]
+  ["built {span(building.built)}", "came down {span(fall)}"]
 }
