@@ -14,7 +14,7 @@ pub table Topic | label: Str {
   site          | "Whose site a building was built on"
 }
 
-// Which of the other building's dates a clue compares with.
+// One of a building's two dates. The labels are for choosing which of the other building's it is.
 pub table Event | label: Str {
   built         | "when it was built"
   fall          | "when it came down"
@@ -100,12 +100,12 @@ fn ClueDraft.read(self, town: Town, id: Id) -> Clue {
   building = known(town, @subject)
     else fail Mistake { message: "Choose the building that it’s about." }
   is_gone = @topic == :not_standing and @read_absence(town, building) == :gone
-  subject = read_date(town, building, @topic == :fall or is_gone)
+  subject = read_date(town, building, if @topic == :fall or is_gone { :fall } else { :built })
   fact: Fact = match @topic {
     :built | :fall => @read_relation(town)
     :standing => :standing_in(read_year(@year))
     :not_standing => :not_standing_in(read_year(@year))
-    :site => :on_site_of(@read_site(town))
+    :site => :on_site_of(building_of(@read_other(town)))
   }
 
   Clue { id, subject, fact, source: unicode.trim(@source) }
@@ -135,19 +135,22 @@ fn known(town: Town, field: Choice?) -> Id? {
   if field is some(chosen) and chosen.is_in(town) { chosen.id } else { none }
 }
 
-fn read_date(town: Town, building: Id, is_a_fall: Bool) -> Date {
-  if not is_a_fall { return building }
+fn read_date(town: Town, building: Id, event: Event) -> Date {
+  if event == :built { return building }
   if is_lost(town.buildings, building) { return fall_of(building) }
   fail Mistake {
     message: "{wording.name(town, building)} isn’t lost. Tick “No longer standing” in its own form first.",
   }
 }
 
+// A clue about a site compares its subject with the other building's fall.
 fn ClueDraft.read_other(self, town: Town) -> Date {
   building = known(town, @other) else fail Mistake { message: "Choose the other building." }
-  if building == @subject?.id and (@other_event == :fall) == (@topic == :fall) {
+  is_site = @topic == :site
+  event: Event = if is_site { :fall } else { @other_event }
+  if building == @subject?.id and (is_site or (event == :fall) == (@topic == :fall)) {
     fail Mistake {
-      message: if is_lost(town.buildings, building) {
+      message: if is_lost(town.buildings, building) and not is_site {
         "Choose two different buildings, or this one’s two different dates."
       } else {
         "Choose two different buildings."
@@ -155,13 +158,7 @@ fn ClueDraft.read_other(self, town: Town) -> Date {
     }
   }
 
-  read_date(town, building, @other_event == :fall)
-}
-
-fn ClueDraft.read_site(self, town: Town) -> Id {
-  building = known(town, @other) else fail Mistake { message: "Choose the other building." }
-  if building == @subject?.id { fail Mistake { message: "Choose two different buildings." } }
-  building_of(read_date(town, building, true))
+  read_date(town, building, event)
 }
 
 fn ClueDraft.read_delay(self) -> Delay {

@@ -2,6 +2,7 @@
 import icons { Icon }
 import ./attention
 import ./clue_actions
+import ./clues { building_of }
 import ./editing
 import ./evidence { Evidence }
 import ./facade { Portrait }
@@ -64,7 +65,7 @@ view ChainLink(step: Step, is_last: Bool, is_left_out: Bool) {
       if is_left_out { <span class="badge danger">"Left out of the dates"</span> }
     </Evidence>
     <div class="upshot">
-      if not is_last and notebook.town.building(step.link.to.abs()) is some(building) {
+      if not is_last and notebook.town.building(building_of(step.link.to)) is some(building) {
         <Portrait kind={building.kind} place={:chain}/>
       } else {
         <span class="snap"><Icon name={icons.unlink}/></span>

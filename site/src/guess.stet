@@ -58,9 +58,11 @@ fn Guess.put_off(self, town: Town, added: [Link], onward: Onward) -> Guess? {
       moved.add(link.to)
 
       // A lost building can't come down before it's built.
-      if not is_fall(link.to) and later.years.get(-link.to) is some(fall) and fall < year {
-        later.years[-link.to] = year
-        moved.add(-link.to)
+      if is_fall(link.to) { continue }
+      fall = fall_of(link.to)
+      if later.years.get(fall) is some(fall_year) and fall_year < year {
+        later.years[fall] = year
+        moved.add(fall)
       }
     }
 
