@@ -1,8 +1,7 @@
-import ./clues { Date, Delay, Fact, Period, fall_of }
-import ./dated
-import ./links { Reason }
+import ./clues { Delay, Period, fall_of }
+import ./sketches { Sketch }
 import ./town { Building }
-import ./towns { bank, chapel, inn, town_with }
+import ./towns { bank, chapel, inn, lose, town_with, town_with_largest_ids }
 import ./wording { span }
 
 test "a clue that contradicts older ones is disputed, and newer ones still count" {
@@ -61,91 +60,33 @@ test "a building can be missing in the first and last years there are" {
   expect span(found.ranges.of_date(inn)) == "2–9998"
 }
 
-// What follows compares `review` with trying every history of a town that lasts six years.
-type Lot = Int where 1 <= it <= 3
-type Few = Int where 0 <= it <= 7
-type Form = after | before | within | after_year | before_year | during
-data Sketch { subject: Lot, form: Form, other: Lot, low: Few, extra: Few? }
-
-fn Sketch.fact(self) -> Fact {
-  delay = Delay { least: @low % 4, most: @extra.map(extra => @low % 4 + extra) }
-  match @form {
-    :after => :after(@other, delay)
-    :before => :before(@other, delay)
-    :within => :within(@other, @low)
-    :after_year => :after_year(1800 + @low)
-    :before_year => :before_year(1807 - @low)
-    :during => :during(Period { first: 1800 + @low, last: 1800 + @low + (@extra else 0) })
-  }
+test "a chain can pass through both of a building's dates" {
+  town = town_with([(inn, :after_year(1865)), (fall_of(inn), :before_year(1860))], lost: [inn])
+  chain = review(town).disputes[0].chain
+  expect chain.links.map(it => it.reason) == [:clue(2), :clue(1), :lifetime(inn)] and chain.gap == 7
 }
 
-fn is_true(clue: Clue, years: [Int]) -> Bool {
-  year = years[clue.subject]
-  match clue.fact {
-    :after(other, delay) => delay.least <= year - years[other] <= (delay.most else 99)
-    :before(other, delay) => delay.least <= years[other] - year <= (delay.most else 99)
-    :within(other, limit) => (year - years[other]).abs() <= limit
-    :after_year(limit) => limit < year
-    :before_year(limit) => year < limit
-    :during(period) => period.first <= year <= period.last
-    :standing_in(_) | :not_standing_in(_) | :on_site_of(_) => panic("histories.tests draws these")
-  }
-}
-
-fn every_history() -> List<List<Int>> {
-  List.filled_by(216, n => [0, 1801 + n % 6, 1801 + n / 6 % 6, 1801 + n / 36])
-}
-
-test "the findings are those of trying every history" (sketches: List<Sketch>) {
-  town = town_with(sketches.map(it => (Date(it.subject), it.fact())), period: Period {
-    first: 1801,
-    last: 1806,
-  })
-
-  var histories = every_history(), disputed = List<Clue>()
-  for clue in town.clues {
-    left = histories.filter(years => is_true(clue, years))
-    if left.is_empty() { disputed.push(clue) } else { histories = left }
-  }
-
-  found = review(town)
-  expect found.disputes.map(it => it.clue) == disputed
-  for id in 1..=3 {
-    expect histories.map(years => years[id]).min() == found.ranges.of_date(id).earliest
-    expect histories.map(years => years[id]).max() == found.ranges.of_date(id).latest
-  }
-
-  for building in dated.along_street(town, found) {
-    is_named = disputed.any(clue => clue.subject == building.id or clue.other() == building.id)
-    expect building.is_disputed == is_named
-  }
-
-  // Each chain includes the clue that it disputes, and visits no building twice.
-  for dispute in found.disputes {
-    expect dispute.chain.links.any(link => link.reason == Reason.clue(dispute.clue.id))
-    expect Set.of(dispute.chain.links.map(link => link.to)).size == dispute.chain.links.size
-  }
+test "the building with the largest id can be lost, in the last year there is" {
+  var town = town_with_largest_ids()
+  lose(edit town, Int.max_value())
+  town.set_period(town.period, 9999)
+  expect review(town).ranges.of_date(-Int.max_value())
+    == ranges.Range { earliest: 1851, latest: 9999 }
 }
 
 // With more buildings, a clue's effect has further to travel.
 type Address = Int where 1 <= it <= 8
 
 test "in a longer street, the clues in force are those that a search for each would accept" (
-  sketches: List<(Address, Address, Sketch)>,
+  drawn: List<(Address, Address, Sketch)>,
 ) {
   var town = town_with([], period: Period { first: 1801, last: 1812 })
   for id in 4..=8 {
     town.put_building(Building { id, name: "Number {id}", kind: :house })
   }
 
-  for (subject, other, sketch) in sketches {
-    fact: Fact = match sketch.fact() {
-      :after(_, delay) => :after(other, delay)
-      :before(_, delay) => :before(other, delay)
-      :within(_, years) => :within(other, years)
-      about_a_year => about_a_year
-    }
-
+  for (subject, other, sketch) in drawn {
+    (_, fact) = sketch.saying(subject, other)
     town.put_clue(Clue { id: town.new_clue_id(), subject, fact, is_set_aside: sketch.low == 7 })
   }
 

@@ -1,69 +1,13 @@
-// Compares `review` with trying every history of a small town that has lost buildings. The model
-// here is written from the ticket's words, and shares nothing with meaning.stet.
-import ./clues { Clue, Date, Delay, Fact, Id, Period, building_of, fall_of }
+// Compares `review` with trying every history of a small town. The model here follows the rules in
+// README.md. It's a check on meaning.stet too, so it mustn't call that, or the code that it checks.
+import ./clues { Clue }
 import ./dated
 import ./findings { review }
 import ./guess { Guess }
-import ./presence { Presence, presence }
-import ./ranges { Range }
+import ./presence { presence }
+import ./sketches { Setting }
 import ./town { Town }
-import ./towns { bank, chapel, inn, lose, town_with }
-
-type Few = Int where 0 <= it <= 5
-type Which = chapel | bank | inn | bank_fall | inn_fall
-
-type Form =
-  | after
-  | before
-  | within
-  | after_year
-  | before_year
-  | during
-  | standing_in
-  | not_standing_in
-  | on_site_of
-
-data Sketch { subject: Which, form: Form, other: Which, low: Few, extra: Few? }
-
-// The inn is lost, the chapel isn't, and the bank may be.
-data Setting { is_bank_lost: Bool, has_later_falls: Bool, sketches: List<Sketch> }
-
-fn Setting.date(self, which: Which) -> Date {
-  match which {
-    :chapel => chapel
-    :bank => bank
-    :inn => inn
-    :bank_fall => if @is_bank_lost { fall_of(bank) } else { bank }
-    :inn_fall => fall_of(inn)
-  }
-}
-
-fn Setting.saying(self, sketch: Sketch) -> (Date, Fact) {
-  (low, other) = (sketch.low, @date(sketch.other))
-  delay = Delay { least: low % 3, most: sketch.extra.map(extra => low % 3 + extra) }
-  fact: Fact = match sketch.form {
-    :after => :after(other, delay)
-    :before => :before(other, delay)
-    :within => :within(other, low)
-    :after_year => :after_year(1800 + low)
-    :before_year => :before_year(1806 - low)
-    :during => :during(Period { first: 1800 + low, last: 1800 + low + (sketch.extra else 0) })
-    :standing_in => return (building_of(@date(sketch.subject)), :standing_in(1801 + low))
-    :not_standing_in => :not_standing_in(1800 + low)
-    :on_site_of => return (if low < 3 { chapel } else { bank }, :on_site_of(inn))
-  }
-
-  (@date(sketch.subject), fact)
-}
-
-fn Setting.town(self) -> Town {
-  town_with(
-    @sketches.map(it => @saying(it)),
-    period: Period { first: 1801, last: 1804 },
-    lost: if @is_bank_lost { [bank, inn] } else { [inn] },
-    gone_by: if @has_later_falls { 1805 } else { none },
-  )
-}
+import ./towns { bank, chapel, inn, lose }
 
 // A building that isn't lost outlasts every year.
 const forever = 99_999
@@ -75,13 +19,13 @@ fn every_history(town: Town) -> List<History> {
   var histories: List<History> = [[]]
   for building in town.buildings {
     var lives = List<Life>()
-    for built in 1801..=1804 {
+    for built in town.period.first..=town.period.last {
       if not building.is_lost {
         lives.push(Life { built, down: forever })
         continue
       }
 
-      for down in built..=(town.gone_by else 1804) { lives.push(Life { built, down }) }
+      for down in built..=(town.gone_by else town.period.last) { lives.push(Life { built, down }) }
     }
 
     histories = histories.flat_map(others => lives.map(life => others + [life]))
@@ -113,6 +57,14 @@ fn is_true(clue: Clue, history: [Life]) -> Bool {
   }
 }
 
+fn is_named(building: Int, clue: Clue) -> Bool {
+  clue.subject.abs() == building or match clue.fact {
+    :after(other, _) | :before(other, _) | :within(other, _) => other.abs() == building
+    :on_site_of(site) => site == building
+    else => false
+  }
+}
+
 // The histories that are allowed, and the clues that would have left none.
 fn weigh(town: Town) -> (List<History>, List<Clue>) {
   var histories = every_history(town), disputed = List<Clue>()
@@ -124,15 +76,29 @@ fn weigh(town: Town) -> (List<History>, List<Clue>) {
   (histories, disputed)
 }
 
-test "both dates of each building are those of trying every history" (setting: Setting) {
-  town = setting.town()
+test "the findings are those of trying every history" (setting: Setting) {
+  town = each(setting.towns())
   (histories, disputed) = weigh(town)
   found = review(town)
   expect found.disputes.map(it => it.clue) == disputed
-  for date in Which.all.map(which => setting.date(which)) {
-    range = found.ranges.of_date(date)
-    years = Set.of(histories.map(history => year_in(history, date)))
-    expect years.size == range.size() and years.all(year => range.earliest <= year <= range.latest)
+  for building in town.buildings {
+    dates: List<Int> = if building.is_lost { [building.id, -building.id] } else { [building.id] }
+    for date in dates {
+      range = found.ranges.of_date(date)
+      years = histories.map(history => year_in(history, date))
+      expect years.min() == range.earliest and years.max() == range.latest
+      expect Set.of(years).size == range.latest - range.earliest + 1
+    }
+  }
+
+  for building in dated.along_street(town, found) {
+    expect building.is_disputed == disputed.any(clue => is_named(building.id, clue))
+  }
+
+  // Each chain includes the clue that it disputes, and visits no date twice.
+  for dispute in found.disputes {
+    expect dispute.chain.links.any(link => link.reason == :clue(dispute.clue.id))
+    expect Set.of(dispute.chain.links.map(link => link.to)).size == dispute.chain.links.size
   }
 
   // No clue in force needed a search.
@@ -141,7 +107,7 @@ test "both dates of each building are those of trying every history" (setting: S
 }
 
 test "a building is solid or gone just when every history has it so" (setting: Setting) {
-  town = setting.town()
+  town = each(setting.towns())
   (histories, _) = weigh(town)
   for at, building in dated.along_street(town, review(town)) {
     lives = histories.map(history => history[at])
@@ -158,22 +124,9 @@ test "a building is solid or gone just when every history has it so" (setting: S
 }
 
 test "losing a building moves no year in which any was built" (setting: Setting) {
-  before = setting.town()
+  before = each(setting.towns())
   var after = copy before
   lose(edit after, each(chapel, bank))
   (was, now) = (review(before).ranges, review(after).ranges)
   for id in [chapel, bank, inn] { expect was.of_date(id) == now.of_date(id) }
-}
-
-test "a chain can pass through both of a building's dates" {
-  town = town_with([(inn, :after_year(1865)), (fall_of(inn), :before_year(1860))], lost: [inn])
-  chain = review(town).disputes[0].chain
-  expect chain.links.map(it => it.reason) == [:clue(2), :clue(1), :lifetime(inn)] and chain.gap == 7
-}
-
-test "the building with the largest id can be lost, in the last year there is" {
-  var town = towns.town_with_largest_ids()
-  lose(edit town, Int.max_value())
-  town.set_period(town.period, 9999)
-  expect review(town).ranges.of_date(-Int.max_value()) == Range { earliest: 1851, latest: 9999 }
 }
