@@ -1,6 +1,6 @@
-// The rules in SPEC.md, proved of the same `review` and `presence` that the page calls. `review` is
-// proved to end and never to panic, so `review(town) returns _` only supposes that memory holds
-// out.
+// README.md's five rules in their order, and then two smaller promises. They're proved of the same
+// `review` and `presence` that the page calls. `review` is proved to end and never to panic, so
+// `review(town) returns _` only supposes that memory holds out.
 import ./clue_draft { ClueDraft }
 import ./clues { Clue, Dating, Year, fall_of, year_of }
 import ./dated { along_street }
@@ -11,6 +11,29 @@ import ./meaning { are_consistent, fits, in_force, is_down, is_possible, is_stan
 import ./presence { green_years, presence }
 import ./ranges { Range }
 import ./town { Building, Town, has_date }
+
+part promise_proofs
+
+// ## Rule 1: a building is solid, or gone, just when every history has it so.
+
+// The page draws from `along_street`, which gives each building its own ranges and no other's.
+pub proof fn each_building_shows_its_range(town: Town, at: Size) {
+  require at < town.buildings.size and review(town) returns _
+  require along_street(town, review(town)) returns _
+
+  spec street = along_street(town, review(town))
+  spec building = town.buildings[at]
+  claim street.size == town.buildings.size
+  claim street[at].id == building.id and street[at].name == building.name
+  claim street[at].built == review(town).ranges.of_date(building.id)
+  claim street[at].built.is_exact(town, in_force(town, town.clues), building.id)
+  claim match street[at].fall {
+    some(fall) => building.is_lost
+      and fall == review(town).ranges.of_date(-building.id)
+      and fall.is_exact(town, in_force(town, town.clues), -building.id)
+    none => not building.is_lost
+  }
+}
 
 // A building is solid just when every history that the clues allow has it standing, gone just when
 // every one has it down, and left out just when none has it built. It's a ghost just when some have
@@ -55,80 +78,7 @@ pub proof fn solid_means_certain(town: Town, at: Size, year: Int) {
   }
 }
 
-// While "was not standing in" is in force, its building is neither solid nor a ghost in that year.
-pub proof fn the_missing_are_not_shown(town: Town, at: Size, clue: Clue, year: Year) {
-  require at < town.buildings.size and review(town) returns _
-  require along_street(town, review(town)) returns _
-  require in_force(town, town.clues).has(clue) and clue.fact == :not_standing_in(year)
-  require clue.mentions(town.buildings[at].id)
-  claim presence(along_street(town, review(town))[at], year) is :unbuilt | :gone
-
-  solid_means_certain(town, at, year)
-}
-
-// In any history, "was standing in" is true just when the building stands in that year, and "was
-// not standing in" can be said just when it doesn't. Only a lost building needs the second reading.
-pub proof fn not_standing_is_the_opposite(
-  town: Town,
-  building: Building,
-  year: Year,
-  dating: Dating,
-) {
-  require town.buildings.has(building)
-
-  spec seen = Clue { id: 1, subject: building.id, fact: :standing_in(year) }
-  spec unbuilt = Clue { id: 1, subject: building.id, fact: :not_standing_in(year) }
-  spec gone = Clue { id: 1, subject: fall_of(building.id), fact: :not_standing_in(year) }
-  claim seen.allows(town.buildings, dating) == is_standing(building, dating, year)
-  claim (not is_standing(building, dating, year))
-    == (unbuilt.allows(town.buildings, dating)
-      or (building.is_lost and gone.allows(town.buildings, dating)))
-}
-
-// So the two are never both in force of the same building and year.
-pub proof fn opposites_are_never_both_in_force(town: Town, seen: Clue, missed: Clue, year: Year) {
-  require review(town) returns _ and seen.subject == missed.subject.abs()
-  require seen.fact == :standing_in(year) and missed.fact == :not_standing_in(year)
-
-  spec evidence = in_force(town, town.clues)
-  claim not (evidence.has(seen) and evidence.has(missed))
-
-  prove are_consistent(town, review(town).in_force)
-}
-
-// A building's "Roof green" years are given just when it's certainly standing in the last of them.
-pub proof fn green_roofs_were_standing(town: Town, at: Size) {
-  require at < town.buildings.size and review(town) returns _
-  require along_street(town, review(town)) returns _
-
-  spec shown = along_street(town, review(town))[at]
-  claim (green_years(shown) is not none) == every dating: Dating {
-    if fits(town, in_force(town, town.clues), dating) {
-      is_standing(town.buildings[at], dating, shown.built.latest + 30)
-    }
-  }
-
-  solid_means_certain(town, at, shown.built.latest + 30)
-}
-
-// The page draws from `along_street`, which gives each building its own ranges and no other's.
-pub proof fn each_building_shows_its_range(town: Town, at: Size) {
-  require at < town.buildings.size and review(town) returns _
-  require along_street(town, review(town)) returns _
-
-  spec street = along_street(town, review(town))
-  spec building = town.buildings[at]
-  claim street.size == town.buildings.size
-  claim street[at].id == building.id and street[at].name == building.name
-  claim street[at].built == review(town).ranges.of_date(building.id)
-  claim street[at].built.is_exact(town, in_force(town, town.clues), building.id)
-  claim match street[at].fall {
-    some(fall) => building.is_lost
-      and fall == review(town).ranges.of_date(-building.id)
-      and fall.is_exact(town, in_force(town, town.clues), -building.id)
-    none => not building.is_lost
-  }
-}
+// ## Rule 2: adding a consistent clue never widens a range.
 
 // Adding a clue never widens a range, whether it's consistent or not.
 pub proof fn a_new_clue_never_widens(before: Town, clue: Clue, after: Town, date: Int) {
@@ -204,6 +154,55 @@ pub proof fn a_shorter_period_never_widens(before: Town, after: Town, date: Int)
   more_evidence_never_widens(before, after, date)
 }
 
+// ## Rule 3: contradictory clues are shown as a chain.
+
+// There's a chain to show just when the clues that aren't set aside can't all be true.
+pub proof fn contradictions_are_found(town: Town) {
+  require review(town) returns _
+
+  spec trusted = town.clues.filter(clue => not clue.is_set_aside)
+  spec found = review(town)
+  claim found.disputes.is_empty() == are_consistent(town, trusted)
+
+  if found.disputes.first() is some(dispute) {
+    prove every clue in found.in_force + [dispute.clue] { trusted.has(clue) }
+    prove every link in dispute.chain.links { link.is_backed_by(town, trusted) }
+    prove every dating: Dating {
+      if fits(town, trusted, dating) { all_hold(dispute.chain.links, dating) }
+    }
+  }
+}
+
+// A clue is shown as in dispute just when it's trusted but left out of the dates. The chain that's
+// looked up for it is a loop through that very clue, whose other links are all in force.
+pub proof fn each_dispute_has_its_chain(town: Town, clue: Clue) {
+  require town.clues.has(clue) and review(town) returns _
+
+  spec evidence = in_force(town, town.clues)
+  spec shown = review(town).dispute_over(clue.id)
+  claim (shown is not none) == (not clue.is_set_aside and not evidence.has(clue))
+  claim if shown is some(dispute) {
+    dispute.clue == clue
+      and dispute.chain.is_absurd()
+      and dispute.chain.cites(clue)
+      and dispute.chain.visits_no_date_twice()
+      and every link in dispute.chain.links { link.is_backed_by(town, evidence + [clue]) }
+  }
+
+  if shown is some(dispute) {
+    prove dispute.clue == clue
+
+    // If the clue were in force, a history that fits the evidence would make the chain true.
+    prove every dating: Dating {
+      if evidence.has(clue) and fits(town, evidence, dating) {
+        all_hold(dispute.chain.links, dating)
+      }
+    }
+  }
+}
+
+// ## Rule 4: nothing comes down before it's built, and losing a building moves no year of building.
+
 // Neither end of a building's fall is earlier than that end of the range in which it was built.
 pub proof fn nothing_falls_before_it_is_built(town: Town, at: Size) {
   require at < town.buildings.size and review(town) returns _
@@ -252,50 +251,50 @@ pub proof fn losing_moves_no_building(
     and is_possible(after, newer, building.id, now.latest)
 }
 
-// There's a chain to show just when the clues that aren't set aside can't all be true.
-pub proof fn contradictions_are_found(town: Town) {
-  require review(town) returns _
+// ## Rule 5: a building that "was not standing in" a year is neither solid nor a ghost then.
 
-  spec trusted = town.clues.filter(clue => not clue.is_set_aside)
-  spec found = review(town)
-  claim found.disputes.is_empty() == are_consistent(town, trusted)
+// While "was not standing in" is in force, its building is neither solid nor a ghost in that year.
+pub proof fn the_missing_are_not_shown(town: Town, at: Size, clue: Clue, year: Year) {
+  require at < town.buildings.size and review(town) returns _
+  require along_street(town, review(town)) returns _
+  require in_force(town, town.clues).has(clue) and clue.fact == :not_standing_in(year)
+  require clue.mentions(town.buildings[at].id)
+  claim presence(along_street(town, review(town))[at], year) is :unbuilt | :gone
 
-  if found.disputes.first() is some(dispute) {
-    prove every clue in found.in_force + [dispute.clue] { trusted.has(clue) }
-    prove every link in dispute.chain.links { link.is_backed_by(town, trusted) }
-    prove every dating: Dating {
-      if fits(town, trusted, dating) { all_hold(dispute.chain.links, dating) }
-    }
-  }
+  solid_means_certain(town, at, year)
 }
 
-// A clue is shown as in dispute just when it's trusted but left out of the dates. The chain that's
-// looked up for it is a loop through that very clue, whose other links are all in force.
-pub proof fn each_dispute_has_its_chain(town: Town, clue: Clue) {
-  require town.clues.has(clue) and review(town) returns _
+// In any history, "was standing in" is true just when the building stands in that year, and "was
+// not standing in" can be said just when it doesn't. Only a lost building needs the second reading.
+pub proof fn not_standing_is_the_opposite(
+  town: Town,
+  building: Building,
+  year: Year,
+  dating: Dating,
+) {
+  require town.buildings.has(building)
+
+  spec seen = Clue { id: 1, subject: building.id, fact: :standing_in(year) }
+  spec unbuilt = Clue { id: 1, subject: building.id, fact: :not_standing_in(year) }
+  spec gone = Clue { id: 1, subject: fall_of(building.id), fact: :not_standing_in(year) }
+  claim seen.allows(town.buildings, dating) == is_standing(building, dating, year)
+  claim (not is_standing(building, dating, year))
+    == (unbuilt.allows(town.buildings, dating)
+      or (building.is_lost and gone.allows(town.buildings, dating)))
+}
+
+// So the two are never both in force of the same building and year.
+pub proof fn opposites_are_never_both_in_force(town: Town, seen: Clue, missed: Clue, year: Year) {
+  require review(town) returns _ and seen.subject == missed.subject.abs()
+  require seen.fact == :standing_in(year) and missed.fact == :not_standing_in(year)
 
   spec evidence = in_force(town, town.clues)
-  spec shown = review(town).dispute_over(clue.id)
-  claim (shown is not none) == (not clue.is_set_aside and not evidence.has(clue))
-  claim if shown is some(dispute) {
-    dispute.clue == clue
-      and dispute.chain.is_absurd()
-      and dispute.chain.cites(clue)
-      and dispute.chain.visits_no_date_twice()
-      and every link in dispute.chain.links { link.is_backed_by(town, evidence + [clue]) }
-  }
+  claim not (evidence.has(seen) and evidence.has(missed))
 
-  if shown is some(dispute) {
-    prove dispute.clue == clue
-
-    // If the clue were in force, a history that fits the evidence would make the chain true.
-    prove every dating: Dating {
-      if evidence.has(clue) and fits(town, evidence, dating) {
-        all_hold(dispute.chain.links, dating)
-      }
-    }
-  }
+  prove are_consistent(town, review(town).in_force)
 }
+
+// ## Beyond the five rules: the marks of a dispute, and the "Roof green" years.
 
 // A building is marked as disputed just when a clue names it that's trusted but left out.
 pub proof fn marks_mean_disputes(town: Town, at: Size) {
@@ -325,87 +324,17 @@ pub proof fn marks_mean_disputes(town: Town, at: Size) {
   }
 }
 
-// Every history has the date within its range, and some have it at each end or in the given year.
-proof fn range_decides(town: Town, clues: [Clue], date: Int, range: Range, year: Int) {
-  require range.is_exact(town, clues, date)
-  claim every dating: Dating {
-    if fits(town, clues, dating) { range.earliest <= year_of(dating, date) <= range.latest }
+// A building's "Roof green" years are given just when it's certainly standing in the last of them.
+pub proof fn green_roofs_were_standing(town: Town, at: Size) {
+  require at < town.buildings.size and review(town) returns _
+  require along_street(town, review(town)) returns _
+
+  spec shown = along_street(town, review(town))[at]
+  claim (green_years(shown) is not none) == every dating: Dating {
+    if fits(town, in_force(town, town.clues), dating) {
+      is_standing(town.buildings[at], dating, shown.built.latest + 30)
+    }
   }
 
-  claim is_possible(town, clues, date, range.earliest)
-    and is_possible(town, clues, date, range.latest)
-  claim if range.earliest <= year <= range.latest { is_possible(town, clues, date, year) }
-
-  prove every dating: Dating {
-    if fits(town, clues, dating) { is_possible(town, clues, date, year_of(dating, date)) }
-  }
-}
-
-spec fn have_same_street(one: Town, other: Town) -> Bool {
-  one.buildings == other.buildings and one.period == other.period and one.gone_by == other.gone_by
-}
-
-proof fn same_street_same_verdicts(one: Town, other: Town, clues: [Clue]) {
-  require have_same_street(one, other)
-  claim in_force(one, clues) == in_force(other, clues)
-
-  newest = clues.last() else return
-  same_street_same_verdicts(one, other, clues[..clues.size - 1])
-  tried = in_force(one, clues[..clues.size - 1]) + [newest]
-  prove every dating: Dating { fits(one, tried, dating) == fits(other, tried, dating) }
-}
-
-spec fn is_drawn_in(before: Town, after: Town) -> Bool {
-  before.buildings == after.buildings
-    and before.period.first <= after.period.first
-    and after.period.last <= before.period.last
-    and (after.gone_by else after.period.last) <= (before.gone_by else before.period.last)
-}
-
-proof fn shorter_period_same_verdicts(before: Town, after: Town, clues: [Clue]) {
-  require is_drawn_in(before, after) and are_consistent(after, in_force(before, clues))
-  claim in_force(after, clues) == in_force(before, clues)
-
-  newest = clues.last() else return
-  older = in_force(before, clues[..clues.size - 1])
-  prove every dating: Dating {
-    if fits(after, in_force(before, clues), dating) { fits(after, older, dating) }
-  }
-
-  shorter_period_same_verdicts(before, after, clues[..clues.size - 1])
-  prove every dating: Dating {
-    if fits(after, older + [newest], dating) { fits(before, older + [newest], dating) }
-  }
-}
-
-proof fn set_aside_has_no_say(town: Town, clues: [Clue], id: Int) {
-  require every clue in clues { clue.id != id or clue.is_set_aside }
-  claim in_force(town, clues.filter(it => it.id != id)) == in_force(town, clues)
-
-  newest = clues.last() else return
-  older = clues[..clues.size - 1]
-  set_aside_has_no_say(town, older, id)
-  prove clues.filter(it => it.id != id)
-    == older.filter(it => it.id != id) + if newest.id != id { [newest] } else { [] }
-}
-
-proof fn more_evidence_never_widens(before: Town, after: Town, date: Int) {
-  spec older = in_force(before, before.clues)
-  spec newer = in_force(after, after.clues)
-
-  require is_drawn_in(before, after) and every clue in older { newer.has(clue) }
-  require has_date(before.buildings, date) and review(before) returns _ and review(after) returns _
-
-  spec was = review(before).ranges.of_date(date)
-  spec now = review(after).ranges.of_date(date)
-  claim was.earliest <= now.earliest <= now.latest <= was.latest
-
-  prove every dating: Dating {
-    if fits(after, newer, dating) { fits(before, older, dating) }
-  }
-
-  prove is_possible(after, newer, date, now.earliest)
-    and is_possible(after, newer, date, now.latest)
-  prove is_possible(before, older, date, now.earliest)
-    and is_possible(before, older, date, now.latest)
+  solid_means_certain(town, at, shown.built.latest + 30)
 }
