@@ -132,14 +132,14 @@ A few things are checked as the page runs instead. A town that's read from a fil
 - The picture cuts a name to 30 characters. The widths of names are estimated, and have been tried only in Liberation Serif and its fallbacks.
 - The clues' beads keep clear of each other with up to 60 clues about three buildings, but hundreds in one spot would run out of room.
 - Stet's pages are experimental, and this one has been tried only in Chromium. Touches were emulated, and no real phone or phone keyboard has been tried. On a phone, the controls above the picture may wrap as the year changes.
-- A town can be of any size, but a large one is slow, above all if it has long chains or many disputes. These times were measured in Chromium, where a step is unticking a clue, renaming the town or sorting by age.
+- A town can be of any size, but a large one is slow, above all if it has long chains or many disputes. These times were measured in Chromium, where a step is something like unticking a clue or sorting by age.
 
 | Town | Opening it | The slowest step | A key in a clue's source |
 |-|-|-|-|
 | 300 buildings in one chain | 2 s | 1 s | 0.2 s |
 | 600 in one chain | 5 s | 2 s | 1.6 s |
-| 600 in one chain, with 600 clues in dispute | 2 minutes | not timed | not timed |
-| 2,000 in one chain | 1 minute | not timed | not timed |
+| 600 in one chain, with 600 clues in dispute | 2 minutes | 2 minutes | 2 minutes |
+| 2,000 in one chain | 1 minute | 1 minute | 1 minute |
 | 2,000 with 6,000 random clues, lost or not | 13 s | 6 s | 2 s |
 | 2,000 lost, with 4,000 "was not standing in" clues as well | 19 s | 14 s | 3 s |
 
